@@ -1,0 +1,71 @@
+// The spelling of messages. Each is one frame: a number, a type and its fields, in fixed columns,
+// padded with spaces and ended by a line feed. README.md lists them.
+import ./messages { Command, MessageNumber, Reply }
+import ./pallet { Demand, Height, Label, Pallet, Weight }
+
+pub const frame_size = 80
+
+const number_width = 10
+const type_width = 7
+const type_start = number_width + 1
+const fields_start = type_start + type_width + 1
+
+pub type Frame = List<u8> where it.size == frame_size
+
+// ## Reading
+
+// Returns none if the bytes aren't a frame of ours, as when the caller has lost count of them.
+pub fn parse_number(frame: Frame) -> MessageNumber? {
+  if frame[number_width] != ' ' or frame[frame_size - 1] != '\n' { return none }
+  MessageNumber.of(try frame[..number_width].parse_digits(10))
+}
+
+pub fn parse_command(frame: Frame) -> Command? {
+  if frame[fields_start - 1] != ' ' { return none }
+  kind = without_padding(try frame[type_start..fields_start - 1].utf8())
+  fields = without_padding(try frame[fields_start..frame_size - 1].utf8())
+  match (kind, fields.split(' ').list()[..]) {
+    ("STORE", [label, weight, height, demand]) =>
+      :store(try parse_pallet(label, weight, height, demand))
+    else => none
+  }
+}
+
+fn without_padding(text: Str) -> Str {
+  last = text.bytes.find_last_where(byte => byte != ' ') else return ""
+  text[..last + 1]
+}
+
+fn parse_digits(field: Str, width: Int) -> Int? {
+  if field.size == width { field.parse_digits(10) } else { none }
+}
+
+fn parse_label(field: Str) -> Label? { Label.of(try parse_digits(field, 8)) }
+
+fn parse_pallet(label: Str, weight: Str, height: Str, demand: Str) -> Pallet? {
+  Pallet {
+    label: try parse_label(label),
+    weight: try Weight.of(try parse_digits(weight, 4)),
+    height: try Height.of(try parse_digits(height, 4)),
+    demand: try Demand.all.first_where(each => each.letter == demand),
+  }
+}
+
+// ## Writing
+
+pub fn reply_frame(number: MessageNumber, reply: Reply) -> Text {
+  match reply {
+    :ok => frame(number, "OK", "")
+    :refused(reason) => frame(number, "REFUSED", reason.name.upper_ascii())
+    :retry => frame(number, "RETRY", "")
+  }
+}
+
+// The last thing that's sent to a caller whose bytes aren't a frame.
+pub fn bad_frame_notice() -> Text { frame(0, "REFUSED", "FRAME") }
+
+fn frame(number: Int, kind: Str, fields: Str) -> Text {
+  line = "{number.zero_pad(number_width)} {kind.pad_end(type_width)} {fields}"
+  if line.size >= frame_size { panic("the fields don't fit in a frame") }
+  "{line.pad_end(frame_size - 1)}\n"
+}

@@ -1,0 +1,38 @@
+fn framed(message: Str) -> Frame { concat([message, " ".repeat(79 - message.size), "\n"]) }
+
+test "a frame begins with a number above zero, and ends with a line feed" {
+  expect parse_number(framed("0000000012 STORE")) == 12
+  expect parse_number(framed("9999999999")) == 9_999_999_999
+  expect parse_number(framed(each("0000000000", "12 STORE", "+000000012", "00000000123"))) is none
+  expect parse_number(concat(["0000000012".pad_end(80)])) is none
+}
+
+test "a pallet is read from its columns" {
+  expect parse_command(framed("0000000001 STORE   00000007 0500 1200 B"))
+    == :store(Pallet { label: 7, weight: 500, height: 1200, demand: :medium })
+}
+
+test "a field that's out of its columns or its range isn't read" {
+  body = each(
+    "STORE 00000007 0500 1200 B",
+    "STORE    00000007 0500 1200 B",
+    "STORE  x00000007 0500 1200 B",
+    "store   00000007 0500 1200 B",
+    "STORE   0000007 0500 1200 B",
+    "STORE   00000000 0500 1200 B",
+    "STORE   00000007 0000 1200 B",
+    "STORE   00000007 -500 1200 B",
+    "STORE   00000007 0500 0000 B",
+    "STORE   00000007 0500 1200 D",
+    "STORE   00000007 0500 1200 é",
+    "STORE   00000007 0500 1200",
+    "STORE   00000007 0500 1200 B B",
+    "STORE   00000007 0500 1200 B\t",
+  )
+  expect parse_command(framed("0000000001 {body}")) is none
+}
+
+test "no bytes make the reader panic" (bytes: [u8; 80]) {
+  _ = parse_number(copy bytes[..])
+  _ = parse_command(copy bytes[..])
+}
