@@ -4,6 +4,7 @@ import system
 import tasks
 import server/listener
 import server/saved_state
+import server/saved_state_disk
 import ./state { database }
 import ./talk
 
@@ -17,7 +18,7 @@ fn main() {
   system.private_file_modes()  // so that this machine's other users can't read what it saves
   options = cli.read<Options>("crane")
   data: Path = options.data?.path() else "data"
-  with saved_state.Store = database.open_in(data, saved_state.Options {}) {
+  with saved_state.Store = saved_state_disk.open_in(database, data, saved_state.Options {}) {
     database.upkeep().run(() => serve(options.listen))
   }
 }

@@ -1,5 +1,6 @@
 // These tests run the real main on a simulated network, disk and clock.
-import server/scenarios { checkpoint, power_loss, send_sigterm, start, write_bytes }
+import tasks
+import server/scenarios { checkpoint, power_loss, send_sigterm, set_disk_fault, start, write_bytes }
 
 with scenarios
 
@@ -58,5 +59,47 @@ test "a shutdown doesn't wait for an idle caller" {
     send_sigterm()
     expect since.exit_codes() == [0]
     expect checkpoint().at - since.at < 1000
+  })
+}
+
+// ## Repeats
+
+test "a repeat gets the first reply, on any connection and after a power failure" {
+  with_server(() => {
+    order = "0000000005 STORE   00000007 0500 1200 A"
+    expect send("first", order) == "0000000005 OK"
+    expect send("first", order) == "0000000005 OK"
+    power_loss()
+    start([])
+    expect send("second", order) == "0000000005 OK"
+  })
+}
+
+test "a number can't be used for another command, and numbers may come in any order" {
+  with_server(() => {
+    expect send("caller", "0000000005 STORE   00000007 0500 1200 A") == "0000000005 OK"
+    expect send("caller", "0000000005 STORE   00000008 0500 1200 A") == "0000000005 REFUSED REUSED"
+    expect send("caller", "0000000004 STORE   00000008 0500 1200 A") == "0000000004 OK"
+  })
+}
+
+test "when callers race with one number, only one command is run" {
+  with_server(() => {
+    replies = simulate(only: [], () => tasks.map_index(3, i => {
+      send("caller-{i}", "0000000001 STORE   0000000{i + 1} 0500 1200 A")
+    }))
+
+    expect replies.sorted()
+      == ["0000000001 OK", "0000000001 REFUSED REUSED", "0000000001 REFUSED REUSED"]
+  })
+}
+
+test "a command that can't be saved is to be sent again" {
+  with_server(() => {
+    order = "0000000001 STORE   00000007 0500 1200 A"
+    set_disk_fault(:full)
+    expect send("caller", order) == "0000000001 RETRY"
+    set_disk_fault(:ok)
+    expect send("caller", order) == "0000000001 OK"
   })
 }

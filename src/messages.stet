@@ -13,4 +13,5 @@ pub type Reply =
 
 pub type Refusal =
   | syntax     // There's no such type of message, or a field is wrong.
+  | reused     // The number was used for a different command.
   | duplicate  // A pallet with that label is here already.

@@ -1,25 +1,53 @@
-// All that's saved.
+// All that's saved: the aisle, and a receipt for each command, by which a repeat is recognized.
+// A command and its receipt are saved in one change, so a crash keeps both or neither.
 import server/saved_state
 import server/store
-import ./messages { Command, Reply }
-import ./pallet { Label, Pallet }
+import ./aisle { Aisle }
+import ./messages { Command, MessageNumber, Reply }
 
-pub type State { arrivals: store.Table<Label, Pallet> = store.Table() }
+data Receipt { command: Command, reply: Reply }
+
+pub type State {
+  pub readonly aisle: Aisle = Aisle(),
+  receipts: store.Table<MessageNumber, Receipt, store.OnDisk> = store.Table(),
+}
 
 pub State is store.Tables
 
 pub const database = saved_state.Database<State>.new()
 
 pub State is saved_state.Stored {
-  fn rules(_before: State, _after: State, edit _tx: saved_state.Tx) {}
+  fn rules(before: State, after: State, edit tx: saved_state.Tx) {
+    receipts_are_fixed = after.receipts.all_old_rows(before.receipts, _ => false)
+    tx.guard_rule("a receipt is never changed or removed", receipts_are_fixed)
+  }
 }
 
-pub fn State.handle(edit self, command: Command) -> Reply {
-  match command {
-    :store(pallet) => {
-      if @arrivals.has(pallet.label) { return :refused(:duplicate) }
-      @arrivals.insert(pallet.label, pallet)
-      :ok
-    }
+// A refusal gets a receipt too, or a late copy of a refused message could still cause a move.
+pub fn State.handle(edit self, number: MessageNumber, command: Command) -> Reply {
+  // A number that was used before changes nothing, and a true repeat gets the first reply.
+  claim if (old @receipts).row(number) is some(first) {
+    identical(self, old self)
+      and result == if first.command == command { first.reply } else { :refused(:reused) }
   }
+
+  // A new number is used up, and no other is.
+  claim if (old @receipts).row(number) is none {
+    @receipts.row(number) == Receipt { command, reply: result }
+  }
+
+  claim @receipts.differs_only_at(old @receipts, number)
+
+  if @receipts.get(number) is some(first) {
+    return if first.command == command { first.reply } else { :refused(:reused) }
+  }
+
+  reply = run_command(edit @aisle, command)
+  @receipts.insert(number, Receipt { command, reply })
+  reply
+}
+
+fn run_command(edit aisle: Aisle, command: Command) -> Reply {
+  aisle.run(command) catch reason { return :refused(reason) }
+  :ok
 }

@@ -2,7 +2,7 @@
 import net
 import server/listener
 import server/rules
-import ./messages { Command, Reply }
+import ./messages { Command, MessageNumber, Reply }
 import ./state { database }
 import ./wire { Frame }
 
@@ -20,7 +20,7 @@ pub fn handle_connection(edit connection: listener.Connection) {
     // There's no telling where the next frame would start, so this ends the connection.
     number = wire.parse_number(frame) else return connection.send(wire.bad_frame_notice())
     reply = match wire.parse_command(frame) {
-      some(command) => save(command)
+      some(command) => save(number, command)
       none => Reply.refused(:syntax)
     }
 
@@ -28,9 +28,9 @@ pub fn handle_connection(edit connection: listener.Connection) {
   }
 }
 
-fn save(command: Command) -> Reply {
-  database.change(rules.no_caller(), (state, _) => state.handle(command)) catch e {
-    Log.line("can't save a command: {e}")
+fn save(number: MessageNumber, command: Command) -> Reply {
+  database.change(rules.no_caller(), (state, _) => state.handle(number, command)) catch e {
+    Log.line("can't save message {number}: {e}")
     :retry
   }
 }
