@@ -1,6 +1,8 @@
 // These tests run the real main on a simulated network, disk and clock.
 import tasks
-import server/scenarios { checkpoint, power_loss, send_sigterm, set_disk_fault, start, write_bytes }
+import server/scenarios {
+  checkpoint, power_loss, run_command, send_sigterm, set_disk_fault, start, write_bytes,
+}
 
 with scenarios
 
@@ -101,5 +103,24 @@ test "a command that can't be saved is to be sent again" {
     expect send("caller", order) == "0000000001 RETRY"
     set_disk_fault(:ok)
     expect send("caller", order) == "0000000001 OK"
+  })
+}
+
+// ## The layout
+
+test "an aisle that has had commands keeps its layout" {
+  with_server(() => {
+    expect send("caller", "0000000001 STORE   00000007 0500 1200 A") == "0000000001 OK"
+    send_sigterm()
+    result = run_command("--listen 127.0.0.1:8090 --bays 3")
+    expect result.exit_code == 2
+    expect result.stderr.contains("--bays 20 --level 2000:1500 --level 1800:1200")
+  })
+}
+
+test "a layout that's out of range is a bad option" {
+  scenarios.run(main, autostart: false, () => {
+    flags: Text = each("--bays 0", "--bays 100", "--level 1800", " --level 9:9".repeat(31).trim())
+    expect run_command("--listen 127.0.0.1:8090 {flags}").exit_code == 2
   })
 }

@@ -3,12 +3,13 @@
 import server/saved_state
 import server/store
 import ./aisle { Aisle }
+import ./layout { Layout }
 import ./messages { Command, MessageNumber, Reply }
 
 data Receipt { command: Command, reply: Reply }
 
 pub type State {
-  pub readonly aisle: Aisle = Aisle(),
+  pub readonly aisle: Aisle = Aisle(layout.standard),
   receipts: store.Table<MessageNumber, Receipt, store.OnDisk> = store.Table(),
 }
 
@@ -21,6 +22,12 @@ pub State is saved_state.Stored {
     receipts_are_fixed = after.receipts.all_old_rows(before.receipts, _ => false)
     tx.guard_rule("a receipt is never changed or removed", receipts_are_fixed)
   }
+}
+
+// Returns false if it's too late, because an aisle of another shape has had commands.
+pub fn State.set_layout(edit self, wanted: Layout) -> Bool {
+  if @receipts.size() == 0 { @aisle = Aisle(wanted) }
+  @aisle.layout == wanted
 }
 
 // A refusal gets a receipt too, or a late copy of a refused message could still cause a move.

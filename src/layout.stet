@@ -1,0 +1,59 @@
+// The shape of the aisle. It has a row of bays on each side, numbered from the station at its head.
+// A bay has one lane on each level, numbered from the floor, and a lane has a front and a rear
+// slot.
+import ./pallet { Height, Weight }
+
+pub type BayNumber = Int where 1 <= it <= 99
+pub type LevelNumber = Int where 1 <= it <= 99
+pub type BayLimit = Int where 1 <= it <= 9_999_999  // in kilograms
+
+pub table Side | letter: Str {
+  left         | "L"
+  right        | "R"
+}
+
+pub table Depth | letter: Str {
+  front         | "F"
+  rear          | "R"
+}
+
+pub data BayId { side: Side, number: BayNumber }
+pub data Slot { bay: BayId, level: LevelNumber, depth: Depth }
+
+// The limits on each pallet that stands on a level.
+pub data Level { max_height: Height, max_weight: Weight }
+
+pub Level is Shown {
+  fn text(self) -> Text { "{@max_height}:{@max_weight}" }
+}
+
+pub Level is FromText {
+  misfit = "must be MM:KG, each from 1 to 9999"
+
+  fn read(text: Str) -> Level? {
+    (height, weight) = text.cut(':')
+    Level {
+      max_height: try Height.of(try height.parse_digits(10)),
+      max_weight: try Weight.of(try (try weight).parse_digits(10)),
+    }
+  }
+}
+
+pub const max_levels = 30  // That's as tall as such warehouses are built.
+
+pub type Levels = List<Level> where 1 <= it.size <= max_levels
+
+pub data Layout { bays_per_side: BayNumber, levels: Levels, bay_limit: BayLimit }
+
+pub const standard = Layout {
+  bays_per_side: 20,
+  levels: [
+    Level { max_height: 2000, max_weight: 1500 },
+    Level { max_height: 1800, max_weight: 1200 },
+    Level { max_height: 1500, max_weight: 1000 },
+    Level { max_height: 1500, max_weight: 1000 },
+    Level { max_height: 1200, max_weight: 750 },
+    Level { max_height: 1200, max_weight: 750 },
+  ],
+  bay_limit: 9_000,
+}
