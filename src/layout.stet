@@ -1,7 +1,7 @@
 // The shape of the aisle. It has a row of bays on each side, numbered from the station at its head.
 // A bay has one lane on each level, numbered from the floor, and a lane has a front and a rear
 // slot.
-import ./pallet { Height, Weight }
+import ./pallet { Height, Pallet, Weight }
 
 pub type BayNumber = Int where 1 <= it <= 99
 pub type LevelNumber = Int where 1 <= it <= 99
@@ -20,8 +20,16 @@ pub table Depth | letter: Str {
 pub data BayId { side: Side, number: BayNumber }
 pub data Slot { bay: BayId, level: LevelNumber, depth: Depth }
 
+pub type BayKey = (Int, Text)
+
+pub fn BayId.key(self) -> BayKey { (@number, @side.letter) }
+
 // The limits on each pallet that stands on a level.
 pub data Level { max_height: Height, max_weight: Weight }
+
+pub fn Level.holds(self, pallet: Pallet) -> Bool {
+  pallet.height <= @max_height and pallet.weight <= @max_weight
+}
 
 pub Level is Shown {
   fn text(self) -> Text { "{@max_height}:{@max_weight}" }
@@ -44,6 +52,17 @@ pub const max_levels = 30  // That's as tall as such warehouses are built.
 pub type Levels = List<Level> where 1 <= it.size <= max_levels
 
 pub data Layout { bays_per_side: BayNumber, levels: Levels, bay_limit: BayLimit }
+
+pub fn Layout.has_bay(self, bay: BayId) -> Bool { bay.number <= @bays_per_side }
+
+pub fn Layout.has_slot(self, slot: Slot) -> Bool {
+  @has_bay(slot.bay) and slot.level <= @levels.size
+}
+
+// Whether the pallet would have a slot if the racks were empty.
+pub fn Layout.could_hold(self, pallet: Pallet) -> Bool {
+  pallet.weight <= @bay_limit and @levels.any(level => level.holds(pallet))
+}
 
 pub const standard = Layout {
   bays_per_side: 20,

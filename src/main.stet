@@ -44,10 +44,10 @@ fn main() {
 
 fn set_layout(wanted: Layout) {
   // A restart writes nothing, so that it works on a full disk.
-  if database.state().aisle.layout == wanted { return }
+  if database.state().aisle.racks.layout == wanted { return }
   if database.change(rules.no_caller(), (state, _) => state.set_layout(wanted)) { return }
 
-  saved = database.state().aisle.layout
+  saved = database.state().aisle.racks.layout
   levels = saved.levels.map(level => "--level {level}").join(" ")
   flags = "--bays {saved.bays_per_side} {levels} --bay-limit {saved.bay_limit}"
   fail config.exit_error(2, "the saved aisle has another layout, so start it with {flags}")

@@ -1,10 +1,15 @@
 // What the caller and the crane say to each other. wire.stet has how it's spelled.
+import ./layout { Slot }
 import ./pallet { Pallet }
 
 pub type MessageNumber = Int where 1 <= it <= 9_999_999_999
 
 // A request that changes something.
-pub type Command = store(pallet: Pallet)
+pub type Command =
+  | store(pallet: Pallet)
+  // These two stand for a person who changes the racks, and doesn't tell the crane.
+  | plant(slot: Slot, pallet: Pallet)
+  | steal(slot: Slot)
 
 pub type Reply =
   | ok
@@ -15,3 +20,7 @@ pub type Refusal =
   | syntax     // There's no such type of message, or a field is wrong.
   | reused     // The number was used for a different command.
   | duplicate  // A pallet with that label is here already.
+  | misfit     // The pallet is too tall or too heavy.
+  | nowhere    // The aisle has no such slot.
+  | occupied   // The slot is full.
+  | empty      // The slot is empty.

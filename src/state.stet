@@ -15,6 +15,8 @@ pub type State {
 
 pub State is store.Tables
 
+pub fn State.new() -> State { State {} }
+
 pub const database = saved_state.Database<State>.new()
 
 pub State is saved_state.Stored {
@@ -27,7 +29,7 @@ pub State is saved_state.Stored {
 // Returns false if it's too late, because an aisle of another shape has had commands.
 pub fn State.set_layout(edit self, wanted: Layout) -> Bool {
   if @receipts.size() == 0 { @aisle = Aisle(wanted) }
-  @aisle.layout == wanted
+  @aisle.racks.layout == wanted
 }
 
 // A refusal gets a receipt too, or a late copy of a refused message could still cause a move.

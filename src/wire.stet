@@ -1,5 +1,6 @@
 // The spelling of messages. Each is one frame: a number, a type and its fields, in fixed columns,
 // padded with spaces and ended by a line feed. README.md lists them.
+import ./layout { BayId, BayNumber, Depth, LevelNumber, Side, Slot }
 import ./messages { Command, MessageNumber, Reply }
 import ./pallet { Demand, Height, Label, Pallet, Weight }
 
@@ -27,6 +28,9 @@ pub fn parse_command(frame: Frame) -> Command? {
   match (kind, fields.split(' ').list()[..]) {
     ("STORE", [label, weight, height, demand]) =>
       :store(try parse_pallet(label, weight, height, demand))
+    ("PLANT", [slot, label, weight, height, demand]) =>
+      :plant(try parse_slot(slot), try parse_pallet(label, weight, height, demand))
+    ("STEAL", [slot]) => :steal(try parse_slot(slot))
     else => none
   }
 }
@@ -48,6 +52,24 @@ fn parse_pallet(label: Str, weight: Str, height: Str, demand: Str) -> Pallet? {
     weight: try Weight.of(try parse_digits(weight, 4)),
     height: try Height.of(try parse_digits(height, 4)),
     demand: try Demand.all.first_where(each => each.letter == demand),
+  }
+}
+
+// A bay is a side and a number, as in L03.
+fn parse_bay(field: Str) -> BayId? {
+  BayId {
+    side: try Side.all.first_where(side => field.starts_with(side.letter)),
+    number: try BayNumber.of(try parse_digits(try field.slice(1, field.size), 2)),
+  }
+}
+
+// A slot is a bay, a level and a depth, as in L0302R.
+fn parse_slot(field: Str) -> Slot? {
+  depth = try field.slice(5, field.size)
+  Slot {
+    bay: try parse_bay(try field.slice(0, 3)),
+    level: try LevelNumber.of(try parse_digits(try field.slice(3, 5), 2)),
+    depth: try Depth.all.first_where(each => each.letter == depth),
   }
 }
 

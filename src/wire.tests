@@ -32,6 +32,14 @@ test "a field that's out of its columns or its range isn't read" {
   expect parse_command(framed("0000000001 {body}")) is none
 }
 
+test "a slot is a side, a bay, a level and a depth" {
+  expect parse_slot("R1203F")
+    == Slot { bay: BayId { side: :right, number: 12 }, level: 3, depth: :front }
+  expect parse_slot(
+    each("", "R1203", "R1203FF", "X1203F", "R0003F", "R1200F", "R1203L", "Ré03F", "R1é3F")
+  ) is none
+}
+
 test "no bytes make the reader panic" (bytes: [u8; 80]) {
   _ = parse_number(copy bytes[..])
   _ = parse_command(copy bytes[..])

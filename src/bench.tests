@@ -1,0 +1,31 @@
+// Helpers for tests that talk to an aisle with no server, disk or clock.
+import ./layout { BayLimit, BayNumber, Layout, Level }
+import ./state { State }
+import ./wire
+
+pub type Bench { pub state: State, sent: Int = 0 }
+
+// Each level is written as in the option, such as "1800:1000".
+pub fn Bench.new(bays: BayNumber, levels: [Str], bay_limit: BayLimit = 99_999) -> Bench {
+  var state = State.new()
+  expect state.set_layout(Layout {
+    bays_per_side: bays,
+    levels: levels.map(level => Level.read(level) else panic("a bad level")),
+    bay_limit,
+  })
+
+  Bench { state }
+}
+
+// Sends a message with the next number, and returns the reply without its number or padding.
+pub fn Bench.send(edit self, body: Str) -> Text {
+  @sent += 1
+  frame: wire.Frame = concat(["{@sent.zero_pad(10)} {body}".pad_end(79), "\n"])
+  command = wire.parse_command(frame) else panic("a bad message")
+  wire.reply_frame(@sent, @state.handle(@sent, command))[11..].trim_end()
+}
+
+// Sends messages that all have to be accepted.
+pub fn Bench.send_all(edit self, bodies: [Str]) {
+  for body in bodies { expect @send(body) == "OK" }
+}

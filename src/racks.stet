@@ -1,0 +1,47 @@
+// What really stands in the racks. The crane plans by its record, and learns of this only at a
+// slot.
+import server/store
+import ./bay { Bay, Obstacle }
+import ./layout { BayId, BayKey, Layout, Slot }
+import ./pallet { Label, Pallet }
+
+data BayIndexes { label: store.Index<Label> }
+
+BayIndexes is store.Indexes<BayKey, Bay> {
+  fn add_keys(edit self, _key: BayKey, bay: Bay) {
+    for lane in bay.lanes {
+      if lane.front is some(pallet) { @label.add_unique(pallet.label) }
+      if lane.rear is some(pallet) { @label.add_unique(pallet.label) }
+    }
+  }
+}
+
+pub type Racks {
+  pub readonly layout: Layout,
+  // A bay gets its row with its first pallet.
+  bays: store.Table<BayKey, Bay, store.InMemory, BayIndexes> = store.Table(),
+}
+
+pub Racks is store.Tables
+
+pub fn Racks.new(take layout: Layout) -> Racks { Racks { layout } }
+
+pub fn Racks.bay(self, id: BayId) -> Bay { @bays.get(id.key()) else Bay(@layout) }
+
+pub fn Racks.at(self, slot: Slot) -> Pallet? { @bay(slot.bay).lane(slot.level).at(slot.depth) }
+
+pub fn Racks.has_label(self, label: Label) -> Bool { @bays.count_by(it => it.label, label) > 0 }
+
+pub fn Racks.plant(edit self, slot: Slot, pallet: Pallet) fails Obstacle {
+  @edit_bay(slot.bay, bay => bay.plant(slot.level, slot.depth, pallet))
+}
+
+pub fn Racks.steal(edit self, slot: Slot) fails Obstacle {
+  @edit_bay(slot.bay, bay => bay.steal(slot.level, slot.depth))
+}
+
+fn Racks.edit_bay(edit self, id: BayId, make_edit: fn(edit Bay) fails Obstacle) {
+  var bay = @bay(id)
+  make_edit(edit bay)
+  @bays.put(id.key(), bay)
+}
