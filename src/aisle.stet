@@ -3,35 +3,42 @@
 import server/store
 import ./bay { Obstacle }
 import ./layout { Layout, Slot }
-import ./messages { Command, Refusal }
+import ./messages { Command, MessageNumber, Refusal }
 import ./pallet { Label, Pallet }
 import ./racks { Racks }
+import ./record { Record }
 
-pub type Aisle { pub readonly racks: Racks, arrivals: store.Table<Label, Pallet> = store.Table() }
+const max_waiting_orders = 10_000  // in each direction
+
+pub type Aisle { pub readonly racks: Racks, pub readonly record: Record = Record() }
 
 pub Aisle is store.Tables
 
 pub fn Aisle.new(take layout: Layout) -> Aisle { Aisle { racks: Racks(layout) } }
 
-pub fn Aisle.run(edit self, command: Command) fails Refusal {
+pub fn Aisle.run(edit self, number: MessageNumber, command: Command) fails Refusal {
   // A refused command changes nothing.
   claim if fails { identical(self, old self) }
 
   match command {
-    :store(pallet) => @accept_store(pallet)
+    :store(pallet) => @accept_store(number, pallet)
     :plant(slot, pallet) => @plant(slot, pallet)
     :steal(slot) => @steal(slot)
   }
 }
 
-fn Aisle.accept_store(edit self, pallet: Pallet) {
-  if @is_present(pallet.label) { fail Refusal.duplicate }
+fn Aisle.accept_store(edit self, number: MessageNumber, pallet: Pallet) {
+  if @is_present(pallet.label) or @record.find(pallet.label) is not none { fail Refusal.duplicate }
   if not @racks.layout.could_hold(pallet) { fail Refusal.misfit }
-  @arrivals.insert(pallet.label, pallet)
+  if @record.order_count(:store) >= max_waiting_orders { fail Refusal.busy }
+  @record.add(pallet, :inbound)
+  @record.add_order(pallet.label, :store, number)
 }
 
 // Whether the pallet is really here. No message may put a second one with its label in the aisle.
-fn Aisle.is_present(self, label: Label) -> Bool { @racks.has_label(label) or @arrivals.has(label) }
+fn Aisle.is_present(self, label: Label) -> Bool {
+  @racks.has_label(label) or (@record.find(label) is some(entry) and entry.place is not :slot(_))
+}
 
 // ## Changes behind the crane's back
 

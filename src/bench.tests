@@ -1,5 +1,6 @@
 // Helpers for tests that talk to an aisle with no server, disk or clock.
 import ./layout { BayLimit, BayNumber, Layout, Level }
+import ./queries
 import ./state { State }
 import ./wire
 
@@ -21,8 +22,13 @@ pub fn Bench.new(bays: BayNumber, levels: [Str], bay_limit: BayLimit = 99_999) -
 pub fn Bench.send(edit self, body: Str) -> Text {
   @sent += 1
   frame: wire.Frame = concat(["{@sent.zero_pad(10)} {body}".pad_end(79), "\n"])
-  command = wire.parse_command(frame) else panic("a bad message")
-  wire.reply_frame(@sent, @state.handle(@sent, command))[11..].trim_end()
+  reply = match wire.parse_request(frame) {
+    some(:command(command)) => @state.handle(@sent, command)
+    some(:query(query)) => queries.answer(@state.aisle, query)
+    else => panic("a bad message")
+  }
+
+  wire.reply_frame(@sent, reply)[11..].trim_end()
 }
 
 // Sends messages that all have to be accepted.

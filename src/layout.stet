@@ -20,9 +20,16 @@ pub table Depth | letter: Str {
 pub data BayId { side: Side, number: BayNumber }
 pub data Slot { bay: BayId, level: LevelNumber, depth: Depth }
 
+// Where a pallet can be. The inbound conveyor and the stand are at the station, and the stand is
+// for a pallet that was in the way and has no other slot.
+pub type Place = inbound | forks | stand | slot(Slot)
+
 pub type BayKey = (Int, Text)
+pub type SlotKey = (Int, Text, Int, Text)
 
 pub fn BayId.key(self) -> BayKey { (@number, @side.letter) }
+
+pub fn Slot.key(self) -> SlotKey { (@bay.number, @bay.side.letter, @level, @depth.letter) }
 
 // The limits on each pallet that stands on a level.
 pub data Level { max_height: Height, max_weight: Weight }

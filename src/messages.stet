@@ -1,8 +1,10 @@
 // What the caller and the crane say to each other. wire.stet has how it's spelled.
-import ./layout { Slot }
-import ./pallet { Pallet }
+import ./layout { Place, Slot }
+import ./pallet { Label, Pallet }
 
 pub type MessageNumber = Int where 1 <= it <= 9_999_999_999
+
+pub type Request = command(Command) | query(Query)
 
 // A request that changes something.
 pub type Command =
@@ -11,14 +13,19 @@ pub type Command =
   | plant(slot: Slot, pallet: Pallet)
   | steal(slot: Slot)
 
+pub type Query = find(label: Label) | slot(slot: Slot)
+
 pub type Reply =
   | ok
+  | pallet(place: Place, pallet: Pallet)
   | refused(Refusal)
   | retry  // The command may not have been saved, so the caller has to send it again.
 
 pub type Refusal =
   | syntax     // There's no such type of message, or a field is wrong.
   | reused     // The number was used for a different command.
+  | busy       // Too many orders are waiting.
+  | unknown    // The record has no such pallet.
   | duplicate  // A pallet with that label is here already.
   | misfit     // The pallet is too tall or too heavy.
   | nowhere    // The aisle has no such slot.

@@ -51,12 +51,12 @@ pub fn State.handle(edit self, number: MessageNumber, command: Command) -> Reply
     return if first.command == command { first.reply } else { :refused(:reused) }
   }
 
-  reply = run_command(edit @aisle, command)
+  reply = run_command(edit @aisle, number, command)
   @receipts.insert(number, Receipt { command, reply })
   reply
 }
 
-fn run_command(edit aisle: Aisle, command: Command) -> Reply {
-  aisle.run(command) catch reason { return :refused(reason) }
+fn run_command(edit aisle: Aisle, number: MessageNumber, command: Command) -> Reply {
+  aisle.run(number, command) catch reason { return :refused(reason) }
   :ok
 }

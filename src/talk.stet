@@ -3,6 +3,7 @@ import net
 import server/listener
 import server/rules
 import ./messages { Command, MessageNumber, Reply }
+import ./queries
 import ./state { database }
 import ./wire { Frame }
 
@@ -19,8 +20,9 @@ pub fn handle_connection(edit connection: listener.Connection) {
 
     // There's no telling where the next frame would start, so this ends the connection.
     number = wire.parse_number(frame) else return connection.send(wire.bad_frame_notice())
-    reply = match wire.parse_command(frame) {
-      some(command) => save(number, command)
+    reply = match wire.parse_request(frame) {
+      some(:command(command)) => save(number, command)
+      some(:query(query)) => queries.answer(database.state().aisle, query)
       none => Reply.refused(:syntax)
     }
 

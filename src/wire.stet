@@ -1,7 +1,7 @@
 // The spelling of messages. Each is one frame: a number, a type and its fields, in fixed columns,
 // padded with spaces and ended by a line feed. README.md lists them.
-import ./layout { BayId, BayNumber, Depth, LevelNumber, Side, Slot }
-import ./messages { Command, MessageNumber, Reply }
+import ./layout { BayId, BayNumber, Depth, LevelNumber, Place, Side, Slot }
+import ./messages { Command, MessageNumber, Reply, Request }
 import ./pallet { Demand, Height, Label, Pallet, Weight }
 
 pub const frame_size = 80
@@ -21,11 +21,19 @@ pub fn parse_number(frame: Frame) -> MessageNumber? {
   MessageNumber.of(try frame[..number_width].parse_digits(10))
 }
 
-pub fn parse_command(frame: Frame) -> Command? {
+pub fn parse_request(frame: Frame) -> Request? {
   if frame[fields_start - 1] != ' ' { return none }
   kind = without_padding(try frame[type_start..fields_start - 1].utf8())
   fields = without_padding(try frame[fields_start..frame_size - 1].utf8())
   match (kind, fields.split(' ').list()[..]) {
+    ("FIND", [label]) => :query(:find(try parse_label(label)))
+    ("SLOT", [slot]) => :query(:slot(try parse_slot(slot)))
+    (_, others) => :command(try parse_command(kind, others))
+  }
+}
+
+fn parse_command(kind: Str, fields: [Str]) -> Command? {
+  match (kind, fields) {
     ("STORE", [label, weight, height, demand]) =>
       :store(try parse_pallet(label, weight, height, demand))
     ("PLANT", [slot, label, weight, height, demand]) =>
@@ -78,6 +86,8 @@ fn parse_slot(field: Str) -> Slot? {
 pub fn reply_frame(number: MessageNumber, reply: Reply) -> Text {
   match reply {
     :ok => frame(number, "OK", "")
+    :pallet(place, pallet) =>
+      frame(number, "PALLET", "{place_field(place)} {pallet_fields(pallet)}")
     :refused(reason) => frame(number, "REFUSED", reason.name.upper_ascii())
     :retry => frame(number, "RETRY", "")
   }
@@ -90,4 +100,24 @@ fn frame(number: Int, kind: Str, fields: Str) -> Text {
   line = "{number.zero_pad(number_width)} {kind.pad_end(type_width)} {fields}"
   if line.size >= frame_size { panic("the fields don't fit in a frame") }
   "{line.pad_end(frame_size - 1)}\n"
+}
+
+fn label_field(label: Label) -> Text { label.zero_pad(8) }
+
+fn pallet_fields(pallet: Pallet) -> Text {
+  size = "{pallet.weight.zero_pad(4)} {pallet.height.zero_pad(4)}"
+  "{label_field(pallet.label)} {size} {pallet.demand.letter}"
+}
+
+fn slot_field(slot: Slot) -> Text {
+  "{slot.bay.side.letter}{slot.bay.number.zero_pad(2)}{slot.level.zero_pad(2)}{slot.depth.letter}"
+}
+
+fn place_field(place: Place) -> Text {
+  match place {
+    :inbound => "IN    "
+    :forks => "FORKS "
+    :stand => "STAND "
+    :slot(slot) => slot_field(slot)
+  }
 }

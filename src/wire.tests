@@ -8,8 +8,8 @@ test "a frame begins with a number above zero, and ends with a line feed" {
 }
 
 test "a pallet is read from its columns" {
-  expect parse_command(framed("0000000001 STORE   00000007 0500 1200 B"))
-    == :store(Pallet { label: 7, weight: 500, height: 1200, demand: :medium })
+  expect parse_request(framed("0000000001 STORE   00000007 0500 1200 B"))
+    == :command(:store(Pallet { label: 7, weight: 500, height: 1200, demand: :medium }))
 }
 
 test "a field that's out of its columns or its range isn't read" {
@@ -29,7 +29,7 @@ test "a field that's out of its columns or its range isn't read" {
     "STORE   00000007 0500 1200 B B",
     "STORE   00000007 0500 1200 B\t",
   )
-  expect parse_command(framed("0000000001 {body}")) is none
+  expect parse_request(framed("0000000001 {body}")) is none
 }
 
 test "a slot is a side, a bay, a level and a depth" {
@@ -42,5 +42,10 @@ test "a slot is a side, a bay, a level and a depth" {
 
 test "no bytes make the reader panic" (bytes: [u8; 80]) {
   _ = parse_number(copy bytes[..])
-  _ = parse_command(copy bytes[..])
+  _ = parse_request(copy bytes[..])
+}
+
+test "a slot and a pallet read back as they're written" (slot: Slot, pallet: Pallet) {
+  frame = framed("0000000001 PLANT   {slot_field(slot)} {pallet_fields(pallet)}")
+  expect parse_request(frame) == :command(:plant(slot, pallet))
 }

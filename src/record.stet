@@ -1,0 +1,67 @@
+// What the crane believes: where each pallet is, and what the caller has ordered for it. A pallet
+// has one entry, so it can't be in two places or have two orders.
+import server/store
+import ./layout { Place, Slot, SlotKey }
+import ./messages { MessageNumber }
+import ./pallet { Label, Pallet }
+
+pub type Direction = store | fetch
+
+// Orders are taken by `turn`, and not by the message's number, since those come in any order.
+pub data Order { direction: Direction, number: MessageNumber, turn: Int }
+
+pub data Entry { pallet: Pallet, place: Place, order: Order? = none }
+
+data EntryIndexes {
+  slot: store.Index<SlotKey>,
+  queue: store.Index<(Text, Int)>,
+  place: store.Index<Text>,
+}
+
+EntryIndexes is store.Indexes<Label, Entry> {
+  fn add_keys(edit self, _label: Label, entry: Entry) {
+    match entry.place {
+      :slot(slot) => @slot.add_unique(slot.key())
+      :forks => @place.add_unique("forks")
+      :stand => @place.add("stand")
+      :inbound => {}
+    }
+
+    if entry.order is some(order) { @queue.add((order.direction.name, order.turn)) }
+  }
+}
+
+pub type Record {
+  entries: store.Table<Label, Entry, store.InMemory, EntryIndexes> = store.Table(),
+  last_turn: Int = 0,
+}
+
+pub Record is store.Tables
+
+pub fn Record.new() -> Record { Record {} }
+
+// ## Reading
+
+pub fn Record.find(self, label: Label) -> Entry? { @entries.get(label) }
+
+pub fn Record.at(self, slot: Slot) -> Entry? { (try @entries.find(it => it.slot, slot.key())).1 }
+
+pub fn Record.order_count(self, direction: Direction) -> Size {
+  @entries.all_by(it => it.queue).under(direction.name).count()
+}
+
+// ## Editing
+
+pub fn Record.add(edit self, pallet: Pallet, place: Place) {
+  @entries.insert(pallet.label, Entry { pallet, place })
+}
+
+pub fn Record.add_order(edit self, label: Label, direction: Direction, number: MessageNumber) {
+  @last_turn += 1
+  order = Order { direction, number, turn: @last_turn }
+  @update(label, entry => { entry.order = order })
+}
+
+fn Record.update(edit self, label: Label, make_edit: fn(edit Entry)) {
+  if not @entries.update(label, make_edit) { panic("the pallet isn't in the record") }
+}
