@@ -1,7 +1,7 @@
 // What the crane believes: where each pallet is, and what the caller has ordered for it. A pallet
 // has one entry, so it can't be in two places or have two orders.
 import server/store
-import ./layout { Place, Slot, SlotKey }
+import ./layout { BayId, Place, Slot, SlotKey }
 import ./messages { MessageNumber }
 import ./pallet { Label, Pallet }
 
@@ -45,6 +45,10 @@ pub fn Record.new() -> Record { Record {} }
 pub fn Record.find(self, label: Label) -> Entry? { @entries.get(label) }
 
 pub fn Record.at(self, slot: Slot) -> Entry? { (try @entries.find(it => it.slot, slot.key())).1 }
+
+pub fn Record.in_bay(self, bay: BayId) -> List<Entry> {
+  @entries.all_by(it => it.slot).under(bay.key()).values()
+}
 
 pub fn Record.order_count(self, direction: Direction) -> Size {
   @entries.all_by(it => it.queue).under(direction.name).count()

@@ -1,0 +1,82 @@
+fn shape_of(bays: BayNumber, levels: [Str], bay_limit: layout.BayLimit = 99_999) -> Layout {
+  Layout {
+    bays_per_side: bays,
+    levels: levels.map(level => Level.read(level) else panic("a bad level")),
+    bay_limit,
+  }
+}
+
+fn left(number: BayNumber, level: layout.LevelNumber, depth: layout.Depth) -> Slot {
+  Slot { bay: BayId { side: :left, number }, level, depth }
+}
+
+fn right(number: BayNumber, level: layout.LevelNumber, depth: layout.Depth) -> Slot {
+  Slot { bay: BayId { side: :right, number }, level, depth }
+}
+
+const plain = Pallet { label: 99, weight: 500, height: 1000, demand: :fast }
+
+// The pallets get the labels 1, 2 and so on.
+fn record_of(pallets: [(Slot, Demand)]) -> Record {
+  var stock = Record()
+  for i, (slot, demand) in pallets {
+    stock.add(Pallet { ..plain, label: i + 1, demand }, :slot(slot))
+  }
+
+  stock
+}
+
+fn slot_for(shape: Layout, stock: Record, pallet: Pallet, next: Slot? = none) -> Slot? {
+  choose(openings(shape, stock, travel.station, next), pallet)?.slot
+}
+
+test "a pallet gets the lowest ceiling and the weakest level that will do" {
+  shape = shape_of(1, ["2000:1500", "1200:1000", "1200:0600"])
+  expect slot_for(shape, Record(), Pallet { ..plain, weight: 600, height: 1200 })
+    == left(1, 3, :rear)
+  expect slot_for(shape, Record(), Pallet { ..plain, weight: 601 }) == left(1, 2, :rear)
+  expect slot_for(shape, Record(), Pallet { ..plain, height: 1201 }) == left(1, 1, :rear)
+  expect slot_for(shape, Record(), Pallet { ..plain, weight: 1501 }) is none
+}
+
+test "the faster the goods, the nearer to the station" {
+  shape = shape_of(9, ["2000:1500"])
+  expect Demand.all.map(demand => slot_for(shape, Record(), Pallet { ..plain, demand })?.bay.number)
+    == [some(1), some(4), some(7)]
+}
+
+test "a bay isn't loaded past its limit" {
+  shape = shape_of(1, ["2000:1500", "2000:1500"], bay_limit: 1_200)
+  stock =
+    record_of([(left(1, 1, :rear), :fast), (left(1, 2, :rear), :fast), (right(1, 1, :rear), :fast)])
+  expect slot_for(shape, stock, Pallet { ..plain, weight: 700 }) == right(1, 2, :rear)
+  expect slot_for(shape, stock, Pallet { ..plain, weight: 701 }) is none
+}
+
+test "an empty slot behind a full one isn't offered" {
+  stock = record_of([(left(1, 1, :front), :fast), (right(1, 1, :front), :fast)])
+  expect slot_for(shape_of(1, ["2000:1500"]), stock, plain) is none
+}
+
+test "a pallet blocks nothing, or else slower goods, and last of all goods that are ordered" {
+  shape = shape_of(1, ["2000:1500"])
+  medium = Pallet { ..plain, demand: :medium }
+  expect slot_for(shape, record_of([(left(1, 1, :rear), :slow)]), medium) == right(1, 1, :rear)
+
+  var stock = record_of([(left(1, 1, :rear), :fast), (right(1, 1, :rear), :slow)])
+  expect slot_for(shape, stock, medium) == right(1, 1, :front)
+  stock.add_order(2, :fetch, 1)
+  expect slot_for(shape, stock, medium) == left(1, 1, :front)
+}
+
+test "the next pallet to be fetched is never blocked" {
+  stock = record_of([(left(1, 1, :rear), :fast), (right(1, 1, :front), :fast)])
+  expect slot_for(shape_of(1, ["2000:1500"]), stock, plain, next: left(1, 1, :rear)) is none
+}
+
+test "of equal slots, a pallet gets one on the way to the next fetch" {
+  shape = shape_of(30, ["2000:1500", "2000:1500", "2000:1500"])
+  next = right(6, 3, :rear)
+  expect slot_for(shape, record_of([(next, :fast)]), plain) == left(1, 1, :rear)
+  expect slot_for(shape, record_of([(next, :fast)]), plain, next) == left(6, 3, :rear)
+}
