@@ -1,16 +1,27 @@
 // The aisle, and the commands that change it. A command makes all its checks before its first edit,
 // because a refusal is saved like any other reply, and nothing is rolled back.
+part crane
+
 import server/store
 import ./bay { Obstacle }
+import ./events { EventLog }
 import ./layout { Layout, Slot }
-import ./messages { Command, MessageNumber, Refusal }
+import ./messages { Command, Discrepancy, EventNumber, Failure, MessageNumber, Refusal }
 import ./pallet { Label, Pallet }
+import ./planning { Move }
 import ./racks { Racks }
-import ./record { Record }
+import ./record { Entry, Record }
+import ./travel { Position }
 
 const max_waiting_orders = 10_000  // in each direction
 
-pub type Aisle { pub readonly racks: Racks, pub readonly record: Record = Record() }
+pub type Aisle {
+  pub readonly racks: Racks,
+  pub readonly record: Record = Record(),
+  pub readonly events: EventLog = EventLog(),
+  pub readonly activity: Activity = :idle,
+  pub readonly position: Position = travel.station,
+}
 
 pub Aisle is store.Tables
 
@@ -25,6 +36,8 @@ pub fn Aisle.run(edit self, number: MessageNumber, command: Command) fails Refus
     :plant(slot, pallet) => @plant(slot, pallet)
     :steal(slot) => @steal(slot)
   }
+
+  @dispatch()
 }
 
 fn Aisle.accept_store(edit self, number: MessageNumber, pallet: Pallet) {

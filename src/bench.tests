@@ -4,7 +4,7 @@ import ./queries
 import ./state { State }
 import ./wire
 
-pub type Bench { pub state: State, sent: Int = 0 }
+pub type Bench { pub state: State, sent: Int = 0, seen: Int = 0 }
 
 // Each level is written as in the option, such as "1800:1000".
 pub fn Bench.new(bays: BayNumber, levels: [Str], bay_limit: BayLimit = 99_999) -> Bench {
@@ -34,4 +34,14 @@ pub fn Bench.send(edit self, body: Str) -> Text {
 // Sends messages that all have to be accepted.
 pub fn Bench.send_all(edit self, bodies: [Str]) {
   for body in bodies { expect @send(body) == "OK" }
+}
+
+// Lets the crane work until it's idle or has stopped. Returns the events since the last call,
+// without their numbers or padding.
+pub fn Bench.run(edit self) -> List<Text> {
+  while @state.aisle.activity is :moving(_) { @state.finish_move() }
+
+  news = @state.aisle.events.after(@seen, 1_000)
+  @seen += news.size
+  news.map(((number, event)) => copy wire.event_frame(number, event)[11..].trim_end())
 }

@@ -66,6 +66,15 @@ pub fn Layout.has_slot(self, slot: Slot) -> Bool {
   @has_bay(slot.bay) and slot.level <= @levels.size
 }
 
+pub fn Layout.slots_in(self, bay: BayId) -> List<Slot> {
+  var slots = List<Slot>()
+  for level in 1..=@levels.size {
+    for depth in Depth.all { slots.push(Slot { bay, level, depth }) }
+  }
+
+  slots
+}
+
 // Whether the pallet would have a slot if the racks were empty.
 pub fn Layout.could_hold(self, pallet: Pallet) -> Bool {
   pallet.weight <= @bay_limit and @levels.any(level => level.holds(pallet))

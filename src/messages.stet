@@ -4,6 +4,9 @@ import ./pallet { Label, Pallet }
 
 pub type MessageNumber = Int where 1 <= it <= 9_999_999_999
 
+// Events are numbered from 1, and 0 stands for none.
+pub type EventNumber = Int where 0 <= it <= 9_999_999_999
+
 pub type Request = command(Command) | query(Query)
 
 // A request that changes something.
@@ -31,3 +34,14 @@ pub type Refusal =
   | nowhere    // The aisle has no such slot.
   | occupied   // The slot is full.
   | empty      // The slot is empty.
+
+// What the crane reports. An `order` is the number of the message that gave it.
+pub type Event =
+  | stored(order: MessageNumber, label: Label, slot: Slot)
+  | failed(order: MessageNumber, label: Label, reason: Failure)
+  | stopped(Discrepancy)
+
+// Why an order that was accepted wasn't carried out.
+pub type Failure = full  // No slot has room for the pallet.
+
+pub data Discrepancy { slot: Slot, expected: Pallet?, found: Pallet? }

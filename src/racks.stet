@@ -32,6 +32,10 @@ pub fn Racks.at(self, slot: Slot) -> Pallet? { @bay(slot.bay).lane(slot.level).a
 
 pub fn Racks.has_label(self, label: Label) -> Bool { @bays.count_by(it => it.label, label) > 0 }
 
+pub fn Racks.set_down(edit self, slot: Slot, pallet: Pallet) fails Obstacle {
+  @edit_bay(slot.bay, bay => bay.set_down(slot.level, slot.depth, pallet))
+}
+
 pub fn Racks.plant(edit self, slot: Slot, pallet: Pallet) fails Obstacle {
   @edit_bay(slot.bay, bay => bay.plant(slot.level, slot.depth, pallet))
 }

@@ -50,6 +50,13 @@ pub fn Record.in_bay(self, bay: BayId) -> List<Entry> {
   @entries.all_by(it => it.slot).under(bay.key()).values()
 }
 
+pub fn Record.on_forks(self) -> Entry? { (try @entries.find(it => it.place, "forks")).1 }
+
+// The pallet whose order has waited longest.
+pub fn Record.first_order(self, direction: Direction) -> Entry? {
+  @entries.all_by(it => it.queue).under(direction.name).limit(1).values().first()
+}
+
 pub fn Record.order_count(self, direction: Direction) -> Size {
   @entries.all_by(it => it.queue).under(direction.name).count()
 }
@@ -60,10 +67,23 @@ pub fn Record.add(edit self, pallet: Pallet, place: Place) {
   @entries.insert(pallet.label, Entry { pallet, place })
 }
 
+pub fn Record.remove(edit self, label: Label) { @entries.remove(label) }
+
+pub fn Record.set_place(edit self, label: Label, place: Place) {
+  @update(label, entry => { entry.place = place })
+}
+
 pub fn Record.add_order(edit self, label: Label, direction: Direction, number: MessageNumber) {
   @last_turn += 1
   order = Order { direction, number, turn: @last_turn }
   @update(label, entry => { entry.order = order })
+}
+
+// Returns the number of the message that gave the order.
+pub fn Record.end_order(edit self, label: Label) -> MessageNumber {
+  order = @find(label)?.order else panic("the pallet has no order")
+  @update(label, entry => { entry.order = none })
+  order.number
 }
 
 fn Record.update(edit self, label: Label, make_edit: fn(edit Entry)) {

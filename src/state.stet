@@ -56,6 +56,8 @@ pub fn State.handle(edit self, number: MessageNumber, command: Command) -> Reply
   reply
 }
 
+pub fn State.finish_move(edit self) { @aisle.finish_move() }
+
 fn run_command(edit aisle: Aisle, number: MessageNumber, command: Command) -> Reply {
   aisle.run(number, command) catch reason { return :refused(reason) }
   :ok

@@ -1,7 +1,7 @@
 // The spelling of messages. Each is one frame: a number, a type and its fields, in fixed columns,
 // padded with spaces and ended by a line feed. README.md lists them.
 import ./layout { BayId, BayNumber, Depth, LevelNumber, Place, Side, Slot }
-import ./messages { Command, MessageNumber, Reply, Request }
+import ./messages { Command, Discrepancy, Event, EventNumber, MessageNumber, Reply, Request }
 import ./pallet { Demand, Height, Label, Pallet, Weight }
 
 pub const frame_size = 80
@@ -93,16 +93,32 @@ pub fn reply_frame(number: MessageNumber, reply: Reply) -> Text {
   }
 }
 
+pub fn event_frame(number: EventNumber, event: Event) -> Text {
+  match event {
+    :stored(order, label, slot) =>
+      frame(number, "STORED", "{order_fields(order, label)} {slot_field(slot)}")
+    :failed(order, label, reason) =>
+      frame(number, "FAILED", "{order_fields(order, label)} {reason.name.upper_ascii()}")
+    :stopped(discrepancy) => frame(number, "STOPPED", discrepancy_fields(discrepancy))
+  }
+}
+
 // The last thing that's sent to a caller whose bytes aren't a frame.
 pub fn bad_frame_notice() -> Text { frame(0, "REFUSED", "FRAME") }
 
 fn frame(number: Int, kind: Str, fields: Str) -> Text {
-  line = "{number.zero_pad(number_width)} {kind.pad_end(type_width)} {fields}"
+  line = "{number_field(number)} {kind.pad_end(type_width)} {fields}"
   if line.size >= frame_size { panic("the fields don't fit in a frame") }
   "{line.pad_end(frame_size - 1)}\n"
 }
 
-fn label_field(label: Label) -> Text { label.zero_pad(8) }
+fn number_field(number: Int) -> Text { number.zero_pad(number_width) }
+
+fn label_field(label: Label?) -> Text { (label else 0).zero_pad(8) }
+
+fn order_fields(order: MessageNumber, label: Label) -> Text {
+  "{number_field(order)} {label_field(label)}"
+}
 
 fn pallet_fields(pallet: Pallet) -> Text {
   size = "{pallet.weight.zero_pad(4)} {pallet.height.zero_pad(4)}"
@@ -120,4 +136,11 @@ fn place_field(place: Place) -> Text {
     :stand => "STAND "
     :slot(slot) => slot_field(slot)
   }
+}
+
+fn discrepancy_fields(discrepancy: Discrepancy) -> Text {
+  Discrepancy { slot, expected, found } = discrepancy
+  kind = if expected is none { "FULL " } else if found is none { "EMPTY" } else { "WRONG" }
+  contents = if found is some(pallet) { pallet_fields(pallet) } else { label_field(none) }
+  "{slot_field(slot)} {kind} {label_field(expected?.label)} {contents}"
 }

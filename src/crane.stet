@@ -1,0 +1,90 @@
+// Carries out the moves. Each takes effect at its end, on the racks and the record together.
+part of aisle
+
+pub type Activity = idle | moving(Move) | stopped(Question)
+
+// The crane's question is known by the number of the event that asked it.
+pub data Question { number: EventNumber, discrepancy: Discrepancy }
+
+// How long the current move takes, if there is one.
+pub fn Aisle.move_time(self) -> Duration? {
+  :moving(move) = @activity else return none
+  trip_ms = travel.ms_between(@position, @destination(move))
+  Duration.from_ms(trip_ms + travel.fork_ms(move.slot()?.depth else :front))
+}
+
+fn Aisle.destination(self, move: Move) -> Position {
+  if move.slot() is some(slot) { travel.position_of(@racks.layout, slot) } else { travel.station }
+}
+
+// Every change ends with this, so an idle crane has nothing that it could do.
+fn Aisle.dispatch(edit self) {
+  if @activity is not :idle { return }
+  if planning.next_move(@racks.layout, @record, @position) is some(move) {
+    @activity = :moving(move)
+  }
+}
+
+// Ends the current move, if there is one, and begins the next.
+pub fn Aisle.finish_move(edit self) {
+  :moving(move) = @activity else return
+  @position = @destination(move)
+  @activity = :idle
+  match move {
+    :collect(label) => @record.set_place(label, :forks)
+    :set_down(slot) => @set_down(slot)
+    :set_aside => @record.set_place(@load().pallet.label, :inbound)
+    :turn_away(label) => {
+      @fail_order(label, :full)
+      @record.remove(label)
+    }
+  }
+
+  @dispatch()
+}
+
+fn Aisle.load(self) -> Entry {
+  @record.on_forks() else panic("this move was planned for a load")
+}
+
+fn Aisle.set_down(edit self, slot: Slot) {
+  load = @load()
+  label = load.pallet.label
+  @racks.set_down(slot, load.pallet) catch obstacle { return @stop_at(@cause_of(obstacle, slot)) }
+  @record.set_place(label, :slot(slot))
+  @events.add(:stored(@record.end_order(label), label, slot))
+}
+
+fn Aisle.fail_order(edit self, label: Label, reason: Failure) {
+  @events.add(:failed(@record.end_order(label), label, reason))
+}
+
+// ## Stopping
+
+// Returns the slot that isn't as recorded, and so kept the forks from `target`.
+fn Aisle.cause_of(self, obstacle: Obstacle, target: Slot) -> Slot {
+  match obstacle {
+    :front_occupied => Slot { ..target, depth: :front }
+    :occupied | :empty => target
+    :overload => @racks.layout.slots_in(target.bay)
+        .first_where(slot => @is_heavier_than_recorded(slot))
+      else panic("by the record, the bay had room for the load")
+    :too_tall | :too_heavy => panic("the slot was chosen to fit the load")
+  }
+}
+
+fn Aisle.is_heavier_than_recorded(self, slot: Slot) -> Bool {
+  (@racks.at(slot)?.weight else 0) > (@record.at(slot)?.pallet.weight else 0)
+}
+
+// Returns none if the slot is as recorded.
+fn Aisle.inspect(self, slot: Slot) -> Discrepancy? {
+  (expected, found) = (@record.at(slot)?.pallet, @racks.at(slot))
+  if expected == found { none } else { Discrepancy { slot, expected, found } }
+}
+
+fn Aisle.stop_at(edit self, slot: Slot) {
+  discrepancy = @inspect(slot) else panic("a move that's planned by a true record isn't obstructed")
+  @events.add(:stopped(discrepancy))
+  @activity = :stopped(Question { number: @events.last, discrepancy })
+}
