@@ -7,6 +7,7 @@ import server/listener
 import server/rules
 import server/saved_state
 import server/saved_state_disk
+import ./driver { Speed }
 import ./layout { BayLimit, BayNumber, Layout, Level }
 import ./state { database }
 import ./talk
@@ -15,6 +16,7 @@ import ./talk
 data Options {
   listen: net.Address,  // where callers connect, as HOST:PORT
   data: cli.File?,  // the folder that the aisle is saved in (data by default)
+  speed: Speed = 1,  // how many times faster than a real crane to run
   bays: BayNumber = layout.standard.bays_per_side,  // how many bays each side has
   levels: List<Level>,  // a level's limits on a pallet, once for each level from the floor up
   bay_limit: BayLimit = layout.standard.bay_limit,  // how many kilograms a bay can carry
@@ -38,7 +40,7 @@ fn main() {
   data: Path = options.data?.path() else "data"
   with saved_state.Store = saved_state_disk.open_in(database, data, saved_state.Options {}) {
     set_layout(options.layout())
-    database.upkeep().run(() => serve(options.listen))
+    database.upkeep().run(() => serve(options.listen, options.speed))
   }
 }
 
@@ -53,7 +55,7 @@ fn set_layout(wanted: Layout) {
   fail config.exit_error(2, "the saved aisle has another layout, so start it with {flags}")
 }
 
-fn serve(address: net.Address) {
+fn serve(address: net.Address, speed: Speed) {
   has_listened = listener.serve(
     address.host,
     address.port,
@@ -61,6 +63,7 @@ fn serve(address: net.Address) {
     port => Console.line("listening on {address.line_with_port(port)}"),
     connection => talk.handle_connection(edit connection),
     talk.send_goodbye,
+    background: () => driver.run(speed),
   )
   if not has_listened { tasks.quit(1) }
 }

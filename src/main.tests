@@ -1,7 +1,7 @@
 // These tests run the real main on a simulated network, disk and clock.
 import tasks
 import server/scenarios {
-  checkpoint, power_loss, run_command, send_sigterm, set_disk_fault, start, write_bytes,
+  checkpoint, power_loss, run_command, send_sigterm, set_disk_fault, start, wait, write_bytes,
 }
 
 with scenarios
@@ -23,6 +23,12 @@ fn unframed(bytes: [u8]) -> List<Text> {
 // Sends a message on the named connection, which stays open, and returns what comes back.
 fn send(connection: Str, message: Str) -> Text {
   unframed(write_bytes(connection, framed(message), 5s).bytes()).join("\n")
+}
+
+// Returns what arrives on the connection after this much more time.
+fn receive(connection: Str, time: Duration) -> List<Text> {
+  wait(time)
+  unframed(write_bytes(connection, "", 100ms).bytes())
 }
 
 test "a pallet that was accepted is remembered after a power failure" {
@@ -122,5 +128,70 @@ test "a layout that's out of range is a bad option" {
   scenarios.run(main, autostart: false, () => {
     flags: Text = each("--bays 0", "--bays 100", "--level 1800", " --level 9:9".repeat(31).trim())
     expect run_command("--listen 127.0.0.1:8090 {flags}").exit_code == 2
+  })
+}
+
+// ## Time and events
+
+test "a watcher is told when the crane has had the time to store a pallet" {
+  with_server(() => {
+    expect send("watcher", "0000000001 WATCH   0000000000") == "0000000001 OK"
+    expect send("caller", "0000000002 STORE   00000007 0500 2000 A") == "0000000002 OK"
+
+    // It takes 5 s to pick the pallet up, 2.5 s to reach the first bay, and 8 s to set it down.
+    expect receive("watcher", 15s) == []
+    expect receive("watcher", 1s) == ["0000000001 STORED  0000000002 00000007 L0101R"]
+    expect receive("caller", 1s) == []
+  })
+}
+
+test "--speed shortens the moves" {
+  scenarios.run(main, settings: ["--listen", "127.0.0.1:8090", "--speed", "10"], () => {
+    expect send("caller", "0000000001 WATCH   0000000000") == "0000000001 OK"
+    expect send("caller", "0000000002 STORE   00000007 0500 2000 A") == "0000000002 OK"
+    expect receive("caller", 1s) == []
+    expect receive("caller", 1s).size == 1
+  })
+}
+
+test "a move goes on after a power failure, and a caller can ask for the events that it missed" {
+  with_server(() => {
+    expect send("before", "0000000001 STORE   00000007 0500 2000 A") == "0000000001 OK"
+    expect send("before", "0000000002 STORE   00000008 0500 2000 A") == "0000000002 OK"
+    wait(25s)
+    power_loss()
+    start([])
+    wait(30s)
+    expect send("after", "0000000003 WATCH   0000000003") == "0000000003 REFUSED UNKNOWN"
+    expect send("after", "0000000003 WATCH   0000000001")
+      == "0000000003 OK\n0000000002 STORED  0000000002 00000008 R0101R"
+  })
+}
+
+test "half a frame doesn't hold up a watcher's events, and a watcher doesn't hold up a shutdown" {
+  with_server(() => {
+    expect send("caller", "0000000001 WATCH   0000000000") == "0000000001 OK"
+    expect send("caller", "0000000002 STORE   00000007 0500 2000 A") == "0000000002 OK"
+    query = framed("0000000003 FIND    00000008")
+    expect write_bytes("caller", query[..30], 1s).bytes() == ""
+    expect receive("caller", 20s).size == 1
+    expect unframed(write_bytes("caller", query[30..], 1s).bytes())
+      == ["0000000003 REFUSED UNKNOWN"]
+
+    since = checkpoint()
+    send_sigterm()
+    expect since.exit_codes() == [0]
+    expect checkpoint().at - since.at < 1000
+  })
+}
+
+test "a full disk holds the crane up only while it lasts" {
+  with_server(() => {
+    expect send("caller", "0000000001 WATCH   0000000000") == "0000000001 OK"
+    expect send("caller", "0000000002 STORE   00000007 0500 2000 A") == "0000000002 OK"
+    set_disk_fault(:full)
+    expect receive("caller", 30s) == []
+    set_disk_fault(:ok)
+    expect receive("caller", 30s) == ["0000000001 STORED  0000000002 00000007 L0101R"]
   })
 }

@@ -7,7 +7,7 @@ pub type MessageNumber = Int where 1 <= it <= 9_999_999_999
 // Events are numbered from 1, and 0 stands for none.
 pub type EventNumber = Int where 0 <= it <= 9_999_999_999
 
-pub type Request = command(Command) | query(Query)
+pub type Request = command(Command) | query(Query) | watch(after: EventNumber)
 
 // A request that changes something.
 pub type Command =
@@ -16,19 +16,31 @@ pub type Command =
   | plant(slot: Slot, pallet: Pallet)
   | steal(slot: Slot)
 
-pub type Query = find(label: Label) | slot(slot: Slot)
+pub type Query = find(label: Label) | slot(slot: Slot) | status
 
 pub type Reply =
   | ok
   | pallet(place: Place, pallet: Pallet)
+  | status(Status)
   | refused(Refusal)
   | retry  // The command may not have been saved, so the caller has to send it again.
+
+pub type Mode = idle | moving | stopped
+
+pub data Status {
+  mode: Mode,
+  load: Label?,
+  question: EventNumber,
+  last_event: EventNumber,
+  waiting_stores: Size,
+  waiting_fetches: Size,
+}
 
 pub type Refusal =
   | syntax     // There's no such type of message, or a field is wrong.
   | reused     // The number was used for a different command.
   | busy       // Too many orders are waiting.
-  | unknown    // The record has no such pallet.
+  | unknown    // There's no such pallet in the record, or no such event.
   | duplicate  // A pallet with that label is here already.
   | misfit     // The pallet is too tall or too heavy.
   | nowhere    // The aisle has no such slot.

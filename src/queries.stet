@@ -1,6 +1,6 @@
 // The requests that only read. They tell what the record says, which may not be so.
 import ./aisle { Aisle }
-import ./messages { Query, Reply }
+import ./messages { Query, Reply, Status }
 
 pub fn answer(aisle: Aisle, query: Query) -> Reply {
   match query {
@@ -13,5 +13,21 @@ pub fn answer(aisle: Aisle, query: Query) -> Reply {
       entry = aisle.record.at(slot) else return :refused(:empty)
       :pallet(entry.place, entry.pallet)
     }
+    :status => :status(status_of(aisle))
+  }
+}
+
+fn status_of(aisle: Aisle) -> Status {
+  Status {
+    mode: match aisle.activity {
+      :idle => :idle
+      :moving(_) => :moving
+      :stopped(_) => :stopped
+    },
+    load: aisle.record.on_forks()?.pallet.label,
+    question: if aisle.activity is :stopped(question) { question.number } else { 0 },
+    last_event: aisle.events.last,
+    waiting_stores: aisle.record.order_count(:store),
+    waiting_fetches: aisle.record.order_count(:fetch),
   }
 }

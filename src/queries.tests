@@ -8,3 +8,13 @@ test "the record knows of an ordered pallet, and not of a planted one" {
   expect bench.send("SLOT    L0101R") == "REFUSED EMPTY"
   expect bench.send("SLOT    L0201R") == "REFUSED NOWHERE"
 }
+
+test "the status has the crane's mode, its load, its question and the orders that wait" {
+  var bench = Bench(1, ["2000:1000"])
+  expect bench.send("STATUS") == "STATUS  IDLE    00000000 0000000000 0000000000 00000 00000"
+  bench.send_all(["STORE   00000001 0500 1200 B", "STORE   00000002 0500 1200 B"])
+  expect bench.send("STATUS") == "STATUS  MOVING  00000000 0000000000 0000000000 00002 00000"
+  bench.send_all(["PLANT   R0101R 00000009 0500 1000 A"])
+  _ = bench.run()
+  expect bench.send("STATUS") == "STATUS  STOPPED 00000002 0000000002 0000000002 00001 00000"
+}

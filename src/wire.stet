@@ -1,7 +1,9 @@
 // The spelling of messages. Each is one frame: a number, a type and its fields, in fixed columns,
 // padded with spaces and ended by a line feed. README.md lists them.
 import ./layout { BayId, BayNumber, Depth, LevelNumber, Place, Side, Slot }
-import ./messages { Command, Discrepancy, Event, EventNumber, MessageNumber, Reply, Request }
+import ./messages {
+  Command, Discrepancy, Event, EventNumber, MessageNumber, Reply, Request, Status,
+}
 import ./pallet { Demand, Height, Label, Pallet, Weight }
 
 pub const frame_size = 80
@@ -28,6 +30,8 @@ pub fn parse_request(frame: Frame) -> Request? {
   match (kind, fields.split(' ').list()[..]) {
     ("FIND", [label]) => :query(:find(try parse_label(label)))
     ("SLOT", [slot]) => :query(:slot(try parse_slot(slot)))
+    ("STATUS", [""]) => :query(:status)
+    ("WATCH", [after]) => :watch(try parse_event_number(after))
     (_, others) => :command(try parse_command(kind, others))
   }
 }
@@ -50,6 +54,10 @@ fn without_padding(text: Str) -> Str {
 
 fn parse_digits(field: Str, width: Int) -> Int? {
   if field.size == width { field.parse_digits(10) } else { none }
+}
+
+fn parse_event_number(field: Str) -> EventNumber? {
+  EventNumber.of(try parse_digits(field, number_width))
 }
 
 fn parse_label(field: Str) -> Label? { Label.of(try parse_digits(field, 8)) }
@@ -88,6 +96,7 @@ pub fn reply_frame(number: MessageNumber, reply: Reply) -> Text {
     :ok => frame(number, "OK", "")
     :pallet(place, pallet) =>
       frame(number, "PALLET", "{place_field(place)} {pallet_fields(pallet)}")
+    :status(status) => frame(number, "STATUS", status_fields(status))
     :refused(reason) => frame(number, "REFUSED", reason.name.upper_ascii())
     :retry => frame(number, "RETRY", "")
   }
@@ -143,4 +152,16 @@ fn discrepancy_fields(discrepancy: Discrepancy) -> Text {
   kind = if expected is none { "FULL " } else if found is none { "EMPTY" } else { "WRONG" }
   contents = if found is some(pallet) { pallet_fields(pallet) } else { label_field(none) }
   "{slot_field(slot)} {kind} {label_field(expected?.label)} {contents}"
+}
+
+fn status_fields(status: Status) -> Text {
+  fields: List<Text> = [
+    status.mode.name.upper_ascii().pad_end(7),
+    label_field(status.load),
+    number_field(status.question),
+    number_field(status.last_event),
+    status.waiting_stores.zero_pad(5),
+    status.waiting_fetches.zero_pad(5),
+  ]
+  fields.join(" ")
 }
