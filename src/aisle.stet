@@ -5,7 +5,7 @@ part crane
 import server/store
 import ./bay { Obstacle }
 import ./events { EventLog }
-import ./layout { Layout, Slot }
+import ./layout { Layout, Place, Slot }
 import ./messages { Command, Discrepancy, EventNumber, Failure, MessageNumber, Refusal }
 import ./pallet { Label, Pallet }
 import ./planning { Move }
@@ -33,6 +33,7 @@ pub fn Aisle.run(edit self, number: MessageNumber, command: Command) fails Refus
 
   match command {
     :store(pallet) => @accept_store(number, pallet)
+    :fetch(label) => @accept_fetch(number, label)
     :plant(slot, pallet) => @plant(slot, pallet)
     :steal(slot) => @steal(slot)
   }
@@ -46,6 +47,13 @@ fn Aisle.accept_store(edit self, number: MessageNumber, pallet: Pallet) {
   if @record.order_count(:store) >= max_waiting_orders { fail Refusal.busy }
   @record.add(pallet, :inbound)
   @record.add_order(pallet.label, :store, number)
+}
+
+fn Aisle.accept_fetch(edit self, number: MessageNumber, label: Label) {
+  entry = @record.find(label) else fail Refusal.unknown
+  if entry.order is not none { fail Refusal.pending }
+  if @record.order_count(:fetch) >= max_waiting_orders { fail Refusal.busy }
+  @record.add_order(label, :fetch, number)
 }
 
 // Whether the pallet is really here. No message may put a second one with its label in the aisle.

@@ -45,3 +45,12 @@ pub fn Bench.run(edit self) -> List<Text> {
   @seen += news.size
   news.map(((number, event)) => copy wire.event_frame(number, event)[11..].trim_end())
 }
+
+// Returns an aisle with one lane on each side, into which these pallets have been stored. They go
+// to L0101R, R0101R, L0101F and R0101F, in that order.
+pub fn two_lanes(pallets: Int) -> Bench {
+  var bench = Bench(1, ["2000:1000"])
+  for label in 1..=pallets { bench.send_all(["STORE   0000000{label} 0500 1200 A"]) }
+  expect bench.run().size == pallets
+  bench
+}

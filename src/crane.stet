@@ -32,8 +32,10 @@ pub fn Aisle.finish_move(edit self) {
   @activity = :idle
   match move {
     :collect(label) => @record.set_place(label, :forks)
+    :pick_up(slot) => @pick_up(slot)
     :set_down(slot) => @set_down(slot)
-    :set_aside => @record.set_place(@load().pallet.label, :inbound)
+    :deliver => @deliver()
+    :set_aside => @set_aside()
     :turn_away(label) => {
       @fail_order(label, :full)
       @record.remove(label)
@@ -47,12 +49,42 @@ fn Aisle.load(self) -> Entry {
   @record.on_forks() else panic("this move was planned for a load")
 }
 
+fn Aisle.pick_up(edit self, slot: Slot) {
+  // The crane looks along the lane as far as the slot, and reads the label there.
+  for seen in [Slot { ..slot, depth: :front }, slot] {
+    if @inspect(seen) is not none { return @stop_at(seen) }
+  }
+
+  entry = @record.at(slot) else panic("this move was planned for a full slot")
+  @racks.pick_up(slot) catch _ { panic("the lane is as recorded") }
+  @record.set_place(entry.pallet.label, :forks)
+}
+
 fn Aisle.set_down(edit self, slot: Slot) {
   load = @load()
   label = load.pallet.label
   @racks.set_down(slot, load.pallet) catch obstacle { return @stop_at(@cause_of(obstacle, slot)) }
+  if load.order?.direction != :store { return @relocate(label, :slot(slot)) }
   @record.set_place(label, :slot(slot))
   @events.add(:stored(@record.end_order(label), label, slot))
+}
+
+fn Aisle.deliver(edit self) {
+  label = @load().pallet.label
+  @events.add(:fetched(@record.end_order(label), label))
+  @record.remove(label)
+}
+
+// A new pallet goes back to the head of the inbound conveyor, and keeps its order.
+fn Aisle.set_aside(edit self) {
+  load = @load()
+  if load.order?.direction != :store { return @relocate(load.pallet.label, :stand) }
+  @record.set_place(load.pallet.label, :inbound)
+}
+
+fn Aisle.relocate(edit self, label: Label, to: Place) {
+  @record.set_place(label, to)
+  @events.add(:moved(label, to))
 }
 
 fn Aisle.fail_order(edit self, label: Label, reason: Failure) {

@@ -1,4 +1,4 @@
-import ./bench { Bench }
+import ./bench { Bench, two_lanes }
 
 test "a pallet goes from the station, by the forks, to a rear slot" {
   var bench = Bench(3, ["2000:1000"])
@@ -41,4 +41,68 @@ test "the crane stops rather than overload a bay that holds more than is recorde
   var bench = Bench(1, ["1500:1000", "2000:1000"], bay_limit: 1_400)
   bench.send_all(["PLANT   L0102R 00000009 0901 0900 B", "STORE   00000001 0500 1200 A"])
   expect bench.run() == ["STOPPED L0102R FULL  00000000 00000009 0901 0900 B"]
+}
+
+// ## Fetching
+
+test "a pallet is fetched once, and only after it has been stored" {
+  var bench = two_lanes(1)
+  bench.send_all(["FETCH   00000001", "STORE   00000002 0500 1200 A"])
+  expect bench.send("FETCH   00000001") == "REFUSED PENDING"
+  expect bench.send("FETCH   00000002") == "REFUSED PENDING"
+  expect bench.run() == ["FETCHED 0000000002 00000001", "STORED  0000000003 00000002 L0101R"]
+  expect bench.send("FETCH   00000001") == "REFUSED UNKNOWN"
+}
+
+test "a blocker is moved to another lane first" {
+  var bench = two_lanes(3)
+  bench.send_all(["FETCH   00000001"])
+  expect bench.run() == ["MOVED   00000003 R0101F", "FETCHED 0000000004 00000001"]
+}
+
+test "a blocker that's ordered too goes straight out" {
+  var bench = two_lanes(3)
+  bench.send_all(["FETCH   00000001", "FETCH   00000003"])
+  expect bench.run() == ["FETCHED 0000000005 00000003", "FETCHED 0000000004 00000001"]
+}
+
+test "a blocker that's ordered on its way to a slot is set down, and fetched in its turn" {
+  var bench = two_lanes(3)
+  bench.send_all(["FETCH   00000001"])
+  bench.state.finish_move()
+  bench.send_all(["FETCH   00000003"])
+  expect bench.run()
+    == ["MOVED   00000003 R0101F", "FETCHED 0000000004 00000001", "FETCHED 0000000005 00000003"]
+}
+
+test "in full racks, a blocker waits on the stand, and goes back before any new pallet" {
+  var bench = two_lanes(4)
+  bench.send_all(["FETCH   00000001", "STORE   00000005 0500 1200 A"])
+  expect bench.run() == [
+    "MOVED   00000003 STAND",
+    "FETCHED 0000000005 00000001",
+    "MOVED   00000003 L0101R",
+    "STORED  0000000006 00000005 L0101F",
+  ]
+}
+
+test "a pallet can be fetched from the stand" {
+  var bench = two_lanes(4)
+  bench.send_all(["FETCH   00000001"])
+  for _ in 0..2 { bench.state.finish_move() }
+  expect bench.send("FIND    00000003") == "PALLET  STAND  00000003 0500 1200 A"
+  bench.send_all(["FETCH   00000003"])
+  expect bench.run()[1..] == ["FETCHED 0000000005 00000001", "FETCHED 0000000007 00000003"]
+}
+
+test "the crane stops if the pallet is missing, swapped or blocked by one that isn't recorded" {
+  var bench = two_lanes(1)
+  (steals, planted_at, question) = each(
+    (true, "R0101R", "L0101R EMPTY 00000001 00000000"),
+    (true, "L0101R", "L0101R WRONG 00000001 00000009 0300 0900 B"),
+    (false, "L0101F", "L0101F FULL  00000000 00000009 0300 0900 B"),
+  )
+  if steals { bench.send_all(["STEAL   L0101R"]) }
+  bench.send_all(["PLANT   {planted_at} 00000009 0300 0900 B", "FETCH   00000001"])
+  expect bench.run() == ["STOPPED {question}"]
 }

@@ -12,6 +12,7 @@ pub type Request = command(Command) | query(Query) | watch(after: EventNumber)
 // A request that changes something.
 pub type Command =
   | store(pallet: Pallet)
+  | fetch(label: Label)
   // These two stand for a person who changes the racks, and doesn't tell the crane.
   | plant(slot: Slot, pallet: Pallet)
   | steal(slot: Slot)
@@ -41,6 +42,7 @@ pub type Refusal =
   | reused     // The number was used for a different command.
   | busy       // Too many orders are waiting.
   | unknown    // There's no such pallet in the record, or no such event.
+  | pending    // The pallet's last order hasn't ended.
   | duplicate  // A pallet with that label is here already.
   | misfit     // The pallet is too tall or too heavy.
   | nowhere    // The aisle has no such slot.
@@ -50,6 +52,8 @@ pub type Refusal =
 // What the crane reports. An `order` is the number of the message that gave it.
 pub type Event =
   | stored(order: MessageNumber, label: Label, slot: Slot)
+  | fetched(order: MessageNumber, label: Label)
+  | moved(label: Label, to: Place)  // A pallet that was in the way has a new place.
   | failed(order: MessageNumber, label: Label, reason: Failure)
   | stopped(Discrepancy)
 

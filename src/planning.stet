@@ -3,42 +3,65 @@
 import ./layout { Layout, Slot }
 import ./pallet { Label }
 import ./record { Entry, Record }
-import ./slotting
+import ./slotting { Opening }
 import ./travel { Position }
 
 // A move is a trip, and one cycle of the forks at its end.
 pub type Move =
-  | collect(label: Label)  // Takes a pallet from the station.
+  | collect(label: Label)  // Takes a pallet from the inbound conveyor or the stand.
+  | pick_up(slot: Slot)
   | set_down(slot: Slot)
-  | set_aside  // Leaves the load at the station, since it has no slot.
-  // Passes a pallet that has no slot from the inbound to the outbound conveyor.
-  | turn_away(label: Label)
+  | deliver                  // Puts the load on the outbound conveyor.
+  | set_aside                // Leaves the load at the station, since it has no slot.
+  | turn_away(label: Label)  // Passes a pallet that has no slot straight to the outbound conveyor.
 
 // Returns none for a move at the station.
 pub fn Move.slot(self) -> Slot? {
   match self {
-    :set_down(slot) => slot
-    :collect(_) | :set_aside | :turn_away(_) => none
+    :pick_up(slot) | :set_down(slot) => slot
+    :collect(_) | :deliver | :set_aside | :turn_away(_) => none
   }
 }
 
 pub fn next_move(shape: Layout, stock: Record, position: Position) -> Move? {
   if stock.on_forks() is some(load) { return unload(shape, stock, position, load) }
-  inbound_move(shape, stock)
+  outbound_move(stock) else inbound_move(shape, stock)
 }
 
 fn unload(shape: Layout, stock: Record, position: Position, load: Entry) -> Move {
-  offered = slotting.openings(shape, stock, position, none)
-  opening = slotting.choose(offered, load.pallet) else return :set_aside
+  // That includes a blocker which has been ordered too, out of its turn.
+  if load.order?.direction == :fetch { return :deliver }
+  opening = slotting.choose(openings(shape, stock, position), load.pallet) else return :set_aside
   :set_down(opening.slot)
 }
 
+// Goes for the oldest fetch, or for the pallet that's in front of it.
+fn outbound_move(stock: Record) -> Move? {
+  wanted = try stock.first_order(:fetch)
+  :slot(slot) = wanted.place else return :collect(wanted.pallet.label)
+  front = Slot { ..slot, depth: :front }
+  :pick_up(if stock.at(front) is none { slot } else { front })
+}
+
+// A pallet on the stand is stock already, so it comes before a new one.
 fn inbound_move(shape: Layout, stock: Record) -> Move? {
-  pallet = (try stock.first_order(:store)).pallet
-  offered = slotting.openings(shape, stock, travel.station, none)
+  (parked, arrival) = (stock.on_stand(), stock.first_order(:store))
+  if parked.is_empty() and arrival is none { return none }
+
+  offered = openings(shape, stock, travel.station)
+  for entry in parked {
+    if slotting.choose(offered, entry.pallet) is not none { return :collect(entry.pallet.label) }
+  }
+
+  pallet = (try arrival).pallet
   if slotting.choose(offered, pallet) is none {
     :turn_away(pallet.label)
   } else {
     :collect(pallet.label)
   }
+}
+
+fn openings(shape: Layout, stock: Record, from: Position) -> List<Opening> {
+  next: Slot? = if stock.first_order(:fetch)?.place is some(:slot(slot)) { slot } else { none }
+  slotting.openings(shape, stock, from, next)
 }

@@ -36,6 +36,10 @@ pub fn Racks.set_down(edit self, slot: Slot, pallet: Pallet) fails Obstacle {
   @edit_bay(slot.bay, bay => bay.set_down(slot.level, slot.depth, pallet))
 }
 
+pub fn Racks.pick_up(edit self, slot: Slot) fails Obstacle {
+  @edit_bay(slot.bay, bay => { _ = bay.pick_up(slot.level, slot.depth) })
+}
+
 pub fn Racks.plant(edit self, slot: Slot, pallet: Pallet) fails Obstacle {
   @edit_bay(slot.bay, bay => bay.plant(slot.level, slot.depth, pallet))
 }

@@ -52,6 +52,10 @@ pub fn Record.in_bay(self, bay: BayId) -> List<Entry> {
 
 pub fn Record.on_forks(self) -> Entry? { (try @entries.find(it => it.place, "forks")).1 }
 
+pub fn Record.on_stand(self) -> List<Entry> {
+  @entries.all_with_key(it => it.place, "stand").values()
+}
+
 // The pallet whose order has waited longest.
 pub fn Record.first_order(self, direction: Direction) -> Entry? {
   @entries.all_by(it => it.queue).under(direction.name).limit(1).values().first()

@@ -40,6 +40,7 @@ fn parse_command(kind: Str, fields: [Str]) -> Command? {
   match (kind, fields) {
     ("STORE", [label, weight, height, demand]) =>
       :store(try parse_pallet(label, weight, height, demand))
+    ("FETCH", [label]) => :fetch(try parse_label(label))
     ("PLANT", [slot, label, weight, height, demand]) =>
       :plant(try parse_slot(slot), try parse_pallet(label, weight, height, demand))
     ("STEAL", [slot]) => :steal(try parse_slot(slot))
@@ -106,6 +107,8 @@ pub fn event_frame(number: EventNumber, event: Event) -> Text {
   match event {
     :stored(order, label, slot) =>
       frame(number, "STORED", "{order_fields(order, label)} {slot_field(slot)}")
+    :fetched(order, label) => frame(number, "FETCHED", order_fields(order, label))
+    :moved(label, to) => frame(number, "MOVED", "{label_field(label)} {place_field(to)}")
     :failed(order, label, reason) =>
       frame(number, "FAILED", "{order_fields(order, label)} {reason.name.upper_ascii()}")
     :stopped(discrepancy) => frame(number, "STOPPED", discrepancy_fields(discrepancy))
