@@ -6,7 +6,7 @@ import server/store
 import ./bay { Obstacle }
 import ./events { EventLog }
 import ./layout { Layout, Place, Slot }
-import ./messages { Command, Discrepancy, EventNumber, Failure, MessageNumber, Refusal }
+import ./messages { Command, Discrepancy, EventNumber, Failure, MessageNumber, Refusal, Trip }
 import ./pallet { Label, Pallet }
 import ./planning { Move }
 import ./racks { Racks }
@@ -21,6 +21,7 @@ pub type Aisle {
   pub readonly events: EventLog = EventLog(),
   pub readonly activity: Activity = :idle,
   pub readonly position: Position = travel.station,
+  trip: Trip = :single,
 }
 
 pub Aisle is store.Tables

@@ -20,9 +20,11 @@ fn Aisle.destination(self, move: Move) -> Position {
 // Every change ends with this, so an idle crane has nothing that it could do.
 fn Aisle.dispatch(edit self) {
   if @activity is not :idle { return }
-  if planning.next_move(@racks.layout, @record, @position) is some(move) {
-    @activity = :moving(move)
-  }
+  move = planning.next_move(@racks.layout, @record, @position)
+
+  // A trip ends at the station, or wherever the work runs out.
+  if move is none or @position == travel.station { @trip = :single }
+  if move is some(next) { @activity = :moving(next) }
 }
 
 // Ends the current move, if there is one, and begins the next.
@@ -67,11 +69,12 @@ fn Aisle.set_down(edit self, slot: Slot) {
   if load.order?.direction != :store { return @relocate(label, :slot(slot)) }
   @record.set_place(label, :slot(slot))
   @events.add(:stored(@record.end_order(label), label, slot))
+  @trip = :paired
 }
 
 fn Aisle.deliver(edit self) {
   label = @load().pallet.label
-  @events.add(:fetched(@record.end_order(label), label))
+  @events.add(:fetched(@record.end_order(label), label, @trip))
   @record.remove(label)
 }
 

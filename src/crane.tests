@@ -50,20 +50,20 @@ test "a pallet is fetched once, and only after it has been stored" {
   bench.send_all(["FETCH   00000001", "STORE   00000002 0500 1200 A"])
   expect bench.send("FETCH   00000001") == "REFUSED PENDING"
   expect bench.send("FETCH   00000002") == "REFUSED PENDING"
-  expect bench.run() == ["FETCHED 0000000002 00000001", "STORED  0000000003 00000002 L0101R"]
+  expect bench.run() == ["FETCHED 0000000002 00000001 SINGLE", "STORED  0000000003 00000002 L0101R"]
   expect bench.send("FETCH   00000001") == "REFUSED UNKNOWN"
 }
 
 test "a blocker is moved to another lane first" {
   var bench = two_lanes(3)
   bench.send_all(["FETCH   00000001"])
-  expect bench.run() == ["MOVED   00000003 R0101F", "FETCHED 0000000004 00000001"]
+  expect bench.run() == ["MOVED   00000003 R0101F", "FETCHED 0000000004 00000001 SINGLE"]
 }
 
 test "a blocker that's ordered too goes straight out" {
   var bench = two_lanes(3)
   bench.send_all(["FETCH   00000001", "FETCH   00000003"])
-  expect bench.run() == ["FETCHED 0000000005 00000003", "FETCHED 0000000004 00000001"]
+  expect bench.run() == ["FETCHED 0000000005 00000003 SINGLE", "FETCHED 0000000004 00000001 SINGLE"]
 }
 
 test "a blocker that's ordered on its way to a slot is set down, and fetched in its turn" {
@@ -71,8 +71,11 @@ test "a blocker that's ordered on its way to a slot is set down, and fetched in 
   bench.send_all(["FETCH   00000001"])
   bench.state.finish_move()
   bench.send_all(["FETCH   00000003"])
-  expect bench.run()
-    == ["MOVED   00000003 R0101F", "FETCHED 0000000004 00000001", "FETCHED 0000000005 00000003"]
+  expect bench.run() == [
+    "MOVED   00000003 R0101F",
+    "FETCHED 0000000004 00000001 SINGLE",
+    "FETCHED 0000000005 00000003 SINGLE",
+  ]
 }
 
 test "in full racks, a blocker waits on the stand, and goes back before any new pallet" {
@@ -80,7 +83,7 @@ test "in full racks, a blocker waits on the stand, and goes back before any new 
   bench.send_all(["FETCH   00000001", "STORE   00000005 0500 1200 A"])
   expect bench.run() == [
     "MOVED   00000003 STAND",
-    "FETCHED 0000000005 00000001",
+    "FETCHED 0000000005 00000001 SINGLE",
     "MOVED   00000003 L0101R",
     "STORED  0000000006 00000005 L0101F",
   ]
@@ -92,7 +95,8 @@ test "a pallet can be fetched from the stand" {
   for _ in 0..2 { bench.state.finish_move() }
   expect bench.send("FIND    00000003") == "PALLET  STAND  00000003 0500 1200 A"
   bench.send_all(["FETCH   00000003"])
-  expect bench.run()[1..] == ["FETCHED 0000000005 00000001", "FETCHED 0000000007 00000003"]
+  expect bench.run()[1..]
+    == ["FETCHED 0000000005 00000001 SINGLE", "FETCHED 0000000007 00000003 SINGLE"]
 }
 
 test "the crane stops if the pallet is missing, swapped or blocked by one that isn't recorded" {
@@ -105,4 +109,31 @@ test "the crane stops if the pallet is missing, swapped or blocked by one that i
   if steals { bench.send_all(["STEAL   L0101R"]) }
   bench.send_all(["PLANT   {planted_at} 00000009 0300 0900 B", "FETCH   00000001"])
   expect bench.run() == ["STOPPED {question}"]
+}
+
+// ## Pairing
+
+test "a store and a fetch share each trip while both are waiting" {
+  var bench = Bench(3, ["2000:1000"])
+  for label in 1..=3 {
+    bench.send_all(["STORE   0000000{label} 0500 1200 {"ABC"[label - 1..label]}"])
+  }
+
+  _ = bench.run()
+
+  for label in 4..=5 { bench.send_all(["STORE   0000000{label} 0500 1200 A"]) }
+  for label in [3, 1, 2] { bench.send_all(["FETCH   0000000{label}"]) }
+  expect bench.run() == [
+    "STORED  0000000004 00000004 R0101R",
+    "FETCHED 0000000006 00000003 PAIRED",
+    "STORED  0000000005 00000005 R0101F",
+    "FETCHED 0000000007 00000001 PAIRED",
+    "FETCHED 0000000008 00000002 SINGLE",
+  ]
+}
+
+test "a pallet whose slot is lost on the way goes back, and waits for the fetch that makes room" {
+  var bench = two_lanes(3)
+  bench.send_all(["STORE   00000004 0500 1200 A", "FETCH   00000002"])
+  expect bench.run() == ["FETCHED 0000000005 00000002 SINGLE", "STORED  0000000004 00000004 R0101R"]
 }

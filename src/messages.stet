@@ -52,10 +52,13 @@ pub type Refusal =
 // What the crane reports. An `order` is the number of the message that gave it.
 pub type Event =
   | stored(order: MessageNumber, label: Label, slot: Slot)
-  | fetched(order: MessageNumber, label: Label)
+  | fetched(order: MessageNumber, label: Label, trip: Trip)
   | moved(label: Label, to: Place)  // A pallet that was in the way has a new place.
   | failed(order: MessageNumber, label: Label, reason: Failure)
   | stopped(Discrepancy)
+
+// A trip is paired if the crane stored a pallet on its way out.
+pub type Trip = single | paired
 
 // Why an order that was accepted wasn't carried out.
 pub type Failure = full  // No slot has room for the pallet.

@@ -25,7 +25,14 @@ pub fn Move.slot(self) -> Slot? {
 
 pub fn next_move(shape: Layout, stock: Record, position: Position) -> Move? {
   if stock.on_forks() is some(load) { return unload(shape, stock, position, load) }
-  outbound_move(stock) else inbound_move(shape, stock)
+
+  // The crane takes a pallet along if it's leaving the station, and brings one if it's going back.
+  // That pairs the trips, and neither direction can hold the other up.
+  if position == travel.station {
+    inbound_move(shape, stock) else outbound_move(stock)
+  } else {
+    outbound_move(stock) else inbound_move(shape, stock)
+  }
 }
 
 fn unload(shape: Layout, stock: Record, position: Position, load: Entry) -> Move {
@@ -54,11 +61,10 @@ fn inbound_move(shape: Layout, stock: Record) -> Move? {
   }
 
   pallet = (try arrival).pallet
-  if slotting.choose(offered, pallet) is none {
-    :turn_away(pallet.label)
-  } else {
-    :collect(pallet.label)
-  }
+  if slotting.choose(offered, pallet) is not none { return :collect(pallet.label) }
+
+  // A fetch may yet make room for it.
+  if stock.first_order(:fetch) is none { :turn_away(pallet.label) } else { none }
 }
 
 fn openings(shape: Layout, stock: Record, from: Position) -> List<Opening> {

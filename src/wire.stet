@@ -107,7 +107,8 @@ pub fn event_frame(number: EventNumber, event: Event) -> Text {
   match event {
     :stored(order, label, slot) =>
       frame(number, "STORED", "{order_fields(order, label)} {slot_field(slot)}")
-    :fetched(order, label) => frame(number, "FETCHED", order_fields(order, label))
+    :fetched(order, label, trip) =>
+      frame(number, "FETCHED", "{order_fields(order, label)} {trip.name.upper_ascii()}")
     :moved(label, to) => frame(number, "MOVED", "{label_field(label)} {place_field(to)}")
     :failed(order, label, reason) =>
       frame(number, "FAILED", "{order_fields(order, label)} {reason.name.upper_ascii()}")
