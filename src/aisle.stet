@@ -1,12 +1,14 @@
 // The aisle, and the commands that change it. A command makes all its checks before its first edit,
 // because a refusal is saved like any other reply, and nothing is rolled back.
-part crane
+part crane, questions
 
 import server/store
 import ./bay { Obstacle }
 import ./events { EventLog }
 import ./layout { Layout, Place, Slot }
-import ./messages { Command, Discrepancy, EventNumber, Failure, MessageNumber, Refusal, Trip }
+import ./messages {
+  Choice, Command, Discrepancy, EventNumber, Failure, MessageNumber, Refusal, Trip,
+}
 import ./pallet { Label, Pallet }
 import ./planning { Move }
 import ./racks { Racks }
@@ -35,6 +37,7 @@ pub fn Aisle.run(edit self, number: MessageNumber, command: Command) fails Refus
   match command {
     :store(pallet) => @accept_store(number, pallet)
     :fetch(label) => @accept_fetch(number, label)
+    :answer(question, choice) => @answer(question, choice)
     :plant(slot, pallet) => @plant(slot, pallet)
     :steal(slot) => @steal(slot)
   }

@@ -3,9 +3,6 @@ part of aisle
 
 pub type Activity = idle | moving(Move) | stopped(Question)
 
-// The crane's question is known by the number of the event that asked it.
-pub data Question { number: EventNumber, discrepancy: Discrepancy }
-
 // How long the current move takes, if there is one.
 pub fn Aisle.move_time(self) -> Duration? {
   :moving(move) = @activity else return none
@@ -92,34 +89,4 @@ fn Aisle.relocate(edit self, label: Label, to: Place) {
 
 fn Aisle.fail_order(edit self, label: Label, reason: Failure) {
   @events.add(:failed(@record.end_order(label), label, reason))
-}
-
-// ## Stopping
-
-// Returns the slot that isn't as recorded, and so kept the forks from `target`.
-fn Aisle.cause_of(self, obstacle: Obstacle, target: Slot) -> Slot {
-  match obstacle {
-    :front_occupied => Slot { ..target, depth: :front }
-    :occupied | :empty => target
-    :overload => @racks.layout.slots_in(target.bay)
-        .first_where(slot => @is_heavier_than_recorded(slot))
-      else panic("by the record, the bay had room for the load")
-    :too_tall | :too_heavy => panic("the slot was chosen to fit the load")
-  }
-}
-
-fn Aisle.is_heavier_than_recorded(self, slot: Slot) -> Bool {
-  (@racks.at(slot)?.weight else 0) > (@record.at(slot)?.pallet.weight else 0)
-}
-
-// Returns none if the slot is as recorded.
-fn Aisle.inspect(self, slot: Slot) -> Discrepancy? {
-  (expected, found) = (@record.at(slot)?.pallet, @racks.at(slot))
-  if expected == found { none } else { Discrepancy { slot, expected, found } }
-}
-
-fn Aisle.stop_at(edit self, slot: Slot) {
-  discrepancy = @inspect(slot) else panic("a move that's planned by a true record isn't obstructed")
-  @events.add(:stopped(discrepancy))
-  @activity = :stopped(Question { number: @events.last, discrepancy })
 }

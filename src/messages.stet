@@ -13,9 +13,15 @@ pub type Request = command(Command) | query(Query) | watch(after: EventNumber)
 pub type Command =
   | store(pallet: Pallet)
   | fetch(label: Label)
+  | answer(question: EventNumber, choice: Choice)
   // These two stand for a person who changes the racks, and doesn't tell the crane.
   | plant(slot: Slot, pallet: Pallet)
   | steal(slot: Slot)
+
+// How to reconcile the record with a slot.
+pub type Choice =
+  | look  // The record is right, and the slot has been seen to, so look at it again.
+  | book  // The slot is right, so change the record.
 
 pub type Query = find(label: Label) | slot(slot: Slot) | status
 
@@ -45,6 +51,8 @@ pub type Refusal =
   | pending    // The pallet's last order hasn't ended.
   | duplicate  // A pallet with that label is here already.
   | misfit     // The pallet is too tall or too heavy.
+  | stale      // The crane isn't asking that question.
+  | changed    // The slot has changed since the question was asked.
   | nowhere    // The aisle has no such slot.
   | occupied   // The slot is full.
   | empty      // The slot is empty.
@@ -56,11 +64,16 @@ pub type Event =
   | moved(label: Label, to: Place)  // A pallet that was in the way has a new place.
   | failed(order: MessageNumber, label: Label, reason: Failure)
   | stopped(Discrepancy)
+  | lost(label: Label, slot: Slot)
+  | booked(slot: Slot, pallet: Pallet)
+  | resumed(question: EventNumber)
 
 // A trip is paired if the crane stored a pallet on its way out.
 pub type Trip = single | paired
 
 // Why an order that was accepted wasn't carried out.
-pub type Failure = full  // No slot has room for the pallet.
+pub type Failure =
+  | full  // No slot has room for the pallet.
+  | lost  // The pallet was written off.
 
 pub data Discrepancy { slot: Slot, expected: Pallet?, found: Pallet? }

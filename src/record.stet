@@ -71,6 +71,15 @@ pub fn Record.add(edit self, pallet: Pallet, place: Place) {
   @entries.insert(pallet.label, Entry { pallet, place })
 }
 
+// Records that the pallet is in this slot, wherever it was thought to be. It keeps its order.
+pub fn Record.correct(edit self, pallet: Pallet, slot: Slot) {
+  @entries.put(pallet.label, Entry {
+    pallet,
+    place: :slot(slot),
+    order: @find(pallet.label)?.order,
+  })
+}
+
 pub fn Record.remove(edit self, label: Label) { @entries.remove(label) }
 
 pub fn Record.set_place(edit self, label: Label, place: Place) {

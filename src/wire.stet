@@ -2,7 +2,7 @@
 // padded with spaces and ended by a line feed. README.md lists them.
 import ./layout { BayId, BayNumber, Depth, LevelNumber, Place, Side, Slot }
 import ./messages {
-  Command, Discrepancy, Event, EventNumber, MessageNumber, Reply, Request, Status,
+  Choice, Command, Discrepancy, Event, EventNumber, MessageNumber, Reply, Request, Status,
 }
 import ./pallet { Demand, Height, Label, Pallet, Weight }
 
@@ -41,6 +41,10 @@ fn parse_command(kind: Str, fields: [Str]) -> Command? {
     ("STORE", [label, weight, height, demand]) =>
       :store(try parse_pallet(label, weight, height, demand))
     ("FETCH", [label]) => :fetch(try parse_label(label))
+    ("ANSWER", [question, choice]) => :answer(
+      try parse_event_number(question),
+      try Choice.all.first_where(each => each.name.upper_ascii() == choice),
+    )
     ("PLANT", [slot, label, weight, height, demand]) =>
       :plant(try parse_slot(slot), try parse_pallet(label, weight, height, demand))
     ("STEAL", [slot]) => :steal(try parse_slot(slot))
@@ -113,6 +117,9 @@ pub fn event_frame(number: EventNumber, event: Event) -> Text {
     :failed(order, label, reason) =>
       frame(number, "FAILED", "{order_fields(order, label)} {reason.name.upper_ascii()}")
     :stopped(discrepancy) => frame(number, "STOPPED", discrepancy_fields(discrepancy))
+    :lost(label, slot) => frame(number, "LOST", "{label_field(label)} {slot_field(slot)}")
+    :booked(slot, pallet) => frame(number, "BOOKED", "{slot_field(slot)} {pallet_fields(pallet)}")
+    :resumed(question) => frame(number, "RESUMED", number_field(question))
   }
 }
 

@@ -1,0 +1,71 @@
+// When a slot isn't as recorded, the crane stops and asks. The caller's answer lets it go on.
+part of aisle
+
+// A question is known by the number of the event that asked it, so a late answer to one can't be
+// taken for the answer to the next.
+pub data Question { number: EventNumber, discrepancy: Discrepancy }
+
+// ## Asking
+
+// Returns the slot that isn't as recorded, and so kept the forks from `target`.
+fn Aisle.cause_of(self, obstacle: Obstacle, target: Slot) -> Slot {
+  match obstacle {
+    :front_occupied => Slot { ..target, depth: :front }
+    :occupied | :empty => target
+    :overload => @racks.layout.slots_in(target.bay)
+        .first_where(slot => @is_heavier_than_recorded(slot))
+      else panic("by the record, the bay had room for the load")
+    :too_tall | :too_heavy => panic("the slot was chosen to fit the load")
+  }
+}
+
+fn Aisle.is_heavier_than_recorded(self, slot: Slot) -> Bool {
+  (@racks.at(slot)?.weight else 0) > (@record.at(slot)?.pallet.weight else 0)
+}
+
+// Returns none if the slot is as recorded.
+fn Aisle.inspect(self, slot: Slot) -> Discrepancy? {
+  (expected, found) = (@record.at(slot)?.pallet, @racks.at(slot))
+  if expected == found { none } else { Discrepancy { slot, expected, found } }
+}
+
+fn Aisle.stop_at(edit self, slot: Slot) {
+  discrepancy = @inspect(slot) else panic("a move that's planned by a true record isn't obstructed")
+  @events.add(:stopped(discrepancy))
+  @activity = :stopped(Question { number: @events.last, discrepancy })
+}
+
+// ## Answering
+
+fn Aisle.answer(edit self, asked: EventNumber, choice: Choice) {
+  :stopped(question) = @activity else fail Refusal.stale
+  if question.number != asked { fail Refusal.stale }
+
+  slot = question.discrepancy.slot
+  match choice {
+    :look => if @inspect(slot) is not none { return @stop_at(slot) }
+    :book => {
+      // The caller agreed to what was reported, and not to whatever is there now.
+      if @inspect(slot) != question.discrepancy { fail Refusal.changed }
+      @book(question.discrepancy)
+    }
+  }
+
+  @events.add(:resumed(asked))
+  @activity = :idle
+}
+
+// Makes the record agree with the slot.
+fn Aisle.book(edit self, discrepancy: Discrepancy) {
+  Discrepancy { slot, expected, found } = discrepancy
+  if expected is some(missing) and found?.label != missing.label {
+    @events.add(:lost(missing.label, slot))
+    if @record.find(missing.label)?.order is not none { @fail_order(missing.label, :lost) }
+    @record.remove(missing.label)
+  }
+
+  if found is some(pallet) {
+    @record.correct(pallet, slot)
+    @events.add(:booked(slot, pallet))
+  }
+}
