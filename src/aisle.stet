@@ -5,7 +5,7 @@ part crane, questions
 import server/store
 import ./bay { Obstacle }
 import ./events { EventLog }
-import ./layout { Layout, Place, Slot }
+import ./layout { BayId, Layout, Place, Slot }
 import ./messages {
   Choice, Command, Discrepancy, EventNumber, Failure, MessageNumber, Refusal, Trip,
 }
@@ -38,6 +38,7 @@ pub fn Aisle.run(edit self, number: MessageNumber, command: Command) fails Refus
     :store(pallet) => @accept_store(number, pallet)
     :fetch(label) => @accept_fetch(number, label)
     :answer(question, choice) => @answer(question, choice)
+    :unlock(bay) => @unlock(bay)
     :plant(slot, pallet) => @plant(slot, pallet)
     :steal(slot) => @steal(slot)
   }
@@ -56,6 +57,7 @@ fn Aisle.accept_store(edit self, number: MessageNumber, pallet: Pallet) {
 fn Aisle.accept_fetch(edit self, number: MessageNumber, label: Label) {
   entry = @record.find(label) else fail Refusal.unknown
   if entry.order is not none { fail Refusal.pending }
+  if entry.place is :slot(slot) and @record.is_locked(slot.bay) { fail Refusal.locked }
   if @record.order_count(:fetch) >= max_waiting_orders { fail Refusal.busy }
   @record.add_order(label, :fetch, number)
 }

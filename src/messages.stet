@@ -1,5 +1,5 @@
 // What the caller and the crane say to each other. wire.stet has how it's spelled.
-import ./layout { Place, Slot }
+import ./layout { BayId, Place, Slot }
 import ./pallet { Label, Pallet }
 
 pub type MessageNumber = Int where 1 <= it <= 9_999_999_999
@@ -14,6 +14,7 @@ pub type Command =
   | store(pallet: Pallet)
   | fetch(label: Label)
   | answer(question: EventNumber, choice: Choice)
+  | unlock(bay: BayId)
   // These two stand for a person who changes the racks, and doesn't tell the crane.
   | plant(slot: Slot, pallet: Pallet)
   | steal(slot: Slot)
@@ -22,6 +23,7 @@ pub type Command =
 pub type Choice =
   | look  // The record is right, and the slot has been seen to, so look at it again.
   | book  // The slot is right, so change the record.
+  | lock  // Nobody knows yet, so leave the record alone and keep out of the bay.
 
 pub type Query = find(label: Label) | slot(slot: Slot) | status
 
@@ -51,9 +53,10 @@ pub type Refusal =
   | pending    // The pallet's last order hasn't ended.
   | duplicate  // A pallet with that label is here already.
   | misfit     // The pallet is too tall or too heavy.
+  | locked     // The pallet's bay is locked.
   | stale      // The crane isn't asking that question.
   | changed    // The slot has changed since the question was asked.
-  | nowhere    // The aisle has no such slot.
+  | nowhere    // The aisle has no such slot or bay.
   | occupied   // The slot is full.
   | empty      // The slot is empty.
 
@@ -66,6 +69,7 @@ pub type Event =
   | stopped(Discrepancy)
   | lost(label: Label, slot: Slot)
   | booked(slot: Slot, pallet: Pallet)
+  | locked(bay: BayId)
   | resumed(question: EventNumber)
 
 // A trip is paired if the crane stored a pallet on its way out.
@@ -73,7 +77,8 @@ pub type Trip = single | paired
 
 // Why an order that was accepted wasn't carried out.
 pub type Failure =
-  | full  // No slot has room for the pallet.
-  | lost  // The pallet was written off.
+  | full    // No slot has room for the pallet.
+  | lost    // The pallet was written off.
+  | locked  // The pallet's bay was locked.
 
 pub data Discrepancy { slot: Slot, expected: Pallet?, found: Pallet? }

@@ -49,6 +49,7 @@ fn Aisle.answer(edit self, asked: EventNumber, choice: Choice) {
       if @inspect(slot) != question.discrepancy { fail Refusal.changed }
       @book(question.discrepancy)
     }
+    :lock => @lock(slot.bay)
   }
 
   @events.add(:resumed(asked))
@@ -68,4 +69,18 @@ fn Aisle.book(edit self, discrepancy: Discrepancy) {
     @record.correct(pallet, slot)
     @events.add(:booked(slot, pallet))
   }
+}
+
+// The whole bay is locked, since its load is in doubt along with the slot.
+fn Aisle.lock(edit self, bay: BayId) {
+  @record.lock(bay)
+  @events.add(:locked(bay))
+  for entry in @record.in_bay(bay) {
+    if entry.order is not none { @fail_order(entry.pallet.label, :locked) }
+  }
+}
+
+fn Aisle.unlock(edit self, bay: BayId) {
+  if not @racks.layout.has_bay(bay) { fail Refusal.nowhere }
+  @record.unlock(bay)
 }

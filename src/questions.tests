@@ -90,3 +90,39 @@ test "an answer counts only for the open question, and BOOK only for what was re
   bench.send_all(["ANSWER  0000000002 BOOK"])
   expect bench.send("ANSWER  0000000002 BOOK") == "REFUSED STALE"
 }
+
+// ## Locking
+
+test "nothing is stored in a locked bay until it's unlocked" {
+  var bench = stopped_at_full_slot()
+  expect bench.answer("LOCK") == "OK"
+  bench.send_all(["STORE   00000002 0500 1200 A", "STORE   00000003 0500 1200 A"])
+  expect bench.run() == [
+    "LOCKED  L01",
+    "RESUMED 0000000001",
+    "STORED  0000000002 00000001 R0101R",
+    "STORED  0000000004 00000002 R0101F",
+    "FAILED  0000000005 00000003 FULL",
+  ]
+
+  expect bench.send("UNLOCK  L02") == "REFUSED NOWHERE"
+  bench.send_all(["STEAL   L0101R", "UNLOCK  L01", "STORE   00000003 0500 1200 A"])
+  expect bench.run() == ["STORED  0000000009 00000003 L0101R"]
+}
+
+test "a locked bay keeps its record, and its pallets can't be fetched meanwhile" {
+  var bench = two_lanes(3)
+  bench.send_all(["STEAL   L0101F", "FETCH   00000001", "FETCH   00000002"])
+  expect bench.run() == ["STOPPED L0101F EMPTY 00000003 00000000"]
+  expect bench.answer("LOCK") == "OK"
+  expect bench.run() == [
+    "LOCKED  L01",
+    "FAILED  0000000005 00000001 LOCKED",
+    "RESUMED 0000000004",
+    "FETCHED 0000000006 00000002 SINGLE",
+  ]
+  expect bench.send("FETCH   00000003") == "REFUSED LOCKED"
+
+  bench.send_all(["PLANT   L0101F 00000003 0500 1200 A", "UNLOCK  L01", "FETCH   00000003"])
+  expect bench.run() == ["FETCHED 0000000011 00000003 SINGLE"]
+}

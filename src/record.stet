@@ -33,6 +33,7 @@ EntryIndexes is store.Indexes<Label, Entry> {
 
 pub type Record {
   entries: store.Table<Label, Entry, store.InMemory, EntryIndexes> = store.Table(),
+  locked: Set<BayId> = Set(),
   last_turn: Int = 0,
 }
 
@@ -65,7 +66,13 @@ pub fn Record.order_count(self, direction: Direction) -> Size {
   @entries.all_by(it => it.queue).under(direction.name).count()
 }
 
+pub fn Record.is_locked(self, bay: BayId) -> Bool { @locked.has(bay) }
+
 // ## Editing
+
+pub fn Record.lock(edit self, bay: BayId) { @locked.add(bay) }
+
+pub fn Record.unlock(edit self, bay: BayId) { @locked.swap_remove(bay) }
 
 pub fn Record.add(edit self, pallet: Pallet, place: Place) {
   @entries.insert(pallet.label, Entry { pallet, place })

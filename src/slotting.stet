@@ -21,6 +21,7 @@ pub fn openings(shape: Layout, stock: Record, from: Position, next: Slot?) -> Li
   for number in 1..=shape.bays_per_side {
     for side in Side.all {
       bay = BayId { side, number }
+      if stock.is_locked(bay) { continue }
       entries = stock.in_bay(bay)
       spare_load = shape.bay_limit - entries.sum(entry => entry.pallet.weight)
       for index, level in shape.levels {

@@ -45,6 +45,7 @@ fn parse_command(kind: Str, fields: [Str]) -> Command? {
       try parse_event_number(question),
       try Choice.all.first_where(each => each.name.upper_ascii() == choice),
     )
+    ("UNLOCK", [bay]) => :unlock(try parse_bay(bay))
     ("PLANT", [slot, label, weight, height, demand]) =>
       :plant(try parse_slot(slot), try parse_pallet(label, weight, height, demand))
     ("STEAL", [slot]) => :steal(try parse_slot(slot))
@@ -119,6 +120,7 @@ pub fn event_frame(number: EventNumber, event: Event) -> Text {
     :stopped(discrepancy) => frame(number, "STOPPED", discrepancy_fields(discrepancy))
     :lost(label, slot) => frame(number, "LOST", "{label_field(label)} {slot_field(slot)}")
     :booked(slot, pallet) => frame(number, "BOOKED", "{slot_field(slot)} {pallet_fields(pallet)}")
+    :locked(bay) => frame(number, "LOCKED", bay_field(bay))
     :resumed(question) => frame(number, "RESUMED", number_field(question))
   }
 }
@@ -145,8 +147,10 @@ fn pallet_fields(pallet: Pallet) -> Text {
   "{label_field(pallet.label)} {size} {pallet.demand.letter}"
 }
 
+fn bay_field(bay: BayId) -> Text { "{bay.side.letter}{bay.number.zero_pad(2)}" }
+
 fn slot_field(slot: Slot) -> Text {
-  "{slot.bay.side.letter}{slot.bay.number.zero_pad(2)}{slot.level.zero_pad(2)}{slot.depth.letter}"
+  "{bay_field(slot.bay)}{slot.level.zero_pad(2)}{slot.depth.letter}"
 }
 
 fn place_field(place: Place) -> Text {
