@@ -4,7 +4,7 @@ import ./queries
 import ./state { State }
 import ./wire
 
-pub type Bench { pub state: State, sent: Int = 0, seen: Int = 0 }
+pub type Bench { pub state: State, pub readonly sent: Int = 0, seen: Int = 0 }
 
 // Each level is written as in the option, such as "1800:1000".
 pub fn Bench.new(bays: BayNumber, levels: [Str], bay_limit: BayLimit = 99_999) -> Bench {
@@ -21,14 +21,18 @@ pub fn Bench.new(bays: BayNumber, levels: [Str], bay_limit: BayLimit = 99_999) -
 // Sends a message with the next number, and returns the reply without its number or padding.
 pub fn Bench.send(edit self, body: Str) -> Text {
   @sent += 1
-  frame: wire.Frame = concat(["{@sent.zero_pad(10)} {body}".pad_end(79), "\n"])
+  @send_as(@sent, body)
+}
+
+pub fn Bench.send_as(edit self, number: Int, body: Str) -> Text {
+  frame: wire.Frame = concat(["{number.zero_pad(10)} {body}".pad_end(79), "\n"])
   reply = match wire.parse_request(frame) {
-    some(:command(command)) => @state.handle(@sent, command)
+    some(:command(command)) => @state.handle(number, command)
     some(:query(query)) => queries.answer(@state.aisle, query)
     else => panic("a bad message")
   }
 
-  wire.reply_frame(@sent, reply)[11..].trim_end()
+  wire.reply_frame(number, reply)[11..].trim_end()
 }
 
 // Sends messages that all have to be accepted.
@@ -36,11 +40,14 @@ pub fn Bench.send_all(edit self, bodies: [Str]) {
   for body in bodies { expect @send(body) == "OK" }
 }
 
-// Lets the crane work until it's idle or has stopped. Returns the events since the last call,
-// without their numbers or padding.
+// Lets the crane work until it's idle or has stopped, and returns the news.
 pub fn Bench.run(edit self) -> List<Text> {
   while @state.aisle.activity is :moving(_) { @state.finish_move() }
+  @news()
+}
 
+// Returns the events since the last call, without their numbers or padding.
+pub fn Bench.news(edit self) -> List<Text> {
   news = @state.aisle.events.after(@seen, 1_000)
   @seen += news.size
   news.map(((number, event)) => copy wire.event_frame(number, event)[11..].trim_end())

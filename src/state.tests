@@ -1,0 +1,254 @@
+// Random shifts in a small, crowded aisle. An inspector checks the rules in NOTES.md after every
+// step, going only by the messages and by looking at the real racks.
+import random
+import ./bench { Bench }
+import ./layout { BayId, Side, Slot }
+import ./pallet { Pallet }
+
+const levels = [(2000, 1000), (1200, 600)]  // Each level's height and weight.
+const bay_limit = 2_000
+
+type Goods = u8 where 1 <= it <= 24
+type Load { label: Goods, weight: Choose3, height: Choose3, demand: Choose3 }
+type Choose3 = u8 where it < 3
+type SlotIndex = u8 where it < 16
+
+type Step =
+  | store(Load)
+  | fetch(Goods)
+  | plant(SlotIndex, Load)
+  | steal(SlotIndex)
+  | answer(Choose3)
+  | unlock(SlotIndex)
+  | repeat(u16)
+  | move
+
+fn all_slots() -> List<Slot> {
+  List.filled_by(16, i => Slot {
+    bay: BayId { side: Side.all[i / 8], number: i / 4 % 2 + 1 },
+    level: i / 2 % 2 + 1,
+    depth: if i % 2 == 0 { :front } else { :rear },
+  })
+}
+
+fn slot_name(index: Int) -> Text {
+  "{["L", "R"][index / 8]}0{index / 4 % 2 + 1}0{index / 2 % 2 + 1}{["F", "R"][index % 2]}"
+}
+
+fn Load.fields(self) -> Text {
+  size = "{["0200", "0600", "1000"][@weight]} {["0800", "1200", "2000"][@height]}"
+  "{@label.zero_pad(8)} {size} {["A", "B", "C"][@demand]}"
+}
+
+type Inspector {
+  bench: Bench,
+  history: List<(Int, Text, Text)> = [],  // Each command's number, body and reply.
+  present: Set<Text> = Set(),             // The labels that came in and haven't left.
+  told: Map<Text, Text> = Map(),          // Where the events say that each stored pallet is.
+  open_orders: Map<Text, Text> = Map(),   // Each order's label, by its number.
+  was_tampered_with: Bool = false,
+  kinds_seen: Set<Text> = Set(),
+}
+
+fn Inspector.new() -> Inspector {
+  Inspector { bench: Bench(2, ["2000:1000", "1200:600"], bay_limit) }
+}
+
+// What really stands in each of all_slots().
+fn Inspector.look(self) -> List<Pallet?> {
+  all_slots().map(slot => @bench.state.aisle.racks.at(slot))
+}
+
+// Returns whether the command was accepted.
+fn Inspector.command(edit self, body: Str) -> Bool {
+  reply = @bench.send(body)
+  @history.push((@bench.sent, body, reply))
+  reply == "OK"
+}
+
+fn Inspector.order(edit self, body: Str, label: Goods) -> Bool {
+  if not @command(body) { return false }
+  @open_orders[@bench.sent.zero_pad(10)] = label.zero_pad(8)
+  true
+}
+
+fn Inspector.take_step(edit self, step: Step) {
+  (before, activity) = (@look(), copy @bench.state.aisle.activity)
+  match step {
+    :store(load) => if @order("STORE   {load.fields()}", load.label) {
+      expect @present.add(load.label.zero_pad(8))
+    }
+    :fetch(label) => _ = @order("FETCH   {label.zero_pad(8)}", label)
+    :plant(index, load) => if @command("PLANT   {slot_name(index)} {load.fields()}") {
+      expect @present.add(load.label.zero_pad(8))
+      @was_tampered_with = true
+    }
+    :steal(index) => if @command("STEAL   {slot_name(index)}") {
+      @present.swap_remove((before[index]?.label else 0).zero_pad(8))
+      @was_tampered_with = true
+    }
+    :answer(choice) => if activity is :stopped(question) {
+      _ = @command("ANSWER  {question.number.zero_pad(10)} {["BOOK", "LOOK", "LOCK"][choice]}")
+    }
+    :unlock(index) => _ = @command("UNLOCK  {slot_name(index)[..3]}")
+    :repeat(which) => @repeat(which)
+    :move => @bench.state.finish_move()
+  }
+
+  if step is not :plant(_, _) | :steal(_) {
+    check_reach(before, @look(), may_move: step is :move and activity is :moving(_))
+  }
+
+  if activity is :stopped(_) and step is not :answer(_) {
+    expect @bench.state.aisle.activity == activity
+  }
+
+  check_limits(@look())
+  for event in @bench.news() { @hear(event) }
+  @check_stock()
+}
+
+fn Inspector.repeat(edit self, which: Int) {
+  if @history.is_empty() { return }
+  (number, body, reply) = copy @history[which % @history.size]
+  status = @bench.send("STATUS")
+  expect @bench.send_as(number, body) == reply
+  expect @bench.send("STATUS") == status
+}
+
+fn check_reach(before: [Pallet?], after: [Pallet?], may_move: Bool) {
+  changed = List.filled_by(16, i => i).filter(i => before[i] != after[i])
+  expect changed.size <= if may_move { 1 } else { 0 }
+  for i in changed {
+    expect before[i] is none or after[i] is none
+    if i % 2 == 1 { expect before[i - 1] is none }
+  }
+}
+
+fn check_limits(contents: [Pallet?]) {
+  for bay in contents.chunks(4) {
+    expect bay.sum(each => each?.weight else 0) <= bay_limit
+    for i, each in bay {
+      (height, weight) = levels[i / 2]
+      if each is some(load) { expect load.height <= height and load.weight <= weight }
+    }
+  }
+}
+
+fn Inspector.hear(edit self, event: Str) {
+  words = event.words().list()
+  @kinds_seen.add(words[0])
+  if words[..] is ["STORED" | "FETCHED" | "FAILED", order, label, detail] {
+    expect @open_orders.swap_remove(order) == label
+    if words[0] != "STORED" { @kinds_seen.add("{words[0]} {detail}") }
+  }
+
+  match words[..] {
+    ["STORED", _, label, place] | ["MOVED", label, place] | ["BOOKED", place, label, ..] => {
+      @told[label] = place
+      if place == "STAND" { @kinds_seen.add(place) }
+    }
+    ["FETCHED", _, label, _] | ["FAILED", _, label, "FULL"] => {
+      expect @present.has(label)
+      @present.swap_remove(label)
+      _ = @told.swap_remove(label)
+    }
+    ["LOST", label, place] => expect @told.swap_remove(label) == place
+    ["STOPPED", ..] => expect @was_tampered_with
+    else => {}
+  }
+}
+
+// Each pallet that's present is in exactly one place, and the record says what the events did.
+fn Inspector.check_stock(edit self) {
+  contents = @look()
+  for number in 1..=24 {
+    label = number.zero_pad(8)
+    found = @bench.send("FIND    {label}")
+    place: Text? = if found.starts_with("PALLET") { found[8..14].trim_end() } else { none }
+    in_racks = contents.count(each => each?.label == number)
+    outside = if place is some("IN" | "FORKS" | "STAND") { 1 } else { 0 }
+    expect in_racks + outside == if @present.has(label) { 1 } else { 0 }
+    if place is not some("IN" | "FORKS") { expect place == @told.get(label) }
+  }
+}
+
+// With a caller who books whatever is found, every order ends in a few moves.
+fn Inspector.finish_shift(edit self) {
+  for _ in 0..300 {
+    match @bench.state.aisle.activity {
+      :idle => break
+      :moving(_) => @take_step(:move)
+      :stopped(_) => @take_step(:answer(0))
+    }
+  }
+
+  expect @bench.state.aisle.activity is :idle and @open_orders.is_empty()
+}
+
+test "the rules hold in any short shift" (steps: List<Step>) {
+  var inspector = Inspector()
+  for step in steps { inspector.take_step(step) }
+  inspector.finish_shift()
+}
+
+fn random_step(edit rng: random.Rng, tampers: Bool) -> Step {
+  load = Load {
+    label: u8(1 + rng.below(24)),
+    weight: u8(rng.below(3)),
+    height: u8(rng.below(3)),
+    demand: u8(rng.below(3)),
+  }
+
+  slot = u8(rng.below(16))
+  match rng.below(if tampers { 26 } else { 20 }) {
+    0..=3 => :store(load)
+    4..=6 => :fetch(load.label)
+    7 => :repeat(u16(rng.below(1 << 16)))
+    20 => :plant(slot, load)
+    21 => :steal(slot)
+    22..=23 => :answer(u8(rng.below(3)))
+    24..=25 => :unlock(slot)
+    else => :move
+  }
+}
+
+// Generated lists are too short to fill the racks.
+test "the rules hold in long shifts, in which everything happens" {
+  set_time_limit(120s)
+  var kinds_seen = Set<Text>()
+  for seed in 0..16 {
+    var inspector = Inspector(), rng = random.new(u64(seed))
+    for _ in 0..500 {
+      inspector.take_step(random_step(edit rng, tampers: seed % 4 != 0))
+    }
+
+    inspector.finish_shift()
+    kinds_seen.add_all(inspector.kinds_seen)
+  }
+
+  expect kinds_seen.has_all(Set.of<Text>([
+    "FETCHED PAIRED", "FETCHED SINGLE", "MOVED", "STAND", "BOOKED", "FAILED FULL", "FAILED LOST",
+    "FAILED LOCKED",
+  ]))
+}
+
+test "a refused message stays refused when it's repeated, though it would now be accepted" {
+  var bench = Bench(1, ["2000:1000"])
+  expect bench.send("FETCH   00000001") == "REFUSED UNKNOWN"
+  bench.send_all(["STORE   00000001 0500 1200 A"])
+  _ = bench.run()
+  expect bench.send_as(1, "FETCH   00000001") == "REFUSED UNKNOWN"
+  expect bench.run() == []
+}
+
+test "a repeated order doesn't move a pallet that has come back" {
+  var bench = Bench(1, ["2000:1000"])
+  for body in ["STORE   00000001 0500 1200 A", "FETCH   00000001", "STORE   00000001 0500 1200 A"] {
+    bench.send_all([body])
+    expect bench.run().size == 1
+  }
+
+  expect bench.send_as(2, "FETCH   00000001") == "OK"
+  expect bench.run() == []
+}
