@@ -18,7 +18,7 @@ import ./travel { Position }
 const max_waiting_orders = 10_000  // in each direction
 
 pub type Aisle {
-  pub readonly racks: Racks,
+  pub readonly racks: Racks = Racks(),
   pub readonly record: Record = Record(),
   pub readonly events: EventLog = EventLog(),
   pub readonly activity: Activity = :idle,
@@ -28,7 +28,10 @@ pub type Aisle {
 
 pub Aisle is store.Tables
 
-pub fn Aisle.new(take layout: Layout) -> Aisle { Aisle { racks: Racks(layout) } }
+pub fn Aisle.new() -> Aisle { Aisle {} }
+
+// This is only for an aisle that has had no commands.
+pub fn Aisle.set_layout(edit self, shape: Layout) { @racks.set_layout(shape) }
 
 pub fn Aisle.run(edit self, number: MessageNumber, command: Command) fails Refusal {
   // A refused command changes nothing.

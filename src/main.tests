@@ -195,3 +195,87 @@ test "a full disk holds the crane up only while it lasts" {
     expect receive("caller", 30s) == ["0000000001 STORED  0000000002 00000007 L0101R"]
   })
 }
+
+// ## Crashes and races
+
+// Each side has one lane. Pallet 1 is behind pallet 3, and pallet 2 is across the aisle.
+fn with_blocked_pallet(scenario: fn()) {
+  flags: List<Str> = ["--speed", "100", "--bays", "1", "--level", "2000:1000"]
+  scenarios.run(main, settings: ["--listen", "127.0.0.1:8090"] + flags, () => {
+    for n in 1..=3 {
+      expect send("setup", "000000000{n} STORE   0000000{n} 0500 1200 A") == "000000000{n} OK"
+    }
+
+    wait(1s)
+    scenario()
+  })
+}
+
+// Returns the events since those three were stored.
+fn later_events() -> List<Text> {
+  wait(5s)
+  send("auditor", "0000000099 WATCH   0000000003").lines()[1..].map(line => copy line)
+}
+
+// This runs many times, with a crash, a power loss or a bad disk at each write in turn.
+test "whatever fails, an order that's sent again is carried out exactly once" {
+  with_blocked_pallet(() => {
+    order = "0000000004 FETCH   00000001"
+    simulate(() => {
+      _ = send("first", order)
+      wait(1s)
+    })
+
+    expect send("second", order) == "0000000004 OK"
+    expect later_events()
+      == ["0000000004 MOVED   00000003 R0101F", "0000000005 FETCHED 0000000004 00000001 SINGLE"]
+  })
+}
+
+test "whatever fails, an order that was confirmed is carried out without being sent again" {
+  with_blocked_pallet(() => {
+    reply = simulate(() => send("first", "0000000004 FETCH   00000003"))
+    events = later_events()
+    was_done = events == ["0000000004 FETCHED 0000000004 00000003 SINGLE"]
+    expect was_done or (events == [] and reply != "0000000004 OK")
+  })
+}
+
+test "when callers fetch one pallet at once, under one number or several, it moves once" {
+  with_blocked_pallet(() => {
+    numbers = ["0000000004", "0000000004", "0000000005"]
+    replies = simulate(only: [], () => tasks.map_index(3, i => {
+      send("caller-{i}", "{numbers[i]} FETCH   00000003")
+    }))
+
+    expect replies[0] == replies[1]
+    expect replies[1].ends_with("OK") != replies[2].ends_with("OK")
+    winner = if replies[2].ends_with("OK") { numbers[2] } else { numbers[0] }
+    expect later_events() == ["0000000004 FETCHED {winner} 00000003 SINGLE"]
+  })
+}
+
+test "a question outlives a power failure, and only one of two answers counts" {
+  with_blocked_pallet(() => {
+    expect send("before", "0000000004 STEAL   R0101R") == "0000000004 OK"
+    expect send("before", "0000000005 FETCH   00000002") == "0000000005 OK"
+    wait(1s)
+    power_loss()
+    start([])
+    wait(1s)
+    expect send("after", "0000000006 STATUS")
+      == "0000000006 STATUS  STOPPED 00000000 0000000004 0000000004 00000 00001"
+
+    replies = simulate(only: [], () => tasks.map_index(2, i => {
+      copy send("caller-{i}", "000000000{7 + i} ANSWER  0000000004 BOOK")[11..]
+    }))
+
+    expect replies.sorted() == ["OK", "REFUSED STALE"]
+    expect later_events() == [
+      "0000000004 STOPPED R0101R EMPTY 00000002 00000000",
+      "0000000005 LOST    00000002 R0101R",
+      "0000000006 FAILED  0000000005 00000002 LOST",
+      "0000000007 RESUMED 0000000004",
+    ]
+  })
+}

@@ -17,14 +17,20 @@ BayIndexes is store.Indexes<BayKey, Bay> {
 }
 
 pub type Racks {
-  pub readonly layout: Layout,
+  pub readonly layout: Layout = layout.standard,
   // A bay gets its row with its first pallet.
   bays: store.Table<BayKey, Bay, store.InMemory, BayIndexes> = store.Table(),
 }
 
 pub Racks is store.Tables
 
-pub fn Racks.new(take layout: Layout) -> Racks { Racks { layout } }
+pub fn Racks.new() -> Racks { Racks {} }
+
+pub fn Racks.set_layout(edit self, shape: Layout) {
+  require @bays.size() == 0
+
+  @layout = shape
+}
 
 pub fn Racks.bay(self, id: BayId) -> Bay { @bays.get(id.key()) else Bay(@layout) }
 

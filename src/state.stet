@@ -9,7 +9,7 @@ import ./messages { Command, MessageNumber, Reply }
 data Receipt { command: Command, reply: Reply }
 
 pub type State {
-  pub readonly aisle: Aisle = Aisle(layout.standard),
+  pub readonly aisle: Aisle = Aisle(),
   receipts: store.Table<MessageNumber, Receipt, store.OnDisk> = store.Table(),
 }
 
@@ -28,7 +28,7 @@ pub State is saved_state.Stored {
 
 // Returns false if it's too late, because an aisle of another shape has had commands.
 pub fn State.set_layout(edit self, wanted: Layout) -> Bool {
-  if @receipts.size() == 0 { @aisle = Aisle(wanted) }
+  if @receipts.size() == 0 { @aisle.set_layout(wanted) }
   @aisle.racks.layout == wanted
 }
 

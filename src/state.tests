@@ -179,7 +179,8 @@ fn Inspector.finish_shift(edit self) {
     match @bench.state.aisle.activity {
       :idle => break
       :moving(_) => @take_step(:move)
-      :stopped(_) => @take_step(:answer(0))
+      // The slot may have changed since the question, so the caller has the crane look first.
+      :stopped(_) => for choice in [1, 0] { @take_step(:answer(u8(choice))) }
     }
   }
 
