@@ -37,6 +37,14 @@ pub fn Aisle.run(edit self, number: MessageNumber, command: Command) fails Refus
   // A refused command changes nothing.
   claim if fails { identical(self, old self) }
 
+  // Only an answer to its question starts a crane that has stopped.
+  claim if old @activity is :stopped(question) and @activity != old @activity {
+    command is :answer(asked, _) and asked == question.number
+  }
+
+  // No command moves a pallet in the racks by itself, apart from the two that stand for a person.
+  claim if command is not :plant(_, _) | :steal(_) { identical(@racks, old @racks) }
+
   match command {
     :store(pallet) => @accept_store(number, pallet)
     :fetch(label) => @accept_fetch(number, label)

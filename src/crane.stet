@@ -26,6 +26,23 @@ fn Aisle.dispatch(edit self) {
 
 // Ends the current move, if there is one, and begins the next.
 pub fn Aisle.finish_move(edit self) {
+  // The forks never reach through an occupied front slot, whatever the record or the plan says.
+  claim @racks.kept_clear_since(old @racks)
+
+  // A crane that has stopped does nothing.
+  claim if old @activity is :stopped(_) { identical(self, old self) }
+
+  // It stops, and takes nothing, if the slot that it came to empty isn't as recorded.
+  claim if old @activity is :moving(:pick_up(slot))
+      and old @racks.at(slot) != old @record.at(slot)?.pallet {
+    @activity is :stopped(_) and identical(@racks, old @racks) and identical(@record, old @record)
+  }
+
+  // The same goes for a slot that it came to fill, if that's full.
+  claim if old @activity is :moving(:set_down(slot)) and old @racks.at(slot) is not none {
+    @activity is :stopped(_) and identical(@racks, old @racks) and identical(@record, old @record)
+  }
+
   :moving(move) = @activity else return
   @position = @destination(move)
   @activity = :idle

@@ -22,7 +22,9 @@ pub const database = saved_state.Database<State>.new()
 pub State is saved_state.Stored {
   fn rules(before: State, after: State, edit tx: saved_state.Tx) {
     receipts_are_fixed = after.receipts.all_old_rows(before.receipts, _ => false)
-    tx.guard_rule("a receipt is never changed or removed", receipts_are_fixed)
+    kept_receipts_are_fixed =
+      tx.keeps_rule("a receipt is never changed or removed", receipts_are_fixed)
+    proved require kept_receipts_are_fixed
   }
 }
 
