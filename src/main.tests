@@ -279,3 +279,45 @@ test "a question outlives a power failure, and only one of two answers counts" {
     ]
   })
 }
+
+// The store makes checks of its own, which the tests without a server don't meet.
+test "every kind of move and answer can be saved, and is read back after a restart" {
+  with_blocked_pallet(() => {
+    for i, body in [
+      "STORE   00000004 0500 1200 A",
+      "STORE   00000005 0500 1200 A",
+      "FETCH   00000001",
+      "STEAL   R0101F",
+      "PLANT   L0101F 00000004 0400 1100 B",
+      "STORE   00000006 0500 1200 A",
+      "ANSWER  0000000009 LOOK",
+      "ANSWER  0000000010 BOOK",
+      "STEAL   R0101F",
+      "FETCH   00000006",
+      "ANSWER  0000000014 LOCK",
+      "UNLOCK  R01",
+    ] {
+      number = (10 + i).zero_pad(10)
+      expect send("caller-{i}", "{number} {body}") == "{number} OK"
+      wait(2s)
+      start([])
+    }
+
+    expect later_events() == [
+      "0000000004 STORED  0000000010 00000004 R0101F",
+      "0000000005 FAILED  0000000011 00000005 FULL",
+      "0000000006 MOVED   00000003 STAND",
+      "0000000007 FETCHED 0000000012 00000001 SINGLE",
+      "0000000008 MOVED   00000003 L0101R",
+      "0000000009 STOPPED L0101F FULL  00000000 00000004 0400 1100 B",
+      "0000000010 STOPPED L0101F FULL  00000000 00000004 0400 1100 B",
+      "0000000011 BOOKED  L0101F 00000004 0400 1100 B",
+      "0000000012 RESUMED 0000000010",
+      "0000000013 STORED  0000000015 00000006 R0101F",
+      "0000000014 STOPPED R0101F EMPTY 00000006 00000000",
+      "0000000015 LOCKED  R01",
+      "0000000016 FAILED  0000000019 00000006 LOCKED",
+      "0000000017 RESUMED 0000000014",
+    ]
+  })
+}

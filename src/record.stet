@@ -15,15 +15,16 @@ pub data Entry { pallet: Pallet, place: Place, order: Order? = none }
 data EntryIndexes {
   slot: store.Index<SlotKey>,
   queue: store.Index<(Text, Int)>,
-  place: store.Index<Text>,
+  forks: store.Index<Text>,
+  stand: store.Index<Text>,
 }
 
 EntryIndexes is store.Indexes<Label, Entry> {
   fn add_keys(edit self, _label: Label, entry: Entry) {
     match entry.place {
       :slot(slot) => @slot.add_unique(slot.key())
-      :forks => @place.add_unique("forks")
-      :stand => @place.add("stand")
+      :forks => @forks.add_unique("forks")
+      :stand => @stand.add("stand")
       :inbound => {}
     }
 
@@ -51,10 +52,10 @@ pub fn Record.in_bay(self, bay: BayId) -> List<Entry> {
   @entries.all_by(it => it.slot).under(bay.key()).values()
 }
 
-pub fn Record.on_forks(self) -> Entry? { (try @entries.find(it => it.place, "forks")).1 }
+pub fn Record.on_forks(self) -> Entry? { (try @entries.find(it => it.forks, "forks")).1 }
 
 pub fn Record.on_stand(self) -> List<Entry> {
-  @entries.all_with_key(it => it.place, "stand").values()
+  @entries.all_with_key(it => it.stand, "stand").values()
 }
 
 // The pallet whose order has waited longest.
