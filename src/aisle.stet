@@ -31,7 +31,10 @@ pub Aisle is store.Tables
 pub fn Aisle.new() -> Aisle { Aisle {} }
 
 // This is only for an aisle that has had no commands.
-pub fn Aisle.set_layout(edit self, shape: Layout) { @racks.set_layout(shape) }
+pub fn Aisle.set_layout(edit self, shape: Layout) {
+  // allow(slow-guard): This runs once, at startup.
+  @racks.set_layout(shape)
+}
 
 pub fn Aisle.run(edit self, number: MessageNumber, command: Command) fails Refusal {
   // A refused command changes nothing.
