@@ -124,6 +124,23 @@ test "an aisle that has had commands keeps its layout" {
   })
 }
 
+test "the options set the bays, the levels and the bay limit" {
+  flags = "--listen 127.0.0.1:8090 --bays 2 --level 1000:900 --level 1500:400 --bay-limit 700"
+  scenarios.run(main, settings: flags.words().list(), () => {
+    for i, (body, reply) in [
+      ("PLANT   L0301R 00000001 0100 0100 A", "REFUSED NOWHERE"),
+      ("PLANT   L0201R 00000001 0100 1001 A", "REFUSED MISFIT"),
+      ("PLANT   L0202R 00000001 0401 1500 A", "REFUSED MISFIT"),
+      ("PLANT   L0202R 00000001 0400 1500 A", "OK"),
+      ("PLANT   L0201R 00000002 0301 1000 A", "REFUSED MISFIT"),
+      ("PLANT   L0201R 00000002 0300 1000 A", "OK"),
+    ] {
+      number = (i + 1).zero_pad(10)
+      expect send("caller", "{number} {body}") == "{number} {reply}"
+    }
+  })
+}
+
 test "a layout that's out of range is a bad option" {
   scenarios.run(main, autostart: false, () => {
     flags: Text = each("--bays 0", "--bays 100", "--level 1800", " --level 9:9".repeat(31).trim())
