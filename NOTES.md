@@ -20,3 +20,28 @@
 5. No pallet is lost or doubled. The record has each in one place, until it's delivered or I'm
    told that it's gone.
 6. Each order that was accepted ends, and I'm told how, once.
+
+## Other rules
+- A slot is chosen by these, each breaking the ties of those before it: it doesn't block a pallet
+  that's ordered; it has the lowest ceiling; it's nearest to the third of the aisle for the pallet's
+  demand, with A by the station; it blocks nothing, or at least nothing in more demand; its level
+  is the weakest; and it makes the shortest trip to the next fetch.
+- A lane is filled from the rear, and the next pallet to be fetched is never blocked.
+- Stores are done in the order that they came, and so are fetches. The exception is a blocker that
+  has been ordered too, which goes straight out.
+- While both kinds wait, the crane alternates. With no work, it stays where it is.
+- A blocker with no other slot waits on a stand at the station, so full racks can't stop a fetch.
+  The stand has no limit. Its pallets can be fetched, and go back ahead of new ones once they fit.
+- A new pallet with no slot holds up the inbound conveyor while any fetch is waiting, since that
+  may make room. After that it's turned away, even if unlocking a bay would have made room.
+- The crane only notices a wrong record where it works: in the lane as far as the slot that it came
+  for, or when a bay is too heavy for its load. It then asks about the slot with the extra weight.
+- Booking a pallet that's recorded in another slot moves its entry, and keeps its order.
+- `BOOK` is refused as `CHANGED` if the slot has changed since the question. `LOOK` gets a new one.
+- A refused command uses up its number, even for `BUSY`. A message refused as `SYNTAX` doesn't.
+- A label is a duplicate if the pallet really stands in the racks, even if the record doesn't know.
+- The crane drives at 3 m/s and lifts at 0.8 m/s, both at once, and takes 2 s to start and stop. A
+  bay is 1.4 m wide and a beam 0.2 m high. The forks take 5 s, or 8 s for a rear slot.
+- No time passes while the server is down, and a move that was interrupted starts over.
+- Receipts and events are kept on disk for good.
+- A connection may be silent for any time, but a frame that has begun has 30 s to arrive.
