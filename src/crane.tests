@@ -43,6 +43,29 @@ test "the crane stops rather than overload a bay that holds more than is recorde
   expect bench.run() == ["STOPPED L0102R FULL  00000000 00000009 0901 0900 B"]
 }
 
+test "an overload is blamed on a pallet that was swapped for a heavier one" {
+  var bench = Bench(1, ["1500:1000", "2000:1000"], bay_limit: 1_400)
+  bench.send_all(["STORE   00000001 0500 2000 A", "STORE   00000002 0500 2000 A"])
+  expect bench.run() == ["STORED  0000000001 00000001 L0102R", "STORED  0000000002 00000002 R0102R"]
+
+  label = each("00000001", "00000009")
+  bench.send_all(["STEAL   L0102R", "PLANT   L0102R {label} 0501 2000 A"])
+  bench.send_all(["STORE   00000003 0900 1200 A"])
+  expect bench.run() == ["STOPPED L0102R WRONG 00000001 {label} 0501 2000 A"]
+}
+
+test "an overload isn't blamed on a slot that's lighter than recorded, or just as heavy" {
+  var bench = Bench(1, ["2000:1000", "1500:1000", "2500:1000"], bay_limit: 1_400)
+  bench.send_all(["STORE   00000001 0500 2000 A", "STORE   00000002 0500 2000 A"])
+  expect bench.run() == ["STORED  0000000001 00000001 L0101R", "STORED  0000000002 00000002 R0101R"]
+
+  bench.send_all(["STEAL   L0101R"])
+  weight: Text? = each(none, "0100", "0500")
+  if weight is some(kg) { bench.send_all(["PLANT   L0101R 00000008 {kg} 2000 A"]) }
+  bench.send_all(["PLANT   L0103R 00000009 0900 0900 B", "STORE   00000003 0900 1200 A"])
+  expect bench.run() == ["STOPPED L0103R FULL  00000000 00000009 0900 0900 B"]
+}
+
 // ## Fetching
 
 test "a pallet is fetched once, and only after it has been stored" {

@@ -60,6 +60,43 @@ test "bytes that aren't a frame close the connection, and what follows them isn'
   })
 }
 
+// Opens the connection "caller", on which the crane's events may be pushed too.
+fn connect(is_watcher: Bool) {
+  expect send("caller", "0000000001 STORE   00000007 0500 2000 A") == "0000000001 OK"
+  if is_watcher {
+    expect send("caller", "0000000002 WATCH   0000000000") == "0000000002 OK"
+  }
+}
+
+test "a frame that has begun has 30 s to arrive, even if bytes or events keep passing" {
+  with_server(() => {
+    connect(is_watcher: each(false, true))
+    order = framed("0000000003 STORE   00000008 0500 1200 A")
+    keeps_sending = each(false, true)
+    began = checkpoint().at
+    expect not write_bytes("caller", order[..1], 100ms).is_closed()
+    for i in 1..=4 {
+      wait(7s)
+      expect not write_bytes("caller", if keeps_sending { order[i..i + 1] } else { "" }, 100ms)
+        .is_closed()
+    }
+
+    wait(Duration.from_ms(began + 29_500 - checkpoint().at))
+    expect not write_bytes("caller", "", 100ms).is_closed()
+    expect write_bytes("caller", "", 1s).is_closed()
+    expect send("other", "0000000004 FIND    00000008") == "0000000004 REFUSED UNKNOWN"
+  })
+}
+
+test "a connection may be silent between frames for any time" {
+  with_server(() => {
+    connect(is_watcher: each(false, true))
+    wait(48h, jumps: 10)
+    expect not write_bytes("caller", "", 100ms).is_closed()
+    expect send("caller", "0000000003 FIND    00000008") == "0000000003 REFUSED UNKNOWN"
+  })
+}
+
 test "a shutdown doesn't wait for an idle caller" {
   with_server(() => {
     expect send("caller", "0000000001 STORE   00000007 0500 1200 A") == "0000000001 OK"

@@ -80,3 +80,37 @@ test "of equal slots, a pallet gets one on the way to the next fetch" {
   expect slot_for(shape, record_of([(next, :fast)]), plain) == left(1, 1, :rear)
   expect slot_for(shape, record_of([(next, :fast)]), plain, next) == left(6, 3, :rear)
 }
+
+// An opening that's the better or the worse one in each respect, in the order that NOTES.md gives.
+fn opening_with(is_worse: [Bool]) -> Opening {
+  [blocks_order, is_taller, is_out_of_zone, blocks_faster, is_stronger, is_farther] =
+    is_worse else panic("there are six respects")
+  Opening {
+    slot: left(1, 1, :front),
+    level: Level {
+      max_height: if is_taller { 2000 } else { 1999 },
+      max_weight: if is_stronger { 1000 } else { 999 },
+    },
+    spare_load: 1000,
+    behind: Entry {
+      pallet: Pallet { ..plain, label: 1, demand: if blocks_faster { :fast } else { :medium } },
+      place: :slot(left(1, 1, :rear)),
+      order: if blocks_order {
+        record.Order { direction: :fetch, number: 1, turn: 1 }
+      } else {
+        none
+      },
+    },
+    zone: if is_out_of_zone { :fast } else { :medium },
+    trip_ms: if is_farther { 5_001 } else { 5_000 },
+  }
+}
+
+test "each respect in which a slot is ranked outweighs all of those after it" {
+  deciding = each(0..6)
+  winner = opening_with(List.filled_by(6, i => i > deciding))
+  loser = opening_with(List.filled_by(6, i => i == deciding))
+  medium = Pallet { ..plain, demand: :medium }
+  expect choose([winner, loser], medium) == winner
+  expect choose([loser, winner], medium) == winner
+}
