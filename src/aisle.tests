@@ -1,4 +1,8 @@
-import ./bench { Bench }
+import system { FakeDisk }
+import server/saved_state
+import ./bench { Bench, new_store }
+
+with Fs, Disk, FileInfo, FileControl = FakeDisk.new(), saved_state.Store = new_store()
 
 test "a pallet is refused unless some level could hold it" {
   var bench = Bench(1, ["2000:0500", "1000:1500"], bay_limit: 1_400)

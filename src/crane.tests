@@ -1,10 +1,14 @@
-import ./bench { Bench, two_lanes }
+import system { FakeDisk }
+import server/saved_state
+import ./bench { Bench, new_store, two_lanes }
+
+with Fs, Disk, FileInfo, FileControl = FakeDisk.new(), saved_state.Store = new_store()
 
 test "a pallet goes from the station, by the forks, to a rear slot" {
   var bench = Bench(3, ["2000:1000"])
   bench.send_all(["STORE   00000007 0500 1200 C"])
   expect bench.state.aisle.move_time() == 5s
-  bench.state.finish_move()
+  bench.finish_move()
   expect bench.send("FIND    00000007") == "PALLET  FORKS  00000007 0500 1200 C"
   expect bench.state.aisle.move_time() == 2s + 1_400ms + 8s
   expect bench.run() == ["STORED  0000000001 00000007 L0301R"]
@@ -92,7 +96,7 @@ test "a blocker that's ordered too goes straight out" {
 test "a blocker that's ordered on its way to a slot is set down, and fetched in its turn" {
   var bench = two_lanes(3)
   bench.send_all(["FETCH   00000001"])
-  bench.state.finish_move()
+  bench.finish_move()
   bench.send_all(["FETCH   00000003"])
   expect bench.run() == [
     "MOVED   00000003 R0101F",
@@ -115,7 +119,7 @@ test "in full racks, a blocker waits on the stand, and goes back before any new 
 test "a pallet can be fetched from the stand" {
   var bench = two_lanes(4)
   bench.send_all(["FETCH   00000001"])
-  for _ in 0..2 { bench.state.finish_move() }
+  for _ in 0..2 { bench.finish_move() }
   expect bench.send("FIND    00000003") == "PALLET  STAND  00000003 0500 1200 A"
   bench.send_all(["FETCH   00000003"])
   expect bench.run()[1..]

@@ -334,7 +334,6 @@ test "a question outlives a power failure, and only one of two answers counts" {
   })
 }
 
-// The store makes checks of its own, which the tests without a server don't meet.
 test "every kind of move and answer can be saved, and is read back after a restart" {
   with_blocked_pallet(() => {
     for i, body in [

@@ -1,4 +1,8 @@
-import ./bench { Bench }
+import system { FakeDisk }
+import server/saved_state
+import ./bench { Bench, new_store }
+
+with Fs, Disk, FileInfo, FileControl = FakeDisk.new(), saved_state.Store = new_store()
 
 test "the record knows of an ordered pallet, and not of a planted one" {
   var bench = Bench(1, ["2000:1000"])

@@ -1,4 +1,8 @@
-import ./bench { Bench, two_lanes }
+import system { FakeDisk }
+import server/saved_state
+import ./bench { Bench, new_store, two_lanes }
+
+with Fs, Disk, FileInfo, FileControl = FakeDisk.new(), saved_state.Store = new_store()
 
 // Answers the question that the crane is asking.
 fn Bench.answer(edit self, choice: Str) -> Text {

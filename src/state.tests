@@ -1,9 +1,14 @@
 // Random shifts in a small, crowded aisle. An inspector checks the rules in NOTES.md after every
 // step, going only by the messages and by looking at the real racks.
 import random
-import ./bench { Bench }
+import system { FakeDisk, FakeEnv }
+import server/saved_state
+import ./bench { Bench, new_store }
 import ./layout { BayId, Side, Slot }
 import ./pallet { Pallet }
+
+with Env = FakeEnv {}
+with Fs, Disk, FileInfo, FileControl = FakeDisk.new(), saved_state.Store = new_store()
 
 const levels = [(2000, 1000), (1200, 600)]  // Each level's height and weight.
 const bay_limit = 2_000
@@ -92,7 +97,7 @@ fn Inspector.take_step(edit self, step: Step) {
     }
     :unlock(index) => _ = @command("UNLOCK  {slot_name(index)[..3]}")
     :repeat(which) => @repeat(which)
-    :move => @bench.state.finish_move()
+    :move => @bench.finish_move()
   }
 
   if step is not :plant(_, _) | :steal(_) {
@@ -219,13 +224,15 @@ test "the rules hold in long shifts, in which everything happens" {
   set_time_limit(120s)
   var kinds_seen = Set<Text>()
   for seed in 0..16 {
-    var inspector = Inspector(), rng = random.new(u64(seed))
-    for _ in 0..500 {
-      inspector.take_step(random_step(edit rng, tampers: seed % 4 != 0))
-    }
+    with Fs, Disk, FileInfo, FileControl = FakeDisk.new(), saved_state.Store = new_store() {
+      var inspector = Inspector(), rng = random.new(u64(seed))
+      for _ in 0..500 {
+        inspector.take_step(random_step(edit rng, tampers: seed % 4 != 0))
+      }
 
-    inspector.finish_shift()
-    kinds_seen.add_all(inspector.kinds_seen)
+      inspector.finish_shift()
+      kinds_seen.add_all(inspector.kinds_seen)
+    }
   }
 
   expect kinds_seen.has_all(Set.of<Text>([
