@@ -41,6 +41,12 @@ pub fn Bay.new(shape: Layout) -> Bay {
 
 pub fn Bay.lane(self, level: LevelNumber) -> Lane { @lanes[level - 1] }
 
+pub spec fn Bay.has_limits_of(self, shape: Layout) -> Bool {
+  @limit == shape.bay_limit
+    and @lanes.size == shape.levels.size
+    and every i, lane in @lanes { lane.level == shape.levels[i] }
+}
+
 // Whether this is `before` with these contents in one slot, and with the same limits.
 pub spec fn Bay.is_edit_of(
   self,
@@ -98,10 +104,15 @@ fn Bay.check_reach(self, level: LevelNumber, depth: Depth) {
 // ## By a person, who can get at a rear slot from behind
 
 pub fn Bay.plant(edit self, level: LevelNumber, depth: Depth, pallet: Pallet) fails Obstacle {
+  claim succeeds == (old self).has_room(level, depth, pallet)
+  claim if succeeds { @is_edit_of(old self, level, depth, pallet) } else { self == old self }
+
   @add(level, depth, pallet)
 }
 
 pub fn Bay.steal(edit self, level: LevelNumber, depth: Depth) fails Obstacle {
+  claim if succeeds { @is_edit_of(old self, level, depth, none) } else { self == old self }
+
   _ = @remove(level, depth)
 }
 

@@ -2,7 +2,7 @@
 // slot.
 import server/store
 import ./bay { Bay, Obstacle }
-import ./layout { BayId, BayKey, Layout, Slot }
+import ./layout { BayId, BayKey, Depth, Layout, LevelNumber, Slot }
 import ./pallet { Label, Pallet }
 
 data BayIndexes { label: store.Index<Label> }
@@ -28,19 +28,74 @@ pub fn Racks.new() -> Racks { Racks {} }
 
 pub fn Racks.set_layout(edit self, shape: Layout) {
   require @bays.size() == 0
+  claim @layout == shape and @has_layouts_limits()
 
   @layout = shape
 }
 
 pub fn Racks.bay(self, id: BayId) -> Bay { @bays.get(id.key()) else Bay(@layout) }
 
-pub fn Racks.at(self, slot: Slot) -> Pallet? { @bay(slot.bay).lane(slot.level).at(slot.depth) }
+pub fn Racks.at(self, slot: Slot) -> Pallet? {
+  claim result == @contents(slot)
+
+  @bay(slot.bay).lane(slot.level).at(slot.depth)
+}
 
 // The same for claims, where a slot outside the racks is empty.
 pub spec fn Racks.contents(self, slot: Slot) -> Pallet? {
   bay = @bays.row(slot.bay.key()) else return none
   lane = bay.lanes.get(slot.level - 1) else return none
   if slot.depth is :front { lane.front } else { lane.rear }
+}
+
+// The kilograms in a slot, for any number that a sum over the levels may give.
+pub spec fn Racks.weight_at(self, bay: BayId, level: Int, depth: Depth) -> Int {
+  if 1 <= level <= 99 { @contents(Slot { bay, level, depth })?.weight else 0 } else { 0 }
+}
+
+pub spec fn Racks.load(self, bay: BayId) -> Int {
+  range_list(0, @layout.levels.size)
+    .sum(i => @weight_at(bay, i + 1, :front) + @weight_at(bay, i + 1, :rear))
+}
+
+// A bay keeps its own limits, and this says that they're the right ones.
+pub spec fn Racks.has_layouts_limits(self) -> Bool {
+  every key: BayKey {
+    if @bays.row(key) is some(bay) { bay.has_limits_of(@layout) }
+  }
+}
+
+// No pallet is too tall or too heavy for its level of the layout.
+pub proof fn every_pallet_fits(racks: Racks, slot: Slot) {
+  require racks.has_layouts_limits()
+  claim if racks.contents(slot) is some(pallet) {
+    racks.layout.levels.get(slot.level - 1) is some(level)
+      and pallet.height <= level.max_height
+      and pallet.weight <= level.max_weight
+  }
+}
+
+// No bay carries more than the layout allows.
+pub proof fn no_bay_is_overloaded(racks: Racks, id: BayId) {
+  require racks.has_layouts_limits()
+  claim racks.load(id) <= racks.layout.bay_limit
+
+  load_is_of_lanes(racks, id)
+}
+
+proof fn load_is_of_lanes(racks: Racks, id: BayId) {
+  require racks.has_layouts_limits()
+  claim racks.load(id)
+    == if racks.bays.row(id.key()) is some(bay) { bay.lanes.sum(lane => lane.load()) } else { 0 }
+}
+
+// Whether this is `before` with these contents in one slot, and with the same limits.
+pub spec fn Racks.is_edit_of(self, before: Racks, slot: Slot, contents: Pallet?) -> Bool {
+  identical(@layout, before.layout)
+    and (if before.has_layouts_limits() { @has_layouts_limits() })
+    and every other: Slot {
+      @contents(other) == if other == slot { contents } else { before.contents(other) }
+    }
 }
 
 // Whether each rear slot that has changed had an empty slot in front of it, before and after.
@@ -57,23 +112,27 @@ pub fn Racks.has_label(self, label: Label) -> Bool { @bays.count_by(it => it.lab
 
 pub fn Racks.set_down(edit self, slot: Slot, pallet: Pallet) fails Obstacle {
   claim @kept_clear_since(old self)
-  claim if fails { identical(self, old self) }
+  claim if succeeds { @is_edit_of(old self, slot, pallet) } else { identical(self, old self) }
 
   @edit_bay(slot.bay, bay => bay.set_down(slot.level, slot.depth, pallet))
 }
 
 pub fn Racks.pick_up(edit self, slot: Slot) fails Obstacle {
   claim @kept_clear_since(old self)
-  claim if fails { identical(self, old self) }
+  claim if succeeds { @is_edit_of(old self, slot, none) } else { identical(self, old self) }
 
   @edit_bay(slot.bay, bay => { _ = bay.pick_up(slot.level, slot.depth) })
 }
 
 pub fn Racks.plant(edit self, slot: Slot, pallet: Pallet) fails Obstacle {
+  claim if succeeds { @is_edit_of(old self, slot, pallet) } else { identical(self, old self) }
+
   @edit_bay(slot.bay, bay => bay.plant(slot.level, slot.depth, pallet))
 }
 
 pub fn Racks.steal(edit self, slot: Slot) fails Obstacle {
+  claim if succeeds { @is_edit_of(old self, slot, none) } else { identical(self, old self) }
+
   @edit_bay(slot.bay, bay => bay.steal(slot.level, slot.depth))
 }
 

@@ -25,8 +25,18 @@ pub State is saved_state.Stored {
     kept_receipts_are_fixed =
       tx.keeps_rule("a receipt is never changed or removed", receipts_are_fixed)
     proved require kept_receipts_are_fixed
+
+    if not tx.skips_proof {
+      proved require if before.is_valid() { after.is_valid() }
+    }
   }
 }
+
+// What's proved of a new State, and of whatever any change makes of it. Nothing tests it as the
+// server runs.
+spec fn State.is_valid(self) -> Bool { @aisle.racks.has_layouts_limits() }
+
+pub proof fn new_state_is_valid() { claim State {}.is_valid() }
 
 // Returns false if it's too late, because an aisle of another shape has had commands.
 pub fn State.set_layout(edit self, wanted: Layout) -> Bool {
