@@ -1,6 +1,6 @@
 // The aisle, and the commands that change it. A command makes all its checks before its first edit,
 // because a refusal is saved like any other reply, and nothing is rolled back.
-part crane, questions
+part crane, questions, terms
 
 import server/store
 import ./bay { Obstacle }
@@ -48,6 +48,13 @@ pub fn Aisle.run(edit self, number: MessageNumber, command: Command) fails Refus
   // No command moves a pallet in the racks by itself, apart from the two that stand for a person.
   claim if command is not :plant(_, _) | :steal(_) { identical(@racks, old @racks) }
 
+  // An order that's accepted is opened. No other is, and none is closed without an event.
+  claim if succeeds and command is :store(_) | :fetch(_) {
+    @adds_order_to(old self, number)
+  } else {
+    @keeps_orders_of(old self)
+  }
+
   match command {
     :store(pallet) => @accept_store(number, pallet)
     :fetch(label) => @accept_fetch(number, label)
@@ -61,6 +68,8 @@ pub fn Aisle.run(edit self, number: MessageNumber, command: Command) fails Refus
 }
 
 fn Aisle.accept_store(edit self, number: MessageNumber, pallet: Pallet) {
+  claim if succeeds { @adds_order_to(old self, number) } else { identical(self, old self) }
+
   if @is_present(pallet.label) or @record.find(pallet.label) is not none { fail Refusal.duplicate }
   if not @racks.layout.could_hold(pallet) { fail Refusal.misfit }
   if @record.order_count(:store) >= max_waiting_orders { fail Refusal.busy }
@@ -69,6 +78,8 @@ fn Aisle.accept_store(edit self, number: MessageNumber, pallet: Pallet) {
 }
 
 fn Aisle.accept_fetch(edit self, number: MessageNumber, label: Label) {
+  claim if succeeds { @adds_order_to(old self, number) } else { identical(self, old self) }
+
   entry = @record.find(label) else fail Refusal.unknown
   if entry.order is not none { fail Refusal.pending }
   if entry.place is :slot(slot) and @record.is_locked(slot.bay) { fail Refusal.locked }

@@ -16,6 +16,9 @@ fn Aisle.destination(self, move: Move) -> Position {
 
 // Every change ends with this, so an idle crane has nothing that it could do.
 fn Aisle.dispatch(edit self) {
+  claim identical(self, Aisle { ..old self, activity: @activity, trip: @trip })
+  claim if old @activity is not :idle { identical(self, old self) }
+
   if @activity is not :idle { return }
   move = planning.next_move(@racks.layout, @record, @position)
 
@@ -43,6 +46,9 @@ pub fn Aisle.finish_move(edit self) {
     @activity is :stopped(_) and identical(@racks, old @racks) and identical(@record, old @record)
   }
 
+  // An order is closed exactly when an event says so.
+  claim @keeps_orders_of(old self)
+
   :moving(move) = @activity else return
   @position = @destination(move)
   @activity = :idle
@@ -66,6 +72,9 @@ fn Aisle.load(self) -> Entry {
 }
 
 fn Aisle.pick_up(edit self, slot: Slot) {
+  claim @keeps_orders_of(old self)
+  claim @racks.kept_clear_since(old @racks)
+
   // The crane looks along the lane as far as the slot, and reads the label there.
   for seen in [Slot { ..slot, depth: :front }, slot] {
     if @inspect(seen) is not none { return @stop_at(seen) }
@@ -77,6 +86,9 @@ fn Aisle.pick_up(edit self, slot: Slot) {
 }
 
 fn Aisle.set_down(edit self, slot: Slot) {
+  claim @keeps_orders_of(old self)
+  claim @racks.kept_clear_since(old @racks)
+
   load = @load()
   label = load.pallet.label
   @racks.set_down(slot, load.pallet) catch obstacle { return @stop_at(@cause_of(obstacle, slot)) }
@@ -87,6 +99,8 @@ fn Aisle.set_down(edit self, slot: Slot) {
 }
 
 fn Aisle.deliver(edit self) {
+  claim @keeps_orders_of(old self)
+
   label = @load().pallet.label
   @events.add(:fetched(@record.end_order(label), label, @trip))
   @record.remove(label)
@@ -94,6 +108,8 @@ fn Aisle.deliver(edit self) {
 
 // A new pallet goes back to the head of the inbound conveyor, and keeps its order.
 fn Aisle.set_aside(edit self) {
+  claim @keeps_orders_of(old self)
+
   load = @load()
   if load.order?.direction != :store { return @relocate(load.pallet.label, :stand) }
   @record.set_place(load.pallet.label, :inbound)
@@ -105,5 +121,9 @@ fn Aisle.relocate(edit self, label: Label, to: Place) {
 }
 
 fn Aisle.fail_order(edit self, label: Label, reason: Failure) {
+  claim @keeps_orders_of(old self)
+  claim old @record.entry(label) is some(was)
+    and @record.is_edit_of(old @record, label, Entry { ..was, order: none })
+
   @events.add(:failed(@record.end_order(label), label, reason))
 }

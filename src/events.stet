@@ -1,7 +1,7 @@
 // All that the crane has reported, in order. It's kept, so that a caller who was away misses
 // nothing.
 import server/store
-import ./messages { Event, EventNumber }
+import ./messages { Event, EventNumber, MessageNumber }
 
 pub type EventLog {
   events: store.Table<EventNumber, Event, store.OnDisk> = store.Table(),
@@ -13,10 +13,45 @@ pub EventLog is store.Tables
 pub fn EventLog.new() -> EventLog { EventLog {} }
 
 pub fn EventLog.add(edit self, event: Event) {
+  claim @last == old @last + 1 and @event(@last) == event and @follows(old self)
+  claim every order: MessageNumber {
+    @endings(order) == (old self).endings(order) + if ends(event, order) { 1 } else { 0 }
+  }
+
   @last += 1
   @events.insert(@last, event)
 }
 
 pub fn EventLog.after(self, seen: EventNumber, limit: Int) -> List<(EventNumber, Event)> {
   @events.all().after(seen).limit(limit).to_list()
+}
+
+// ## For claims
+
+pub spec fn EventLog.event(self, number: EventNumber) -> Event? { @events.row(number) }
+
+// Whether the events are numbered from 1 to `last`.
+pub spec fn EventLog.has_no_gaps(self) -> Bool {
+  every number: EventNumber { (@event(number) is not none) == (1 <= number <= @last) }
+}
+
+// Whether this is `before`, with any new events at its end.
+pub spec fn EventLog.follows(self, before: EventLog) -> Bool {
+  @last >= before.last
+    and (if before.has_no_gaps() { @has_no_gaps() })
+    and every number: EventNumber {
+      if number <= before.last { @event(number) == before.event(number) }
+    }
+}
+
+pub spec fn ends(event: Event, order: MessageNumber) -> Bool {
+  event is :stored(number, _, _) | :fetched(number, _, _) | :failed(number, _, _)
+    and number == order
+}
+
+// How many events have told how this order ended.
+pub spec fn EventLog.endings(self, order: MessageNumber) -> Int {
+  claim result >= 0
+
+  @events.sum(event => if ends(event, order) { 1 } else { 0 })
 }

@@ -38,6 +38,8 @@ fn Aisle.stop_at(edit self, slot: Slot) {
 // ## Answering
 
 fn Aisle.answer(edit self, asked: EventNumber, choice: Choice) {
+  claim @keeps_orders_of(old self)
+
   :stopped(question) = @activity else fail Refusal.stale
   if question.number != asked { fail Refusal.stale }
 
@@ -58,6 +60,8 @@ fn Aisle.answer(edit self, asked: EventNumber, choice: Choice) {
 
 // Makes the record agree with the slot.
 fn Aisle.book(edit self, discrepancy: Discrepancy) {
+  claim @keeps_orders_of(old self)
+
   Discrepancy { slot, expected, found } = discrepancy
   if expected is some(missing) and found?.label != missing.label {
     @events.add(:lost(missing.label, slot))
@@ -73,9 +77,13 @@ fn Aisle.book(edit self, discrepancy: Discrepancy) {
 
 // The whole bay is locked, since its load is in doubt along with the slot.
 fn Aisle.lock(edit self, bay: BayId) {
+  claim @keeps_orders_of(old self)
+
   @record.lock(bay)
   @events.add(:locked(bay))
   for entry in @record.in_bay(bay) {
+    invariant @keeps_orders_of(old self)
+
     if entry.order is not none { @fail_order(entry.pallet.label, :locked) }
   }
 }

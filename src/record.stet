@@ -76,11 +76,17 @@ pub fn Record.lock(edit self, bay: BayId) { @locked.add(bay) }
 pub fn Record.unlock(edit self, bay: BayId) { @locked.swap_remove(bay) }
 
 pub fn Record.add(edit self, pallet: Pallet, place: Place) {
+  claim old @entry(pallet.label) is none
+  claim @is_edit_of(old self, pallet.label, Entry { pallet, place })
+
   @entries.insert(pallet.label, Entry { pallet, place })
 }
 
 // Records that the pallet is in this slot, wherever it was thought to be. It keeps its order.
 pub fn Record.correct(edit self, pallet: Pallet, slot: Slot) {
+  spec order = old @entry(pallet.label)?.order
+  claim @is_edit_of(old self, pallet.label, Entry { pallet, place: :slot(slot), order })
+
   @entries.put(pallet.label, Entry {
     pallet,
     place: :slot(slot),
@@ -88,13 +94,24 @@ pub fn Record.correct(edit self, pallet: Pallet, slot: Slot) {
   })
 }
 
-pub fn Record.remove(edit self, label: Label) { @entries.remove(label) }
+pub fn Record.remove(edit self, label: Label) {
+  claim @is_edit_of(old self, label, none)
+
+  @entries.remove(label)
+}
 
 pub fn Record.set_place(edit self, label: Label, place: Place) {
+  claim old @entry(label) is some(was) and @is_edit_of(old self, label, Entry { ..was, place })
+
   @update(label, entry => { entry.place = place })
 }
 
 pub fn Record.add_order(edit self, label: Label, direction: Direction, number: MessageNumber) {
+  claim old @entry(label) is some(was) and @is_edit_of(old self, label, Entry {
+    ..was,
+    order: Order { direction, number, turn: @last_turn },
+  })
+
   @last_turn += 1
   order = Order { direction, number, turn: @last_turn }
   @update(label, entry => { entry.order = order })
@@ -102,6 +119,10 @@ pub fn Record.add_order(edit self, label: Label, direction: Direction, number: M
 
 // Returns the number of the message that gave the order.
 pub fn Record.end_order(edit self, label: Label) -> MessageNumber {
+  claim old @entry(label) is some(was)
+    and was.order?.number == result
+    and @is_edit_of(old self, label, Entry { ..was, order: none })
+
   order = @find(label)?.order else panic("the pallet has no order")
   @update(label, entry => { entry.order = none })
   order.number
@@ -109,4 +130,31 @@ pub fn Record.end_order(edit self, label: Label) -> MessageNumber {
 
 fn Record.update(edit self, label: Label, make_edit: fn(edit Entry)) {
   if not @entries.update(label, make_edit) { panic("the pallet isn't in the record") }
+}
+
+// ## For claims
+
+pub spec fn Record.entry(self, label: Label) -> Entry? { @entries.row(label) }
+
+// How many pallets have an open order with this number.
+pub spec fn Record.open_orders(self, number: MessageNumber) -> Int {
+  claim result >= 0
+
+  @entries.sum(entry => orders_in(entry, number))
+}
+
+pub spec fn orders_in(entry: Entry?, number: MessageNumber) -> Int {
+  if entry?.order?.number == number { 1 } else { 0 }
+}
+
+// Whether this is `before` with this entry for one pallet.
+pub spec fn Record.is_edit_of(self, before: Record, label: Label, entry: Entry?) -> Bool {
+  identical(@locked, before.locked)
+    and every other: Label {
+      @entry(other) == if other == label { entry } else { before.entry(other) }
+    }
+    and every number: MessageNumber {
+      @open_orders(number) - before.open_orders(number)
+        == orders_in(entry, number) - orders_in(before.entry(label), number)
+    }
 }

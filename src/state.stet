@@ -28,13 +28,27 @@ pub State is saved_state.Stored {
 
     if not tx.skips_proof {
       proved require if before.is_valid() { after.is_valid() }
+      proved require after.aisle.events.follows(before.aisle.events)
     }
   }
 }
 
 // What's proved of a new State, and of whatever any change makes of it. Nothing tests it as the
 // server runs.
-spec fn State.is_valid(self) -> Bool { @aisle.racks.has_layouts_limits() }
+spec fn State.is_valid(self) -> Bool {
+  @aisle.racks.has_layouts_limits()
+    and @aisle.events.has_no_gaps()
+    // An order that was accepted is open or has ended once, and never both. No other is either.
+    and every order: MessageNumber {
+      @aisle.times_counted(order) == if @was_accepted(order) { 1 } else { 0 }
+    }
+}
+
+spec fn State.was_accepted(self, order: MessageNumber) -> Bool {
+  @receipts.row(order) is some(receipt)
+    and receipt.command is :store(_) | :fetch(_)
+    and receipt.reply is :ok
+}
 
 pub proof fn new_state_is_valid() { claim State {}.is_valid() }
 
