@@ -18,6 +18,7 @@ fn Aisle.destination(self, move: Move) -> Position {
 fn Aisle.dispatch(edit self) {
   claim identical(self, Aisle { ..old self, activity: @activity, trip: @trip })
   claim if old @activity is not :idle { identical(self, old self) }
+  claim if @activity is :stopped(_) { old @activity is :stopped(_) }
 
   if @activity is not :idle { return }
   move = planning.next_move(@racks.layout, @record, @position)
@@ -35,14 +36,15 @@ pub fn Aisle.finish_move(edit self) {
   // A crane that has stopped does nothing.
   claim if old @activity is :stopped(_) { identical(self, old self) }
 
-  // It stops, and takes nothing, if the slot that it came to empty isn't as recorded.
-  claim if old @activity is :moving(:pick_up(slot))
-      and old @racks.at(slot) != old @record.at(slot)?.pallet {
-    @activity is :stopped(_) and identical(@racks, old @racks) and identical(@record, old @record)
+  // It stops, touches nothing and asks about the right slot, exactly when the lane isn't as
+  // recorded as far as the slot that it came for, or the bay is too heavy for its load.
+  claim if old @activity is :moving(:pick_up(slot)) { @has_checked_pick_up(slot, old self) }
+  claim if old @activity is :moving(:set_down(slot)) and old @racks.has_layouts_limits() {
+    @has_checked_set_down(slot, old self)
   }
 
-  // The same goes for a slot that it came to fill, if that's full.
-  claim if old @activity is :moving(:set_down(slot)) and old @racks.at(slot) is not none {
+  // With no word on the racks' limits, a slot that it came to fill still stops it by being full.
+  claim if old @activity is :moving(:set_down(slot)) and old @racks.is_obstructed(slot) {
     @activity is :stopped(_) and identical(@racks, old @racks) and identical(@record, old @record)
   }
 
@@ -74,6 +76,7 @@ fn Aisle.load(self) -> Entry {
 fn Aisle.pick_up(edit self, slot: Slot) {
   claim @keeps_orders_of(old self)
   claim @racks.kept_clear_since(old @racks)
+  claim if old @activity is :idle { @has_checked_pick_up(slot, old self) }
 
   // The crane looks along the lane as far as the slot, and reads the label there.
   for seen in [Slot { ..slot, depth: :front }, slot] {
@@ -88,6 +91,13 @@ fn Aisle.pick_up(edit self, slot: Slot) {
 fn Aisle.set_down(edit self, slot: Slot) {
   claim @keeps_orders_of(old self)
   claim @racks.kept_clear_since(old @racks)
+  claim if old @activity is :idle and old @racks.has_layouts_limits() {
+    @has_checked_set_down(slot, old self)
+  }
+
+  claim if old @racks.is_obstructed(slot) {
+    @activity is :stopped(_) and identical(@racks, old @racks) and identical(@record, old @record)
+  }
 
   load = @load()
   label = load.pallet.label

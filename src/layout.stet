@@ -66,7 +66,19 @@ pub fn Layout.has_slot(self, slot: Slot) -> Bool {
   @has_bay(slot.bay) and slot.level <= @levels.size
 }
 
+// Whether the pallet is within the limits of the slot's level.
+pub spec fn Layout.has_room_for(self, slot: Slot, pallet: Pallet) -> Bool {
+  @levels.get(slot.level - 1) is some(level)
+    and pallet.height <= level.max_height
+    and pallet.weight <= level.max_weight
+}
+
 pub fn Layout.slots_in(self, bay: BayId) -> List<Slot> {
+  claim every slot in result { slot.bay == bay and slot.level <= @levels.size }
+  claim every slot: Slot {
+    if slot.bay == bay and slot.level <= @levels.size { result.has(slot) }
+  }
+
   var slots = List<Slot>()
   for level in 1..=@levels.size {
     for depth in Depth.all { slots.push(Slot { bay, level, depth }) }

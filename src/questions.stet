@@ -30,6 +30,8 @@ fn Aisle.inspect(self, slot: Slot) -> Discrepancy? {
 }
 
 fn Aisle.stop_at(edit self, slot: Slot) {
+  claim @has_asked_about(slot, old self) and @keeps_orders_of(old self)
+
   discrepancy = @inspect(slot) else panic("a move that's planned by a true record isn't obstructed")
   @events.add(:stopped(discrepancy))
   @activity = :stopped(Question { number: @events.last, discrepancy })

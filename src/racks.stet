@@ -58,6 +58,15 @@ pub spec fn Racks.load(self, bay: BayId) -> Int {
     .sum(i => @weight_at(bay, i + 1, :front) + @weight_at(bay, i + 1, :rear))
 }
 
+// Whether the slot is full, or the one in front of it is.
+pub spec fn Racks.is_obstructed(self, slot: Slot) -> Bool {
+  @contents(slot) is not none or @contents(Slot { ..slot, depth: :front }) is not none
+}
+
+pub spec fn Racks.would_overload(self, bay: BayId, pallet: Pallet) -> Bool {
+  @load(bay) + pallet.weight > @layout.bay_limit
+}
+
 // A bay keeps its own limits, and this says that they're the right ones.
 pub spec fn Racks.has_layouts_limits(self) -> Bool {
   every key: BayKey {
@@ -68,11 +77,7 @@ pub spec fn Racks.has_layouts_limits(self) -> Bool {
 // No pallet is too tall or too heavy for its level of the layout.
 pub proof fn every_pallet_fits(racks: Racks, slot: Slot) {
   require racks.has_layouts_limits()
-  claim if racks.contents(slot) is some(pallet) {
-    racks.layout.levels.get(slot.level - 1) is some(level)
-      and pallet.height <= level.max_height
-      and pallet.weight <= level.max_weight
-  }
+  claim if racks.contents(slot) is some(pallet) { racks.layout.has_room_for(slot, pallet) }
 }
 
 // No bay carries more than the layout allows.
@@ -114,12 +119,31 @@ pub fn Racks.set_down(edit self, slot: Slot, pallet: Pallet) fails Obstacle {
   claim @kept_clear_since(old self)
   claim if succeeds { @is_edit_of(old self, slot, pallet) } else { identical(self, old self) }
 
+  // It fails only for a reason that's true, and always if there's no way in or the bay is too
+  // heavy.
+  claim if old @is_obstructed(slot) { fails :front_occupied | :occupied }
+  claim if fails :front_occupied {
+    slot.depth is :rear and old @contents(Slot { ..slot, depth: :front }) is not none
+  }
+
+  claim if fails :occupied { old @contents(slot) is not none }
+  claim never fails :empty
+  claim if old @has_layouts_limits() {
+    (if old @would_overload(slot.bay, pallet) { fails })
+      and (if fails :overload { old @would_overload(slot.bay, pallet) })
+      and (if fails :too_tall | :too_heavy { not @layout.has_room_for(slot, pallet) })
+  }
+
+  proof if @has_layouts_limits() { load_is_of_lanes(self, slot.bay) }
   @edit_bay(slot.bay, bay => bay.set_down(slot.level, slot.depth, pallet))
 }
 
 pub fn Racks.pick_up(edit self, slot: Slot) fails Obstacle {
   claim @kept_clear_since(old self)
   claim if succeeds { @is_edit_of(old self, slot, none) } else { identical(self, old self) }
+  claim succeeds
+    == (old @contents(slot) is not none
+      and (slot.depth is :front or old @contents(Slot { ..slot, depth: :front }) is none))
 
   @edit_bay(slot.bay, bay => { _ = bay.pick_up(slot.level, slot.depth) })
 }

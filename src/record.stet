@@ -46,13 +46,21 @@ pub fn Record.new() -> Record { Record {} }
 
 pub fn Record.find(self, label: Label) -> Entry? { @entries.get(label) }
 
-pub fn Record.at(self, slot: Slot) -> Entry? { (try @entries.find(it => it.slot, slot.key())).1 }
+pub fn Record.at(self, slot: Slot) -> Entry? {
+  claim result == @entry_in(:slot(slot))
+
+  (try @entries.find(it => it.slot, slot.key())).1
+}
 
 pub fn Record.in_bay(self, bay: BayId) -> List<Entry> {
   @entries.all_by(it => it.slot).under(bay.key()).values()
 }
 
-pub fn Record.on_forks(self) -> Entry? { (try @entries.find(it => it.forks, "forks")).1 }
+pub fn Record.on_forks(self) -> Entry? {
+  claim result == @entry_in(:forks)
+
+  (try @entries.find(it => it.forks, "forks")).1
+}
 
 pub fn Record.on_stand(self) -> List<Entry> {
   @entries.all_with_key(it => it.stand, "stand").values()
@@ -135,6 +143,23 @@ fn Record.update(edit self, label: Label, make_edit: fn(edit Entry)) {
 // ## For claims
 
 pub spec fn Record.entry(self, label: Label) -> Entry? { @entries.row(label) }
+
+// The label of a pallet that's recorded in this place, if any is.
+pub spec fn Record.label_in(self, place: Place) -> Label? {
+  opaque
+
+  claim if result is some(label) {
+    @entry(label)?.place == place
+  } else {
+    every label: Label { @entry(label)?.place != place }
+  }
+
+  @entries.entries().first_where(((_, entry)) => entry.place == place)?.0
+}
+
+pub spec fn Record.entry_in(self, place: Place) -> Entry? { @entry(try @label_in(place)) }
+
+pub spec fn Record.contents(self, slot: Slot) -> Pallet? { @entry_in(:slot(slot))?.pallet }
 
 // How many pallets have an open order with this number.
 pub spec fn Record.open_orders(self, number: MessageNumber) -> Int {

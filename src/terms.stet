@@ -1,6 +1,46 @@
 // The terms in which the claims state the rules of NOTES.md. None of this runs.
 part of aisle
 
+// ## The crane stops at a slot that isn't as recorded
+
+pub spec fn Aisle.is_as_recorded(self, slot: Slot) -> Bool {
+  @racks.contents(slot) == @record.contents(slot)
+}
+
+// Whether all that has happened since `before` is that the crane stopped and asked about this slot.
+// The slot really differs from the record, and the question and its event say how.
+pub spec fn Aisle.has_asked_about(self, slot: Slot, before: Aisle) -> Bool {
+  discrepancy = Discrepancy { slot, expected: @record.contents(slot), found: @racks.contents(slot) }
+  identical(@racks, before.racks)
+    and identical(@record, before.record)
+    and not @is_as_recorded(slot)
+    and @activity == :stopped(Question { number: @events.last, discrepancy })
+    and @events.last == before.events.last + 1
+    and @events.event(@events.last) == :stopped(discrepancy)
+}
+
+// Whether the crane went as rule 4 says, when it came to take the pallet in this slot.
+pub spec fn Aisle.has_checked_pick_up(self, slot: Slot, before: Aisle) -> Bool {
+  front = Slot { ..slot, depth: :front }
+  if not before.is_as_recorded(front) { return @has_asked_about(front, before) }
+  if not before.is_as_recorded(slot) { return @has_asked_about(slot, before) }
+  @activity is not :stopped(_)
+}
+
+// The same, when it came to put its load there.
+pub spec fn Aisle.has_checked_set_down(self, slot: Slot, before: Aisle) -> Bool {
+  front = Slot { ..slot, depth: :front }
+  load = before.record.entry_in(:forks) else return false
+  if before.racks.contents(front) is not none { return @has_asked_about(front, before) }
+  if before.racks.contents(slot) is not none { return @has_asked_about(slot, before) }
+  if not before.racks.would_overload(slot.bay, load.pallet) { return @activity is not :stopped(_) }
+
+  @activity is :stopped(Question { discrepancy: Discrepancy { slot: blamed, expected, found }, .. })
+    and @has_asked_about(blamed, before)
+    and blamed.bay == slot.bay
+    and (found?.weight else 0) > (expected?.weight else 0)
+}
+
 // ## Each order ends once
 
 // How often an order is accounted for, by being open or by an event that ended it.
