@@ -23,7 +23,31 @@ pub fn Move.slot(self) -> Slot? {
   }
 }
 
+// Whether the move can be made, if the racks are as recorded.
+pub spec fn Move.is_possible(self, shape: Layout, stock: Record) -> Bool {
+  load = stock.entry_in(:forks)
+  match self {
+    :collect(label) => load is none and stock.entry(label)?.place is some(:inbound | :stand)
+    :pick_up(slot) => load is none
+      and stock.contents(slot) is not none
+      and (slot.depth is :front or stock.contents(Slot { ..slot, depth: :front }) is none)
+    :set_down(slot) => load is some(Entry { pallet, .. })
+      and shape.has_slot(slot)
+      and stock.contents(slot) is none
+      and stock.contents(Slot { ..slot, depth: :front }) is none
+      and shape.has_room_for(slot, pallet)
+      and stock.load(slot.bay, shape.levels.size) + pallet.weight <= shape.bay_limit
+    :deliver => load?.order?.direction == :fetch
+    :set_aside => load is not none
+    :turn_away(label) => stock.entry(label)?.place == :inbound
+  }
+}
+
 pub fn next_move(shape: Layout, stock: Record, position: Position) -> Move? {
+  // There's a move as long as an order is open or a pallet is on the forks, and it can be made.
+  claim if result is none { stock.has_no_work() }
+  claim if stock.is_valid(shape) and result is some(move) { move.is_possible(shape, stock) }
+
   if stock.on_forks() is some(load) { return unload(shape, stock, position, load) }
 
   // The crane takes a pallet along if it's leaving the station, and brings one if it's going back.
@@ -68,6 +92,8 @@ fn inbound_move(shape: Layout, stock: Record) -> Move? {
 }
 
 fn openings(shape: Layout, stock: Record, from: Position) -> List<Opening> {
+  claim every opening in result { opening.is_true_of(shape, stock) }
+
   next: Slot? = if stock.first_order(:fetch)?.place is some(:slot(slot)) { slot } else { none }
   slotting.openings(shape, stock, from, next)
 }

@@ -1,7 +1,9 @@
 // What the crane believes: where each pallet is, and what the caller has ordered for it. A pallet
 // has one entry, so it can't be in two places or have two orders.
+part proofs/record
+
 import server/store
-import ./layout { BayId, Place, Slot, SlotKey }
+import ./layout { BayId, Depth, Layout, Place, Slot, SlotKey }
 import ./messages { MessageNumber }
 import ./pallet { Label, Pallet }
 
@@ -53,6 +55,8 @@ pub fn Record.at(self, slot: Slot) -> Entry? {
 }
 
 pub fn Record.in_bay(self, bay: BayId) -> List<Entry> {
+  claim @has_in_bay(bay, result)
+
   @entries.all_by(it => it.slot).under(bay.key()).values()
 }
 
@@ -63,11 +67,21 @@ pub fn Record.on_forks(self) -> Entry? {
 }
 
 pub fn Record.on_stand(self) -> List<Entry> {
+  claim every entry in result {
+    entry.place is :stand and any label: Label { @entry(label) == entry }
+  }
+
   @entries.all_with_key(it => it.stand, "stand").values()
 }
 
 // The pallet whose order has waited longest.
 pub fn Record.first_order(self, direction: Direction) -> Entry? {
+  claim if result is some(entry) {
+    entry.order?.direction == direction and any label: Label { @entry(label) == entry }
+  } else {
+    every label: Label { @entry(label)?.order?.direction != direction }
+  }
+
   @entries.all_by(it => it.queue).under(direction.name).limit(1).values().first()
 }
 
@@ -160,6 +174,59 @@ pub spec fn Record.label_in(self, place: Place) -> Label? {
 pub spec fn Record.entry_in(self, place: Place) -> Entry? { @entry(try @label_in(place)) }
 
 pub spec fn Record.contents(self, slot: Slot) -> Pallet? { @entry_in(:slot(slot))?.pallet }
+
+// The kilograms in a slot, for any number that a sum over the levels may give.
+pub spec fn Record.weight_at(self, bay: BayId, level: Int, depth: Depth) -> Int {
+  if 1 <= level <= 99 { @contents(Slot { bay, level, depth })?.weight else 0 } else { 0 }
+}
+
+pub spec fn Record.load(self, bay: BayId, levels: Int) -> Int {
+  range_list(0, levels).sum(i => @weight_at(bay, i + 1, :front) + @weight_at(bay, i + 1, :rear))
+}
+
+// Whether each entry makes sense, and no two pallets are in one slot or on the forks.
+pub spec fn Record.is_valid(self, shape: Layout) -> Bool {
+  every label: Label {
+    if @entry(label) is some(entry) { entry.pallet.label == label and entry.is_valid(shape) }
+  }
+    and every one: Label {
+      every other: Label {
+        if @entry(one)?.place is some(place)
+            and place is :slot(_) | :forks
+            and @entry(other)?.place == place {
+          one == other
+        }
+      }
+    }
+}
+
+// A pallet has an order to store it until it's first put down, and not after.
+pub spec fn Entry.is_valid(self, shape: Layout) -> Bool {
+  match @place {
+    :inbound => @order?.direction == :store
+    :forks => true
+    :stand => @order?.direction != :store
+    :slot(slot) => @order?.direction != :store and shape.has_slot(slot)
+  }
+}
+
+pub spec fn Record.has_no_work(self) -> Bool {
+  every label: Label {
+    if @entry(label) is some(entry) { entry.order is none and entry.place is not :forks }
+  }
+}
+
+// Whether these are the record's entries for that bay.
+pub spec fn Record.has_in_bay(self, bay: BayId, entries: [Entry]) -> Bool {
+  every entry in entries {
+    entry.place is :slot(slot) and slot.bay == bay and any label: Label { @entry(label) == entry }
+  }
+    and every label: Label {
+      if @entry(label) is some(entry) and entry.place is :slot(slot) and slot.bay == bay {
+        entries.has(entry)
+      }
+    }
+}
 
 // How many pallets have an open order with this number.
 pub spec fn Record.open_orders(self, number: MessageNumber) -> Int {

@@ -14,8 +14,20 @@ pub data Opening {
   trip_ms: Int,  // From the crane to the slot, and on to where the crane goes next.
 }
 
+// Whether the record bears out what the opening says of its slot.
+pub spec fn Opening.is_true_of(self, shape: Layout, stock: Record) -> Bool {
+  shape.has_slot(@slot)
+    and @level == shape.levels[@slot.level - 1]
+    and not stock.is_locked(@slot.bay)
+    and stock.contents(@slot) is none
+    and stock.contents(Slot { ..@slot, depth: :front }) is none
+    and @spare_load <= shape.bay_limit - stock.load(@slot.bay, shape.levels.size)
+}
+
 // The crane is at `from`, and the next pallet that it will fetch is at `next`, if that's a slot.
 pub fn openings(shape: Layout, stock: Record, from: Position, next: Slot?) -> List<Opening> {
+  claim every opening in result { opening.is_true_of(shape, stock) }
+
   onward = if next is some(slot) { travel.position_of(shape, slot) } else { travel.station }
   var found = List<Opening>()
   for number in 1..=shape.bays_per_side {
@@ -24,6 +36,7 @@ pub fn openings(shape: Layout, stock: Record, from: Position, next: Slot?) -> Li
       if stock.is_locked(bay) { continue }
       entries = stock.in_bay(bay)
       spare_load = shape.bay_limit - entries.sum(entry => entry.pallet.weight)
+      proof record.entries_cover_load(stock, bay, entries, shape.levels.size)
       for index, level in shape.levels {
         rear = Slot { bay, level: index + 1, depth: :rear }
         front = Slot { ..rear, depth: :front }

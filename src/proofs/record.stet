@@ -1,0 +1,40 @@
+// Lemmas about the weight that the record has in a bay.
+part of record
+
+// A bay's entries weigh at least as much as its slots hold.
+pub proof fn entries_cover_load(stock: Record, bay: BayId, entries: [Entry], levels: Int) {
+  require stock.has_in_bay(bay, entries), 0 <= levels <= 99
+  claim stock.load(bay, levels) <= entries.sum(entry => entry.pallet.weight)
+
+  entries_cover_levels(stock, bay, entries, levels)
+}
+
+proof fn entries_cover_levels(stock: Record, bay: BayId, entries: [Entry], levels: Int) {
+  require stock.has_in_bay(bay, entries), 0 <= levels <= 99
+  claim stock.load(bay, levels) <= entries.sum(entry => weight_up_to(entry, levels))
+  decreases levels
+
+  if levels > 0 {
+    entries_cover_levels(stock, bay, entries, levels - 1)
+    prove entries.sum(entry => weight_up_to(entry, levels))
+      == entries.sum(entry => weight_up_to(entry, levels - 1))
+        + entries.sum(entry => weight_on(entry, levels, :front))
+        + entries.sum(entry => weight_on(entry, levels, :rear))
+    prove stock.weight_at(bay, levels, :front)
+      <= entries.sum(entry => weight_on(entry, levels, :front))
+    prove stock.weight_at(bay, levels, :rear)
+      <= entries.sum(entry => weight_on(entry, levels, :rear))
+  }
+}
+
+spec fn weight_up_to(entry: Entry, level: Int) -> Int {
+  if entry.place is :slot(slot) and slot.level <= level { entry.pallet.weight } else { 0 }
+}
+
+spec fn weight_on(entry: Entry, level: Int, depth: Depth) -> Int {
+  if entry.place is :slot(slot) and slot.level == level and slot.depth == depth {
+    entry.pallet.weight
+  } else {
+    0
+  }
+}
