@@ -32,6 +32,9 @@ pub fn Aisle.new() -> Aisle { Aisle {} }
 
 // This is only for an aisle that has had no commands.
 pub fn Aisle.set_layout(edit self, shape: Layout) {
+  claim @keeps_orders_of(old self)
+  claim if old @is_unused() { @is_unused() and @is_valid() }
+
   // allow(slow-guard): This runs once, at startup.
   @racks.set_layout(shape)
 }
@@ -55,6 +58,8 @@ pub fn Aisle.run(edit self, number: MessageNumber, command: Command) fails Refus
     @keeps_orders_of(old self)
   }
 
+  claim if old @is_valid() { @is_valid() }
+
   match command {
     :store(pallet) => @accept_store(number, pallet)
     :fetch(label) => @accept_fetch(number, label)
@@ -69,22 +74,26 @@ pub fn Aisle.run(edit self, number: MessageNumber, command: Command) fails Refus
 
 fn Aisle.accept_store(edit self, number: MessageNumber, pallet: Pallet) {
   claim if succeeds { @adds_order_to(old self, number) } else { identical(self, old self) }
+  claim if old @is_valid() { @has_valid_stock() and @has_valid_plan() }
 
   if @is_present(pallet.label) or @record.find(pallet.label) is not none { fail Refusal.duplicate }
   if not @racks.layout.could_hold(pallet) { fail Refusal.misfit }
   if @record.order_count(:store) >= max_waiting_orders { fail Refusal.busy }
   @record.add(pallet, :inbound)
   @record.add_order(pallet.label, :store, number)
+  proof record.load_is_kept(old @record, @record, @racks.layout)
 }
 
 fn Aisle.accept_fetch(edit self, number: MessageNumber, label: Label) {
   claim if succeeds { @adds_order_to(old self, number) } else { identical(self, old self) }
+  claim if old @is_valid() { @has_valid_stock() and @has_valid_plan() }
 
   entry = @record.find(label) else fail Refusal.unknown
   if entry.order is not none { fail Refusal.pending }
   if entry.place is :slot(slot) and @record.is_locked(slot.bay) { fail Refusal.locked }
   if @record.order_count(:fetch) >= max_waiting_orders { fail Refusal.busy }
   @record.add_order(label, :fetch, number)
+  proof record.load_is_kept(old @record, @record, @racks.layout)
 }
 
 // Whether the pallet is really here. No message may put a second one with its label in the aisle.
@@ -95,12 +104,16 @@ fn Aisle.is_present(self, label: Label) -> Bool {
 // ## Changes behind the crane's back
 
 fn Aisle.plant(edit self, slot: Slot, pallet: Pallet) {
+  claim if old @is_valid() { @has_valid_stock() and @has_valid_plan() }
+
   if not @racks.layout.has_slot(slot) { fail Refusal.nowhere }
   if @is_present(pallet.label) { fail Refusal.duplicate }
   @racks.plant(slot, pallet) catch obstacle { fail refusal_for(obstacle) }
 }
 
 fn Aisle.steal(edit self, slot: Slot) {
+  claim if old @is_valid() { @has_valid_stock() and @has_valid_plan() }
+
   if not @racks.layout.has_slot(slot) { fail Refusal.nowhere }
   @racks.steal(slot) catch obstacle { fail refusal_for(obstacle) }
 }

@@ -2,7 +2,7 @@
 // pallet that enters or leaves the racks passes the checks here.
 import server/store
 import ./layout { BayLimit, Depth, Layout, Level, LevelNumber }
-import ./pallet { Pallet }
+import ./pallet { Label, Pallet }
 
 pub data Lane { level: Level, front: Pallet? = none, rear: Pallet? = none }
 
@@ -12,6 +12,10 @@ pub fn Lane.at(self, depth: Depth) -> Pallet? {
 
 fn Lane.with_slot(self, depth: Depth, contents: Pallet?) -> Lane {
   if depth is :front { Lane { ..self, front: contents } } else { Lane { ..self, rear: contents } }
+}
+
+pub spec fn Lane.has_label(self, label: Label) -> Bool {
+  @front?.label == label or @rear?.label == label
 }
 
 pub fn Lane.load(self) -> Int { (@front?.weight else 0) + (@rear?.weight else 0) }

@@ -19,6 +19,7 @@ fn Aisle.dispatch(edit self) {
   claim identical(self, Aisle { ..old self, activity: @activity, trip: @trip })
   claim if old @activity is not :idle { identical(self, old self) }
   claim if @activity is :stopped(_) { old @activity is :stopped(_) }
+  claim if old @has_valid_stock() and old @has_valid_plan() { @is_valid() }
 
   if @activity is not :idle { return }
   move = planning.next_move(@racks.layout, @record, @position)
@@ -50,6 +51,7 @@ pub fn Aisle.finish_move(edit self) {
 
   // An order is closed exactly when an event says so.
   claim @keeps_orders_of(old self)
+  claim if old @is_valid() { @is_valid() }
 
   :moving(move) = @activity else return
   @position = @destination(move)
@@ -77,6 +79,7 @@ fn Aisle.pick_up(edit self, slot: Slot) {
   claim @keeps_orders_of(old self)
   claim @racks.kept_clear_since(old @racks)
   claim if old @activity is :idle { @has_checked_pick_up(slot, old self) }
+  claim if old @is_ready_for(:pick_up(slot)) { @has_valid_stock() and @has_valid_plan() }
 
   // The crane looks along the lane as far as the slot, and reads the label there.
   for seen in [Slot { ..slot, depth: :front }, slot] {
@@ -99,6 +102,8 @@ fn Aisle.set_down(edit self, slot: Slot) {
     @activity is :stopped(_) and identical(@racks, old @racks) and identical(@record, old @record)
   }
 
+  claim if old @is_ready_for(:set_down(slot)) { @has_valid_stock() and @has_valid_plan() }
+
   load = @load()
   label = load.pallet.label
   @racks.set_down(slot, load.pallet) catch obstacle { return @stop_at(@cause_of(obstacle, slot)) }
@@ -110,6 +115,7 @@ fn Aisle.set_down(edit self, slot: Slot) {
 
 fn Aisle.deliver(edit self) {
   claim @keeps_orders_of(old self)
+  claim if old @is_ready_for(:deliver) { @has_valid_stock() and @has_valid_plan() }
 
   label = @load().pallet.label
   @events.add(:fetched(@record.end_order(label), label, @trip))
@@ -119,6 +125,7 @@ fn Aisle.deliver(edit self) {
 // A new pallet goes back to the head of the inbound conveyor, and keeps its order.
 fn Aisle.set_aside(edit self) {
   claim @keeps_orders_of(old self)
+  claim if old @is_ready_for(:set_aside) { @has_valid_stock() and @has_valid_plan() }
 
   load = @load()
   if load.order?.direction != :store { return @relocate(load.pallet.label, :stand) }

@@ -41,6 +41,7 @@ fn Aisle.stop_at(edit self, slot: Slot) {
 
 fn Aisle.answer(edit self, asked: EventNumber, choice: Choice) {
   claim @keeps_orders_of(old self)
+  claim if old @is_valid() { @has_valid_stock() and @has_valid_plan() }
 
   :stopped(question) = @activity else fail Refusal.stale
   if question.number != asked { fail Refusal.stale }
@@ -63,11 +64,17 @@ fn Aisle.answer(edit self, asked: EventNumber, choice: Choice) {
 // Makes the record agree with the slot.
 fn Aisle.book(edit self, discrepancy: Discrepancy) {
   claim @keeps_orders_of(old self)
+  claim if old @has_valid_stock()
+      and old @racks.layout.has_slot(discrepancy.slot)
+      and discrepancy.expected == old @record.contents(discrepancy.slot)
+      and discrepancy.found == old @racks.contents(discrepancy.slot) {
+    @has_valid_stock()
+  }
 
   Discrepancy { slot, expected, found } = discrepancy
   if expected is some(missing) and found?.label != missing.label {
     @events.add(:lost(missing.label, slot))
-    if @record.find(missing.label)?.order is not none { @fail_order(missing.label, :lost) }
+    @fail_any_order(missing.label, :lost)
     @record.remove(missing.label)
   }
 
@@ -80,17 +87,28 @@ fn Aisle.book(edit self, discrepancy: Discrepancy) {
 // The whole bay is locked, since its load is in doubt along with the slot.
 fn Aisle.lock(edit self, bay: BayId) {
   claim @keeps_orders_of(old self)
+  claim if old @has_valid_stock() { @has_valid_stock() }
 
   @record.lock(bay)
   @events.add(:locked(bay))
   for entry in @record.in_bay(bay) {
     invariant @keeps_orders_of(old self)
+    invariant if old @has_valid_stock() { @has_valid_stock() }
+    invariant every label: Label {
+      @record.entry(label)?.place == old @record.entry(label)?.place
+    }
 
-    if entry.order is not none { @fail_order(entry.pallet.label, :locked) }
+    @fail_any_order(entry.pallet.label, :locked)
   }
 }
 
+fn Aisle.fail_any_order(edit self, label: Label, reason: Failure) {
+  if @record.find(label)?.order is not none { @fail_order(label, reason) }
+}
+
 fn Aisle.unlock(edit self, bay: BayId) {
+  claim if old @is_valid() { @has_valid_stock() and @has_valid_plan() }
+
   if not @racks.layout.has_bay(bay) { fail Refusal.nowhere }
   @record.unlock(bay)
 }

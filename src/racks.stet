@@ -9,6 +9,11 @@ data BayIndexes { label: store.Index<Label> }
 
 BayIndexes is store.Indexes<BayKey, Bay> {
   fn add_keys(edit self, _key: BayKey, bay: Bay) {
+    claim every label: Label {
+      @label.has(label)
+        == (old @label.has(label) or any lane in bay.lanes { lane.has_label(label) })
+    }
+
     for lane in bay.lanes {
       if lane.front is some(pallet) { @label.add_unique(pallet.label) }
       if lane.rear is some(pallet) { @label.add_unique(pallet.label) }
@@ -29,6 +34,7 @@ pub fn Racks.new() -> Racks { Racks {} }
 pub fn Racks.set_layout(edit self, shape: Layout) {
   require @bays.size() == 0
   claim @layout == shape and @has_layouts_limits()
+  claim every slot: Slot { @contents(slot) is none }
 
   @layout = shape
 }
@@ -113,7 +119,11 @@ pub spec fn Racks.kept_clear_since(self, before: Racks) -> Bool {
   }
 }
 
-pub fn Racks.has_label(self, label: Label) -> Bool { @bays.count_by(it => it.label, label) > 0 }
+pub fn Racks.has_label(self, label: Label) -> Bool {
+  claim result or every slot: Slot { @contents(slot)?.label != label }
+
+  @bays.count_by(it => it.label, label) > 0
+}
 
 pub fn Racks.set_down(edit self, slot: Slot, pallet: Pallet) fails Obstacle {
   claim @kept_clear_since(old self)
@@ -150,6 +160,7 @@ pub fn Racks.pick_up(edit self, slot: Slot) fails Obstacle {
 
 pub fn Racks.plant(edit self, slot: Slot, pallet: Pallet) fails Obstacle {
   claim if succeeds { @is_edit_of(old self, slot, pallet) } else { identical(self, old self) }
+  claim if succeeds { old @contents(slot) is none }
 
   @edit_bay(slot.bay, bay => bay.plant(slot.level, slot.depth, pallet))
 }

@@ -36,7 +36,8 @@ pub State is saved_state.Stored {
 // What's proved of a new State, and of whatever any change makes of it. Nothing tests it as the
 // server runs.
 spec fn State.is_valid(self) -> Bool {
-  @aisle.racks.has_layouts_limits()
+  @aisle.is_valid()
+    and (if @receipts.count_in(:all) == 0 { @aisle.is_unused() })
     and @aisle.events.has_no_gaps()
     // An order that was accepted is open or has ended once, and never both. No other is either.
     and every order: MessageNumber {

@@ -1,6 +1,46 @@
 // The terms in which the claims state the rules of NOTES.md. None of this runs.
 part of aisle
 
+// ## A valid aisle
+
+// This is true of a new aisle, and every change keeps it true.
+pub spec fn Aisle.is_valid(self) -> Bool {
+  @has_valid_stock() and @has_valid_plan() and if @activity is :idle { @record.has_no_work() }
+}
+
+pub spec fn Aisle.has_valid_stock(self) -> Bool {
+  @racks.has_layouts_limits() and @record.is_valid(@racks.layout) and @has_no_doubles()
+}
+
+// No label is in two real slots, or in one and also on the conveyor, the forks or the stand.
+pub spec fn Aisle.has_no_doubles(self) -> Bool {
+  every slot: Slot {
+    if @racks.contents(slot) is some(pallet) {
+      @record.entry(pallet.label)?.place is none | some(:slot(_)) and every other: Slot {
+        other == slot or @racks.contents(other)?.label != pallet.label
+      }
+    }
+  }
+}
+
+// Whatever was ordered since a move began, the record still allows it.
+pub spec fn Aisle.has_valid_plan(self) -> Bool {
+  match @activity {
+    :idle => true
+    :moving(move) => move.is_possible(@racks.layout, @record)
+    :stopped(question) => @racks.layout.has_slot(question.discrepancy.slot)
+  }
+}
+
+// What `finish_move` knows as it hands a move to a helper.
+spec fn Aisle.is_ready_for(self, move: Move) -> Bool {
+  @activity is :idle and @has_valid_stock() and move.is_possible(@racks.layout, @record)
+}
+
+pub spec fn Aisle.is_unused(self) -> Bool {
+  @activity is :idle and every label: Label { @record.entry(label) is none }
+}
+
 // ## The crane stops at a slot that isn't as recorded
 
 pub spec fn Aisle.is_as_recorded(self, slot: Slot) -> Bool {

@@ -1,6 +1,20 @@
 // Lemmas about the weight that the record has in a bay.
 part of record
 
+// An edit that puts nothing in a slot and takes nothing out leaves every bay's load as it was.
+pub proof fn load_is_kept(before: Record, after: Record, shape: Layout) {
+  claim if before.is_valid(shape) and every label: Label {
+    if before.entry(label)?.place is some(:slot(_)) or after.entry(label)?.place is some(:slot(_)) {
+      after.entry(label)?.place == before.entry(label)?.place
+        and after.entry(label)?.pallet == before.entry(label)?.pallet
+    }
+  } {
+    every bay: BayId {
+      after.load(bay, shape.levels.size) == before.load(bay, shape.levels.size)
+    }
+  }
+}
+
 // A bay's entries weigh at least as much as its slots hold.
 pub proof fn entries_cover_load(stock: Record, bay: BayId, entries: [Entry], levels: Int) {
   require stock.has_in_bay(bay, entries), 0 <= levels <= 99
