@@ -1,9 +1,10 @@
 // The aisle, and the commands that change it. A command makes all its checks before its first edit,
 // because a refusal is saved like any other reply, and nothing is rolled back.
-part crane, questions, terms
+part crane, questions, terms, proofs/aisle
 
 import server/store
 import ./bay { Obstacle }
+import ./bugs { impossible }
 import ./events { EventLog }
 import ./layout { BayId, Layout, Place, Slot }
 import ./messages {
@@ -59,6 +60,9 @@ pub fn Aisle.run(edit self, number: MessageNumber, command: Command) fails Refus
   }
 
   claim if old @is_valid() { @is_valid() }
+
+  // It reaches none of the points that only a bug could lead to.
+  claim before impossible(_) { not old @is_valid() }
 
   match command {
     :store(pallet) => @accept_store(number, pallet)

@@ -1,6 +1,7 @@
 // One real bay, whatever the record says of it. Other modules can't write its fields, so every
 // pallet that enters or leaves the racks passes the checks here.
 import server/store
+import ./bugs { impossible }
 import ./layout { BayLimit, Depth, Layout, Level, LevelNumber }
 import ./pallet { Label, Pallet }
 
@@ -43,7 +44,9 @@ pub fn Bay.new(shape: Layout) -> Bay {
   Bay { limit: shape.bay_limit, lanes: shape.levels.map(level => Lane { level }) }
 }
 
-pub fn Bay.lane(self, level: LevelNumber) -> Lane { @lanes[level - 1] }
+pub fn Bay.lane(self, level: LevelNumber) -> Lane {
+  @lanes.get(level - 1) else impossible("the bay has no such level")
+}
 
 pub spec fn Bay.has_limits_of(self, shape: Layout) -> Bool {
   @limit == shape.bay_limit

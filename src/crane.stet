@@ -5,6 +5,8 @@ pub type Activity = idle | moving(Move) | stopped(Question)
 
 // How long the current move takes, if there is one.
 pub fn Aisle.move_time(self) -> Duration? {
+  claim before impossible(_) { not @is_valid() }
+
   :moving(move) = @activity else return none
   trip_ms = travel.ms_between(@position, @destination(move))
   Duration.from_ms(trip_ms + travel.fork_ms(move.slot()?.depth else :front))
@@ -53,6 +55,9 @@ pub fn Aisle.finish_move(edit self) {
   claim @keeps_orders_of(old self)
   claim if old @is_valid() { @is_valid() }
 
+  // It reaches none of the points that only a bug could lead to.
+  claim before impossible(_) { not old @is_valid() }
+
   :moving(move) = @activity else return
   @position = @destination(move)
   @activity = :idle
@@ -72,7 +77,7 @@ pub fn Aisle.finish_move(edit self) {
 }
 
 fn Aisle.load(self) -> Entry {
-  @record.on_forks() else panic("this move was planned for a load")
+  @record.on_forks() else impossible("this move was planned for a load")
 }
 
 fn Aisle.pick_up(edit self, slot: Slot) {
@@ -86,8 +91,8 @@ fn Aisle.pick_up(edit self, slot: Slot) {
     if @inspect(seen) is not none { return @stop_at(seen) }
   }
 
-  entry = @record.at(slot) else panic("this move was planned for a full slot")
-  @racks.pick_up(slot) catch _ { panic("the lane is as recorded") }
+  entry = @record.at(slot) else impossible("this move was planned for a full slot")
+  @racks.pick_up(slot) catch _ { impossible("the lane is as recorded") }
   @record.set_place(entry.pallet.label, :forks)
 }
 
@@ -103,9 +108,11 @@ fn Aisle.set_down(edit self, slot: Slot) {
   }
 
   claim if old @is_ready_for(:set_down(slot)) { @has_valid_stock() and @has_valid_plan() }
+  claim before impossible(_) { not old @is_ready_for(:set_down(slot)) }
 
   load = @load()
   label = load.pallet.label
+  proof extra_weight_is_in_a_slot(self, slot.bay)
   @racks.set_down(slot, load.pallet) catch obstacle { return @stop_at(@cause_of(obstacle, slot)) }
   if load.order?.direction != :store { return @relocate(label, :slot(slot)) }
   @record.set_place(label, :slot(slot))

@@ -14,8 +14,8 @@ fn Aisle.cause_of(self, obstacle: Obstacle, target: Slot) -> Slot {
     :occupied | :empty => target
     :overload => @racks.layout.slots_in(target.bay)
         .first_where(slot => @is_heavier_than_recorded(slot))
-      else panic("by the record, the bay had room for the load")
-    :too_tall | :too_heavy => panic("the slot was chosen to fit the load")
+      else impossible("by the record, the bay had room for the load")
+    :too_tall | :too_heavy => impossible("the slot was chosen to fit the load")
   }
 }
 
@@ -32,7 +32,8 @@ fn Aisle.inspect(self, slot: Slot) -> Discrepancy? {
 fn Aisle.stop_at(edit self, slot: Slot) {
   claim @has_asked_about(slot, old self) and @keeps_orders_of(old self)
 
-  discrepancy = @inspect(slot) else panic("a move that's planned by a true record isn't obstructed")
+  discrepancy =
+    @inspect(slot) else impossible("a move that's planned by a true record isn't obstructed")
   @events.add(:stopped(discrepancy))
   @activity = :stopped(Question { number: @events.last, discrepancy })
 }

@@ -3,6 +3,7 @@
 part proofs/record
 
 import server/store
+import ./bugs { impossible }
 import ./layout { BayId, Depth, Layout, Place, Slot, SlotKey }
 import ./messages { MessageNumber }
 import ./pallet { Label, Pallet }
@@ -145,13 +146,13 @@ pub fn Record.end_order(edit self, label: Label) -> MessageNumber {
     and was.order?.number == result
     and @is_edit_of(old self, label, Entry { ..was, order: none })
 
-  order = @find(label)?.order else panic("the pallet has no order")
+  order = @find(label)?.order else impossible("the pallet has no order")
   @update(label, entry => { entry.order = none })
   order.number
 }
 
 fn Record.update(edit self, label: Label, make_edit: fn(edit Entry)) {
-  if not @entries.update(label, make_edit) { panic("the pallet isn't in the record") }
+  if not @entries.update(label, make_edit) { impossible("the pallet isn't in the record") }
 }
 
 // ## For claims

@@ -62,6 +62,9 @@ pub fn openings(shape: Layout, stock: Record, from: Position, next: Slot?) -> Li
 
 // The third of the aisle that's nearest to the station is for the fastest goods.
 fn zone_of(shape: Layout, bay: BayNumber) -> Demand {
+  require bay <= shape.bays_per_side
+  claim never panics
+
   Demand.all[(bay - 1) * Demand.all.size / shape.bays_per_side]
 }
 

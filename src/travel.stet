@@ -1,4 +1,5 @@
 // How long the crane takes. The speeds are those of an ordinary pallet crane.
+import ./bugs { impossible }
 import ./layout { Depth, Layout, Slot }
 
 const bay_width_mm = 1_400
@@ -14,6 +15,7 @@ pub const station = Position { along_mm: 0, up_mm: 0 }
 
 // Both sides of the aisle are served from the same position.
 pub fn position_of(shape: Layout, slot: Slot) -> Position {
+  if slot.level > shape.levels.size { impossible("the aisle has no such level") }
   Position {
     along_mm: slot.bay.number * bay_width_mm,
     up_mm: shape.levels[..slot.level - 1].sum(level => level.max_height + beam_height_mm),
