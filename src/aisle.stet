@@ -64,6 +64,19 @@ pub fn Aisle.run(edit self, number: MessageNumber, command: Command) fails Refus
   // It reaches none of the points that only a bug could lead to.
   claim before impossible(_) { not old @is_valid() }
 
+  // No pallet leaves the record unless the caller is told, and only these three commands change
+  // which pallets are really here.
+  claim if old @is_valid() { @keeps_entries_of(old self) }
+  claim if old @is_valid() and succeeds {
+    every pallet: Pallet {
+      @holds(pallet) == match command {
+        :store(added) | :plant(_, added) => old @holds(pallet) or pallet == added
+        :steal(slot) => old @holds(pallet) and old @racks.contents(slot) != pallet
+        :fetch(_) | :answer(_, _) | :unlock(_) => old @holds(pallet)
+      }
+    }
+  }
+
   match command {
     :store(pallet) => @accept_store(number, pallet)
     :fetch(label) => @accept_fetch(number, label)

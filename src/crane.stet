@@ -58,6 +58,9 @@ pub fn Aisle.finish_move(edit self) {
   // It reaches none of the points that only a bug could lead to.
   claim before impossible(_) { not old @is_valid() }
 
+  // No pallet appears, and none leaves the aisle or the record unless the caller is told.
+  claim if old @is_valid() { @keeps_stock_of(old self) }
+
   :moving(move) = @activity else return
   @position = @destination(move)
   @activity = :idle
@@ -85,6 +88,7 @@ fn Aisle.pick_up(edit self, slot: Slot) {
   claim @racks.kept_clear_since(old @racks)
   claim if old @activity is :idle { @has_checked_pick_up(slot, old self) }
   claim if old @is_ready_for(:pick_up(slot)) { @has_valid_stock() and @has_valid_plan() }
+  claim if old @is_ready_for(:pick_up(slot)) { @keeps_stock_of(old self) }
 
   // The crane looks along the lane as far as the slot, and reads the label there.
   for seen in [Slot { ..slot, depth: :front }, slot] {
@@ -109,6 +113,7 @@ fn Aisle.set_down(edit self, slot: Slot) {
 
   claim if old @is_ready_for(:set_down(slot)) { @has_valid_stock() and @has_valid_plan() }
   claim before impossible(_) { not old @is_ready_for(:set_down(slot)) }
+  claim if old @is_ready_for(:set_down(slot)) { @keeps_stock_of(old self) }
 
   load = @load()
   label = load.pallet.label
@@ -123,6 +128,7 @@ fn Aisle.set_down(edit self, slot: Slot) {
 fn Aisle.deliver(edit self) {
   claim @keeps_orders_of(old self)
   claim if old @is_ready_for(:deliver) { @has_valid_stock() and @has_valid_plan() }
+  claim if old @is_ready_for(:deliver) { @keeps_stock_of(old self) }
 
   label = @load().pallet.label
   @events.add(:fetched(@record.end_order(label), label, @trip))
@@ -133,6 +139,7 @@ fn Aisle.deliver(edit self) {
 fn Aisle.set_aside(edit self) {
   claim @keeps_orders_of(old self)
   claim if old @is_ready_for(:set_aside) { @has_valid_stock() and @has_valid_plan() }
+  claim if old @is_ready_for(:set_aside) { @keeps_stock_of(old self) }
 
   load = @load()
   if load.order?.direction != :store { return @relocate(load.pallet.label, :stand) }
@@ -148,6 +155,10 @@ fn Aisle.fail_order(edit self, label: Label, reason: Failure) {
   claim @keeps_orders_of(old self)
   claim old @record.entry(label) is some(was)
     and @record.is_edit_of(old @record, label, Entry { ..was, order: none })
+  claim every other: Label {
+    @events.departures(other)
+      == old @events.departures(other) + if other == label and reason is :full { 1 } else { 0 }
+  }
 
   @events.add(:failed(@record.end_order(label), label, reason))
 }

@@ -2,6 +2,7 @@
 // nothing.
 import server/store
 import ./messages { Event, EventNumber, MessageNumber }
+import ./pallet { Label }
 
 pub type EventLog {
   events: store.Table<EventNumber, Event, store.OnDisk> = store.Table(),
@@ -16,6 +17,10 @@ pub fn EventLog.add(edit self, event: Event) {
   claim @last == old @last + 1 and @event(@last) == event and @follows(old self)
   claim every order: MessageNumber {
     @endings(order) == (old self).endings(order) + if ends(event, order) { 1 } else { 0 }
+  }
+
+  claim every label: Label {
+    @departures(label) == (old self).departures(label) + if says_gone(event, label) { 1 } else { 0 }
   }
 
   @last += 1
@@ -54,4 +59,13 @@ pub spec fn EventLog.endings(self, order: MessageNumber) -> Int {
   claim result >= 0
 
   @events.sum(event => if ends(event, order) { 1 } else { 0 })
+}
+
+pub spec fn says_gone(event: Event, label: Label) -> Bool {
+  event is :fetched(_, gone, _) | :failed(_, gone, :full) | :lost(gone, _) and gone == label
+}
+
+// How many events have told that a pallet with this label was delivered, sent out or written off.
+pub spec fn EventLog.departures(self, label: Label) -> Int {
+  @events.sum(event => if says_gone(event, label) { 1 } else { 0 })
 }

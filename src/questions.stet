@@ -31,6 +31,7 @@ fn Aisle.inspect(self, slot: Slot) -> Discrepancy? {
 
 fn Aisle.stop_at(edit self, slot: Slot) {
   claim @has_asked_about(slot, old self) and @keeps_orders_of(old self)
+  claim every label: Label { @events.departures(label) == old @events.departures(label) }
 
   discrepancy =
     @inspect(slot) else impossible("a move that's planned by a true record isn't obstructed")
@@ -43,6 +44,7 @@ fn Aisle.stop_at(edit self, slot: Slot) {
 fn Aisle.answer(edit self, asked: EventNumber, choice: Choice) {
   claim @keeps_orders_of(old self)
   claim if old @is_valid() { @has_valid_stock() and @has_valid_plan() }
+  claim if old @is_valid() { @keeps_entries_of(old self) and @holds_same_as(old self) }
 
   :stopped(question) = @activity else fail Refusal.stale
   if question.number != asked { fail Refusal.stale }
@@ -65,11 +67,11 @@ fn Aisle.answer(edit self, asked: EventNumber, choice: Choice) {
 // Makes the record agree with the slot.
 fn Aisle.book(edit self, discrepancy: Discrepancy) {
   claim @keeps_orders_of(old self)
-  claim if old @has_valid_stock()
-      and old @racks.layout.has_slot(discrepancy.slot)
-      and discrepancy.expected == old @record.contents(discrepancy.slot)
-      and discrepancy.found == old @racks.contents(discrepancy.slot) {
+  claim if old @is_ready_to_book(discrepancy) {
     @has_valid_stock()
+      and @is_as_recorded(discrepancy.slot)
+      and @keeps_entries_of(old self)
+      and @holds_same_as(old self)
   }
 
   Discrepancy { slot, expected, found } = discrepancy
@@ -89,15 +91,14 @@ fn Aisle.book(edit self, discrepancy: Discrepancy) {
 fn Aisle.lock(edit self, bay: BayId) {
   claim @keeps_orders_of(old self)
   claim if old @has_valid_stock() { @has_valid_stock() }
+  claim @has_same_places_as(old self)
 
   @record.lock(bay)
   @events.add(:locked(bay))
   for entry in @record.in_bay(bay) {
     invariant @keeps_orders_of(old self)
     invariant if old @has_valid_stock() { @has_valid_stock() }
-    invariant every label: Label {
-      @record.entry(label)?.place == old @record.entry(label)?.place
-    }
+    invariant @has_same_places_as(old self)
 
     @fail_any_order(entry.pallet.label, :locked)
   }

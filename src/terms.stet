@@ -32,6 +32,24 @@ pub spec fn Aisle.has_valid_plan(self) -> Bool {
   }
 }
 
+// Whether every pallet is where it was, in the racks and in the record, and none is said to be
+// gone.
+spec fn Aisle.has_same_places_as(self, before: Aisle) -> Bool {
+  identical(@racks, before.racks) and every label: Label {
+    @record.entry(label)?.place == before.record.entry(label)?.place
+      and @record.entry(label)?.pallet == before.record.entry(label)?.pallet
+      and @events.departures(label) == before.events.departures(label)
+  }
+}
+
+// What `answer` knows as it books a slot.
+spec fn Aisle.is_ready_to_book(self, discrepancy: Discrepancy) -> Bool {
+  @has_valid_stock()
+    and @racks.layout.has_slot(discrepancy.slot)
+    and discrepancy.expected == @record.contents(discrepancy.slot)
+    and discrepancy.found == @racks.contents(discrepancy.slot)
+}
+
 // What `finish_move` knows as it hands a move to a helper.
 spec fn Aisle.is_ready_for(self, move: Move) -> Bool {
   @activity is :idle and @has_valid_stock() and move.is_possible(@racks.layout, @record)
@@ -79,6 +97,48 @@ pub spec fn Aisle.has_checked_set_down(self, slot: Slot, before: Aisle) -> Bool 
     and @has_asked_about(blamed, before)
     and blamed.bay == slot.bay
     and (found?.weight else 0) > (expected?.weight else 0)
+}
+
+// ## No pallet is lost
+
+// Whether the pallet is really here: in the real racks, or on the conveyor, the forks or the stand.
+pub spec fn Aisle.holds(self, pallet: Pallet) -> Bool {
+  (any slot: Slot { @racks.contents(slot) == pallet })
+    or (@record.entry(pallet.label) is some(entry)
+      and entry.pallet == pallet
+      and entry.place is not :slot(_))
+}
+
+// Whether the same pallets are really here, apart from any that a new event says are gone.
+pub spec fn Aisle.keeps_pallets_of(self, before: Aisle) -> Bool {
+  every pallet: Pallet {
+    has_left = @events.departures(pallet.label) > before.events.departures(pallet.label)
+    @holds(pallet) == (before.holds(pallet) and not has_left)
+  }
+}
+
+pub spec fn Aisle.holds_same_as(self, before: Aisle) -> Bool {
+  every pallet: Pallet { @holds(pallet) == before.holds(pallet) }
+}
+
+// Whether a pallet has left the record exactly where one new event says that it's gone.
+pub spec fn Aisle.keeps_entries_of(self, before: Aisle) -> Bool {
+  every label: Label {
+    has_left = before.record.entry(label) is not none and @record.entry(label) is none
+    @events.departures(label) == before.events.departures(label) + if has_left { 1 } else { 0 }
+  }
+}
+
+// Whether each slot that was as recorded still is.
+pub spec fn Aisle.keeps_record_true(self, before: Aisle) -> Bool {
+  every slot: Slot {
+    if before.is_as_recorded(slot) { @is_as_recorded(slot) }
+  }
+}
+
+// All three, as a move keeps them.
+pub spec fn Aisle.keeps_stock_of(self, before: Aisle) -> Bool {
+  @keeps_pallets_of(before) and @keeps_entries_of(before) and @keeps_record_true(before)
 }
 
 // ## Each order ends once
