@@ -59,9 +59,17 @@ pub fn Aisle.run(edit self, number: MessageNumber, command: Command) fails Refus
     @keeps_orders_of(old self)
   }
 
-  claim if old @is_valid() { @is_valid() }
+  // It's for the pallet that was named.
+  claim if succeeds and command is :store(pallet) {
+    @has_order(number, :store, pallet.label, :inbound)
+  }
 
-  // It reaches none of the points that only a bug could lead to.
+  claim if succeeds and command is :fetch(label) {
+    old @record.entry(label) is some(was) and @has_order(number, :fetch, label, was.place)
+  }
+
+  // A valid aisle stays valid, and reaches none of the points that only a bug could lead to.
+  claim if old @is_valid() { @is_valid() }
   claim before impossible(_) { not old @is_valid() }
 
   // No pallet leaves the record unless the caller is told, and only these three commands change

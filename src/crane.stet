@@ -13,6 +13,10 @@ pub fn Aisle.move_time(self) -> Duration? {
 }
 
 fn Aisle.destination(self, move: Move) -> Position {
+  claim before impossible(_) {
+    move.slot() is some(slot) and not @racks.layout.has_slot(slot)
+  }
+
   if move.slot() is some(slot) { travel.position_of(@racks.layout, slot) } else { travel.station }
 }
 
@@ -22,6 +26,7 @@ fn Aisle.dispatch(edit self) {
   claim if old @activity is not :idle { identical(self, old self) }
   claim if @activity is :stopped(_) { old @activity is :stopped(_) }
   claim if old @has_valid_stock() and old @has_valid_plan() { @is_valid() }
+  claim before impossible(_) { not old @has_valid_stock() }
 
   if @activity is not :idle { return }
   move = planning.next_move(@racks.layout, @record, @position)
@@ -46,36 +51,38 @@ pub fn Aisle.finish_move(edit self) {
     @has_checked_set_down(slot, old self)
   }
 
-  // With no word on the racks' limits, a slot that it came to fill still stops it by being full.
+  // A full slot stops it whatever the bays' limits are.
   claim if old @activity is :moving(:set_down(slot)) and old @racks.is_obstructed(slot) {
     @activity is :stopped(_) and identical(@racks, old @racks) and identical(@record, old @record)
   }
 
   // An order is closed exactly when an event says so.
   claim @keeps_orders_of(old self)
-  claim if old @is_valid() { @is_valid() }
 
-  // It reaches none of the points that only a bug could lead to.
+  // A valid aisle stays valid, and reaches none of the points that only a bug could lead to.
+  claim if old @is_valid() { @is_valid() }
   claim before impossible(_) { not old @is_valid() }
 
   // No pallet appears, and none leaves the aisle or the record unless the caller is told.
   claim if old @is_valid() { @keeps_stock_of(old self) }
 
+  // What the caller is told of a move is true.
+  claim if old @is_valid() { @has_told_truly(old self) }
+
   :moving(move) = @activity else return
   @position = @destination(move)
   @activity = :idle
+  prove if old @is_valid() { @is_ready_for(move) }
   match move {
     :collect(label) => @record.set_place(label, :forks)
     :pick_up(slot) => @pick_up(slot)
     :set_down(slot) => @set_down(slot)
     :deliver => @deliver()
     :set_aside => @set_aside()
-    :turn_away(label) => {
-      @fail_order(label, :full)
-      @record.remove(label)
-    }
+    :turn_away(label) => @turn_away(label)
   }
 
+  prove if old @is_valid() { @has_moved_soundly(old self) }
   @dispatch()
 }
 
@@ -87,8 +94,8 @@ fn Aisle.pick_up(edit self, slot: Slot) {
   claim @keeps_orders_of(old self)
   claim @racks.kept_clear_since(old @racks)
   claim if old @activity is :idle { @has_checked_pick_up(slot, old self) }
-  claim if old @is_ready_for(:pick_up(slot)) { @has_valid_stock() and @has_valid_plan() }
-  claim if old @is_ready_for(:pick_up(slot)) { @keeps_stock_of(old self) }
+  claim before impossible(_) { not old @is_ready_for(:pick_up(slot)) }
+  claim if old @is_ready_for(:pick_up(slot)) { @has_moved_soundly(old self) }
 
   // The crane looks along the lane as far as the slot, and reads the label there.
   for seen in [Slot { ..slot, depth: :front }, slot] {
@@ -111,9 +118,8 @@ fn Aisle.set_down(edit self, slot: Slot) {
     @activity is :stopped(_) and identical(@racks, old @racks) and identical(@record, old @record)
   }
 
-  claim if old @is_ready_for(:set_down(slot)) { @has_valid_stock() and @has_valid_plan() }
   claim before impossible(_) { not old @is_ready_for(:set_down(slot)) }
-  claim if old @is_ready_for(:set_down(slot)) { @keeps_stock_of(old self) }
+  claim if old @is_ready_for(:set_down(slot)) { @has_moved_soundly(old self) }
 
   load = @load()
   label = load.pallet.label
@@ -127,8 +133,8 @@ fn Aisle.set_down(edit self, slot: Slot) {
 
 fn Aisle.deliver(edit self) {
   claim @keeps_orders_of(old self)
-  claim if old @is_ready_for(:deliver) { @has_valid_stock() and @has_valid_plan() }
-  claim if old @is_ready_for(:deliver) { @keeps_stock_of(old self) }
+  claim before impossible(_) { not old @is_ready_for(:deliver) }
+  claim if old @is_ready_for(:deliver) { @has_moved_soundly(old self) }
 
   label = @load().pallet.label
   @events.add(:fetched(@record.end_order(label), label, @trip))
@@ -138,12 +144,21 @@ fn Aisle.deliver(edit self) {
 // A new pallet goes back to the head of the inbound conveyor, and keeps its order.
 fn Aisle.set_aside(edit self) {
   claim @keeps_orders_of(old self)
-  claim if old @is_ready_for(:set_aside) { @has_valid_stock() and @has_valid_plan() }
-  claim if old @is_ready_for(:set_aside) { @keeps_stock_of(old self) }
+  claim before impossible(_) { not old @is_ready_for(:set_aside) }
+  claim if old @is_ready_for(:set_aside) { @has_moved_soundly(old self) }
 
   load = @load()
   if load.order?.direction != :store { return @relocate(load.pallet.label, :stand) }
   @record.set_place(load.pallet.label, :inbound)
+}
+
+fn Aisle.turn_away(edit self, label: Label) {
+  claim @keeps_orders_of(old self)
+  claim before impossible(_) { not old @is_ready_for(:turn_away(label)) }
+  claim if old @is_ready_for(:turn_away(label)) { @has_moved_soundly(old self) }
+
+  @fail_order(label, :full)
+  @record.remove(label)
 }
 
 fn Aisle.relocate(edit self, label: Label, to: Place) {
@@ -159,6 +174,10 @@ fn Aisle.fail_order(edit self, label: Label, reason: Failure) {
     @events.departures(other)
       == old @events.departures(other) + if other == label and reason is :full { 1 } else { 0 }
   }
+
+  claim @events.last == old @events.last + 1
+    and old @record.entry(label)?.order is some(order)
+    and @events.event(@events.last) == :failed(order.number, label, reason)
 
   @events.add(:failed(@record.end_order(label), label, reason))
 }

@@ -1,5 +1,6 @@
 // Decides the crane's next move, going by the record. Only one move is planned at a time, so there
 // is no plan to mend when an order arrives or the record is corrected.
+import ./bugs { impossible }
 import ./layout { Layout, Slot }
 import ./pallet { Label }
 import ./record { Entry, Record }
@@ -47,6 +48,7 @@ pub fn next_move(shape: Layout, stock: Record, position: Position) -> Move? {
   // There's a move as long as an order is open or a pallet is on the forks, and it can be made.
   claim if result is none { stock.has_no_work() }
   claim if stock.is_valid(shape) and result is some(move) { move.is_possible(shape, stock) }
+  claim before impossible(_) { not stock.is_valid(shape) }
 
   if stock.on_forks() is some(load) { return unload(shape, stock, position, load) }
 
@@ -93,6 +95,7 @@ fn inbound_move(shape: Layout, stock: Record) -> Move? {
 
 fn openings(shape: Layout, stock: Record, from: Position) -> List<Opening> {
   claim every opening in result { opening.is_true_of(shape, stock) }
+  claim before impossible(_) { not stock.is_valid(shape) }
 
   next: Slot? = if stock.first_order(:fetch)?.place is some(:slot(slot)) { slot } else { none }
   slotting.openings(shape, stock, from, next)

@@ -45,6 +45,7 @@ fn Aisle.answer(edit self, asked: EventNumber, choice: Choice) {
   claim @keeps_orders_of(old self)
   claim if old @is_valid() { @has_valid_stock() and @has_valid_plan() }
   claim if old @is_valid() { @keeps_entries_of(old self) and @holds_same_as(old self) }
+  claim before impossible(_) { not old @is_valid() }
 
   :stopped(question) = @activity else fail Refusal.stale
   if question.number != asked { fail Refusal.stale }

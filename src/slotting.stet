@@ -1,4 +1,5 @@
 // Chooses a slot for a pallet, going by the record.
+import ./bugs { impossible }
 import ./layout { BayId, BayNumber, Layout, Level, Side, Slot }
 import ./pallet { Demand, Pallet }
 import ./record { Entry, Record }
@@ -27,6 +28,7 @@ pub spec fn Opening.is_true_of(self, shape: Layout, stock: Record) -> Bool {
 // The crane is at `from`, and the next pallet that it will fetch is at `next`, if that's a slot.
 pub fn openings(shape: Layout, stock: Record, from: Position, next: Slot?) -> List<Opening> {
   claim every opening in result { opening.is_true_of(shape, stock) }
+  claim before impossible(_) { next is some(slot) and not shape.has_slot(slot) }
 
   onward = if next is some(slot) { travel.position_of(shape, slot) } else { travel.station }
   var found = List<Opening>()

@@ -29,6 +29,10 @@ pub State is saved_state.Stored {
     if not tx.skips_proof {
       proved require if before.is_valid() { after.is_valid() }
       proved require after.aisle.events.follows(before.aisle.events)
+      proved require if before.is_valid() { after.aisle.keeps_entries_of(before.aisle) }
+      proved require if before.receipts.count_in(:all) > 0 {
+        after.aisle.racks.layout == before.aisle.racks.layout
+      }
     }
   }
 }

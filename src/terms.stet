@@ -55,6 +55,11 @@ spec fn Aisle.is_ready_for(self, move: Move) -> Bool {
   @activity is :idle and @has_valid_stock() and move.is_possible(@racks.layout, @record)
 }
 
+// What it gets back.
+spec fn Aisle.has_moved_soundly(self, before: Aisle) -> Bool {
+  @has_valid_stock() and @has_valid_plan() and @keeps_stock_of(before) and @has_told_truly(before)
+}
+
 pub spec fn Aisle.is_unused(self) -> Bool {
   @activity is :idle and every label: Label { @record.entry(label) is none }
 }
@@ -148,15 +153,50 @@ pub spec fn Aisle.times_counted(self, order: MessageNumber) -> Int {
   @record.open_orders(order) + @events.endings(order)
 }
 
-// Whether no order has been opened, and one has been closed exactly where a new event says so.
+// Whether no order has been opened, changed or passed to another pallet, and one has been closed
+// exactly where a new event says so.
 pub spec fn Aisle.keeps_orders_of(self, before: Aisle) -> Bool {
   @events.follows(before.events)
+    and every label: Label {
+      if @record.entry(label)?.order is some(order) { before.record.entry(label)?.order == order }
+    }
     and every order: MessageNumber { @times_counted(order) == before.times_counted(order) }
 }
 
-// The same, except that this order has been opened.
+// Whether this order has been opened, and every other is accounted for as it was.
 pub spec fn Aisle.adds_order_to(self, before: Aisle, added: MessageNumber) -> Bool {
   @events.follows(before.events) and every order: MessageNumber {
     @times_counted(order) == before.times_counted(order) + if order == added { 1 } else { 0 }
   }
+}
+
+// Whether there's at most one new event since `before`, and it tells what a move really did.
+pub spec fn Aisle.has_told_truly(self, before: Aisle) -> Bool {
+  if @events.last == before.events.last { return true }
+  event = @events.event(@events.last) else return false
+  @events.last == before.events.last + 1 and match event {
+    :stored(order, label, slot) => before.has_order(order, :store, label, :forks)
+      and @racks.contents(slot) == before.record.entry(label)?.pallet
+      and @record.entry(label)?.place == :slot(slot)
+    :fetched(order, label, _) => before.has_order(order, :fetch, label, :forks)
+    :failed(order, label, reason) =>
+      reason is :full and before.has_order(order, :store, label, :inbound)
+    :moved(label, to) => @record.entry(label)?.place == to
+      and if to is :slot(slot) { @racks.contents(slot)?.label == label }
+    :stopped(discrepancy) => @has_asked_about(discrepancy.slot, before)
+    :lost(_, _) | :booked(_, _) | :locked(_) | :resumed(_) => false
+  }
+}
+
+pub spec fn Aisle.has_order(
+  self,
+  number: MessageNumber,
+  direction: record.Direction,
+  label: Label,
+  place: Place,
+) -> Bool {
+  @record.entry(label) is some(entry)
+    and entry.place == place
+    and entry.order?.number == number
+    and entry.order?.direction == direction
 }
