@@ -51,6 +51,7 @@ type Inspector {
   present: Set<Text> = Set(),             // The labels that came in and haven't left.
   told: Map<Text, Text> = Map(),          // Where the events say that each stored pallet is.
   open_orders: Map<Text, Text> = Map(),   // Each order's label, by its number.
+  locked: Set<Text> = Set(),              // The bays that are locked.
   was_tampered_with: Bool = false,
   kinds_seen: Set<Text> = Set(),
 }
@@ -95,7 +96,10 @@ fn Inspector.take_step(edit self, step: Step) {
     :answer(choice) => if activity is :stopped(question) {
       _ = @command("ANSWER  {question.number.zero_pad(10)} {["BOOK", "LOOK", "LOCK"][choice]}")
     }
-    :unlock(index) => _ = @command("UNLOCK  {slot_name(index)[..3]}")
+    :unlock(index) => {
+      expect @command("UNLOCK  {slot_name(index)[..3]}")
+      @locked.swap_remove(slot_name(index)[..3])
+    }
     :repeat(which) => @repeat(which)
     :move => @bench.finish_move()
   }
@@ -111,6 +115,7 @@ fn Inspector.take_step(edit self, step: Step) {
   check_limits(@look())
   for event in @bench.news() { @hear(event) }
   @check_stock()
+  @check_locks()
 }
 
 fn Inspector.repeat(edit self, which: Int) {
@@ -160,6 +165,7 @@ fn Inspector.hear(edit self, event: Str) {
     }
     ["LOST", label, place] => expect @told.swap_remove(label) == place
     ["STOPPED", ..] => expect @was_tampered_with
+    ["LOCKED", bay] => expect @locked.add(bay)
     else => {}
   }
 }
@@ -176,6 +182,13 @@ fn Inspector.check_stock(edit self) {
     expect in_racks + outside == if @present.has(label) { 1 } else { 0 }
     if place is not some("IN" | "FORKS") { expect place == @told.get(label) }
   }
+}
+
+// The crane is never on its way to a locked bay.
+fn Inspector.check_locks(self) {
+  :moving(move) = @bench.state.aisle.activity else return
+  index = all_slots().find(move.slot() else return) else panic("the aisle has no such slot")
+  expect not @locked.has(slot_name(index)[..3])
 }
 
 // With a caller who books whatever is found, every order ends in a few moves.
@@ -259,4 +272,21 @@ test "a repeated order doesn't move a pallet that has come back" {
 
   expect bench.send_as(2, "FETCH   00000001") == "OK"
   expect bench.run() == []
+}
+
+// A rule that allowed too much would be proved too.
+test "the store refuses a change that edits or removes a receipt" {
+  var before = State {}
+  expect before.handle(1, :fetch(7)) == :refused(:unknown)
+
+  var after = copy before, tx = saved_state.fake_tx("", Moment.epoch())
+  number = each(1, 2)
+  if each(true, false) {
+    after.receipts.put(number, Receipt { command: :fetch(7), reply: :ok })
+  } else {
+    after.receipts.remove(number)
+  }
+
+  saved_state.run_rules(before, after, edit tx)
+  expect (tx.broken_rule is not none) == (number == 1)
 }
