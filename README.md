@@ -103,26 +103,55 @@ A stopped crane still accepts orders, and waits for one of these answers:
 - `LOCK`: Leave the record alone, and keep out of the bay until it's unlocked.
 
 ## What's proved, and what's tested
-Proved, taking the store library's word for what its tables do:
-- No move of the crane changes a rear slot while the front one is occupied, whatever the record says.
-- No bay ever holds a pallet that's too tall or too heavy for its level, or more than its own limit.
-  A new bay has the layout's limits. That they're the ones given in the options is only tested.
-- A command whose number has a receipt changes nothing, and a true repeat gets the first reply. Each
-  command that's run gets a receipt, and no receipt is changed or removed. A refused command leaves
-  the aisle as it was.
-- The crane stops, with the racks and the record untouched, if a slot that it came to empty isn't
-  as recorded, or one that it came to fill is full. It then does nothing until an answer names its
-  question. Looking a slot up in the racks and in the record is only tested.
-- Among the open slots that were found, a pallet is given one exactly when one has room for it.
-  Finding them and ranking them are only tested.
+The proofs take the store library's word for what its tables do. They begin at a command that has
+been read from its frame, and end at the reply and the events that are saved. Most rest on the aisle
+being *valid*, as src/state.stet and src/terms.stet define it. That's proved of a new aisle and of
+every change to it, but isn't tested of the data that's read at startup.
 
-Checked on every change: the record never has two pallets in one slot or on the forks, and the racks
-never have two with one label.
+Proved, in the order of the rules in NOTES.md:
+1. No move of the crane changes a rear slot while the front one is occupied, whatever the record
+   says.
+2. Every bay has the layout's limits. No pallet in the racks is too tall or too heavy for its level,
+   and no bay carries more than the limit. The layout doesn't change after the first command. That
+   it's the one given in the options is only tested.
+3. A command whose number has a receipt changes nothing, and a true repeat gets the first reply. Each
+   command that's run gets a receipt, and no receipt is changed or removed. A refused command leaves
+   the aisle as it was.
+4. A move to a slot ends in a stop exactly when that slot or the one in front of it isn't as
+   recorded, or the load would make the real bay too heavy. The racks and the record are then
+   untouched. The question and its event name a slot that really differs, with what was expected and
+   found there, and for an overload it's one in that bay that's heavier than recorded. The crane then
+   does nothing until an answer names its question. No move makes a slot differ that was as recorded.
+5. No label is in two real slots, or in one and also on the conveyor, the forks or the stand. The
+   record has each pallet in one place, and never two in one slot or on the forks. A pallet leaves
+   the record exactly when one event says that it's gone. It really enters the aisle only by `STORE`
+   or `PLANT`, and really leaves only by `STEAL`, or by a move whose event says so.
+6. An order that was accepted is either open, or has exactly one event that ended it, and no other
+   number has either. An event is never changed or removed, and their numbers have no gaps. The event
+   of a move is true: it names the pallet and any order that it ended, and a pallet that's `STORED` or
+   `MOVED` is where it says. The crane is never idle while an order is open. That its moves get to
+   the end of every order is only tested.
+
+Also proved:
+- No move or command reaches one of the panics that are written in the aisle's code, which are its
+  calls of `impossible`. That doesn't cover the store's own panics, or the overflows below.
+- Each slot that's offered to a pallet is, by the record, empty, reachable and in an unlocked bay.
+  Among those, a pallet is given one exactly when one has room for it. That no open slot is
+  overlooked, and how they're ranked, are only tested.
+
+Checked as it runs:
+- On every change, the store checks that the record doesn't have two pallets in one slot or on the
+  forks, that no label is in two bays, and that receipts are kept.
+- An overflow of an event's number, an order's turn or a travel time would panic. So would fields
+  that don't fit in a frame, or setting the layout of racks that have been used.
 
 Only tested:
-- That no pallet is lost or doubled, that the record follows the events, and that each order ends
-  once. Random shifts check these after every step, with pallets planted and stolen.
+- That every order does end, that the crane keeps out of a locked bay, and that the record follows
+  the events. Random shifts check these and the six rules, with pallets planted and stolen. They save
+  each step in a real store, as the crane's other tests do, apart from the one for `BUSY`.
 - That receipts, orders and questions survive crashes, power failures, a bad disk and racing callers.
-- Relocation, pairing, what each answer does, travel times and the spelling of messages.
+- Which commands are accepted, and the reason that's given for a refusal.
+- That `WATCH` sends the saved events, the replies to queries, and a frame's time limit.
+- Relocation, pairing, what each answer does and reports, travel times and the spelling of messages.
 
 slow/largest.sh fills and empties the largest aisle, of 11,880 slots, at about 3 ms a move.
