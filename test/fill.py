@@ -3,52 +3,17 @@
 
 Usage: fill.py [BAYS LEVELS], with the server in PROGRAM and a free port in PORT.
 """
-import os
 import random
-import socket
-import subprocess
 import sys
 import time
 
+from client import Connection, start_server
+
 BAYS, LEVELS = map(int, sys.argv[1:] or [12, 8])
 SLOTS = BAYS * LEVELS * 4
-PORT = int(os.environ["PORT"])
+LAYOUT = f"--bays {BAYS} --bay-limit 9999999" + " --level 2000:1000" * LEVELS
 BATCH = 200
 MAX_WAITING = 10_000
-
-
-def start_server():
-    flags = f"--listen 127.0.0.1:{PORT} --speed 1000000 --bays {BAYS} --bay-limit 9999999"
-    command = [os.environ["PROGRAM"], *flags.split(), *["--level", "2000:1000"] * LEVELS]
-    server = subprocess.Popen(command, stdout=subprocess.PIPE)
-    assert server.stdout.readline().startswith(b"listening")
-    return server
-
-
-def frame(number, body):
-    return f"{number:010} {body}".ljust(79).encode() + b"\n"
-
-
-class Connection:
-    def __init__(self):
-        self.socket = socket.create_connection(("127.0.0.1", PORT), timeout=60)
-        self.frames = self.socket.makefile("rb")
-
-    def receive(self):
-        received = self.frames.read(80)
-        assert len(received) == 80 and received.endswith(b"\n"), received
-        return received.decode().split()
-
-    def ask(self, number, body):
-        self.socket.sendall(frame(number, body))
-        return self.receive()[1:]
-
-    def send_all(self, messages):
-        """Sends each (number, body), and expects it to be accepted."""
-        self.socket.sendall(b"".join(frame(number, body) for number, body in messages))
-        for number, _ in messages:
-            reply = self.receive()
-            assert reply == [f"{number:010}", "OK"], reply
 
 
 def carry_out(orders, last_event):
@@ -85,7 +50,7 @@ def main():
     fetches = [(100_000 + n, f"FETCH   {n:08}") for n in labels]
 
     began = time.monotonic()
-    server = start_server()
+    server = start_server(LAYOUT)
     try:
         *stored, extra = carry_out(stores, 0)
         assert len({slot for kind, _, _, slot in stored if kind == "STORED"}) == SLOTS
@@ -94,7 +59,7 @@ def main():
 
         server.kill()
         server.wait()
-        server = start_server()
+        server = start_server(LAYOUT)
         events = carry_out(fetches, len(stores))
         assert sorted(int(event[2]) for event in events if event[0] == "FETCHED") == sorted(labels)
         print(f"emptied them after {time.monotonic() - began:.1f} s")
