@@ -1,5 +1,7 @@
 #!/usr/bin/env python3
 """Callers that close their sending side and read on, as `nc -N` does. A scene can't do that."""
+import itertools
+import random
 import socket
 
 from client import Connection, frame, start_server
@@ -30,10 +32,40 @@ def check_whole_history(history):
     assert events == history, f"got {len(events)} of {len(history)} events"
 
 
+def check_any_talk(history, rng, numbers):
+    """Each whole frame gets its reply, and the last WATCH gets every event that it asked for."""
+    talk = []  # Each message's number, its body, the type of its reply and the events it asks for.
+    for _ in range(rng.randint(1, 5)):
+        after = rng.randint(0, HISTORY)
+        talk.append((next(numbers), *rng.choice([
+            (f"WATCH   {after:010}", "OK", history[after:]),
+            (f"WATCH   {HISTORY + 1:010}", "REFUSED", None),
+            ("STATUS", "STATUS", None),
+            ("UNLOCK  L01", "OK", None),
+            ("DANCE", "REFUSED", None),
+        ])))
+
+    unfinished = frame(next(numbers), "STATUS")[:rng.choice([0, 0, 1, 79])]
+    received = send_and_hang_up(b"".join(frame(n, body) for n, body, _, _ in talk) + unfinished)
+    replies = [words[:2] for words in received if words[1] != "STORED"]
+    assert replies == [[f"{n:010}", reply] for n, _, reply, _ in talk], (talk, replies)
+
+    start, wanted = 0, []
+    for number, _, _, asked_for in talk:
+        if asked_for is not None:
+            start, wanted = received.index([f"{number:010}", "OK"]), asked_for
+    events = [words for words in received[start:] if words[1] == "STORED"]
+    bodies = [body for _, body, _, _ in talk]
+    assert events == wanted, f"{bodies} got {len(events)} of {len(wanted)} events"
+
+
 def main():
     server = start_server()
     try:
         history = make_history()
+        rng, numbers = random.Random(1), itertools.count(HISTORY + 1)
+        for _ in range(300):
+            check_any_talk(history, rng, numbers)
         check_whole_history(history)
     finally:
         server.kill()
