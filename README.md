@@ -86,6 +86,7 @@ These don't use up their numbers.
 
 ### Events
 Events have their own numbers, from 1 with no gaps. After reconnecting, `WATCH` the last that you saw.
+A watcher that closes its sending side gets the events so far, and then the connection is closed.
 
 | Event | Meaning |
 |-|-|

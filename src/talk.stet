@@ -24,7 +24,10 @@ pub fn handle_connection(edit connection: listener.Connection) {
     if last_seen is some(seen) {
       last_sent = send_events(edit connection, seen)
       last_seen = last_sent
-      wait_for_input_or_event(edit connection, last_sent)
+      wait_for_input_or_event(edit connection, last_sent) catch :closed {
+        return send_last_events(edit connection, last_sent)
+      }
+
       if connection.buffered_size() < wire.frame_size { continue }
     }
 
@@ -70,6 +73,14 @@ fn send_events(edit connection: listener.Connection, seen: EventNumber) -> Event
   connection.send(news.map(((number, event)) => wire.event_frame(number, event)).join(""))
   connection.mark_idle()
   news.last()?.0 else seen
+}
+
+// A caller that has closed its sending side may still be reading, so it gets the events so far. It
+// can't be told from one that has left, so waiting for more could hold its connection for good.
+fn send_last_events(edit connection: listener.Connection, seen: EventNumber) {
+  last = database.state().aisle.events.last
+  var last_sent = seen
+  while last_sent < last { last_sent = send_events(edit connection, last_sent) }
 }
 
 fn wait_for_input_or_event(edit connection: listener.Connection, seen: EventNumber) {
