@@ -164,3 +164,9 @@ test "a pallet whose slot is lost on the way goes back, and waits for the fetch 
   bench.send_all(["STORE   00000004 0500 1200 A", "FETCH   00000002"])
   expect bench.run() == ["FETCHED 0000000005 00000002 SINGLE", "STORED  0000000004 00000004 R0101R"]
 }
+
+test "a pallet isn't turned away if a fetch arrives before it has left" {
+  var bench = two_lanes(4)
+  bench.send_all(["STORE   00000005 0500 1200 A", "FETCH   00000003"])
+  expect bench.run() == ["FETCHED 0000000006 00000003 SINGLE", "STORED  0000000005 00000005 L0101F"]
+}

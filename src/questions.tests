@@ -130,3 +130,11 @@ test "a locked bay keeps its record, and its pallets can't be fetched meanwhile"
   bench.send_all(["PLANT   L0101F 00000003 0500 1200 A", "UNLOCK  L01", "FETCH   00000003"])
   expect bench.run() == ["FETCHED 0000000011 00000003 SINGLE"]
 }
+
+test "a pallet isn't turned away if a bay with room is unlocked before it has left" {
+  var bench = stopped_at_full_slot()
+  bench.send_all(["ANSWER  0000000001 LOCK", "STORE   00000002 0500 1200 A", "STEAL   L0101R"])
+  _ = bench.run()
+  bench.send_all(["STORE   00000003 0500 1200 A", "UNLOCK  L01"])
+  expect bench.run() == ["STORED  0000000006 00000003 L0101R"]
+}
