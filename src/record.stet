@@ -217,6 +217,10 @@ pub spec fn Record.has_no_work(self) -> Bool {
   }
 }
 
+pub spec fn Record.has_no_fetches(self) -> Bool {
+  every label: Label { @entry(label)?.order?.direction != :fetch }
+}
+
 // Whether these are the record's entries for that bay.
 pub spec fn Record.has_in_bay(self, bay: BayId, entries: [Entry]) -> Bool {
   every entry in entries {

@@ -151,6 +151,7 @@ fn Inspector.hear(edit self, event: Str) {
   if words[..] is ["STORED" | "FETCHED" | "FAILED", order, label, detail] {
     expect @open_orders.swap_remove(order) == label
     if words[0] != "STORED" { @kinds_seen.add("{words[0]} {detail}") }
+    if detail == "FULL" { @check_turned_away(order) }
   }
 
   match words[..] {
@@ -167,6 +168,26 @@ fn Inspector.hear(edit self, event: Str) {
     ["STOPPED", ..] => expect @was_tampered_with
     ["LOCKED", bay] => expect @locked.add(bay)
     else => {}
+  }
+}
+
+// A pallet is only turned away if no fetch is waiting, and the record has no room for it in any
+// lane that the forks may enter.
+fn Inspector.check_turned_away(edit self, order: Str) {
+  expect @bench.send("STATUS").words().last() == "00000"
+
+  (_, body, _) = @history.first_where(((number, _, _)) => number.zero_pad(10) == order)
+    else panic("no such order was given")
+  ["STORE", _, kg, mm, _] = body.words().list()[..] else panic("the order wasn't a store")
+  (weight, height) =
+    (kg.to_int() else panic("a bad weight"), mm.to_int() else panic("a bad height"))
+
+  recorded = all_slots().map(slot => @bench.state.aisle.record.at(slot)?.pallet)
+  for front in 0..16 by 2 {
+    if recorded[front] is not none or @locked.has(slot_name(front)[..3]) { continue }
+    (max_height, max_weight) = levels[front / 2 % 2]
+    bay_load = recorded[front / 4 * 4..][..4].sum(each => each?.weight else 0)
+    expect height > max_height or weight > max_weight or bay_load + weight > bay_limit
   }
 }
 

@@ -179,8 +179,9 @@ pub spec fn Aisle.has_told_truly(self, before: Aisle) -> Bool {
       and @racks.contents(slot) == before.record.entry(label)?.pallet
       and @record.entry(label)?.place == :slot(slot)
     :fetched(order, label, _) => before.has_order(order, :fetch, label, :forks)
-    :failed(order, label, reason) =>
-      reason is :full and before.has_order(order, :store, label, :inbound)
+    :failed(order, label, reason) => reason is :full
+      and before.has_order(order, :store, label, :inbound)
+      and before.record.has_no_fetches()  // Any fetch might have made room.
     :moved(label, to) => @record.entry(label)?.place == to
       and if to is :slot(slot) { @racks.contents(slot)?.label == label }
     :stopped(discrepancy) => @has_asked_about(discrepancy.slot, before)
