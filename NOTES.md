@@ -33,7 +33,8 @@
 - A blocker with no other slot waits on a stand at the station, so full racks can't stop a fetch.
   The stand has no limit. Its pallets can be fetched, and go back ahead of new ones once they fit.
 - A new pallet with no slot holds up the inbound conveyor while any fetch is waiting, since that
-  may make room. After that it's turned away, even if unlocking a bay would have made room.
+  may make room. After that it's turned away, even if a locked bay has room. A `FETCH` or `UNLOCK`
+  counts until the pallet has left.
 - The crane only notices a wrong record where it works: in the lane as far as the slot that it came
   for, or when a bay is too heavy for its load. It then asks about the slot with the extra weight.
 - Booking a pallet that's recorded in another slot moves its entry, and keeps its order.

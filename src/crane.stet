@@ -157,6 +157,8 @@ fn Aisle.turn_away(edit self, label: Label) {
   claim before impossible(_) { not old @is_ready_for(:turn_away(label)) }
   claim if old @is_ready_for(:turn_away(label)) { @has_moved_soundly(old self) }
 
+  // This can't be undone, and a fetch or an unlocked bay may have made room since it was planned.
+  if planning.next_move(@racks.layout, @record, @position) != :turn_away(label) { return }
   @fail_order(label, :full)
   @record.remove(label)
 }

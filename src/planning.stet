@@ -50,6 +50,9 @@ pub fn next_move(shape: Layout, stock: Record, position: Position) -> Move? {
   claim if stock.is_valid(shape) and result is some(move) { move.is_possible(shape, stock) }
   claim before impossible(_) { not stock.is_valid(shape) }
 
+  // No pallet is turned away while a fetch may yet make room for it.
+  claim if result is some(:turn_away(_)) { stock.has_no_fetches() }
+
   if stock.on_forks() is some(load) { return unload(shape, stock, position, load) }
 
   // The crane takes a pallet along if it's leaving the station, and brings one if it's going back.
