@@ -78,6 +78,9 @@ pub fn State.handle(edit self, number: MessageNumber, command: Command) -> Reply
 
   claim @receipts.differs_only_at(old @receipts, number)
 
+  // A caller who is told of a refusal can rely on it.
+  claim if result is :refused(_) { identical(@aisle, old @aisle) }
+
   if @receipts.get(number) is some(first) {
     return if first.command == command { first.reply } else { :refused(:reused) }
   }
