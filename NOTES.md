@@ -10,7 +10,14 @@
 - **Does that limit hold when the record is wrong?** It's taken to hold of the real rack. So the
   simulated bays weigh their load, and the crane stops rather than overload one.
 - **How does a slot come to differ from the record?** The caller arranges it, by two messages that
-  stand for a person who adds or removes a pallet and tells nobody.
+  stand for a person who adds or removes a pallet and tells nobody. Anyone who can connect can
+  send them, and no option turns them off.
+- **Should a new order recall a pallet that's on its way to a slot?** It doesn't, so a `FETCH` that
+  comes just then may find its pallet blocked, which costs one more relocation.
+- **Should a blocker on the stand keep its share of its bay's weight limit?** It doesn't. A new
+  pallet may use that share first, and the blocker then stays until a later fetch makes room.
+- **Should a pallet with no slot hold up those behind it that have one?** It does, for as long as
+  fetches keep coming, even if none of them will make room for it. It could be turned away sooner.
 
 ## Rules that must always hold
 1. The forks never reach a rear slot through an occupied front one, even if the record is wrong.
@@ -26,7 +33,8 @@
   that's ordered; it has the lowest ceiling; it's nearest to the third of the aisle for the pallet's
   demand, with A by the station; it blocks nothing, or at least nothing in more demand; its level
   is the weakest; and it makes the shortest trip to the next fetch.
-- A lane is filled from the rear, and the next pallet to be fetched is never blocked.
+- A lane is filled from the rear, and no slot is chosen in front of the next pallet to be fetched.
+  A pallet that's on its way to a slot still goes there, whatever is ordered meanwhile.
 - Stores are done in the order that they came, and so are fetches. The exception is a blocker that
   has been ordered too, which goes straight out.
 - While both kinds wait, the crane alternates. With no work, it stays where it is.
@@ -45,4 +53,6 @@
   bay is 1.4 m wide and a beam 0.2 m high. The forks take 5 s, or 8 s for a rear slot.
 - No time passes while the server is down, and a move that was interrupted starts over.
 - Receipts and events are kept on disk for good.
+- A journal that has been cut short is taken for a crash, and is only logged. The aisle starts from
+  what's left, and has forgotten the later commands and their numbers.
 - A connection may be silent for any time, but a frame that has begun has 30 s to arrive.

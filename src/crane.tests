@@ -105,6 +105,18 @@ test "a blocker that's ordered on its way to a slot is set down, and fetched in 
   ]
 }
 
+test "a pallet that's on its way to a slot goes there, even if the one behind it is then ordered" {
+  var bench = two_lanes(2)
+  bench.send_all(["STORE   00000003 0500 1200 A"])
+  bench.finish_move()
+  bench.send_all(["FETCH   00000001"])
+  expect bench.run() == [
+    "STORED  0000000003 00000003 L0101F",
+    "MOVED   00000003 R0101F",
+    "FETCHED 0000000004 00000001 PAIRED",
+  ]
+}
+
 test "in full racks, a blocker waits on the stand, and goes back before any new pallet" {
   var bench = two_lanes(4)
   bench.send_all(["FETCH   00000001", "STORE   00000005 0500 1200 A"])
@@ -114,6 +126,24 @@ test "in full racks, a blocker waits on the stand, and goes back before any new 
     "MOVED   00000003 L0101R",
     "STORED  0000000006 00000005 L0101F",
   ]
+}
+
+test "a blocker whose weight a new pallet has used stays on the stand until there's room again" {
+  var bench = Bench(1, ["2000:1000", "1000:1000"], bay_limit: 1_100)
+  for (label, weight) in [(1, "0100"), (2, "1000"), (3, "1000")] {
+    bench.send_all(["STORE   0000000{label} {weight} 2000 A"])
+  }
+
+  _ = bench.run()
+  bench.send_all(["FETCH   00000001", "STORE   00000004 0900 1000 A"])
+  expect bench.run() == [
+    "MOVED   00000003 STAND",
+    "STORED  0000000005 00000004 L0102R",
+    "FETCHED 0000000004 00000001 PAIRED",
+  ]
+
+  bench.send_all(["FETCH   00000004"])
+  expect bench.run() == ["FETCHED 0000000006 00000004 SINGLE", "MOVED   00000003 L0101R"]
 }
 
 test "a pallet can be fetched from the stand" {
