@@ -128,17 +128,18 @@ Proved, in the order of the rules in NOTES.md:
    the record exactly when one event says that it's gone. It really enters the aisle only by `STORE`
    or `PLANT`, and really leaves only by `STEAL`, or by a move whose event says so.
 6. An order that was accepted is either open, or has exactly one event that ended it, and no other
-   number has either. An event is never changed or removed, and their numbers have no gaps. The event
-   of a move is true: it names the pallet and any order that it ended, and a pallet that's `STORED` or
-   `MOVED` is where it says. The crane is never idle while an order is open. That its moves get to
-   the end of every order is only tested.
+   number has either. An event is never changed or removed, and their numbers have no gaps. A move
+   that ends an order names that order and its pallet, and a pallet that's `STORED` or `MOVED` is
+   where the event says. The crane is never idle while an order is open. That its moves get to the
+   end of every order is only tested.
 
 Also proved:
 - No move or command reaches one of the panics that are written in the aisle's code, which are its
   calls of `impossible`. That doesn't cover the store's own panics, or the overflows below.
-- Each slot that's offered to a pallet is, by the record, empty, reachable and in an unlocked bay.
-  Among those, a pallet is given one exactly when one has room for it. That no open slot is
-  overlooked, and how they're ranked, are only tested.
+- The crane only takes a pallet to a slot that, by the record, is empty, reachable and has room for
+  it. That the best such slot is chosen is only tested.
+- No pallet is turned away as `FULL` while a fetch is waiting. That the racks really had no room for
+  it is only tested.
 
 Checked as it runs:
 - On every change, the store checks that the record doesn't have two pallets in one slot or on the
@@ -152,7 +153,8 @@ Only tested:
   each step in a real store, as the crane's other tests do, apart from the one for `BUSY`.
 - That receipts, orders and questions survive crashes, power failures, a bad disk and racing callers.
 - Which commands are accepted, and the reason that's given for a refusal.
-- That `WATCH` sends the saved events, the replies to queries, and a frame's time limit.
-- Relocation, pairing, what each answer does and reports, travel times and the spelling of messages.
+- That `WATCH` sends the saved events, even to a caller who has closed its sending side.
+- The replies to queries, a frame's time limit, travel times and the spelling of messages.
+- Relocation and that each one is reported, pairing, and what each answer does and reports.
 
 slow/largest.sh fills and empties the largest aisle, of 11,880 slots, at about 3 ms a move.
