@@ -1,23 +1,9 @@
 # Notes
 
 ## Open questions about the spec
-- **The department's message layout isn't given.** The program has one of its own, of 80 ASCII
-  characters, which README.md describes.
-- **Whose number is "the same number"?** All connections share one set of numbers, and a number is
-  remembered for good. So two programs that call one crane have to use different ranges.
-- **What is "the rack's weight limit"?** It's taken as two limits: one for a pallet on each level,
-  and one for all that stands in a bay.
-- **Does that limit hold when the record is wrong?** It's taken to hold of the real rack. So the
-  simulated bays weigh their load, and the crane stops rather than overload one.
-- **How does a slot come to differ from the record?** The caller arranges it, by two messages that
-  stand for a person who adds or removes a pallet and tells nobody. Anyone who can connect can
-  send them, and no option turns them off.
-- **Should a new order recall a pallet that's on its way to a slot?** It doesn't, so a `FETCH` that
-  comes just then may find its pallet blocked, which costs one more relocation.
-- **Should a blocker on the stand keep its share of its bay's weight limit?** It doesn't. A new
-  pallet may use that share first, and the blocker then stays until a later fetch makes room.
-- **Should a pallet with no slot hold up those behind it that have one?** It does, for as long as
-  fetches keep coming, even if none of them will make room for it. It could be turned away sooner.
+- **Should a pallet that's been passed have a limit on its wait?** It has none. If no room comes for
+  it, rule 9 keeps its order open until no fetch is waiting. The pallets that pass it can be fetched
+  in their turn, so in an aisle that's never out of fetches, the end that rule 6 promises never comes.
 
 ## Rules that must always hold
 1. The forks never reach a rear slot through an occupied front one, even if the record is wrong.
@@ -27,22 +13,42 @@
 5. No pallet is lost or doubled. The record has each in one place, until it's delivered or I'm
    told that it's gone.
 6. Each order that was accepted ends, and I'm told how, once.
+7. While a fetch is waiting, a pallet with no slot never holds up one that has a slot.
+8. The crane never chooses a new pallet ahead of an older one that has a slot.
+9. No pallet is turned away while a fetch is waiting.
 
 ## Other rules
+- The program's own layout of 80 ASCII characters, which README.md describes, is the message layout.
+- All connections share one set of message numbers, and a number is remembered for good. So two
+  programs that call one crane have to use different ranges.
+- There are two weight limits: one for a pallet on each level, and one for all that stands in a bay.
+  Both hold of the real rack, so the bays weigh their load, and the crane stops rather than overload
+  one.
+- `PLANT` and `STEAL` are open to anyone who can connect, since this is a simulator.
 - A slot is chosen by these, each breaking the ties of those before it: it doesn't block a pallet
   that's ordered; it has the lowest ceiling; it's nearest to the third of the aisle for the pallet's
   demand, with A by the station; it blocks nothing, or at least nothing in more demand; its level
   is the weakest; and it makes the shortest trip to the next fetch.
 - A lane is filled from the rear, and no slot is chosen in front of the next pallet to be fetched.
-  A pallet that's on its way to a slot still goes there, whatever is ordered meanwhile.
-- Stores are done in the order that they came, and so are fetches. The exception is a blocker that
-  has been ordered too, which goes straight out.
+- A pallet that's on its way to a slot isn't recalled. So a `FETCH` that comes just then may find its
+  pallet blocked, which costs one more relocation.
+- Fetches are done in the order that they came, apart from a blocker that has been ordered too, which
+  goes straight out. So are stores, apart from a pallet that's passed.
 - While both kinds wait, the crane alternates. With no work, it stays where it is.
 - A blocker with no other slot waits on a stand at the station, so full racks can't stop a fetch.
   The stand has no limit. Its pallets can be fetched, and go back ahead of new ones once they fit.
-- A new pallet with no slot holds up the inbound conveyor while any fetch is waiting, since that
-  may make room. After that it's turned away, even if a locked bay has room. A `FETCH` or `UNLOCK`
-  counts until the pallet has left.
+- A blocker on the stand keeps no share of its bay's weight limit. A new pallet may use that share
+  first, and the blocker then stays until a later fetch makes room.
+- While any fetch is waiting, a new pallet that has no slot is passed, whatever the reason, and the
+  crane takes the oldest store that has one. That choice stands, even if an `UNLOCK` gives the older
+  pallet a slot while the crane is collecting the other.
+- A pallet that's passed keeps its order and its turn, and is considered again at each choice of a
+  store. It gets no event, is still `IN`, and counts in `STATUS` and toward `BUSY`. Nothing is kept
+  back for it, so a pallet that passes may use weight that it would have needed.
+- With no fetch waiting, the oldest store is dealt with first. If it has no slot it's turned away,
+  even if a locked bay has room. A `FETCH` or `UNLOCK` counts until the pallet has left.
+- Thousands of pallets with no slot don't make the crane slow to choose a move or to reply, even in
+  the largest aisle.
 - The crane only notices a wrong record where it works: in the lane as far as the slot that it came
   for, or when a bay is too heavy for its load. It then asks about the slot with the extra weight.
 - Booking a pallet that's recorded in another slot moves its entry, and keeps its order.
