@@ -18,6 +18,9 @@ stops to ask when a slot isn't as recorded. All of it is saved, and goes on afte
 
 Once an aisle has had a command, it only starts with the same layout.
 
+A journal that was cut short can't be told from a crash. So a data folder that's been copied in part
+or cut short forgets the later commands, and they would run again if resent.
+
 ## Try it
 In bash, with a new data folder. This stores a pallet, removes it in secret, and then asks for it.
 
