@@ -3,7 +3,8 @@
 ## Open questions about the spec
 - **Should a pallet that's been passed have a limit on its wait?** It has none. If no room comes for
   it, rule 9 keeps its order open until no fetch is waiting. The pallets that pass it can be fetched
-  in their turn, so in an aisle that's never out of fetches, the end that rule 6 promises never comes.
+  in their turn, so in an aisle that's never out of fetches, the end that rule 6 promises may not
+  come.
 
 ## Rules that must always hold
 1. The forks never reach a rear slot through an occupied front one, even if the record is wrong.
@@ -30,10 +31,10 @@
   demand, with A by the station; it blocks nothing, or at least nothing in more demand; its level
   is the weakest; and it makes the shortest trip to the next fetch.
 - A lane is filled from the rear, and no slot is chosen in front of the next pallet to be fetched.
-- A pallet that's on its way to a slot isn't recalled. So a `FETCH` that comes just then may find its
-  pallet blocked, which costs one more relocation.
-- Fetches are done in the order that they came, apart from a blocker that has been ordered too, which
-  goes straight out. So are stores, apart from a pallet that's passed.
+- A pallet that's on its way to a slot isn't recalled. So a `FETCH` that comes just then may find
+  its pallet blocked, which costs one more relocation.
+- Fetches are done in the order that they came, apart from a blocker that has been ordered too,
+  which goes straight out. So are stores, apart from a pallet that's passed.
 - While both kinds wait, the crane alternates. With no work, it stays where it is.
 - A blocker with no other slot waits on a stand at the station, so full racks can't stop a fetch.
   The stand has no limit. Its pallets can be fetched, and go back ahead of new ones once they fit.

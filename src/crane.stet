@@ -141,7 +141,7 @@ fn Aisle.deliver(edit self) {
   @record.remove(label)
 }
 
-// A new pallet goes back to the head of the inbound conveyor, and keeps its order.
+// A new pallet goes back to the inbound conveyor, and keeps its order and its turn.
 fn Aisle.set_aside(edit self) {
   claim @keeps_orders_of(old self)
   claim before impossible(_) { not old @is_ready_for(:set_aside) }

@@ -200,3 +200,135 @@ test "a pallet isn't turned away if a fetch arrives before it has left" {
   bench.send_all(["STORE   00000005 0500 1200 A", "FETCH   00000003"])
   expect bench.run() == ["FETCHED 0000000006 00000003 SINGLE", "STORED  0000000005 00000005 L0101F"]
 }
+
+// ## Passing a pallet that has no slot
+
+fn store_tall(label: Int) -> Text { "STORE   {label.zero_pad(8)} 0500 1900 A" }
+
+fn store_short(label: Int) -> Text { "STORE   {label.zero_pad(8)} 0500 1000 A" }
+
+fn fetch(label: Int) -> Text { "FETCH   {label.zero_pad(8)}" }
+
+// Tall pallets fill the floor level, and each lane of the low level above it has one short pallet.
+fn full_floor(bay_limit: layout.BayLimit = 9_000) -> Bench {
+  var bench = Bench(1, ["2000:1000", "1200:1000"], bay_limit)
+  for i, slot in ["L0101R", "R0101R", "L0101F", "R0101F", "L0102R", "R0102R"] {
+    label = i + 1
+    bench.send_all([if label <= 4 { store_tall(label) } else { store_short(label) }])
+    expect bench.run() == ["STORED  000000000{label} 0000000{label} {slot}"]
+  }
+
+  bench
+}
+
+test "a pallet with no slot is passed, and is only turned away after the last fetch" {
+  var bench = full_floor()
+  bench.send_all([fetch(5), fetch(6), store_tall(7), store_short(8)])
+  expect bench.run() == [
+    "FETCHED 0000000007 00000005 SINGLE",
+    "STORED  0000000010 00000008 L0102R",
+    "FETCHED 0000000008 00000006 PAIRED",
+    "FAILED  0000000009 00000007 FULL",
+  ]
+}
+
+test "a pallet that's been passed still goes ahead of later ones, once it has a slot" {
+  var bench = full_floor()
+  bench.send_all([fetch(5), fetch(3), store_tall(7), store_short(8), store_short(9)])
+  expect bench.run() == [
+    "FETCHED 0000000007 00000005 SINGLE",
+    "STORED  0000000010 00000008 L0102R",
+    "FETCHED 0000000008 00000003 PAIRED",
+    "STORED  0000000009 00000007 L0101F",
+    "STORED  0000000011 00000009 L0102F",
+  ]
+}
+
+test "of two pallets that were passed, the older gets the slot that a fetch frees" {
+  var bench = full_floor()
+  bench.send_all([fetch(5), fetch(3), store_tall(7), store_tall(8), store_short(9)])
+  expect bench.run() == [
+    "FETCHED 0000000007 00000005 SINGLE",
+    "STORED  0000000011 00000009 L0102R",
+    "FETCHED 0000000008 00000003 PAIRED",
+    "STORED  0000000009 00000007 L0101F",
+    "FAILED  0000000010 00000008 FULL",
+  ]
+}
+
+test "with no fetch waiting, a pallet with no slot is turned away before the next is stored" {
+  var bench = full_floor()
+  bench.send_all([store_tall(7), store_short(8)])
+  expect bench.run() == ["FAILED  0000000007 00000007 FULL", "STORED  0000000008 00000008 L0102F"]
+}
+
+test "a pallet that passes may use the weight that the other would have needed" {
+  var bench = full_floor(bay_limit: 1_500)
+  bench.send_all([fetch(5), fetch(3), "STORE   00000007 0900 1000 A", store_short(8)])
+  expect bench.run() == [
+    "FETCHED 0000000007 00000005 SINGLE",
+    "STORED  0000000010 00000008 L0102R",
+    "FETCHED 0000000008 00000003 PAIRED",
+    "FAILED  0000000009 00000007 FULL",
+  ]
+}
+
+test "a pallet that was about to be turned away is passed, if a fetch arrives in time" {
+  var bench = full_floor()
+  bench.send_all([store_tall(7), store_short(8), fetch(3)])
+  expect bench.run() == [
+    "STORED  0000000008 00000008 L0102F",
+    "FETCHED 0000000009 00000003 PAIRED",
+    "STORED  0000000007 00000007 L0101F",
+  ]
+}
+
+test "a pallet is passed if its only slot is in the way of the next fetch" {
+  var bench = full_floor()
+  bench.send_all([fetch(3), fetch(1), store_tall(7), store_short(8)])
+  expect bench.run() == [
+    "FETCHED 0000000007 00000003 SINGLE",
+    "STORED  0000000010 00000008 L0102F",
+    "FETCHED 0000000008 00000001 PAIRED",
+    "STORED  0000000009 00000007 L0101R",
+  ]
+}
+
+test "a pallet is passed if its only slot is in a locked bay, and an unlock counts at the next choice" {
+  var bench = full_floor()
+  bench.send_all([fetch(3), "STEAL   L0102R", fetch(5)])
+  expect bench.run().last() == "STOPPED L0102R EMPTY 00000005 00000000"
+  bench.send_all([fetch(6), fetch(4), store_tall(7), store_short(8), store_short(9)])
+  bench.send_all(["ANSWER  0000000008 LOCK"])
+
+  // Pallet 6 is picked up and delivered, and the crane chooses pallet 8.
+  for _ in 0..2 { bench.finish_move() }
+  bench.send_all(["UNLOCK  L01"])
+  expect bench.run()[3..] == [
+    "FETCHED 0000000010 00000006 SINGLE",
+    "STORED  0000000013 00000008 R0102R",
+    "FETCHED 0000000011 00000004 PAIRED",
+    "STORED  0000000012 00000007 L0101F",
+    "STORED  0000000014 00000009 L0102F",
+  ]
+}
+
+test "one tall pallet doesn't close the dock of the standard aisle" {
+  set_time_limit(120s)
+  levels = layout.standard.levels.map(level => level.text())
+  var bench =
+    Bench(layout.standard.bays_per_side, levels.map(level => level[..]), layout.standard.bay_limit)
+  for label in 1..=80 { bench.send_all([store_tall(label)]) }
+  for label in 81..=230 { bench.send_all([store_short(label)]) }
+  expect bench.run().count(event => event.starts_with("STORED")) == 230
+
+  for label in 81..=146 { bench.send_all([fetch(label)]) }
+  bench.send_all([store_tall(231)])
+  for label in 232..=264 { bench.send_all([store_short(label)]) }
+  events = bench.run()
+  last_fetch = events.find_last_where(event => event.starts_with("FETCHED")) else panic("no fetch")
+  expect events[..last_fetch].count(event => event.starts_with("STORED")) == 33
+  expect events.count(event => event.ends_with("PAIRED")) == 33
+  expect events.count(event => event.ends_with("SINGLE")) == 33
+  expect events.last() == "FAILED  0000000297 00000231 FULL"
+}

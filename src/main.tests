@@ -1,7 +1,7 @@
 // These tests run the real main on a simulated network, disk and clock.
 import tasks
 import server/scenarios {
-  checkpoint, power_loss, run_command, send_sigterm, set_disk_fault, start, wait, write_bytes,
+  checkpoint, kill, power_loss, run_command, send_sigterm, set_disk_fault, start, wait, write_bytes,
 }
 
 with scenarios
@@ -330,6 +330,47 @@ test "a question outlives a power failure, and only one of two answers counts" {
       "0000000005 LOST    00000002 R0101R",
       "0000000006 FAILED  0000000005 00000002 LOST",
       "0000000007 RESUMED 0000000004",
+    ]
+  })
+}
+
+test "a pallet that's been passed keeps its order, its number and its turn through a crash" {
+  flags = "--listen 127.0.0.1:8090 --bays 1 --level 2000:1000 --level 1200:1000"
+  scenarios.run(main, settings: flags.words().list(), () => {
+    for n in 1..=6 {
+      height = if n <= 4 { 1900 } else { 1000 }
+      expect send("setup", "000000000{n} STORE   0000000{n} 0500 {height} A") == "000000000{n} OK"
+      wait(30s)
+    }
+
+    passed = "0000000013 STORE   00000007 0500 1900 A"
+    for order in [
+      "0000000011 FETCH   00000005",
+      "0000000012 FETCH   00000003",
+      passed,
+      "0000000014 STORE   00000008 0500 1000 A",
+      "0000000015 STORE   00000009 0500 1000 A",
+    ] {
+      expect send("before", order) == "{order[..10]} OK"
+    }
+
+    // The server is killed within a second of storing pallet 8.
+    while not send("before", "0000000001 FIND    00000008").contains("L0102R") { wait(1s) }
+    if each(true, false) { kill() } else { power_loss() }
+    start([])
+    expect send("after", "0000000001 FIND    00000007")
+      == "0000000001 PALLET  IN     00000007 0500 1900 A"
+    expect send("after", passed) == "0000000013 OK"
+    expect send("after", "0000000001 STATUS")
+      == "0000000001 STATUS  MOVING  00000000 0000000000 0000000008 00002 00001"
+
+    wait(2m)
+    expect send("after", "0000000001 WATCH   0000000006").lines()[1..] == [
+      "0000000007 FETCHED 0000000011 00000005 SINGLE",
+      "0000000008 STORED  0000000014 00000008 L0102R",
+      "0000000009 FETCHED 0000000012 00000003 PAIRED",
+      "0000000010 STORED  0000000013 00000007 L0101F",
+      "0000000011 STORED  0000000015 00000009 L0102F",
     ]
   })
 }

@@ -92,8 +92,12 @@ fn inbound_move(shape: Layout, stock: Record) -> Move? {
   pallet = (try arrival).pallet
   if slotting.choose(offered, pallet) is not none { return :collect(pallet.label) }
 
-  // A fetch may yet make room for it.
-  if stock.first_order(:fetch) is none { :turn_away(pallet.label) } else { none }
+  if stock.first_order(:fetch) is none { return :turn_away(pallet.label) }
+
+  // A fetch may yet make room for it, so it keeps its turn, and later pallets pass it meanwhile.
+  passing = try stock.orders(:store)
+    .first_where(entry => slotting.choose(offered, entry.pallet) is not none)
+  :collect(passing.pallet.label)
 }
 
 fn openings(shape: Layout, stock: Record, from: Position) -> List<Opening> {

@@ -86,6 +86,11 @@ pub fn Record.first_order(self, direction: Direction) -> Entry? {
   @entries.all_by(it => it.queue).under(direction.name).limit(1).values().first()
 }
 
+// The pallets that have such an order, with the one that has waited longest first.
+pub fn Record.orders(self, direction: Direction) -> List<Entry> {
+  @entries.all_by(it => it.queue).under(direction.name).values()
+}
+
 pub fn Record.order_count(self, direction: Direction) -> Size {
   @entries.all_by(it => it.queue).under(direction.name).count()
 }
