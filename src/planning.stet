@@ -84,19 +84,17 @@ fn inbound_move(shape: Layout, stock: Record) -> Move? {
   (parked, arrival) = (stock.on_stand(), stock.first_order(:store))
   if parked.is_empty() and arrival is none { return none }
 
-  offered = openings(shape, stock, travel.station)
+  room = slotting.room_in(openings(shape, stock, travel.station))
   for entry in parked {
-    if slotting.choose(offered, entry.pallet) is not none { return :collect(entry.pallet.label) }
+    if room.fits(entry.pallet) { return :collect(entry.pallet.label) }
   }
 
   pallet = (try arrival).pallet
-  if slotting.choose(offered, pallet) is not none { return :collect(pallet.label) }
-
+  if room.fits(pallet) { return :collect(pallet.label) }
   if stock.first_order(:fetch) is none { return :turn_away(pallet.label) }
 
   // A fetch may yet make room for it, so it keeps its turn, and later pallets pass it meanwhile.
-  passing = try stock.orders(:store)
-    .first_where(entry => slotting.choose(offered, entry.pallet) is not none)
+  passing = try stock.orders(:store).first_where(entry => room.fits(entry.pallet))
   :collect(passing.pallet.label)
 }
 

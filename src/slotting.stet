@@ -86,6 +86,25 @@ spec fn has_room(opening: Opening, pallet: Pallet) -> Bool {
     and pallet.weight <= opening.spare_load
 }
 
+// The openings, summed up as the most spare load that one has on each kind of level. The largest
+// aisle has thousands of openings, and thousands of pallets may have to be tried against them.
+pub type Room { spare_loads: Map<Level, Int> }
+
+pub fn room_in(offered: [Opening]) -> Room {
+  var spare_loads = Map<Level, Int>()
+  for opening in offered {
+    edit most = spare_loads.get_or_insert(opening.level, opening.spare_load)
+    most = max(most, opening.spare_load)
+  }
+
+  Room { spare_loads }
+}
+
+// Whether `choose` would find the pallet a slot.
+pub fn Room.fits(self, pallet: Pallet) -> Bool {
+  @spare_loads.any((level, spare_load) => level.holds(pallet) and pallet.weight <= spare_load)
+}
+
 // Each part only breaks the ties of those before it.
 fn cost(opening: Opening, pallet: Pallet) -> (Bool, Int, Int, Int, Int, Int) {
   blocks_order = opening.behind?.order is not none

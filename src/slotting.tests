@@ -53,6 +53,21 @@ test "a bay isn't loaded past its limit" {
   expect slot_for(shape, stock, Pallet { ..plain, weight: 701 }) is none
 }
 
+test "a pallet fits only if one opening has both the level and the spare load for it" {
+  shape = shape_of(1, ["2000:1500", "1200:1500"], bay_limit: 1_400)
+  stock = record_of([
+    (left(1, 1, :front), :fast),
+    (right(1, 1, :rear), :fast),
+    (right(1, 2, :rear), :fast),
+  ])
+  room = room_in(openings(shape, stock, travel.station, none))
+  expect room.fits(Pallet { ..plain, weight: 900, height: 1200 })
+  expect room.fits(Pallet { ..plain, weight: 400, height: 2000 })
+  expect not room.fits(Pallet { ..plain, weight: 901, height: 1200 })
+  expect not room.fits(Pallet { ..plain, weight: 401, height: 1201 })
+  expect not room.fits(Pallet { ..plain, weight: 400, height: 2001 })
+}
+
 test "an empty slot behind a full one isn't offered" {
   stock = record_of([(left(1, 1, :front), :fast), (right(1, 1, :front), :fast)])
   expect slot_for(shape_of(1, ["2000:1500"]), stock, plain) is none
