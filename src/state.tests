@@ -6,6 +6,8 @@ import server/saved_state
 import ./bench { Bench, new_store }
 import ./layout { BayId, Side, Slot }
 import ./pallet { Pallet }
+import ./planning { Move }
+import ./travel
 
 with Env = FakeEnv {}
 with Fs, Disk, FileInfo, FileControl = FakeDisk.new(), saved_state.Store = new_store()
@@ -116,6 +118,12 @@ fn Inspector.take_step(edit self, step: Step) {
   for event in @bench.news() { @hear(event) }
   @check_stock()
   @check_locks()
+
+  // A move that was under way before this step was chosen earlier, when other things were true.
+  if @bench.state.aisle.activity is :moving(move)
+      and (step is :move or activity is not :moving(_)) {
+    @check_choice(copy move)
+  }
 }
 
 fn Inspector.repeat(edit self, which: Int) {
@@ -171,23 +179,75 @@ fn Inspector.hear(edit self, event: Str) {
   }
 }
 
-// A pallet is only turned away if no fetch is waiting, and the record has no room for it in any
-// lane that the forks may enter.
+// The words of the command that has this number.
+fn Inspector.words_of(self, order: Str) -> List<Text> {
+  (_, body, _) = @history.first_where(((number, _, _)) => number.zero_pad(10) == order)
+    else panic("no such order was given")
+  body.words().map(word => copy word)
+}
+
+// The labels of the open orders of one kind, with the oldest first.
+fn Inspector.waiting(self, kind: Str) -> List<Int> {
+  @open_orders.keys()
+    .sorted()
+    .map(order => @words_of(order))
+    .filter(words => words[0] == kind)
+    .map(words => words[1].to_int() else panic("a bad label"))
+}
+
+// Whether the record has room for such a pallet in a lane that the forks may enter, and that isn't
+// the way to the next fetch.
+fn Inspector.has_slot_for(self, weight: Int, height: Int) -> Bool {
+  recorded = all_slots().map(slot => @bench.state.aisle.record.at(slot)?.pallet)
+  next_fetch = @waiting("FETCH").first()
+  for front in 0..16 by 2 {
+    if recorded[front] is not none or @locked.has(slot_name(front)[..3]) { continue }
+    if next_fetch is not none and recorded[front + 1]?.label == next_fetch { continue }
+    (max_height, max_weight) = levels[front / 2 % 2]
+    bay_load = recorded[front / 4 * 4..][..4].sum(each => each?.weight else 0)
+    if height <= max_height and weight <= max_weight and bay_load + weight <= bay_limit {
+      return true
+    }
+  }
+
+  false
+}
+
+fn Inspector.has_slot(self, label: Int) -> Bool {
+  pallet = @bench.state.aisle.record.find(label)?.pallet else panic("no such pallet is recorded")
+  @has_slot_for(pallet.weight, pallet.height)
+}
+
+// A pallet is only turned away if no fetch is waiting, and it has no slot.
 fn Inspector.check_turned_away(edit self, order: Str) {
   expect @bench.send("STATUS").words().last() == "00000"
 
-  (_, body, _) = @history.first_where(((number, _, _)) => number.zero_pad(10) == order)
-    else panic("no such order was given")
-  ["STORE", _, kg, mm, _] = body.words().list()[..] else panic("the order wasn't a store")
+  ["STORE", _, kg, mm, _] = @words_of(order)[..] else panic("the order wasn't a store")
   (weight, height) =
     (kg.to_int() else panic("a bad weight"), mm.to_int() else panic("a bad height"))
+  expect not @has_slot_for(weight, height)
+}
 
-  recorded = all_slots().map(slot => @bench.state.aisle.record.at(slot)?.pallet)
-  for front in 0..16 by 2 {
-    if recorded[front] is not none or @locked.has(slot_name(front)[..3]) { continue }
-    (max_height, max_weight) = levels[front / 2 % 2]
-    bay_load = recorded[front / 4 * 4..][..4].sum(each => each?.weight else 0)
-    expect height > max_height or weight > max_weight or bay_load + weight > bay_limit
+// With empty forks, the crane takes in the right pallet, unless it's the turn of a fetch.
+fn Inspector.check_choice(edit self, move: Move) {
+  (stores, fetches) = (@waiting("STORE"), @waiting("FETCH"))
+  if @bench.state.aisle.record.on_forks() is not none { return }
+  if @bench.state.aisle.position != travel.station and not fetches.is_empty() {
+    expect not stores.any(label => move == :collect(label) or move == :turn_away(label))
+    return
+  }
+
+  parked = @told.filter_map((label, place) => if place == "STAND" { label.to_int() } else { none })
+  if parked.any(label => @has_slot(label)) {
+    expect move is :collect(label) and parked.has(label) and @has_slot(label)
+  } else if fetches.is_empty() {
+    oldest = stores.first() else panic("the crane has nothing to do")
+    expect move == if @has_slot(oldest) { :collect(oldest) } else { :turn_away(oldest) }
+  } else if stores.first_where(label => @has_slot(label)) is some(first) {
+    expect move == :collect(first)
+    if first != stores[0] { @kinds_seen.add("PASSED") }
+  } else {
+    expect move is :pick_up(_) or move == :collect(fetches[0])
   }
 }
 
@@ -271,7 +331,7 @@ test "the rules hold in long shifts, in which everything happens" {
 
   expect kinds_seen.has_all(Set.of<Text>([
     "FETCHED PAIRED", "FETCHED SINGLE", "MOVED", "STAND", "BOOKED", "FAILED FULL", "FAILED LOST",
-    "FAILED LOCKED",
+    "FAILED LOCKED", "PASSED",
   ]))
 }
 
