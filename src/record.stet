@@ -88,6 +88,10 @@ pub fn Record.first_order(self, direction: Direction) -> Entry? {
 
 // The pallets that have such an order, with the one that has waited longest first.
 pub fn Record.orders(self, direction: Direction) -> List<Entry> {
+  claim every entry in result {
+    entry.order?.direction == direction and any label: Label { @entry(label) == entry }
+  }
+
   @entries.all_by(it => it.queue).under(direction.name).values()
 }
 

@@ -91,6 +91,10 @@ spec fn has_room(opening: Opening, pallet: Pallet) -> Bool {
 pub type Room { spare_loads: Map<Level, Int> }
 
 pub fn room_in(offered: [Opening]) -> Room {
+  claim every pallet: Pallet {
+    result.fits(pallet) == any opening in offered { has_room(opening, pallet) }
+  }
+
   var spare_loads = Map<Level, Int>()
   for opening in offered {
     edit most = spare_loads.get_or_insert(opening.level, opening.spare_load)
