@@ -28,18 +28,38 @@ pub spec fn Opening.is_true_of(self, shape: Layout, stock: Record) -> Bool {
 // The crane is at `from`, and the next pallet that it will fetch is at `next`, if that's a slot.
 pub fn openings(shape: Layout, stock: Record, from: Position, next: Slot?) -> List<Opening> {
   claim every opening in result { opening.is_true_of(shape, stock) }
+
+  // They have room for a pallet exactly when it has a slot.
+  claim every pallet: Pallet {
+    (any opening in result { has_room(opening, pallet) })
+      == has_slot_for(shape, stock, pallet, next)
+  }
+
+  // Just the open lanes are offered, each with all the load that its bay can spare.
+  claim every opening in result {
+    is_in_open_lane(shape, stock, opening.slot, next)
+      and opening.spare_load == spare_load_of(shape, stock, opening.slot.bay)
+  }
+
+  claim offers_lanes_before(result, shape, stock, next, shape.bays_per_side + 1, 0, 0)
   claim before impossible(_) { next is some(slot) and not shape.has_slot(slot) }
 
   onward = if next is some(slot) { travel.position_of(shape, slot) } else { travel.station }
   var found = List<Opening>()
   for number in 1..=shape.bays_per_side {
-    for side in Side.all {
+    invariant offers_lanes_before(found, shape, stock, next, number, 0, 0)
+
+    for side_index, side in Side.all {
+      invariant offers_lanes_before(found, shape, stock, next, number, side_index, 0)
+
       bay = BayId { side, number }
       if stock.is_locked(bay) { continue }
       entries = stock.in_bay(bay)
       spare_load = shape.bay_limit - entries.sum(entry => entry.pallet.weight)
       proof record.entries_cover_load(stock, bay, entries, shape.levels.size)
       for index, level in shape.levels {
+        invariant offers_lanes_before(found, shape, stock, next, number, side_index, index)
+
         rear = Slot { bay, level: index + 1, depth: :rear }
         front = Slot { ..rear, depth: :front }
 
@@ -127,4 +147,51 @@ fn cost(opening: Opening, pallet: Pallet) -> (Bool, Int, Int, Int, Int, Int) {
 fn blocking_cost(opening: Opening, pallet: Pallet) -> Int {
   behind = opening.behind else return 0
   if Int(behind.pallet.demand) < Int(pallet.demand) { 2 } else { 1 }
+}
+
+// ## For claims
+
+// Whether, by the record, some open lane has the height and the weight to spare for the pallet.
+pub spec fn has_slot_for(shape: Layout, stock: Record, pallet: Pallet, next: Slot?) -> Bool {
+  any slot: Slot {
+    is_in_open_lane(shape, stock, slot, next)
+      and shape.has_room_for(slot, pallet)
+      and pallet.weight <= spare_load_of(shape, stock, slot.bay)
+  }
+}
+
+// Whether the forks may take a pallet into this slot's lane, when the next fetch is at `next`.
+spec fn is_in_open_lane(shape: Layout, stock: Record, slot: Slot, next: Slot?) -> Bool {
+  shape.has_slot(slot)
+    and not stock.is_locked(slot.bay)
+    and stock.contents(Slot { ..slot, depth: :front }) is none
+    and next != Slot { ..slot, depth: :rear }
+}
+
+// How many more kilograms the bay can carry. A proof can't tell that the store's index lists each
+// pallet just once, so it only knows that this is no more than `Record.load` leaves.
+spec fn spare_load_of(shape: Layout, stock: Record, bay: BayId) -> Int {
+  shape.bay_limit - stock.in_bay(bay).sum(entry => entry.pallet.weight)
+}
+
+// Whether each open lane is offered, before this bay's number, side's index and level's index.
+spec fn offers_lanes_before(
+  offered: [Opening],
+  shape: Layout,
+  stock: Record,
+  next: Slot?,
+  number: Int,
+  side: Int,
+  index: Int,
+) -> Bool {
+  every slot: Slot {
+    is_in_earlier_bay =
+      slot.bay.number < number or (slot.bay.number == number and Int(slot.bay.side) < side)
+    is_lower = slot.bay.number == number and Int(slot.bay.side) == side and slot.level <= index
+    if (is_in_earlier_bay or is_lower) and is_in_open_lane(shape, stock, slot, next) {
+      any opening in offered {
+        opening.slot.bay == slot.bay and opening.slot.level == slot.level
+      }
+    }
+  }
 }
