@@ -85,6 +85,14 @@ pub fn Aisle.run(edit self, number: MessageNumber, command: Command) fails Refus
     }
   }
 
+  // A move that's under way goes on, and a new one neither holds up nor passes a pallet with a
+  // slot.
+  claim if old @activity is :moving(_) {
+    @activity == old @activity
+  } else if old @is_valid() {
+    @has_chosen_fairly()
+  }
+
   match command {
     :store(pallet) => @accept_store(number, pallet)
     :fetch(label) => @accept_fetch(number, label)

@@ -26,6 +26,7 @@ fn Aisle.dispatch(edit self) {
   claim if old @activity is not :idle { identical(self, old self) }
   claim if @activity is :stopped(_) { old @activity is :stopped(_) }
   claim if old @has_valid_stock() and old @has_valid_plan() { @is_valid() }
+  claim if old @has_valid_stock() and old @activity is :idle { @has_chosen_fairly() }
   claim before impossible(_) { not old @has_valid_stock() }
 
   if @activity is not :idle { return }
@@ -68,6 +69,9 @@ pub fn Aisle.finish_move(edit self) {
 
   // What the caller is told of a move is true.
   claim if old @is_valid() { @has_told_truly(old self) }
+
+  // The next move neither holds up nor passes a pallet that has a slot.
+  claim if old @is_valid() { @has_chosen_fairly() }
 
   :moving(move) = @activity else return
   @position = @destination(move)

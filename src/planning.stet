@@ -2,7 +2,7 @@
 // is no plan to mend when an order arrives or the record is corrected.
 import ./bugs { impossible }
 import ./layout { Layout, Slot }
-import ./pallet { Label }
+import ./pallet { Label, Pallet }
 import ./record { Entry, Record }
 import ./slotting { Opening }
 import ./travel { Position }
@@ -44,6 +44,49 @@ pub spec fn Move.is_possible(self, shape: Layout, stock: Record) -> Bool {
   }
 }
 
+// Whether a pallet has a slot by the record, leaving out the way to the next fetch.
+spec fn has_slot(shape: Layout, stock: Record, pallet: Pallet) -> Bool {
+  slotting.has_slot_for(shape, stock, pallet, next_fetch(stock))
+}
+
+// Whether choosing this move treats the new pallets as rules 7 and 8 say.
+pub spec fn Move.is_fair(self, shape: Layout, stock: Record, position: Position) -> Bool {
+  opaque
+
+  every label: Label {
+    if stock.entry(label) is some(waiting) and waiting.place is :inbound {
+      @is_fair_to(waiting, shape, stock, position)
+    }
+  }
+}
+
+spec fn Move.is_fair_to(
+  self,
+  waiting: Entry,
+  shape: Layout,
+  stock: Record,
+  position: Position,
+) -> Bool {
+  can_be_stored = has_slot(shape, stock, waiting.pallet)
+  is_inbound_turn = position == travel.station and stock.entry_in(:forks) is none
+
+  // With no fetch waiting, nothing passes it. Otherwise that's only if it has no slot.
+  keeps_turn = if self is :collect(label) | :turn_away(label)
+      and stock.entry(label) is some(chosen)
+      and waiting.is_ahead_of(chosen) {
+    not can_be_stored and not stock.has_no_fetches()
+  }
+
+  // If it has a slot, the crane doesn't leave the station without a pallet that has one.
+  is_not_held_up = if can_be_stored and is_inbound_turn and not stock.has_no_fetches() {
+    self is :collect(label)
+      and stock.entry(label) is some(chosen)
+      and has_slot(shape, stock, chosen.pallet)
+  }
+
+  keeps_turn and is_not_held_up
+}
+
 pub fn next_move(shape: Layout, stock: Record, position: Position) -> Move? {
   // There's a move as long as an order is open or a pallet is on the forks, and it can be made.
   claim if result is none { stock.has_no_work() }
@@ -52,6 +95,9 @@ pub fn next_move(shape: Layout, stock: Record, position: Position) -> Move? {
 
   // No pallet is turned away while a fetch may yet make room for it.
   claim if result is some(:turn_away(_)) { stock.has_no_fetches() }
+
+  // A pallet with a slot is neither held up nor passed.
+  claim if stock.is_valid(shape) and result is some(move) { move.is_fair(shape, stock, position) }
 
   if stock.on_forks() is some(load) { return unload(shape, stock, position, load) }
 
@@ -81,10 +127,23 @@ fn outbound_move(stock: Record) -> Move? {
 
 // A pallet on the stand is stock already, so it comes before a new one.
 fn inbound_move(shape: Layout, stock: Record) -> Move? {
+  claim if stock.is_valid(shape) and result is some(move) {
+    move.is_fair(shape, stock, travel.station)
+  }
+
+  claim if stock.is_valid(shape) and result is none {
+    every label: Label {
+      if stock.entry(label) is some(waiting) and waiting.place is :inbound {
+        not has_slot(shape, stock, waiting.pallet)
+      }
+    }
+  }
+
   (parked, arrival) = (stock.on_stand(), stock.first_order(:store))
   if parked.is_empty() and arrival is none { return none }
 
   room = slotting.room_in(openings(shape, stock, travel.station))
+  prove every pallet: Pallet { room.fits(pallet) == has_slot(shape, stock, pallet) }
   for entry in parked {
     if room.fits(entry.pallet) { return :collect(entry.pallet.label) }
   }
@@ -102,6 +161,19 @@ fn openings(shape: Layout, stock: Record, from: Position) -> List<Opening> {
   claim every opening in result { opening.is_true_of(shape, stock) }
   claim before impossible(_) { not stock.is_valid(shape) }
 
-  next: Slot? = if stock.first_order(:fetch)?.place is some(:slot(slot)) { slot } else { none }
-  slotting.openings(shape, stock, from, next)
+  slotting.openings(shape, stock, from, next_fetch(stock))
+}
+
+// Where the oldest fetch is, if that's a slot.
+fn next_fetch(stock: Record) -> Slot? {
+  claim if result is some(slot) {
+    any label: Label {
+      stock.entry(label) is some(wanted)
+        and wanted.place == :slot(slot)
+        and wanted.order?.direction == :fetch
+        and stock.has_none_ahead_of(wanted)
+    }
+  }
+
+  if stock.first_order(:fetch)?.place is some(:slot(slot)) { slot } else { none }
 }

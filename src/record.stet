@@ -83,6 +83,8 @@ pub fn Record.first_order(self, direction: Direction) -> Entry? {
     every label: Label { @entry(label)?.order?.direction != direction }
   }
 
+  claim if result is some(first) { @has_none_ahead_of(first) }
+
   @entries.all_by(it => it.queue).under(direction.name).limit(1).values().first()
 }
 
@@ -90,6 +92,14 @@ pub fn Record.first_order(self, direction: Direction) -> Entry? {
 pub fn Record.orders(self, direction: Direction) -> List<Entry> {
   claim every entry in result {
     entry.order?.direction == direction and any label: Label { @entry(label) == entry }
+  }
+
+  claim every label: Label {
+    if @entry(label) is some(entry) and entry.order?.direction == direction { result.has(entry) }
+  }
+
+  claim every i in 0..result.size {
+    every j in 0..i { not result[i].is_ahead_of(result[j]) }
   }
 
   @entries.all_by(it => it.queue).under(direction.name).values()
@@ -217,6 +227,20 @@ pub spec fn Entry.is_valid(self, shape: Layout) -> Bool {
     :forks => true
     :stand => @order?.direction != :store
     :slot(slot) => @order?.direction != :store and shape.has_slot(slot)
+  }
+}
+
+// Whether both have an order of one kind, and this one's is the older.
+pub spec fn Entry.is_ahead_of(self, other: Entry) -> Bool {
+  @order is some(mine)
+    and other.order is some(theirs)
+    and mine.direction == theirs.direction
+    and mine.turn < theirs.turn
+}
+
+pub spec fn Record.has_none_ahead_of(self, first: Entry) -> Bool {
+  every label: Label {
+    not (@entry(label) is some(entry) and entry.is_ahead_of(first))
   }
 }
 

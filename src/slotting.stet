@@ -1,4 +1,6 @@
 // Chooses a slot for a pallet, going by the record.
+part proofs/slotting
+
 import ./bugs { impossible }
 import ./layout { BayId, BayNumber, Layout, Level, Side, Slot }
 import ./pallet { Demand, Pallet }
@@ -29,19 +31,21 @@ pub spec fn Opening.is_true_of(self, shape: Layout, stock: Record) -> Bool {
 pub fn openings(shape: Layout, stock: Record, from: Position, next: Slot?) -> List<Opening> {
   claim every opening in result { opening.is_true_of(shape, stock) }
 
-  // They have room for a pallet exactly when it has a slot.
-  claim every pallet: Pallet {
-    (any opening in result { has_room(opening, pallet) })
-      == has_slot_for(shape, stock, pallet, next)
-  }
-
   // Just the open lanes are offered, each with all the load that its bay can spare.
+  claim offers_lanes_before(result, shape, stock, next, shape.bays_per_side + 1, 0, 0)
   claim every opening in result {
     is_in_open_lane(shape, stock, opening.slot, next)
       and opening.spare_load == spare_load_of(shape, stock, opening.slot.bay)
   }
 
-  claim offers_lanes_before(result, shape, stock, next, shape.bays_per_side + 1, 0, 0)
+  // They have room for a pallet exactly when it has a slot.
+  claim every pallet: Pallet {
+    (any opening in result { has_room(opening, pallet) })
+      == has_slot_for(shape, stock, pallet, next)
+  } by {
+    room_means_a_slot(result, shape, stock, next)
+  }
+
   claim before impossible(_) { next is some(slot) and not shape.has_slot(slot) }
 
   onward = if next is some(slot) { travel.position_of(shape, slot) } else { travel.station }
@@ -172,26 +176,4 @@ spec fn is_in_open_lane(shape: Layout, stock: Record, slot: Slot, next: Slot?) -
 // pallet just once, so it only knows that this is no more than `Record.load` leaves.
 spec fn spare_load_of(shape: Layout, stock: Record, bay: BayId) -> Int {
   shape.bay_limit - stock.in_bay(bay).sum(entry => entry.pallet.weight)
-}
-
-// Whether each open lane is offered, before this bay's number, side's index and level's index.
-spec fn offers_lanes_before(
-  offered: [Opening],
-  shape: Layout,
-  stock: Record,
-  next: Slot?,
-  number: Int,
-  side: Int,
-  index: Int,
-) -> Bool {
-  every slot: Slot {
-    is_in_earlier_bay =
-      slot.bay.number < number or (slot.bay.number == number and Int(slot.bay.side) < side)
-    is_lower = slot.bay.number == number and Int(slot.bay.side) == side and slot.level <= index
-    if (is_in_earlier_bay or is_lower) and is_in_open_lane(shape, stock, slot, next) {
-      any opening in offered {
-        opening.slot.bay == slot.bay and opening.slot.level == slot.level
-      }
-    }
-  }
 }

@@ -146,6 +146,13 @@ pub spec fn Aisle.keeps_stock_of(self, before: Aisle) -> Bool {
   @keeps_pallets_of(before) and @keeps_entries_of(before) and @keeps_record_true(before)
 }
 
+// ## No pallet with a slot is held up or passed
+
+// Whether the current move, if there is one, would be a fair choice now.
+pub spec fn Aisle.has_chosen_fairly(self) -> Bool {
+  if @activity is :moving(move) { move.is_fair(@racks.layout, @record, @position) }
+}
+
 // ## Each order ends once
 
 // How often an order is accounted for, by being open or by an event that ended it.
