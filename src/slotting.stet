@@ -51,8 +51,6 @@ pub fn openings(shape: Layout, stock: Record, from: Position, next: Slot?) -> Li
   onward = if next is some(slot) { travel.position_of(shape, slot) } else { travel.station }
   var found = List<Opening>()
   for number in 1..=shape.bays_per_side {
-    invariant offers_lanes_before(found, shape, stock, next, number, 0, 0)
-
     for side_index, side in Side.all {
       invariant offers_lanes_before(found, shape, stock, next, number, side_index, 0)
 

@@ -57,7 +57,11 @@ spec fn Aisle.is_ready_for(self, move: Move) -> Bool {
 
 // What it gets back.
 spec fn Aisle.has_moved_soundly(self, before: Aisle) -> Bool {
-  @has_valid_stock() and @has_valid_plan() and @keeps_stock_of(before) and @has_told_truly(before)
+  @activity is not :moving(_)
+    and @has_valid_stock()
+    and @has_valid_plan()
+    and @keeps_stock_of(before)
+    and @has_told_truly(before)
 }
 
 pub spec fn Aisle.is_unused(self) -> Bool {

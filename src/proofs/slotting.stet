@@ -36,12 +36,4 @@ proof fn room_means_a_slot(offered: [Opening], shape: Layout, stock: Record, nex
     (any opening in offered { has_room(opening, pallet) })
       == has_slot_for(shape, stock, pallet, next)
   }
-
-  prove every pallet: Pallet {
-    every opening in offered {
-      has_room(opening, pallet)
-        == (shape.has_room_for(opening.slot, pallet)
-          and pallet.weight <= spare_load_of(shape, stock, opening.slot.bay))
-    }
-  }
 }
