@@ -78,6 +78,10 @@ gets the first `OK` or `REFUSED`, and does nothing else.
 number was used for another, and any message as `SYNTAX` if its type or a field is wrong. Bytes that
 aren't a frame get `0000000000 REFUSED FRAME`, and the connection is closed.
 
+Stores are done in the order that they came. But while any fetch is waiting, a pallet with no slot
+is passed by later ones that have one. It keeps its turn, and is only turned away as `FULL` once no
+fetch is waiting.
+
 ### Queries
 These don't use up their numbers.
 
@@ -135,14 +139,23 @@ Proved, in the order of the rules in NOTES.md:
    that ends an order names that order and its pallet, and a pallet that's `STORED` or `MOVED` is
    where the event says. The crane is never idle while an order is open. That its moves get to the
    end of every order is only tested.
+7. Whenever the crane chooses a move at the station, with empty forks and a fetch waiting, and any
+   new pallet has a slot, it collects a pallet that has one, from the conveyor or the stand.
+8. It never chooses to collect or turn away a new pallet ahead of an older one that has a slot, or
+   ahead of any older one if no fetch is waiting.
+9. No pallet is turned away as `FULL` while a fetch is waiting. That the racks really had no room
+   for it is only tested.
+
+In 7 and 8, a pallet has a slot if the record has a lane with its front free and the height and
+weight to spare, that isn't in a locked bay or the way to the oldest fetch. Two things there are
+only tested: that a bay's weight counts no pallet twice, and that orders get their turns as they
+arrive.
 
 Also proved:
 - No move or command reaches one of the panics that are written in the aisle's code, which are its
   calls of `impossible`. That doesn't cover the store's own panics, or the overflows below.
 - The crane only takes a pallet to a slot that, by the record, is empty, reachable and has room for
   it. That the best such slot is chosen is only tested.
-- No pallet is turned away as `FULL` while a fetch is waiting. That the racks really had no room for
-  it is only tested.
 
 Checked as it runs:
 - On every change, the store checks that the record doesn't have two pallets in one slot or on the
@@ -152,12 +165,15 @@ Checked as it runs:
 
 Only tested:
 - That every order does end, that the crane keeps out of a locked bay, and that the record follows
-  the events. Random shifts check these and the six rules, with pallets planted and stolen. They save
+  the events. Random shifts check these and the nine rules, with pallets planted and stolen. They save
   each step in a real store, as the crane's other tests do, apart from the one for `BUSY`.
 - That receipts, orders and questions survive crashes, power failures, a bad disk and racing callers.
 - Which commands are accepted, and the reason that's given for a refusal.
 - That `WATCH` sends the saved events, even to a caller who has closed its sending side.
 - The replies to queries, a frame's time limit, travel times and the spelling of messages.
+- That pallets on the stand go back first, and that a pallet that's passed gets no event.
 - Relocation and that each one is reported, pairing, and what each answer does and reports.
 
 slow/largest.sh fills and empties the largest aisle, of 11,880 slots, at about 3 ms a move.
+test/passing.py times a paired trip there behind 9,800 pallets with no slot, which adds about 7 ms.
+slow/passing.sh goes on until they've all been turned away.
