@@ -294,7 +294,7 @@ test "a pallet is passed if its only slot is in the way of the next fetch" {
   ]
 }
 
-test "a pallet is passed if its only slot is in a locked bay, and an unlock counts at the next choice" {
+test "a pallet is passed if its only slot is locked, and an unlock counts at the next choice" {
   var bench = full_floor()
   bench.send_all([fetch(3), "STEAL   L0102R", fetch(5)])
   expect bench.run().last() == "STOPPED L0102R EMPTY 00000005 00000000"

@@ -81,7 +81,9 @@ def main():
         alone, behind = time_trips(caller, watcher, 0), time_trips(caller, watcher, slotless)
         print(f"a trip takes {alone / TRIPS * 1000:.1f} ms alone, "
               f"and {behind / TRIPS * 1000:.1f} ms behind {slotless} pallets with no slot")
-        assert behind < 6 * alone  # It takes about twice as long. Trying each opening took 13 times.
+
+        # It's about twice as long. Trying each pallet against each opening made it 13 times.
+        assert behind < 6 * alone
 
         if sys.argv[1:] == ["drain"]:
             refused = [watcher.receive()[1:] for _ in range(slotless)]
