@@ -1,10 +1,7 @@
 # Notes
 
 ## Open questions about the spec
-- **Should a pallet that's been passed have a limit on its wait?** It has none. If no room comes for
-  it, rule 9 keeps its order open until no fetch is waiting. The pallets that pass it can be fetched
-  in their turn, so in an aisle that's never out of fetches, the end that rule 6 promises may not
-  come.
+None.
 
 ## Rules that must always hold
 1. The forks never reach a rear slot through an occupied front one, even if the record is wrong.
@@ -17,6 +14,11 @@
 7. While a fetch is waiting, a pallet with no slot never holds up one that has a slot.
 8. The crane never chooses a new pallet ahead of an older one that has a slot.
 9. No pallet is turned away while a fetch is waiting.
+10. A pick delivers only its article, and never more than was asked. No pallet is promised to two
+    orders.
+11. A pick never reserves a pallet while one of that article from an older lot is free.
+12. Each accepted pick ends with exactly one `PICKED`, whose counts are true, even after a crash or
+    a repeated message.
 
 ## Other rules
 - The program's own layout of 80 ASCII characters, which README.md describes, is the message layout.
@@ -26,10 +28,11 @@
   Both hold of the real rack, so the bays weigh their load, and the crane stops rather than overload
   one.
 - `PLANT` and `STEAL` are open to anyone who can connect, since this is a simulator.
-- A slot is chosen by these, each breaking the ties of those before it: it doesn't block a pallet
-  that's ordered; it has the lowest ceiling; it's nearest to the third of the aisle for the pallet's
-  demand, with A by the station; it blocks nothing, or at least nothing in more demand; its level
-  is the weakest; and it makes the shortest trip to the next fetch.
+- A slot is chosen by these, for a blocker too, each breaking the ties of those before it: it doesn't
+  block a pallet that's ordered; it has the lowest ceiling; it's in front of a pallet of the same
+  article and lot; it's nearest to the third of the aisle for the pallet's demand, with A by the
+  station; it blocks nothing, or at least nothing in more demand; its level is the weakest; and it
+  makes the shortest trip to the next fetch. Two pallets with no goods don't count as the same.
 - A lane is filled from the rear, and no slot is chosen in front of the next pallet to be fetched.
 - A pallet that's on its way to a slot isn't recalled. So a `FETCH` that comes just then may find
   its pallet blocked, which costs one more relocation.
@@ -46,6 +49,8 @@
 - A pallet that's passed keeps its order and its turn, and is considered again at each choice of a
   store. It gets no event, is still `IN`, and counts in `STATUS` and toward `BUSY`. Nothing is kept
   back for it, so a pallet that passes may use weight that it would have needed.
+- A pallet that's passed has no limit on its wait. Its order ends at the latest when the fetches run
+  out and its turn comes.
 - With no fetch waiting, the oldest store is dealt with first. If it has no slot it's turned away,
   even if a locked bay has room. A `FETCH` or `UNLOCK` counts until the pallet has left.
 - Thousands of pallets with no slot don't make the crane slow to choose a move or to reply, even in
@@ -53,6 +58,22 @@
 - The crane only notices a wrong record where it works: in the lane as far as the slot that it came
   for, or when a bay is too heavy for its load. It then asks about the slot with the extra weight.
 - Booking a pallet that's recorded in another slot moves its entry, and keeps its order.
+- Goods stay with a label while it's in the record, even if `BOOK` moves or resizes it. A booked
+  pallet that the record didn't have has none, even if it had some before it was written off.
+- A pallet is free if it has no open order and isn't in a locked bay. So a blocker on the forks or
+  the stand is free, and a pick ranks it as it does a rear pallet with nothing in front.
+- A pick reserves its pallets at once, one after another. Each of these breaks the ties of those
+  before it: the oldest lot; not behind a pallet that has no order, where one just reserved has one;
+  not in a front slot; and the lowest label. Each is then a fetch like any other, in that order. A
+  reservation stands even if an older lot arrives.
+- A reserved pallet that fails as `LOST` or `LOCKED` is replaced by the best that's free once the
+  answer has changed the record, earliest turn first. The replacement takes over its turn, with no
+  event. If none is free, the pick stays one short, whatever comes free later. A plain `FETCH` is
+  never replaced.
+- `PICKED` comes right after a pick's last `FETCHED`, or just before `RESUMED`. There the oldest pick
+  is first, by when it came and not by its number.
+- `PICK` and `STOCK` stay quick when one article fills the largest aisle.
+- An aisle that was saved before there were goods still starts, with its orders and message numbers.
 - `BOOK` is refused as `CHANGED` if the slot has changed since the question. `LOOK` gets a new one.
 - A refused command uses up its number, even for `BUSY`. A message refused as `SYNTAX` doesn't.
 - A label is a duplicate if the pallet really stands in the racks, even if the record doesn't know.
