@@ -10,7 +10,7 @@ import ./layout { BayId, Layout, Place, Slot }
 import ./messages {
   Choice, Command, Discrepancy, EventNumber, Failure, MessageNumber, Refusal, Trip,
 }
-import ./pallet { Label, Pallet }
+import ./pallet { Goods, Label, Pallet }
 import ./planning { Move }
 import ./racks { Racks }
 import ./record { Entry, Record }
@@ -53,14 +53,14 @@ pub fn Aisle.run(edit self, number: MessageNumber, command: Command) fails Refus
   claim if command is not :plant(_, _) | :steal(_) { identical(@racks, old @racks) }
 
   // An order that's accepted is opened. No other is, and none is closed without an event.
-  claim if succeeds and command is :store(_) | :fetch(_) {
+  claim if succeeds and command is :store(_) | :store_goods(_, _) | :fetch(_) {
     @adds_order_to(old self, number)
   } else {
     @keeps_orders_of(old self)
   }
 
   // It's for the pallet that was named.
-  claim if succeeds and command is :store(pallet) {
+  claim if succeeds and command is :store(pallet) | :store_goods(pallet, _) {
     @has_order(number, :store, pallet.label, :inbound)
   }
 
@@ -78,7 +78,8 @@ pub fn Aisle.run(edit self, number: MessageNumber, command: Command) fails Refus
   claim if old @is_valid() and succeeds {
     every pallet: Pallet {
       @holds(pallet) == match command {
-        :store(added) | :plant(_, added) => old @holds(pallet) or pallet == added
+        :store(added) | :store_goods(added, _) | :plant(_, added) =>
+          old @holds(pallet) or pallet == added
         :steal(slot) => old @holds(pallet) and old @racks.contents(slot) != pallet
         :fetch(_) | :answer(_, _) | :unlock(_) => old @holds(pallet)
       }
@@ -94,7 +95,8 @@ pub fn Aisle.run(edit self, number: MessageNumber, command: Command) fails Refus
   }
 
   match command {
-    :store(pallet) => @accept_store(number, pallet)
+    :store(pallet) => @accept_store(number, pallet, none)
+    :store_goods(pallet, goods) => @accept_store(number, pallet, goods)
     :fetch(label) => @accept_fetch(number, label)
     :answer(question, choice) => @answer(question, choice)
     :unlock(bay) => @unlock(bay)
@@ -105,14 +107,14 @@ pub fn Aisle.run(edit self, number: MessageNumber, command: Command) fails Refus
   @dispatch()
 }
 
-fn Aisle.accept_store(edit self, number: MessageNumber, pallet: Pallet) {
+fn Aisle.accept_store(edit self, number: MessageNumber, pallet: Pallet, goods: Goods?) {
   claim if succeeds { @adds_order_to(old self, number) } else { identical(self, old self) }
   claim if old @is_valid() { @has_valid_stock() and @has_valid_plan() }
 
   if @is_present(pallet.label) or @record.find(pallet.label) is not none { fail Refusal.duplicate }
   if not @racks.layout.could_hold(pallet) { fail Refusal.misfit }
   if @record.order_count(:store) >= max_waiting_orders { fail Refusal.busy }
-  @record.add(pallet, :inbound)
+  @record.add(pallet, :inbound, goods)
   @record.add_order(pallet.label, :store, number)
   proof record.load_is_kept(old @record, @record, @racks.layout)
 }

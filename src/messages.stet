@@ -1,6 +1,6 @@
 // What the caller and the crane say to each other. wire.stet has how it's spelled.
 import ./layout { BayId, Place, Slot }
-import ./pallet { Label, Pallet }
+import ./pallet { Goods, Label, Pallet }
 
 pub type MessageNumber = Int where 1 <= it <= 9_999_999_999
 
@@ -12,6 +12,7 @@ pub type Request = command(Command) | query(Query) | watch(after: EventNumber)
 // A request that changes something.
 pub type Command =
   | store(pallet: Pallet)
+  | store_goods(pallet: Pallet, goods: Goods)  // Receipts have `store`, so it can't gain a value.
   | fetch(label: Label)
   | answer(question: EventNumber, choice: Choice)
   | unlock(bay: BayId)
@@ -30,6 +31,7 @@ pub type Query = find(label: Label) | slot(slot: Slot) | status
 pub type Reply =
   | ok
   | pallet(place: Place, pallet: Pallet)
+  | pallet_of_goods(place: Place, pallet: Pallet, goods: Goods)
   | status(Status)
   | refused(Refusal)
   | retry  // The command may not have been saved, so the caller has to send it again.

@@ -12,3 +12,9 @@ pub table Demand | letter: Str {
 }
 
 pub data Pallet { label: Label, weight: Weight, height: Height, demand: Demand }
+
+pub type Article = Int where 1 <= it <= 99_999_999
+pub type Lot = Int where 0 <= it <= 99_999_999  // A lower one is older.
+
+// What a pallet carries. The crane can't see that, so only the record has it.
+pub data Goods { article: Article, lot: Lot }

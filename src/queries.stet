@@ -1,20 +1,22 @@
 // The requests that only read. They tell what the record says, which may not be so.
 import ./aisle { Aisle }
 import ./messages { Query, Reply, Status }
+import ./record { Entry }
 
 pub fn answer(aisle: Aisle, query: Query) -> Reply {
   match query {
-    :find(label) => {
-      entry = aisle.record.find(label) else return :refused(:unknown)
-      :pallet(entry.place, entry.pallet)
-    }
+    :find(label) => describe(aisle.record.find(label) else return :refused(:unknown))
     :slot(slot) => {
       if not aisle.racks.layout.has_slot(slot) { return :refused(:nowhere) }
-      entry = aisle.record.at(slot) else return :refused(:empty)
-      :pallet(entry.place, entry.pallet)
+      describe(aisle.record.at(slot) else return :refused(:empty))
     }
     :status => :status(status_of(aisle))
   }
+}
+
+fn describe(entry: Entry) -> Reply {
+  goods = entry.goods else return :pallet(entry.place, entry.pallet)
+  :pallet_of_goods(entry.place, entry.pallet, goods)
 }
 
 fn status_of(aisle: Aisle) -> Status {

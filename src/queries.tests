@@ -22,3 +22,16 @@ test "the status has the crane's mode, its load, its question and the orders tha
   _ = bench.run()
   expect bench.send("STATUS") == "STATUS  STOPPED 00000002 0000000002 0000000002 00001 00000"
 }
+
+test "FIND and SLOT end with any goods, until the label leaves the record" {
+  var bench = Bench(1, ["2000:1000"])
+  bench.send_all(["STORE   00000001 0500 1200 B 00000041 00000000"])
+  expect bench.send("FIND    00000001") == "PALLET  IN     00000001 0500 1200 B 00000041 00000000"
+  _ = bench.run()
+  expect bench.send("SLOT    L0101R") == "PALLET  L0101R 00000001 0500 1200 B 00000041 00000000"
+
+  bench.send_all(["FETCH   00000001"])
+  _ = bench.run()
+  bench.send_all(["STORE   00000001 0500 1200 B"])
+  expect bench.send("FIND    00000001") == "PALLET  IN     00000001 0500 1200 B"
+}

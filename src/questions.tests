@@ -74,6 +74,26 @@ test "a pallet that was restacked is booked with its new size, and isn't lost" {
   ]
 }
 
+test "a booked pallet keeps its goods, unless it had been written off" {
+  var bench = two_lanes(0)
+  for n in 1..=2 {
+    bench.send_all(["STORE   0000000{n} 0500 1200 A 00000041 0000000{n}"])
+  }
+
+  _ = bench.run()
+  bench.send_all(["STEAL   L0101R", "STEAL   R0101R", "PLANT   L0101R 00000002 0600 1200 A"])
+  bench.send_all(["PLANT   R0101R 00000001 0500 1200 A", "FETCH   00000001"])
+  expect bench.run() == ["STOPPED L0101R WRONG 00000001 00000002 0600 1200 A"]
+  expect bench.answer("BOOK") == "OK"
+  expect bench.run().has("BOOKED  L0101R 00000002 0600 1200 A")
+  expect bench.send("FIND    00000002") == "PALLET  L0101R 00000002 0600 1200 A 00000041 00000002"
+
+  bench.send_all(["STORE   00000003 0500 1200 A"])
+  expect bench.run() == ["STOPPED R0101R FULL  00000000 00000001 0500 1200 A"]
+  expect bench.answer("BOOK") == "OK"
+  expect bench.send("FIND    00000001") == "PALLET  R0101R 00000001 0500 1200 A"
+}
+
 test "LOOK asks again until the slot has been put right" {
   var bench = stopped_at_full_slot()
   expect bench.answer("LOOK") == "OK"

@@ -6,14 +6,14 @@ import server/store
 import ./bugs { impossible }
 import ./layout { BayId, Depth, Layout, Place, Slot, SlotKey }
 import ./messages { MessageNumber }
-import ./pallet { Label, Pallet }
+import ./pallet { Goods, Label, Pallet }
 
 pub type Direction = store | fetch
 
 // Orders are taken by `turn`, and not by the message's number, since those come in any order.
 pub data Order { direction: Direction, number: MessageNumber, turn: Int }
 
-pub data Entry { pallet: Pallet, place: Place, order: Order? = none }
+pub data Entry { pallet: Pallet, place: Place, order: Order? = none, goods: Goods? = none }
 
 data EntryIndexes {
   slot: store.Index<SlotKey>,
@@ -117,22 +117,26 @@ pub fn Record.lock(edit self, bay: BayId) { @locked.add(bay) }
 
 pub fn Record.unlock(edit self, bay: BayId) { @locked.swap_remove(bay) }
 
-pub fn Record.add(edit self, pallet: Pallet, place: Place) {
+pub fn Record.add(edit self, pallet: Pallet, place: Place, goods: Goods? = none) {
   claim old @entry(pallet.label) is none
-  claim @is_edit_of(old self, pallet.label, Entry { pallet, place })
+  claim @is_edit_of(old self, pallet.label, Entry { pallet, place, goods })
 
-  @entries.insert(pallet.label, Entry { pallet, place })
+  @entries.insert(pallet.label, Entry { pallet, place, goods })
 }
 
-// Records that the pallet is in this slot, wherever it was thought to be. It keeps its order.
+// Records that the pallet is in this slot, wherever it was thought to be. It keeps its order and
+// its goods.
 pub fn Record.correct(edit self, pallet: Pallet, slot: Slot) {
   spec order = old @entry(pallet.label)?.order
-  claim @is_edit_of(old self, pallet.label, Entry { pallet, place: :slot(slot), order })
+  spec goods = old @entry(pallet.label)?.goods
+  claim @is_edit_of(old self, pallet.label, Entry { pallet, place: :slot(slot), order, goods })
 
+  was = @find(pallet.label)
   @entries.put(pallet.label, Entry {
     pallet,
     place: :slot(slot),
-    order: @find(pallet.label)?.order,
+    order: was?.order,
+    goods: was?.goods,
   })
 }
 

@@ -51,7 +51,7 @@ spec fn State.is_valid(self) -> Bool {
 
 spec fn State.was_accepted(self, order: MessageNumber) -> Bool {
   @receipts.row(order) is some(receipt)
-    and receipt.command is :store(_) | :fetch(_)
+    and receipt.command is :store(_) | :store_goods(_, _) | :fetch(_)
     and receipt.reply is :ok
 }
 

@@ -355,6 +355,14 @@ test "a repeated order doesn't move a pallet that has come back" {
   expect bench.run() == []
 }
 
+test "a store with other goods, or none, isn't a repeat" {
+  var bench = Bench(1, ["2000:1000"])
+  order = "STORE   00000001 0500 1200 A"
+  bench.send_all(["{order} 00000041 00000001"])
+  expect bench.send_as(1, "{order} 00000041 00000001") == "OK"
+  expect bench.send_as(1, "{order} {each("", "00000041 00000002")}") == "REFUSED REUSED"
+}
+
 // A rule that allowed too much would be proved too.
 test "the store refuses a change that edits or removes a receipt" {
   var before = State {}

@@ -4,7 +4,7 @@ import ./layout { BayId, BayNumber, Depth, LevelNumber, Place, Side, Slot }
 import ./messages {
   Choice, Command, Discrepancy, Event, EventNumber, MessageNumber, Reply, Request, Status,
 }
-import ./pallet { Demand, Height, Label, Pallet, Weight }
+import ./pallet { Article, Demand, Goods, Height, Label, Lot, Pallet, Weight }
 
 pub const frame_size = 80
 
@@ -40,6 +40,8 @@ fn parse_command(kind: Str, fields: [Str]) -> Command? {
   match (kind, fields) {
     ("STORE", [label, weight, height, demand]) =>
       :store(try parse_pallet(label, weight, height, demand))
+    ("STORE", [label, weight, height, demand, article, lot]) =>
+      :store_goods(try parse_pallet(label, weight, height, demand), try parse_goods(article, lot))
     ("FETCH", [label]) => :fetch(try parse_label(label))
     ("ANSWER", [question, choice]) => :answer(
       try parse_event_number(question),
@@ -77,6 +79,12 @@ fn parse_pallet(label: Str, weight: Str, height: Str, demand: Str) -> Pallet? {
   }
 }
 
+fn parse_article(field: Str) -> Article? { Article.of(try parse_digits(field, 8)) }
+
+fn parse_goods(article: Str, lot: Str) -> Goods? {
+  Goods { article: try parse_article(article), lot: try Lot.of(try parse_digits(lot, 8)) }
+}
+
 // A bay is a side and a number, as in L03.
 fn parse_bay(field: Str) -> BayId? {
   BayId {
@@ -102,6 +110,8 @@ pub fn reply_frame(number: MessageNumber, reply: Reply) -> Text {
     :ok => frame(number, "OK", "")
     :pallet(place, pallet) =>
       frame(number, "PALLET", "{place_field(place)} {pallet_fields(pallet)}")
+    :pallet_of_goods(place, pallet, goods) =>
+      frame(number, "PALLET", "{place_field(place)} {pallet_fields(pallet)} {goods_fields(goods)}")
     :status(status) => frame(number, "STATUS", status_fields(status))
     :refused(reason) => frame(number, "REFUSED", reason.name.upper_ascii())
     :retry => frame(number, "RETRY", "")
@@ -146,6 +156,10 @@ fn pallet_fields(pallet: Pallet) -> Text {
   size = "{pallet.weight.zero_pad(4)} {pallet.height.zero_pad(4)}"
   "{label_field(pallet.label)} {size} {pallet.demand.letter}"
 }
+
+fn article_field(article: Article) -> Text { article.zero_pad(8) }
+
+fn goods_fields(goods: Goods) -> Text { "{article_field(goods.article)} {goods.lot.zero_pad(8)}" }
 
 fn bay_field(bay: BayId) -> Text { "{bay.side.letter}{bay.number.zero_pad(2)}" }
 

@@ -28,6 +28,12 @@ test "a field that's out of its columns or its range isn't read" {
     "STORE   00000007 0500 1200",
     "STORE   00000007 0500 1200 B B",
     "STORE   00000007 0500 1200 B\t",
+    "STORE   00000007 0500 1200 B 00000041",
+    "STORE   00000007 0500 1200 B 00000000 00000001",
+    "STORE   00000007 0500 1200 B 0000041 00000001",
+    "STORE   00000007 0500 1200 B 00000041 0000001",
+    "STORE   00000007 0500 1200 B 00000041 00000001 00000001",
+    "PLANT   L0101R 00000007 0500 1200 B 00000041 00000001",
   )
   expect parse_request(framed("0000000001 {body}")) is none
 }
@@ -48,4 +54,9 @@ test "no bytes make the reader panic" (bytes: [u8; 80]) {
 test "a slot and a pallet read back as they're written" (slot: Slot, pallet: Pallet) {
   frame = framed("0000000001 PLANT   {slot_field(slot)} {pallet_fields(pallet)}")
   expect parse_request(frame) == :command(:plant(slot, pallet))
+}
+
+test "goods read back as they're written" (pallet: Pallet, goods: Goods) {
+  frame = framed("0000000001 STORE   {pallet_fields(pallet)} {goods_fields(goods)}")
+  expect parse_request(frame) == :command(:store_goods(pallet, goods))
 }
