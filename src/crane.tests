@@ -87,6 +87,23 @@ test "a blocker is moved to another lane first" {
   expect bench.run() == ["MOVED   00000003 R0101F", "FETCHED 0000000004 00000001 SINGLE"]
 }
 
+test "a blocker goes in front of its own lot, though an empty lane is nearer" {
+  var bench = Bench(2, ["2000:1000"])
+  for n in 1..=3 { bench.send_all(["STORE   0000000{n} 0500 1200 A"]) }
+  _ = bench.run()
+  bench.send_all(["STORE   00000004 0500 1200 A 00000041 00000001"])
+  expect bench.run() == ["STORED  0000000004 00000004 R0101F"]
+
+  bench.send_all(["STORE   00000005 0500 1200 A 00000041 00000001", "FETCH   00000003"])
+  expect bench.run() == ["STORED  0000000005 00000005 L0201R", "FETCHED 0000000006 00000003 PAIRED"]
+  bench.send_all(["FETCH   00000001", "FETCH   00000002"])
+  expect bench.run() == [
+    "FETCHED 0000000007 00000001 SINGLE",
+    "MOVED   00000004 L0201F",
+    "FETCHED 0000000008 00000002 SINGLE",
+  ]
+}
+
 test "a blocker that's ordered too goes straight out" {
   var bench = two_lanes(3)
   bench.send_all(["FETCH   00000001", "FETCH   00000003"])

@@ -113,7 +113,8 @@ pub fn next_move(shape: Layout, stock: Record, position: Position) -> Move? {
 fn unload(shape: Layout, stock: Record, position: Position, load: Entry) -> Move {
   // That includes a blocker which has been ordered too, out of its turn.
   if load.order?.direction == :fetch { return :deliver }
-  opening = slotting.choose(openings(shape, stock, position), load.pallet) else return :set_aside
+  offered = openings(shape, stock, position)
+  opening = slotting.choose(offered, load.pallet, load.goods) else return :set_aside
   :set_down(opening.slot)
 }
 

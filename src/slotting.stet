@@ -3,7 +3,7 @@ part proofs/slotting
 
 import ./bugs { impossible }
 import ./layout { BayId, BayNumber, Layout, Level, Side, Slot }
-import ./pallet { Demand, Pallet }
+import ./pallet { Demand, Goods, Pallet }
 import ./record { Entry, Record }
 import ./travel { Position }
 
@@ -92,14 +92,14 @@ fn zone_of(shape: Layout, bay: BayNumber) -> Demand {
   Demand.all[(bay - 1) * Demand.all.size / shape.bays_per_side]
 }
 
-pub fn choose(offered: [Opening], pallet: Pallet) -> Opening? {
+pub fn choose(offered: [Opening], pallet: Pallet, goods: Goods?) -> Opening? {
   // A pallet gets a slot exactly when one of these has room for it, and then it gets such a one.
   claim (result is not none) == any opening in offered { has_room(opening, pallet) }
   claim if result is some(chosen) { offered.has(chosen) and has_room(chosen, pallet) }
 
   offered
     .filter(opening => opening.level.holds(pallet) and pallet.weight <= opening.spare_load)
-    .min_by(opening => cost(opening, pallet))
+    .min_by(opening => cost(opening, pallet, goods))
 }
 
 spec fn has_room(opening: Opening, pallet: Pallet) -> Bool {
@@ -132,12 +132,14 @@ pub fn Room.fits(self, pallet: Pallet) -> Bool {
 }
 
 // Each part only breaks the ties of those before it.
-fn cost(opening: Opening, pallet: Pallet) -> (Bool, Int, Int, Int, Int, Int) {
+fn cost(opening: Opening, pallet: Pallet, goods: Goods?) -> (Bool, Int, Bool, Int, Int, Int, Int) {
   blocks_order = opening.behind?.order is not none
+  joins_its_lot = goods is not none and opening.behind?.goods == goods
   zones_away = (Int(opening.zone) - Int(pallet.demand)).abs()
   (
     blocks_order,
     opening.level.max_height,  // Tall slots are kept for tall pallets,
+    not joins_its_lot,
     zones_away,
     blocking_cost(opening, pallet),
     opening.level.max_weight,  // and strong ones for heavy pallets.

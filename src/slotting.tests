@@ -27,7 +27,7 @@ fn record_of(pallets: [(Slot, Demand)]) -> Record {
 }
 
 fn slot_for(shape: Layout, stock: Record, pallet: Pallet, next: Slot? = none) -> Slot? {
-  choose(openings(shape, stock, travel.station, next), pallet)?.slot
+  choose(openings(shape, stock, travel.station, next), pallet, none)?.slot
 }
 
 test "a pallet gets the lowest ceiling and the weakest level that will do" {
@@ -96,10 +96,12 @@ test "of equal slots, a pallet gets one on the way to the next fetch" {
   expect slot_for(shape, record_of([(next, :fast)]), plain, next) == left(6, 3, :rear)
 }
 
+const bolts = Goods { article: 41, lot: 1 }
+
 // An opening that's the better or the worse one in each respect, in the order that NOTES.md gives.
 fn opening_with(is_worse: [Bool]) -> Opening {
-  [blocks_order, is_taller, is_out_of_zone, blocks_faster, is_stronger, is_farther] =
-    is_worse else panic("there are six respects")
+  [blocks_order, is_taller, is_mixed, is_out_of_zone, blocks_faster, is_stronger, is_farther] =
+    is_worse else panic("there are seven respects")
   Opening {
     slot: left(1, 1, :front),
     level: Level {
@@ -115,6 +117,7 @@ fn opening_with(is_worse: [Bool]) -> Opening {
       } else {
         none
       },
+      goods: Goods { ..bolts, lot: if is_mixed { 2 } else { 1 } },
     },
     zone: if is_out_of_zone { :fast } else { :medium },
     trip_ms: if is_farther { 5_001 } else { 5_000 },
@@ -122,10 +125,20 @@ fn opening_with(is_worse: [Bool]) -> Opening {
 }
 
 test "each respect in which a slot is ranked outweighs all of those after it" {
-  deciding = each(0..6)
-  winner = opening_with(List.filled_by(6, i => i > deciding))
-  loser = opening_with(List.filled_by(6, i => i == deciding))
+  deciding = each(0..7)
+  winner = opening_with(List.filled_by(7, i => i > deciding))
+  loser = opening_with(List.filled_by(7, i => i == deciding))
   medium = Pallet { ..plain, demand: :medium }
-  expect choose([winner, loser], medium) == winner
-  expect choose([loser, winner], medium) == winner
+  expect choose([winner, loser], medium, bolts) == winner
+  expect choose([loser, winner], medium, bolts) == winner
+}
+
+test "a pallet joins only its own article and lot, and one with no goods joins nothing" {
+  all_goods: List<Goods?> = [none, bolts, Goods { ..bolts, lot: 2 }, Goods { ..bolts, article: 42 }]
+  (behind, goods) = (each(all_goods), each(all_goods))
+  var stock = Record()
+  stock.add(Pallet { ..plain, label: 1 }, :slot(left(1, 1, :rear)), behind)
+  offered = openings(shape_of(1, ["2000:1500"]), stock, travel.station, none)
+  expect choose(offered, plain, goods)?.slot
+    == if goods is not none and goods == behind { left(1, 1, :front) } else { right(1, 1, :rear) }
 }
