@@ -1,6 +1,6 @@
 // What the caller and the crane say to each other. wire.stet has how it's spelled.
 import ./layout { BayId, Place, Slot }
-import ./pallet { Goods, Label, Pallet }
+import ./pallet { Article, Goods, Label, Pallet }
 
 pub type MessageNumber = Int where 1 <= it <= 9_999_999_999
 
@@ -26,13 +26,14 @@ pub type Choice =
   | book  // The slot is right, so change the record.
   | lock  // Nobody knows yet, so leave the record alone and keep out of the bay.
 
-pub type Query = find(label: Label) | slot(slot: Slot) | status
+pub type Query = find(label: Label) | slot(slot: Slot) | status | stock(article: Article)
 
 pub type Reply =
   | ok
   | pallet(place: Place, pallet: Pallet)
   | pallet_of_goods(place: Place, pallet: Pallet, goods: Goods)
   | status(Status)
+  | stock(article: Article, counts: StockCounts)
   | refused(Refusal)
   | retry  // The command may not have been saved, so the caller has to send it again.
 
@@ -46,6 +47,9 @@ pub data Status {
   waiting_stores: Size,
   waiting_fetches: Size,
 }
+
+// The pallets of one article. Each is in just one of these.
+pub data StockCounts { free: Size, ordered: Size, locked: Size, incoming: Size }
 
 pub type Refusal =
   | syntax     // There's no such type of message, or a field is wrong.

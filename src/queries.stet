@@ -11,6 +11,7 @@ pub fn answer(aisle: Aisle, query: Query) -> Reply {
       describe(aisle.record.at(slot) else return :refused(:empty))
     }
     :status => :status(status_of(aisle))
+    :stock(article) => :stock(article, aisle.record.count_stock(article))
   }
 }
 

@@ -35,3 +35,29 @@ test "FIND and SLOT end with any goods, until the label leaves the record" {
   bench.send_all(["STORE   00000001 0500 1200 B"])
   expect bench.send("FIND    00000001") == "PALLET  IN     00000001 0500 1200 B"
 }
+
+test "STOCK counts each pallet of an article once, wherever it is" {
+  var bench = Bench(1, ["2000:1000"])
+  for n in 1..=4 {
+    bench.send_all(["STORE   0000000{n} 0500 1200 A 00000041 0000000{n}"])
+  }
+
+  bench.finish_move()
+  expect bench.send("STOCK   00000041") == "STOCK   00000041 00000 00000 00000 00004"
+  expect bench.send("STOCK   00000042") == "STOCK   00000042 00000 00000 00000 00000"
+  _ = bench.run()
+
+  // Pallet 3 is in the way, and is free on the forks and then on the stand.
+  bench.send_all(["FETCH   00000001", "STEAL   L0101R"])
+  for place in ["FORKS", "STAND"] {
+    bench.finish_move()
+    expect bench.send("FIND    00000003").contains(place)
+    expect bench.send("STOCK   00000041") == "STOCK   00000041 00003 00001 00000 00000"
+  }
+
+  expect bench.run().last() == "STOPPED L0101R EMPTY 00000001 00000000"
+  bench.send_all(["ANSWER  0000000006 LOCK"])
+  expect bench.send("STOCK   00000041") == "STOCK   00000041 00003 00000 00001 00000"
+  bench.send_all(["UNLOCK  L01"])
+  expect bench.send("STOCK   00000041") == "STOCK   00000041 00004 00000 00000 00000"
+}

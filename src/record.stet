@@ -5,8 +5,8 @@ part proofs/record
 import server/store
 import ./bugs { impossible }
 import ./layout { BayId, Depth, Layout, Place, Slot, SlotKey }
-import ./messages { MessageNumber }
-import ./pallet { Goods, Label, Pallet }
+import ./messages { MessageNumber, StockCounts }
+import ./pallet { Article, Goods, Label, Pallet }
 
 pub type Direction = store | fetch
 
@@ -20,6 +20,9 @@ data EntryIndexes {
   queue: store.Index<(Text, Int)>,
   forks: store.Index<Text>,
   stand: store.Index<Text>,
+  ordered: store.Index<(Article, Text)>,
+  unordered: store.Index<Article>,
+  unordered_in_bay: store.Index<(Article, Int, Text)>,
 }
 
 EntryIndexes is store.Indexes<Label, Entry> {
@@ -32,7 +35,16 @@ EntryIndexes is store.Indexes<Label, Entry> {
     }
 
     if entry.order is some(order) { @queue.add((order.direction.name, order.turn)) }
+
+    article = entry.goods?.article else return
+    if entry.order is some(order) { return @ordered.add((article, order.direction.name)) }
+    @unordered.add(article)
+    if entry.place is :slot(slot) { @unordered_in_bay.add(article_key(article, slot.bay)) }
   }
+}
+
+fn article_key(article: Article, bay: BayId) -> (Article, Int, Text) {
+  (article, bay.number, bay.side.letter)
 }
 
 pub type Record {
@@ -110,6 +122,18 @@ pub fn Record.order_count(self, direction: Direction) -> Size {
 }
 
 pub fn Record.is_locked(self, bay: BayId) -> Bool { @locked.has(bay) }
+
+// This reads no entries, so it's as quick for an article that fills the aisle.
+pub fn Record.count_stock(self, article: Article) -> StockCounts {
+  locked = @locked.keys()
+    .sum(bay => @entries.count_by(it => it.unordered_in_bay, article_key(article, bay)))
+  StockCounts {
+    free: @entries.count_by(it => it.unordered, article) - locked,
+    ordered: @entries.count_by(it => it.ordered, (article, Direction.fetch.name)),
+    locked,
+    incoming: @entries.count_by(it => it.ordered, (article, Direction.store.name)),
+  }
+}
 
 // ## Editing
 

@@ -3,6 +3,7 @@
 import ./layout { BayId, BayNumber, Depth, LevelNumber, Place, Side, Slot }
 import ./messages {
   Choice, Command, Discrepancy, Event, EventNumber, MessageNumber, Reply, Request, Status,
+  StockCounts,
 }
 import ./pallet { Article, Demand, Goods, Height, Label, Lot, Pallet, Weight }
 
@@ -31,6 +32,7 @@ pub fn parse_request(frame: Frame) -> Request? {
     ("FIND", [label]) => :query(:find(try parse_label(label)))
     ("SLOT", [slot]) => :query(:slot(try parse_slot(slot)))
     ("STATUS", [""]) => :query(:status)
+    ("STOCK", [article]) => :query(:stock(try parse_article(article)))
     ("WATCH", [after]) => :watch(try parse_event_number(after))
     (_, others) => :command(try parse_command(kind, others))
   }
@@ -113,6 +115,7 @@ pub fn reply_frame(number: MessageNumber, reply: Reply) -> Text {
     :pallet_of_goods(place, pallet, goods) =>
       frame(number, "PALLET", "{place_field(place)} {pallet_fields(pallet)} {goods_fields(goods)}")
     :status(status) => frame(number, "STATUS", status_fields(status))
+    :stock(article, counts) => frame(number, "STOCK", stock_fields(article, counts))
     :refused(reason) => frame(number, "REFUSED", reason.name.upper_ascii())
     :retry => frame(number, "RETRY", "")
   }
@@ -193,4 +196,9 @@ fn status_fields(status: Status) -> Text {
     status.waiting_fetches.zero_pad(5),
   ]
   fields.join(" ")
+}
+
+fn stock_fields(article: Article, counts: StockCounts) -> Text {
+  fields = [counts.free, counts.ordered, counts.locked, counts.incoming].map(n => n.zero_pad(5))
+  "{article_field(article)} {fields.join(" ")}"
 }
