@@ -1,6 +1,6 @@
 // The aisle, and the commands that change it. A command makes all its checks before its first edit,
 // because a refusal is saved like any other reply, and nothing is rolled back.
-part crane, questions, terms, proofs/aisle
+part crane, picks, questions, terms, proofs/aisle
 
 import server/store
 import ./bay { Obstacle }
@@ -8,12 +8,13 @@ import ./bugs { impossible }
 import ./events { EventLog }
 import ./layout { BayId, Layout, Place, Slot }
 import ./messages {
-  Choice, Command, Discrepancy, EventNumber, Failure, MessageNumber, Refusal, Trip,
+  Choice, Command, Discrepancy, EventNumber, Failure, MessageNumber, PickCount, Refusal, Trip,
 }
-import ./pallet { Goods, Label, Pallet }
+import ./pallet { Article, Goods, Label, Pallet }
+import ./picking { Choices }
 import ./planning { Move }
 import ./racks { Racks }
-import ./record { Entry, Record }
+import ./record { Entry, Order, Record }
 import ./travel { Position }
 
 const max_waiting_orders = 10_000  // in each direction
@@ -25,6 +26,7 @@ pub type Aisle {
   pub readonly activity: Activity = :idle,
   pub readonly position: Position = travel.station,
   trip: Trip = :single,
+  picks: store.Table<MessageNumber, Pick> = store.Table(),
 }
 
 pub Aisle is store.Tables
@@ -81,7 +83,7 @@ pub fn Aisle.run(edit self, number: MessageNumber, command: Command) fails Refus
         :store(added) | :store_goods(added, _) | :plant(_, added) =>
           old @holds(pallet) or pallet == added
         :steal(slot) => old @holds(pallet) and old @racks.contents(slot) != pallet
-        :fetch(_) | :answer(_, _) | :unlock(_) => old @holds(pallet)
+        :fetch(_) | :pick(_, _) | :answer(_, _) | :unlock(_) => old @holds(pallet)
       }
     }
   }
@@ -98,6 +100,7 @@ pub fn Aisle.run(edit self, number: MessageNumber, command: Command) fails Refus
     :store(pallet) => @accept_store(number, pallet, none)
     :store_goods(pallet, goods) => @accept_store(number, pallet, goods)
     :fetch(label) => @accept_fetch(number, label)
+    :pick(article, count) => @accept_pick(number, article, count)
     :answer(question, choice) => @answer(question, choice)
     :unlock(bay) => @unlock(bay)
     :plant(slot, pallet) => @plant(slot, pallet)

@@ -46,3 +46,20 @@ test "an order is refused as busy once 10,000 of its own kind are waiting" {
   for _ in 0..2 { aisle.finish_move() }
   aisle.run(10_002, :fetch(10_001))
 }
+
+test "a pick is refused whole: as short, or else if it would leave over 10,000 fetches waiting" {
+  set_time_limit(120s)
+  var aisle = Aisle()
+  for label in 1..=10_002 {
+    pallet = Pallet { label, weight: 500, height: 1000, demand: :fast }
+    aisle.record.add(pallet, :stand, Goods { article: 41, lot: 1 })
+  }
+
+  for label in 1..=9_901 { aisle.run(label, :fetch(label)) }
+  aisle.run(10_001, :pick(41, 97))
+  expect aisle.run(10_002, :pick(41, 5)) fails :short
+  expect aisle.run(10_003, :pick(41, 3)) fails :busy
+  expect aisle.record.order_count(:fetch) == 9_998
+  aisle.run(10_004, :pick(41, 2))
+  expect aisle.record.order_count(:fetch) == 10_000
+}

@@ -141,8 +141,10 @@ fn Aisle.deliver(edit self) {
   claim if old @is_ready_for(:deliver) { @has_moved_soundly(old self) }
 
   label = @load().pallet.label
-  @events.add(:fetched(@record.end_order(label), label, @trip))
+  number = @record.end_order(label)
+  @events.add(:fetched(number, label, @trip))
   @record.remove(label)
+  @count_off(number, was_delivered: true)
 }
 
 // A new pallet goes back to the inbound conveyor, and keeps its order and its turn.

@@ -7,6 +7,8 @@ pub type MessageNumber = Int where 1 <= it <= 9_999_999_999
 // Events are numbered from 1, and 0 stands for none.
 pub type EventNumber = Int where 0 <= it <= 9_999_999_999
 
+pub type PickCount = Int where 1 <= it <= 99
+
 pub type Request = command(Command) | query(Query) | watch(after: EventNumber)
 
 // A request that changes something.
@@ -14,6 +16,7 @@ pub type Command =
   | store(pallet: Pallet)
   | store_goods(pallet: Pallet, goods: Goods)  // Receipts have `store`, so it can't gain a value.
   | fetch(label: Label)
+  | pick(article: Article, count: PickCount)
   | answer(question: EventNumber, choice: Choice)
   | unlock(bay: BayId)
   // These two stand for a person who changes the racks, and doesn't tell the crane.
@@ -65,6 +68,7 @@ pub type Refusal =
   | nowhere    // The aisle has no such slot or bay.
   | occupied   // The slot is full.
   | empty      // The slot is empty.
+  | short      // Too few pallets of the article are free.
 
 // What the crane reports. An `order` is the number of the message that gave it.
 pub type Event =
@@ -72,6 +76,7 @@ pub type Event =
   | fetched(order: MessageNumber, label: Label, trip: Trip)
   | moved(label: Label, to: Place)  // A pallet that was in the way has a new place.
   | failed(order: MessageNumber, label: Label, reason: Failure)
+  | picked(order: MessageNumber, article: Article, asked: PickCount, delivered: Size)
   | stopped(Discrepancy)
   | lost(label: Label, slot: Slot)
   | booked(slot: Slot, pallet: Pallet)

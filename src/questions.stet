@@ -51,8 +51,8 @@ fn Aisle.answer(edit self, asked: EventNumber, choice: Choice) {
   if question.number != asked { fail Refusal.stale }
 
   slot = question.discrepancy.slot
-  match choice {
-    :look => if @inspect(slot) is not none { return @stop_at(slot) }
+  failed: List<Order> = match choice {
+    :look => if @inspect(slot) is none { [] } else { return @stop_at(slot) }
     :book => {
       // The caller agreed to what was reported, and not to whatever is there now.
       if @inspect(slot) != question.discrepancy { fail Refusal.changed }
@@ -61,12 +61,17 @@ fn Aisle.answer(edit self, asked: EventNumber, choice: Choice) {
     :lock => @lock(slot.bay)
   }
 
+  // A pick's turns are all before those of the next, so picks that end here do so oldest first.
+  for order in failed.sorted_by(each => each.turn) {
+    @count_off(order.number, was_delivered: false)
+  }
+
   @events.add(:resumed(asked))
   @activity = :idle
 }
 
-// Makes the record agree with the slot.
-fn Aisle.book(edit self, discrepancy: Discrepancy) {
+// Makes the record agree with the slot, and returns any order that has failed.
+fn Aisle.book(edit self, discrepancy: Discrepancy) -> List<Order> {
   claim @keeps_orders_of(old self)
   claim if old @is_ready_to_book(discrepancy) {
     @has_valid_stock()
@@ -76,9 +81,10 @@ fn Aisle.book(edit self, discrepancy: Discrepancy) {
   }
 
   Discrepancy { slot, expected, found } = discrepancy
+  var failed = List<Order>()
   if expected is some(missing) and found?.label != missing.label {
     @events.add(:lost(missing.label, slot))
-    @fail_any_order(missing.label, :lost)
+    @fail_any_order(missing.label, :lost, edit failed)
     @record.remove(missing.label)
   }
 
@@ -86,27 +92,34 @@ fn Aisle.book(edit self, discrepancy: Discrepancy) {
     @record.correct(pallet, slot)
     @events.add(:booked(slot, pallet))
   }
+
+  failed
 }
 
-// The whole bay is locked, since its load is in doubt along with the slot.
-fn Aisle.lock(edit self, bay: BayId) {
+// The whole bay is locked, since its load is in doubt along with the slot. Returns the orders that
+// have failed.
+fn Aisle.lock(edit self, bay: BayId) -> List<Order> {
   claim @keeps_orders_of(old self)
   claim if old @has_valid_stock() { @has_valid_stock() }
   claim @has_same_places_as(old self)
 
   @record.lock(bay)
   @events.add(:locked(bay))
+  var failed = List<Order>()
   for entry in @record.in_bay(bay) {
     invariant @keeps_orders_of(old self)
     invariant if old @has_valid_stock() { @has_valid_stock() }
     invariant @has_same_places_as(old self)
 
-    @fail_any_order(entry.pallet.label, :locked)
+    @fail_any_order(entry.pallet.label, :locked, edit failed)
   }
+
+  failed
 }
 
-fn Aisle.fail_any_order(edit self, label: Label, reason: Failure) {
-  if @record.find(label)?.order is not none { @fail_order(label, reason) }
+fn Aisle.fail_any_order(edit self, label: Label, reason: Failure, edit failed: List<Order>) {
+  failed.push(@record.find(label)?.order else return)
+  @fail_order(label, reason)
 }
 
 fn Aisle.unlock(edit self, bay: BayId) {

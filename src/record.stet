@@ -123,6 +123,14 @@ pub fn Record.order_count(self, direction: Direction) -> Size {
 
 pub fn Record.is_locked(self, bay: BayId) -> Bool { @locked.has(bay) }
 
+// The article's pallets that have no order, and aren't in a locked bay.
+pub fn Record.free_pallets(self, article: Article) -> List<Entry> {
+  @entries
+    .all_with_key(it => it.unordered, article)
+    .values()
+    .filter(entry => not (entry.place is :slot(slot) and @is_locked(slot.bay)))
+}
+
 // This reads no entries, so it's as quick for an article that fills the aisle.
 pub fn Record.count_stock(self, article: Article) -> StockCounts {
   locked = @locked.keys()
@@ -182,8 +190,24 @@ pub fn Record.add_order(edit self, label: Label, direction: Direction, number: M
     order: Order { direction, number, turn: @last_turn },
   })
 
+  @set_order(label, @new_order(direction, number))
+}
+
+// Returns fetches that have the next turns, and no pallets yet.
+pub fn Record.new_fetches(edit self, number: MessageNumber, count: Size) -> List<Order> {
+  var orders = List<Order>()
+  for _ in 0..count { orders.push(@new_order(:fetch, number)) }
+  orders
+}
+
+fn Record.new_order(edit self, direction: Direction, number: MessageNumber) -> Order {
   @last_turn += 1
-  order = Order { direction, number, turn: @last_turn }
+  Order { direction, number, turn: @last_turn }
+}
+
+pub fn Record.set_order(edit self, label: Label, order: Order) {
+  claim old @entry(label) is some(was) and @is_edit_of(old self, label, Entry { ..was, order })
+
   @update(label, entry => { entry.order = order })
 }
 

@@ -196,7 +196,7 @@ pub spec fn Aisle.has_told_truly(self, before: Aisle) -> Bool {
     :moved(label, to) => @record.entry(label)?.place == to
       and if to is :slot(slot) { @racks.contents(slot)?.label == label }
     :stopped(discrepancy) => @has_asked_about(discrepancy.slot, before)
-    :lost(_, _) | :booked(_, _) | :locked(_) | :resumed(_) => false
+    :picked(_, _, _, _) | :lost(_, _) | :booked(_, _) | :locked(_) | :resumed(_) => false
   }
 }
 

@@ -2,8 +2,8 @@
 // padded with spaces and ended by a line feed. README.md lists them.
 import ./layout { BayId, BayNumber, Depth, LevelNumber, Place, Side, Slot }
 import ./messages {
-  Choice, Command, Discrepancy, Event, EventNumber, MessageNumber, Reply, Request, Status,
-  StockCounts,
+  Choice, Command, Discrepancy, Event, EventNumber, MessageNumber, PickCount, Reply, Request,
+  Status, StockCounts,
 }
 import ./pallet { Article, Demand, Goods, Height, Label, Lot, Pallet, Weight }
 
@@ -45,6 +45,8 @@ fn parse_command(kind: Str, fields: [Str]) -> Command? {
     ("STORE", [label, weight, height, demand, article, lot]) =>
       :store_goods(try parse_pallet(label, weight, height, demand), try parse_goods(article, lot))
     ("FETCH", [label]) => :fetch(try parse_label(label))
+    ("PICK", [article, count]) =>
+      :pick(try parse_article(article), try PickCount.of(try parse_digits(count, 2)))
     ("ANSWER", [question, choice]) => :answer(
       try parse_event_number(question),
       try Choice.all.first_where(each => each.name.upper_ascii() == choice),
@@ -130,6 +132,10 @@ pub fn event_frame(number: EventNumber, event: Event) -> Text {
     :moved(label, to) => frame(number, "MOVED", "{label_field(label)} {place_field(to)}")
     :failed(order, label, reason) =>
       frame(number, "FAILED", "{order_fields(order, label)} {reason.name.upper_ascii()}")
+    :picked(order, article, asked, delivered) => {
+      counts = "{asked.zero_pad(2)} {delivered.zero_pad(2)}"
+      frame(number, "PICKED", "{number_field(order)} {article_field(article)} {counts}")
+    }
     :stopped(discrepancy) => frame(number, "STOPPED", discrepancy_fields(discrepancy))
     :lost(label, slot) => frame(number, "LOST", "{label_field(label)} {slot_field(slot)}")
     :booked(slot, pallet) => frame(number, "BOOKED", "{slot_field(slot)} {pallet_fields(pallet)}")

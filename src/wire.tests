@@ -33,6 +33,10 @@ test "a field that's out of its columns or its range isn't read" {
     "STORE   00000007 0500 1200 B 0000041 00000001",
     "STORE   00000007 0500 1200 B 00000041 0000001",
     "STORE   00000007 0500 1200 B 00000041 00000001 00000001",
+    "PICK    00000041 00",
+    "PICK    00000041 4",
+    "PICK    00000041 100",
+    "PICK    00000000 04",
     "STOCK   00000000",
     "STOCK   41",
     "PLANT   L0101R 00000007 0500 1200 B 00000041 00000001",

@@ -1,0 +1,131 @@
+import system { FakeDisk }
+import server/saved_state
+import ./bench { Bench, new_store }
+
+with Fs, Disk, FileInfo, FileControl = FakeDisk.new(), saved_state.Store = new_store()
+
+fn store_of(label: Int, article: Int, lot: Int) -> Text {
+  "STORE   {label.zero_pad(8)} 0500 1000 A {article.zero_pad(8)} {lot.zero_pad(8)}"
+}
+
+// The four counts, without their leading zeros.
+fn Bench.counts_of(edit self, article: Int) -> List<Int> {
+  reply = @send_as(1, "STOCK   {article.zero_pad(8)}")
+  reply.words().list()[2..].map(word => word.to_int() else panic("a bad count"))
+}
+
+// Seven messages and events have left this, with each rear pallet first, and its article and lot:
+//   L01: 1 (41/2), 2 (41/2)    L02: 5 (41/1), 7 (41/1)
+//   R01: 3 (41/1), 4 (42/1)    R02: 6 (no goods)
+fn stocked() -> Bench {
+  var bench = Bench(3, ["1200:1000"])
+  for i, (body, slot) in [
+    (store_of(1, 41, 2), "L0101R"),
+    (store_of(2, 41, 2), "L0101F"),
+    (store_of(3, 41, 1), "R0101R"),
+    (store_of(4, 42, 1), "R0101F"),
+    (store_of(5, 41, 1), "L0201R"),
+    ("STORE   00000006 0500 1000 A", "R0201R"),
+    (store_of(7, 41, 1), "L0201F"),
+  ] {
+    bench.send_all([body])
+    expect bench.run() == ["STORED  000000000{i + 1} 0000000{i + 1} {slot}"]
+  }
+
+  bench
+}
+
+test "pallets of one lot share a lane, and the queries tell of their goods" {
+  var bench = stocked()
+  expect bench.send("FIND    00000007") == "PALLET  L0201F 00000007 0500 1000 A 00000041 00000001"
+  expect bench.send("FIND    00000006") == "PALLET  R0201R 00000006 0500 1000 A"
+  expect bench.send("STOCK   00000041") == "STOCK   00000041 00005 00000 00000 00000"
+  expect bench.send("STOCK   00000043") == "STOCK   00000043 00000 00000 00000 00000"
+}
+
+test "a pick reserves its pallets at once, oldest lot first, and ends after the last" {
+  var bench = stocked()
+  bench.send_all(["PICK    00000041 04"])
+  expect bench.counts_of(41) == [1, 4, 0, 0]
+  expect bench.send("STATUS").ends_with(" 00000 00004")
+  expect bench.send("FETCH   00000003") == "REFUSED PENDING"
+  expect bench.run() == [
+    "FETCHED 0000000008 00000007 SINGLE",
+    "FETCHED 0000000008 00000005 SINGLE",
+    "MOVED   00000004 L0201R",
+    "FETCHED 0000000008 00000003 SINGLE",
+    "FETCHED 0000000008 00000002 SINGLE",
+    "PICKED  0000000008 00000041 04 04",
+  ]
+}
+
+test "a pallet that's coming in isn't free, and a reservation stands when it has arrived" {
+  var bench = stocked()
+  bench.send_all([store_of(8, 41, 0)])
+  expect bench.send("PICK    00000041 06") == "REFUSED SHORT"
+  bench.send_all(["PICK    00000041 02", "PICK    00000041 02"])
+  expect bench.counts_of(41) == [1, 4, 0, 1]
+  expect bench.run() == [
+    "STORED  0000000008 00000008 R0201F",
+    "FETCHED 0000000010 00000007 PAIRED",
+    "FETCHED 0000000010 00000005 SINGLE",
+    "PICKED  0000000010 00000041 02 02",
+    "MOVED   00000004 L0201R",
+    "FETCHED 0000000011 00000003 SINGLE",
+    "FETCHED 0000000011 00000002 SINGLE",
+    "PICKED  0000000011 00000041 02 02",
+  ]
+}
+
+test "a pallet behind one that's ordered goes ahead of one in a front slot" {
+  var bench = stocked()
+  bench.send_all(["FETCH   00000004", "PICK    00000041 01"])
+  expect bench.run()[1] == "FETCHED 0000000009 00000003 SINGLE"
+}
+
+test "a blocker on the forks can be picked" {
+  var bench = stocked()
+  bench.send_all(["FETCH   00000003"])
+  bench.finish_move()
+  bench.send_all(["PICK    00000042 01"])
+  expect bench.run() == [
+    "MOVED   00000004 R0201F",
+    "FETCHED 0000000008 00000003 SINGLE",
+    "FETCHED 0000000009 00000004 SINGLE",
+    "PICKED  0000000009 00000042 01 01",
+  ]
+}
+
+// ## When a reserved pallet fails
+
+test "a pick whose only pallet is lost ends before the crane resumes" {
+  var bench = stocked()
+  bench.send_all(["STEAL   R0101F", "PICK    00000042 01"])
+  expect bench.run() == ["STOPPED R0101F EMPTY 00000004 00000000"]
+  bench.send_all(["ANSWER  0000000008 BOOK"])
+  expect bench.run() == [
+    "LOST    00000004 R0101F",
+    "FAILED  0000000009 00000004 LOST",
+    "PICKED  0000000009 00000042 01 00",
+    "RESUMED 0000000008",
+  ]
+}
+
+test "of the picks that one answer ends, the oldest is first, whatever their numbers and slots" {
+  var bench = Bench(1, ["1200:1000"])
+  bench.send_all([store_of(1, 41, 1), store_of(2, 43, 1), store_of(3, 42, 1)])
+  _ = bench.run()
+  bench.send_all(["STEAL   L0101F"])
+  expect bench.send_as(20, "PICK    00000041 01") == "OK"
+  expect bench.send_as(10, "PICK    00000042 01") == "OK"
+  expect bench.run() == ["STOPPED L0101F EMPTY 00000003 00000000"]
+  bench.send_all(["ANSWER  0000000004 LOCK"])
+  expect bench.run() == [
+    "LOCKED  L01",
+    "FAILED  0000000010 00000003 LOCKED",
+    "FAILED  0000000020 00000001 LOCKED",
+    "PICKED  0000000020 00000041 01 00",
+    "PICKED  0000000010 00000042 01 00",
+    "RESUMED 0000000004",
+  ]
+}
