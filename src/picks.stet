@@ -12,7 +12,8 @@ fn Aisle.accept_pick(edit self, number: MessageNumber, article: Article, count: 
   @reserve_for(@record.new_fetches(number, count))
 }
 
-// Gives each of these fetches, in turn, the best pallet that's free.
+// Gives each of these fetches, in turn, the best pallet that's free. With none, its pick stays one
+// short. An order that isn't a pick's is left out.
 fn Aisle.reserve_for(edit self, orders: [Order]) {
   articles = orders.filter_map(order => @picks.get(order.number)?.article)
   var choices = Choices(@record, Set.of(articles))

@@ -98,6 +98,80 @@ test "a blocker on the forks can be picked" {
 
 // ## When a reserved pallet fails
 
+test "a pallet that's lost is replaced by one that takes over its turn" {
+  var bench = stocked()
+  bench.send_all(["STEAL   L0201F", "PICK    00000041 01", "FETCH   00000006"])
+  expect bench.run() == ["STOPPED L0201F EMPTY 00000007 00000000"]
+  bench.send_all(["ANSWER  0000000008 BOOK"])
+  expect bench.run() == [
+    "LOST    00000007 L0201F",
+    "FAILED  0000000009 00000007 LOST",
+    "RESUMED 0000000008",
+    "FETCHED 0000000009 00000005 SINGLE",
+    "PICKED  0000000009 00000041 01 01",
+    "FETCHED 0000000010 00000006 SINGLE",
+  ]
+}
+
+test "pallets that are locked in are replaced while any is free, earliest turn first" {
+  var bench = stocked()
+  bench.send_all(["STEAL   L0201F", "PICK    00000041 04"])
+  expect bench.run() == ["STOPPED L0201F EMPTY 00000007 00000000"]
+  bench.send_all(["ANSWER  0000000008 LOCK"])
+  expect bench.run() == [
+    "LOCKED  L02",
+    "FAILED  0000000009 00000007 LOCKED",
+    "FAILED  0000000009 00000005 LOCKED",
+    "RESUMED 0000000008",
+    "FETCHED 0000000009 00000002 SINGLE",
+    "FETCHED 0000000009 00000001 SINGLE",
+    "MOVED   00000004 L0101R",
+    "FETCHED 0000000009 00000003 SINGLE",
+    "PICKED  0000000009 00000041 04 03",
+  ]
+
+  expect bench.counts_of(41) == [0, 0, 2, 0]
+  expect bench.send("PICK    00000041 01") == "REFUSED SHORT"
+  bench.send_all(["UNLOCK  L02"])
+  expect bench.counts_of(41) == [2, 0, 0, 0]
+}
+
+test "a replacement is chosen once the answer has changed the record" {
+  var bench = stocked()
+  bench.send_all(["STEAL   L0101F", "STEAL   L0201F", "PLANT   L0201F 00000002 0500 1000 A"])
+  bench.send_all(["PICK    00000041 01"])
+  expect bench.run() == ["STOPPED L0201F WRONG 00000007 00000002 0500 1000 A"]
+  bench.send_all(["ANSWER  0000000008 BOOK"])
+  expect bench.run() == [
+    "LOST    00000007 L0201F",
+    "FAILED  0000000011 00000007 LOST",
+    "BOOKED  L0201F 00000002 0500 1000 A",
+    "RESUMED 0000000008",
+    "MOVED   00000004 L0101F",
+    "FETCHED 0000000011 00000003 SINGLE",
+    "PICKED  0000000011 00000041 01 01",
+  ]
+
+  expect bench.send("FIND    00000002") == "PALLET  L0201F 00000002 0500 1000 A 00000041 00000002"
+  expect bench.counts_of(41) == [3, 0, 0, 0]
+}
+
+test "a plain fetch is never replaced" {
+  var bench = stocked()
+  bench.send_all(["STEAL   L0201F", "FETCH   00000007"])
+  expect bench.run() == ["STOPPED L0201F EMPTY 00000007 00000000"]
+  bench.send_all(["ANSWER  0000000008 {each("BOOK", "LOCK")}"])
+  expect bench.run().last() == "RESUMED 0000000008"
+}
+
+test "a pick that's one short stays so, though its pallets come free again" {
+  var bench = stocked()
+  bench.send_all(["STEAL   L0201F", "PICK    00000041 05"])
+  _ = bench.run()
+  bench.send_all(["ANSWER  0000000008 LOCK", "UNLOCK  L02"])
+  expect bench.run().last() == "PICKED  0000000009 00000041 05 03"
+}
+
 test "a pick whose only pallet is lost ends before the crane resumes" {
   var bench = stocked()
   bench.send_all(["STEAL   R0101F", "PICK    00000042 01"])

@@ -62,10 +62,7 @@ fn Aisle.answer(edit self, asked: EventNumber, choice: Choice) {
   }
 
   // A pick's turns are all before those of the next, so picks that end here do so oldest first.
-  for order in failed.sorted_by(each => each.turn) {
-    @count_off(order.number, was_delivered: false)
-  }
-
+  @reserve_for(failed.sorted_by(order => order.turn))
   @events.add(:resumed(asked))
   @activity = :idle
 }
