@@ -15,14 +15,18 @@ with Fs, Disk, FileInfo, FileControl = FakeDisk.new(), saved_state.Store = new_s
 const levels = [(2000, 1000), (1200, 600)]  // Each level's height and weight.
 const bay_limit = 2_000
 
-type Goods = u8 where 1 <= it <= 24
-type Load { label: Goods, weight: Choose3, height: Choose3, demand: Choose3 }
+type LabelNumber = u8 where 1 <= it <= 24
+type Load { label: LabelNumber, weight: Choose3, height: Choose3, demand: Choose3 }
+type Contents { article: ArticleNumber, lot: Choose3 }
+type ArticleNumber = u8 where 1 <= it <= 2
+type Count = u8 where 1 <= it <= 4
 type Choose3 = u8 where it < 3
 type SlotIndex = u8 where it < 16
 
 type Step =
-  | store(Load)
-  | fetch(Goods)
+  | store(Load, Contents?)
+  | fetch(LabelNumber)
+  | pick(ArticleNumber, Count)
   | plant(SlotIndex, Load)
   | steal(SlotIndex)
   | answer(Choose3)
@@ -47,13 +51,22 @@ fn Load.fields(self) -> Text {
   "{@label.zero_pad(8)} {size} {["A", "B", "C"][@demand]}"
 }
 
+fn Contents.fields(self) -> Text { "{@article.zero_pad(8)} {@lot.zero_pad(8)}" }
+
+// A store or a fetch. A pick's has no label between its pallet's failure and the replacement.
+type OpenOrder { number: Text, kind: Text, label: Int? }
+type OpenPick { article: Int, asked: Int, delivered: Int = 0 }
+
 type Inspector {
   bench: Bench,
-  history: List<(Int, Text, Text)> = [],  // Each command's number, body and reply.
-  present: Set<Text> = Set(),             // The labels that came in and haven't left.
-  told: Map<Text, Text> = Map(),          // Where the events say that each stored pallet is.
-  open_orders: Map<Text, Text> = Map(),   // Each order's label, by its number.
-  locked: Set<Text> = Set(),              // The bays that are locked.
+  history: List<(Int, Text, Text)> = [],    // Each command's number, body and reply.
+  present: Set<Text> = Set(),               // The labels that came in and haven't left.
+  told: Map<Text, Text> = Map(),            // Where the events say that each stored pallet is.
+  open_orders: List<OpenOrder> = [],        // They're in the order of their turns.
+  open_picks: Map<Text, OpenPick> = Map(),  // These are by number, with the oldest first.
+  due: List<Text> = [],                     // The `PICKED` events that have to come next.
+  goods: Map<Int, Contents> = Map(),        // What each label in the record carries, if anything.
+  locked: Set<Text> = Set(),                // The bays that are locked.
   was_tampered_with: Bool = false,
   kinds_seen: Set<Text> = Set(),
 }
@@ -74,18 +87,23 @@ fn Inspector.command(edit self, body: Str) -> Bool {
   reply == "OK"
 }
 
-fn Inspector.order(edit self, body: Str, label: Goods) -> Bool {
+fn Inspector.order(edit self, body: Str, label: LabelNumber) -> Bool {
   if not @command(body) { return false }
-  @open_orders[@bench.sent.zero_pad(10)] = label.zero_pad(8)
+  @open_orders.push(OpenOrder { number: @bench.sent.zero_pad(10), kind: body[..5], label })
   true
 }
 
 fn Inspector.take_step(edit self, step: Step) {
   (before, activity) = (@look(), copy @bench.state.aisle.activity)
   match step {
-    :store(load) => if @order("STORE   {load.fields()}", load.label) {
+    :store(load, goods) => if @order(
+      "STORE   {load.fields()} {goods?.fields() else ""}",
+      load.label,
+    ) {
       expect @present.add(load.label.zero_pad(8))
+      if goods is some(contents) { @goods[load.label] = contents }
     }
+    :pick(article, count) => @pick(article, count)
     :fetch(label) => _ = @order("FETCH   {label.zero_pad(8)}", label)
     :plant(index, load) => if @command("PLANT   {slot_name(index)} {load.fields()}") {
       expect @present.add(load.label.zero_pad(8))
@@ -116,7 +134,9 @@ fn Inspector.take_step(edit self, step: Step) {
 
   check_limits(@look())
   for event in @bench.news() { @hear(event) }
+  expect @due == []
   @check_stock()
+  @check_orders()
   @check_locks()
 
   // A move that was under way before this step was chosen earlier, when other things were true.
@@ -156,8 +176,14 @@ fn check_limits(contents: [Pallet?]) {
 fn Inspector.hear(edit self, event: Str) {
   words = event.words().list()
   @kinds_seen.add(words[0])
+  if words[0] is "PICKED" | "RESUMED" { @replace_failed() }
+  if words[0] == "PICKED" or not @due.is_empty() {
+    expect @due.first() == event
+    _ = @due.remove(0)
+  }
+
   if words[..] is ["STORED" | "FETCHED" | "FAILED", order, label, detail] {
-    expect @open_orders.swap_remove(order) == label
+    @close_order(order, label_of(label), has_failed: words[0] == "FAILED")
     if words[0] != "STORED" { @kinds_seen.add("{words[0]} {detail}") }
     if detail == "FULL" { @check_turned_away(order) }
   }
@@ -171,12 +197,34 @@ fn Inspector.hear(edit self, event: Str) {
       expect @present.has(label)
       @present.swap_remove(label)
       _ = @told.swap_remove(label)
+      @goods.swap_remove(label_of(label))
     }
-    ["LOST", label, place] => expect @told.swap_remove(label) == place
+    ["LOST", label, place] => {
+      expect @told.swap_remove(label) == place
+      @goods.swap_remove(label_of(label))
+    }
     ["STOPPED", ..] => expect @was_tampered_with
     ["LOCKED", bay] => expect @locked.add(bay)
     else => {}
   }
+}
+
+fn label_of(word: Str) -> Int { word.to_int() else panic("a bad label") }
+
+fn Inspector.close_order(edit self, number: Str, label: Int, has_failed: Bool) {
+  at = @open_orders.find_where(order => order.number == number and order.label == label)
+    else panic("no such order is open")
+  if has_failed and @open_picks.has(number) {
+    @open_orders[at].label = none
+    return
+  }
+
+  _ = @open_orders.remove(at)
+  edit pick = @open_picks.get(number) else return
+  expect @goods[label].article == pick.article
+  pick.delivered += 1
+  expect pick.delivered <= pick.asked
+  @end_picks()
 }
 
 // The words of the command that has this number.
@@ -188,11 +236,7 @@ fn Inspector.words_of(self, order: Str) -> List<Text> {
 
 // The labels of the open orders of one kind, with the oldest first.
 fn Inspector.waiting(self, kind: Str) -> List<Int> {
-  @open_orders.keys()
-    .sorted()
-    .map(order => @words_of(order))
-    .filter(words => words[0] == kind)
-    .map(words => words[1].to_int() else panic("a bad label"))
+  @open_orders.filter(order => order.kind == kind).filter_map(order => order.label)
 }
 
 // Whether the record has room for such a pallet in a lane that the forks may enter, and that isn't
@@ -222,7 +266,7 @@ fn Inspector.has_slot(self, label: Int) -> Bool {
 fn Inspector.check_turned_away(edit self, order: Str) {
   expect @bench.send("STATUS").words().last() == "00000"
 
-  ["STORE", _, kg, mm, _] = @words_of(order)[..] else panic("the order wasn't a store")
+  ["STORE", _, kg, mm, ..] = @words_of(order)[..] else panic("the order wasn't a store")
   (weight, height) =
     (kg.to_int() else panic("a bad weight"), mm.to_int() else panic("a bad height"))
   expect not @has_slot_for(weight, height)
@@ -262,6 +306,9 @@ fn Inspector.check_stock(edit self) {
     outside = if place is some("IN" | "FORKS" | "STAND") { 1 } else { 0 }
     expect in_racks + outside == if @present.has(label) { 1 } else { 0 }
     if place is not some("IN" | "FORKS") { expect place == @told.get(label) }
+    if place is not none {
+      expect found[35..].trim() == (@goods.get(number)?.fields() else "")
+    }
   }
 }
 
@@ -271,6 +318,92 @@ fn Inspector.check_locks(self) {
   index = all_slots().find(move.slot() else return) else panic("the aisle has no such slot")
   expect not @locked.has(slot_name(index)[..3])
 }
+
+// ## A slow model of picks
+
+// The slot that the record has a pallet in, as an index of all_slots().
+fn Inspector.slot_of(self, label: Int) -> Int? {
+  all_slots().find_where(slot => @bench.state.aisle.record.at(slot)?.pallet.label == label)
+}
+
+fn Inspector.order_for(self, label: Int) -> Text? {
+  @open_orders.first_where(order => order.label == label)?.kind
+}
+
+// Which of the counts in `STOCK` a pallet belongs to.
+fn Inspector.status_of(self, label: Int) -> Str {
+  if @order_for(label) is some(kind) {
+    return if kind == "FETCH" { "ordered" } else { "incoming" }
+  }
+
+  is_locked = @slot_of(label) is some(index) and @locked.has(slot_name(index)[..3])
+  if is_locked { "locked" } else { "free" }
+}
+
+fn Inspector.pallets_of(self, article: Int, status: Str) -> List<Int> {
+  @goods.keys().filter(label => @goods[label].article == article and @status_of(label) == status)
+}
+
+fn Inspector.best_free(self, article: Int) -> Int? {
+  @pallets_of(article, "free").min_by(label => {
+    index = @slot_of(label)
+    is_in_front = index is some(i) and i % 2 == 0
+    is_blocked = index is some(i)
+      and i % 2 == 1
+      and @bench.state.aisle.record.at(all_slots()[i - 1]) is some(front)
+      and @order_for(front.pallet.label) is none
+    (@goods[label].lot, is_blocked, is_in_front, label)
+  })
+}
+
+fn Inspector.pick(edit self, article: Int, count: Int) {
+  is_short = @pallets_of(article, "free").size < count
+  _ = @command("PICK    {article.zero_pad(8)} {count.zero_pad(2)}")
+  expect @history.last()?.2 == if is_short { "REFUSED SHORT" } else { "OK" }
+  if is_short { return }
+
+  number = @bench.sent.zero_pad(10)
+  @open_picks[number] = OpenPick { article, asked: count }
+  for _ in 0..count {
+    @open_orders.push(OpenOrder { number, kind: "FETCH", label: @best_free(article) })
+  }
+}
+
+fn Inspector.replace_failed(edit self) {
+  for at in 0..@open_orders.size {
+    if @open_orders[at].label is not none { continue }
+    best = @best_free(@open_picks[@open_orders[at].number].article)
+    @open_orders[at].label = best
+    @kinds_seen.add(if best is none { "ONE SHORT" } else { "REPLACED" })
+  }
+
+  @open_orders.retain(order => order.label is not none)
+  @end_picks()
+}
+
+fn Inspector.end_picks(edit self) {
+  ended = @open_picks.filter((number, _) => not @open_orders.any(order => order.number == number))
+  @open_picks.retain((number, _) => not ended.has(number))
+  for number, pick in ended {
+    counts = "{pick.asked.zero_pad(2)} {pick.delivered.zero_pad(2)}"
+    @due.push("PICKED  {number} {pick.article.zero_pad(8)} {counts}")
+  }
+}
+
+// The record has the model's fetches in the model's order, and `STOCK` counts as the model does.
+fn Inspector.check_orders(edit self) {
+  expect @bench.state.aisle.record.orders(:fetch).map(entry => Int(entry.pallet.label))
+    == @waiting("FETCH")
+  for article in 1..=2 {
+    counts = ["free", "ordered", "locked", "incoming"].map(
+      status => @pallets_of(article, status).size.zero_pad(5)
+    )
+    query = "STOCK   {article.zero_pad(8)}"
+    expect @bench.send(query) == "{query} {counts[..].join(" ")}"
+  }
+}
+
+// ## Shifts
 
 // With a caller who books whatever is found, every order ends in a few moves.
 fn Inspector.finish_shift(edit self) {
@@ -283,7 +416,7 @@ fn Inspector.finish_shift(edit self) {
     }
   }
 
-  expect @bench.state.aisle.activity is :idle and @open_orders.is_empty()
+  expect @bench.state.aisle.activity is :idle and @open_orders.is_empty() and @open_picks.is_empty()
 }
 
 test "the rules hold in any short shift" (steps: List<Step>) {
@@ -302,7 +435,7 @@ fn random_step(edit rng: random.Rng, tampers: Bool) -> Step {
 
   slot = u8(rng.below(16))
   match rng.below(if tampers { 26 } else { 20 }) {
-    0..=3 => :store(load)
+    0..=3 => :store(load, none)
     4..=6 => :fetch(load.label)
     7 => :repeat(u16(rng.below(1 << 16)))
     20 => :plant(slot, load)
@@ -332,6 +465,35 @@ test "the rules hold in long shifts, in which everything happens" {
   expect kinds_seen.has_all(Set.of<Text>([
     "FETCHED PAIRED", "FETCHED SINGLE", "MOVED", "STAND", "BOOKED", "FAILED FULL", "FAILED LOST",
     "FAILED LOCKED", "PASSED",
+  ]))
+}
+
+// Most pallets have goods, and most answers follow a theft, so that picks often lose pallets.
+fn random_picking_step(edit rng: random.Rng) -> Step {
+  (article, slot) = (u8(1 + rng.below(2)), u8(rng.below(16)))
+  match random_step(edit rng, tampers: true) {
+    :store(load, _) if rng.below(6) > 0 =>
+      :store(Load { ..load, weight: 0 }, Contents { article, lot: u8(rng.below(3)) })
+    :fetch(_) if rng.below(3) == 0 => :pick(article, u8(1 + rng.below(4)))
+    :move if rng.below(12) == 0 => :steal(slot)
+    other => other
+  }
+}
+
+test "the rules hold in long shifts with picks" {
+  set_time_limit(120s)
+  var kinds_seen = Set<Text>()
+  for seed in 0..12 {
+    with Fs, Disk, FileInfo, FileControl = FakeDisk.new(), saved_state.Store = new_store() {
+      var inspector = Inspector(), rng = random.new(u64(seed))
+      for _ in 0..500 { inspector.take_step(random_picking_step(edit rng)) }
+      inspector.finish_shift()
+      kinds_seen.add_all(inspector.kinds_seen)
+    }
+  }
+
+  expect kinds_seen.has_all(Set.of<Text>([
+    "PICKED", "REPLACED", "ONE SHORT", "STAND", "BOOKED", "FAILED LOST", "FAILED LOCKED",
   ]))
 }
 
