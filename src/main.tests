@@ -415,3 +415,115 @@ test "every kind of move and answer can be saved, and is read back after a resta
     ]
   })
 }
+
+// ## Picks
+
+// These are the pallets of `stocked` in picks.tests. Article 41 has 3, 5 and 7 in its older lot,
+// and 1 and 2 in the newer.
+fn with_goods(speed: Str, scenario: fn()) {
+  flags = "--listen 127.0.0.1:8090 --bays 3 --level 1200:1000 --speed {speed}"
+  scenarios.run(main, settings: flags.words().list(), () => {
+    for i, (article, lot) in [(41, 2), (41, 2), (41, 1), (42, 1), (41, 1), (0, 0), (41, 1)] {
+      goods: Text = if article == 0 { "" } else { "000000{article} 0000000{lot}" }
+      expect send("setup", "000000000{i + 1} STORE   0000000{i + 1} 0500 1000 A {goods}")
+        == "000000000{i + 1} OK"
+    }
+
+    while not send("setup", "0000000001 STATUS").contains("IDLE") { wait(1s) }
+    scenario()
+  })
+}
+
+// Returns the events after those seven were stored, once the crane has done all that it can.
+fn events_of_picks() -> List<Text> {
+  while send("auditor", "0000000099 STATUS").contains("MOVING") { wait(1s) }
+  send("auditor", "0000000099 WATCH   0000000007").lines()[1..].map(line => copy line)
+}
+
+const pick_of_four = "0000000008 PICK    00000041 04"
+
+const events_of_four: List<Text> = [
+  "0000000008 FETCHED 0000000008 00000007 SINGLE",
+  "0000000009 FETCHED 0000000008 00000005 SINGLE",
+  "0000000010 MOVED   00000004 L0201R",
+  "0000000011 FETCHED 0000000008 00000003 SINGLE",
+  "0000000012 FETCHED 0000000008 00000002 SINGLE",
+  "0000000013 PICKED  0000000008 00000041 04 04",
+]
+
+test "a pick goes on after a crash, and its repeat reserves nothing more" {
+  with_goods("1", () => {
+    expect send("before", pick_of_four) == "0000000008 OK"
+    while not send("before", "0000000001 FIND    00000007").contains("UNKNOWN") { wait(1s) }
+    if each(true, false) { kill() } else { power_loss() }
+    start([])
+    expect send("after", pick_of_four) == "0000000008 OK"
+    expect send("after", "0000000001 STOCK   00000041")
+      == "0000000001 STOCK   00000041 00001 00003 00000 00000"
+    expect events_of_picks() == events_of_four
+  })
+}
+
+test "whatever fails, a pick that's sent again is carried out once, and ends once" {
+  with_goods("100", () => {
+    simulate(() => {
+      _ = send("first", pick_of_four)
+      wait(2s)
+    })
+
+    expect send("second", pick_of_four) == "0000000008 OK"
+    expect events_of_picks() == events_of_four
+  })
+}
+
+test "whatever fails, an answer that's sent again replaces a pick's pallets once" {
+  with_goods("100", () => {
+    expect send("setup", "0000000020 STEAL   L0201F") == "0000000020 OK"
+    expect send("setup", pick_of_four) == "0000000008 OK"
+    wait(1s)
+    answer = "0000000021 ANSWER  0000000008 LOCK"
+    _ = simulate(() => send("first", answer))
+    expect send("second", answer) == "0000000021 OK"
+    expect events_of_picks()[4..] == [
+      "0000000012 RESUMED 0000000008",
+      "0000000013 FETCHED 0000000008 00000002 SINGLE",
+      "0000000014 FETCHED 0000000008 00000001 SINGLE",
+      "0000000015 MOVED   00000004 L0101R",
+      "0000000016 FETCHED 0000000008 00000003 SINGLE",
+      "0000000017 PICKED  0000000008 00000041 04 03",
+    ]
+  })
+}
+
+test "when callers pick one article at once, no pallet is promised twice" {
+  with_goods("100", () => {
+    replies = simulate(only: [], () => tasks.map_index(3, i => {
+      copy send("caller-{i}", "000000001{i} PICK    00000041 02")[11..]
+    }))
+
+    expect replies.sorted() == ["OK", "OK", "REFUSED SHORT"]
+    events = events_of_picks()
+    expect events.filter(event => event.contains("FETCHED")).map(event => copy event[30..38])
+      == ["00000007", "00000005", "00000003", "00000002"]
+    for i, reply in replies {
+      expect events.count(event => event.ends_with("PICKED  000000001{i} 00000041 02 02"))
+        == if reply == "OK" { 1 } else { 0 }
+    }
+  })
+}
+
+test "a wrong count, article or lot is refused as SYNTAX, and doesn't use up its number" {
+  with_server(() => {
+    for body in [
+      "PICK    00000041 00",
+      "PICK    00000000 01",
+      "STOCK   00000000",
+      "STORE   00000001 0500 1000 A 00000000 00000001",
+      "STORE   00000001 0500 1000 A 00000041",
+    ] {
+      expect send("caller", "0000000001 {body}") == "0000000001 REFUSED SYNTAX"
+    }
+
+    expect send("caller", "0000000001 PICK    00000041 01") == "0000000001 REFUSED SHORT"
+  })
+}
