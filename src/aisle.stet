@@ -35,7 +35,7 @@ pub fn Aisle.new() -> Aisle { Aisle {} }
 
 // This is only for an aisle that has had no commands.
 pub fn Aisle.set_layout(edit self, shape: Layout) {
-  claim @keeps_orders_of(old self)
+  claim @keeps_orders_of(old self) and @keeps_picks_of(old self)
   claim if old @is_unused() { @is_unused() and @is_valid() }
 
   // allow(slow-guard): This runs once, at startup.
@@ -54,9 +54,14 @@ pub fn Aisle.run(edit self, number: MessageNumber, command: Command) fails Refus
   // No command moves a pallet in the racks by itself, apart from the two that stand for a person.
   claim if command is not :plant(_, _) | :steal(_) { identical(@racks, old @racks) }
 
-  // An order that's accepted is opened. No other is, and none is closed without an event.
+  // An order that's accepted is opened. No other is, and none is closed without an event. Only an
+  // answer gives an older order another pallet, and only if that order is a pick.
   claim if succeeds and command is :store(_) | :store_goods(_, _) | :fetch(_) {
     @adds_order_to(old self, number)
+  } else if succeeds and command is :pick(_, _) {
+    @keeps_plain_orders_of(old self, number)
+  } else if command is :answer(_, _) {
+    @keeps_plain_orders_of(old self, none)
   } else {
     @keeps_orders_of(old self)
   }
@@ -68,6 +73,31 @@ pub fn Aisle.run(edit self, number: MessageNumber, command: Command) fails Refus
 
   claim if succeeds and command is :fetch(label) {
     old @record.entry(label) is some(was) and @has_order(number, :fetch, label, was.place)
+  }
+
+  // A pick that's accepted is sound from the start, and every other stays so.
+  claim if old @is_valid() and old @has_no_pick(number) and old @times_counted(number) == 0 {
+    if succeeds and command is :pick(article, count) {
+      @has_sound_pick(number, article, count)
+    } else {
+      @has_no_pick(number)
+    }
+  }
+
+  claim if old @is_valid() {
+    every other: MessageNumber { other == number or @keeps_pick_of(old self, other) }
+  }
+
+  // A pallet only gets goods from the `STORE` that names them.
+  claim every label: Label {
+    if @record.entry(label) is some(entry) {
+      entry.goods
+        == if succeeds and command is :store_goods(pallet, goods) and pallet.label == label {
+          some(goods)
+        } else {
+          old @record.entry(label)?.goods
+        }
+    }
   }
 
   // A valid aisle stays valid, and reaches none of the points that only a bug could lead to.
@@ -111,6 +141,7 @@ pub fn Aisle.run(edit self, number: MessageNumber, command: Command) fails Refus
 }
 
 fn Aisle.accept_store(edit self, number: MessageNumber, pallet: Pallet, goods: Goods?) {
+  claim every other: MessageNumber { other == number or @keeps_pick_of(old self, other) }
   claim if succeeds { @adds_order_to(old self, number) } else { identical(self, old self) }
   claim if old @is_valid() { @has_valid_stock() and @has_valid_plan() }
 
@@ -123,6 +154,7 @@ fn Aisle.accept_store(edit self, number: MessageNumber, pallet: Pallet, goods: G
 }
 
 fn Aisle.accept_fetch(edit self, number: MessageNumber, label: Label) {
+  claim every other: MessageNumber { other == number or @keeps_pick_of(old self, other) }
   claim if succeeds { @adds_order_to(old self, number) } else { identical(self, old self) }
   claim if old @is_valid() { @has_valid_stock() and @has_valid_plan() }
 

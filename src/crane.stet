@@ -67,6 +67,9 @@ pub fn Aisle.finish_move(edit self) {
   // No pallet appears, and none leaves the aisle or the record unless the caller is told.
   claim if old @is_valid() { @keeps_stock_of(old self) }
 
+  // Goods stay with their labels, and each pick stays sound.
+  claim if old @is_valid() { @keeps_goods_of(old self) and @keeps_picks_of(old self) }
+
   // What the caller is told of a move is true.
   claim if old @is_valid() { @has_told_truly(old self) }
 
@@ -183,6 +186,7 @@ fn Aisle.fail_order(edit self, label: Label, reason: Failure) {
       == old @events.departures(other) + if other == label and reason is :full { 1 } else { 0 }
   }
 
+  claim old @record.entry(label)?.order is some(order) and @has_vacated(old self, [order])
   claim @events.last == old @events.last + 1
     and old @record.entry(label)?.order is some(order)
     and @events.event(@events.last) == :failed(order.number, label, reason)

@@ -23,6 +23,15 @@ pub fn EventLog.add(edit self, event: Event) {
     @departures(label) == (old self).departures(label) + if says_gone(event, label) { 1 } else { 0 }
   }
 
+  claim every order: MessageNumber {
+    @deliveries(order) == (old self).deliveries(order) + if delivers(event, order) { 1 } else { 0 }
+      and @reports(order) == (old self).reports(order) + if sums_up(event, order) { 1 } else { 0 }
+  }
+
+  claim every other: Event {
+    @copies_of(other) == (old self).copies_of(other) + if other == event { 1 } else { 0 }
+  }
+
   @last += 1
   @events.insert(@last, event)
 }
@@ -68,4 +77,30 @@ pub spec fn says_gone(event: Event, label: Label) -> Bool {
 // How many events have told that a pallet with this label was delivered, sent out or written off.
 pub spec fn EventLog.departures(self, label: Label) -> Int {
   @events.sum(event => if says_gone(event, label) { 1 } else { 0 })
+}
+
+pub spec fn delivers(event: Event, order: MessageNumber) -> Bool {
+  event is :fetched(number, _, _) and number == order
+}
+
+// How many `FETCHED` events name this order.
+pub spec fn EventLog.deliveries(self, order: MessageNumber) -> Int {
+  claim 0 <= result <= @endings(order)
+
+  @events.sum(event => if delivers(event, order) { 1 } else { 0 })
+}
+
+pub spec fn sums_up(event: Event, order: MessageNumber) -> Bool {
+  event is :picked(number, _, _, _) and number == order
+}
+
+// How many `PICKED` events do.
+pub spec fn EventLog.reports(self, order: MessageNumber) -> Int {
+  @events.sum(event => if sums_up(event, order) { 1 } else { 0 })
+}
+
+pub spec fn EventLog.copies_of(self, wanted: Event) -> Int {
+  claim result >= 0
+
+  @events.sum(event => if event == wanted { 1 } else { 0 })
 }

@@ -15,20 +15,34 @@ data Candidate {
 pub type Choices { candidates: List<Candidate> }
 
 pub fn Choices.new(stock: Record, articles: Set<Article>) -> Choices {
-  var candidates = List<Candidate>()
+  claim result.are_true_of(stock)
+
+  var choices = Choices { candidates: [] }
   for article in articles {
-    for entry in stock.free_pallets(article) {
-      if entry.goods is some(goods) { candidates.push(candidate_for(stock, entry, goods)) }
+    invariant choices.are_true_of(stock)
+
+    choices.add(stock, article)
+  }
+
+  choices
+}
+
+fn Choices.add(edit self, stock: Record, article: Article) {
+  claim every label: Label {
+    every goods: Goods {
+      @has(label, goods)
+        == (old @has(label, goods) or (stock.offers(label, goods) and goods.article == article))
     }
   }
 
-  Choices { candidates }
+  free = stock.free_pallets(article)
+  @candidates.append(free.filter_map(((label, entry)) => candidate_for(stock, label, entry)))
 }
 
-fn candidate_for(stock: Record, entry: Entry, goods: Goods) -> Candidate {
+fn candidate_for(stock: Record, label: Label, entry: Entry) -> Candidate? {
   Candidate {
-    label: entry.pallet.label,
-    goods,
+    label,
+    goods: try entry.goods,
     blocker: blocker_of(stock, entry),
     is_in_front: entry.place is :slot(Slot { depth: :front, .. }),
   }
@@ -43,6 +57,28 @@ fn blocker_of(stock: Record, entry: Entry) -> Label? {
 
 // Returns the article's best pallet, which the caller has to give an order.
 pub fn Choices.take_best(edit self, article: Article) -> Label? {
+  // It's of the article's oldest lot, and there's one as long as the article has any.
+  claim if result is some(label) {
+    any goods: Goods {
+      old @has(label, goods) and goods.article == article and every other: Label {
+        every theirs: Goods {
+          if old @has(other, theirs) and theirs.article == article { theirs.lot >= goods.lot }
+        }
+      }
+    }
+  } else {
+    every label: Label {
+      every goods: Goods { not (old @has(label, goods) and goods.article == article) }
+    }
+  }
+
+  // No other is taken.
+  claim every label: Label {
+    every goods: Goods {
+      @has(label, goods) == (old @has(label, goods) and result != label)
+    }
+  }
+
   best = copy try @candidates.min_by(candidate => rank(candidate, article))
   if best.goods.article != article { return none }
 
@@ -63,4 +99,27 @@ fn rank(candidate: Candidate, wanted: Article) -> (Bool, Int, Bool, Bool, Int) {
     candidate.is_in_front,
     candidate.label,
   )
+}
+
+// ## For claims
+
+pub spec fn Choices.has(self, label: Label, goods: Goods) -> Bool {
+  any candidate in @candidates { candidate.label == label and candidate.goods == goods }
+}
+
+// Whether these pallets are all free, and include every free one of their articles.
+pub spec fn Choices.are_true_of(self, stock: Record) -> Bool {
+  every label: Label {
+    every goods: Goods {
+      if @has(label, goods) {
+        stock.offers(label, goods) and every other: Label {
+          every theirs: Goods {
+            if stock.offers(other, theirs) and theirs.article == goods.article {
+              @has(other, theirs)
+            }
+          }
+        }
+      }
+    }
+  }
 }

@@ -6,25 +6,64 @@ data Pick { article: Article, asked: PickCount, waiting: PickCount, delivered: S
   where delivered + waiting <= asked
 
 fn Aisle.accept_pick(edit self, number: MessageNumber, article: Article, count: PickCount) {
+  claim if fails { identical(self, old self) }
+  claim @keeps_plain_orders_of(old self, number) and @has_same_places_as(old self)
+  claim @keeps_goods_of(old self) and @activity == old @activity
+  claim if old @is_valid() { @has_valid_stock() and @has_valid_plan() }
+  claim impossible never called
+  claim every other: MessageNumber { other == number or @keeps_pick_of(old self, other) }
+  claim if succeeds and old @has_no_pick(number) and old @times_counted(number) == 0 {
+    @has_sound_pick(number, article, count)
+  }
+
   if @record.count_stock(article).free < count { fail Refusal.short }
   if @record.order_count(:fetch) + count > max_waiting_orders { fail Refusal.busy }
   @picks.insert(number, Pick { article, asked: count, waiting: count })
-  @reserve_for(@record.new_fetches(number, count))
+  fetches = @record.new_fetches(number, count)
+  proof record.load_is_kept(old @record, @record, @racks.layout)
+  prove @stays_valid_since(old self)
+  prove fetches.count(order => order.number == number) == count
+  prove if old @has_no_pick(number) and old @times_counted(number) == 0 {
+    @has_true_tally(number, article, count) and @vacancies(number) == count
+  }
+
+  @reserve_for(fetches)
 }
 
 // Gives each of these fetches, in turn, the best pallet that's free. With none, its pick stays one
 // short. An order that isn't a pick's is left out.
 fn Aisle.reserve_for(edit self, orders: [Order]) {
+  claim @has_reserved_since(old self)
+  claim if are_fetches(orders) {
+    @has_filled(old self, orders) and @stays_valid_since(old self)
+  }
+
+  claim impossible never called
+
   articles = orders.filter_map(order => @picks.get(order.number)?.article)
   var choices = Choices(@record, Set.of(articles))
-  for order in orders {
-    pick = @picks.get(order.number) else continue
-    if choices.take_best(pick.article) is some(label) {
-      @record.set_order(label, order)
-    } else {
-      @count_off(order.number, was_delivered: false)
-    }
+  for done, order in orders {
+    invariant choices.are_true_of(@record)
+    invariant @has_reserved_since(old self)
+    invariant if are_fetches(orders) { @has_filled(old self, orders[..done]) }
+    invariant if are_fetches(orders) { @stays_valid_since(old self) }
+
+    @reserve_one(order, edit choices)
   }
+}
+
+fn Aisle.reserve_one(edit self, order: Order, edit choices: Choices) {
+  proved require choices.are_true_of(@record)
+  claim choices.are_true_of(@record)
+  claim @has_reserved_since(old self)
+  claim if order.direction is :fetch { @has_filled(old self, [order]) }
+  claim if order.direction is :fetch { @stays_valid_since(old self) }
+  claim impossible never called
+
+  pick = @picks.get(order.number) else return
+  label = choices.take_best(pick.article) else return @count_off(order.number, was_delivered: false)
+  @record.reserve(label, order)
+  proof record.load_is_kept(old @record, @record, @racks.layout)
 }
 
 // A fetch has ended. If it was a pick's last, the pick ends too.

@@ -31,6 +31,7 @@ fn Aisle.inspect(self, slot: Slot) -> Discrepancy? {
 
 fn Aisle.stop_at(edit self, slot: Slot) {
   claim @has_asked_about(slot, old self) and @keeps_orders_of(old self)
+  claim @keeps_picks_of(old self)
   claim every label: Label { @events.departures(label) == old @events.departures(label) }
 
   discrepancy =
@@ -42,7 +43,8 @@ fn Aisle.stop_at(edit self, slot: Slot) {
 // ## Answering
 
 fn Aisle.answer(edit self, asked: EventNumber, choice: Choice) {
-  claim @keeps_orders_of(old self)
+  claim @keeps_plain_orders_of(old self, none) and @keeps_goods_of(old self)
+  claim if old @is_valid() { @keeps_picks_of(old self) }
   claim if old @is_valid() { @has_valid_stock() and @has_valid_plan() }
   claim if old @is_valid() { @keeps_entries_of(old self) and @holds_same_as(old self) }
   claim before impossible(_) { not old @is_valid() }
@@ -70,8 +72,10 @@ fn Aisle.answer(edit self, asked: EventNumber, choice: Choice) {
 // Makes the record agree with the slot, and returns any order that has failed.
 fn Aisle.book(edit self, discrepancy: Discrepancy) -> List<Order> {
   claim @keeps_orders_of(old self)
+  claim @has_vacated(old self, result) and @keeps_goods_of(old self)
   claim if old @is_ready_to_book(discrepancy) {
     @has_valid_stock()
+      and are_fetches(result)
       and @is_as_recorded(discrepancy.slot)
       and @keeps_entries_of(old self)
       and @holds_same_as(old self)
@@ -97,16 +101,19 @@ fn Aisle.book(edit self, discrepancy: Discrepancy) -> List<Order> {
 // have failed.
 fn Aisle.lock(edit self, bay: BayId) -> List<Order> {
   claim @keeps_orders_of(old self)
-  claim if old @has_valid_stock() { @has_valid_stock() }
+  claim if old @has_valid_stock() { @has_valid_stock() and are_fetches(result) }
   claim @has_same_places_as(old self)
+  claim @has_vacated(old self, result) and @keeps_goods_of(old self)
 
   @record.lock(bay)
   @events.add(:locked(bay))
   var failed = List<Order>()
   for entry in @record.in_bay(bay) {
     invariant @keeps_orders_of(old self)
-    invariant if old @has_valid_stock() { @has_valid_stock() }
+    invariant if old @has_valid_stock() { @has_valid_stock() and are_fetches(failed) }
     invariant @has_same_places_as(old self)
+    invariant @has_vacated(old self, failed)
+    invariant @keeps_goods_of(old self)
 
     @fail_any_order(entry.pallet.label, :locked, edit failed)
   }

@@ -124,11 +124,21 @@ pub fn Record.order_count(self, direction: Direction) -> Size {
 pub fn Record.is_locked(self, bay: BayId) -> Bool { @locked.has(bay) }
 
 // The article's pallets that have no order, and aren't in a locked bay.
-pub fn Record.free_pallets(self, article: Article) -> List<Entry> {
+pub fn Record.free_pallets(self, article: Article) -> List<(Label, Entry)> {
+  claim every pair in result {
+    @entry(pair.0) == pair.1 and @is_free(pair.0) and pair.1.goods?.article == article
+  }
+
+  claim every label: Label {
+    if @is_free(label) and @entry(label)?.goods?.article == article {
+      any pair in result { pair.0 == label }
+    }
+  }
+
   @entries
     .all_with_key(it => it.unordered, article)
-    .values()
-    .filter(entry => not (entry.place is :slot(slot) and @is_locked(slot.bay)))
+    .to_list()
+    .filter(((_, entry)) => not (entry.place is :slot(slot) and @is_locked(slot.bay)))
 }
 
 // This reads no entries, so it's as quick for an article that fills the aisle.
@@ -195,6 +205,10 @@ pub fn Record.add_order(edit self, label: Label, direction: Direction, number: M
 
 // Returns fetches that have the next turns, and no pallets yet.
 pub fn Record.new_fetches(edit self, number: MessageNumber, count: Size) -> List<Order> {
+  claim identical(self, Record { ..old self, last_turn: @last_turn })
+  claim result.size == count
+  claim every order in result { order.number == number and order.direction is :fetch }
+
   var orders = List<Order>()
   for _ in 0..count { orders.push(@new_order(:fetch, number)) }
   orders
@@ -205,9 +219,16 @@ fn Record.new_order(edit self, direction: Direction, number: MessageNumber) -> O
   Order { direction, number, turn: @last_turn }
 }
 
-pub fn Record.set_order(edit self, label: Label, order: Order) {
+// Gives a pallet to a pick.
+pub fn Record.reserve(edit self, label: Label, order: Order) {
+  // It's promised to no other order, and no pallet of its article from an older lot is free.
+  proved require @is_free(label) and @has_none_free_before(label)
   claim old @entry(label) is some(was) and @is_edit_of(old self, label, Entry { ..was, order })
 
+  @set_order(label, order)
+}
+
+fn Record.set_order(edit self, label: Label, order: Order) {
   @update(label, entry => { entry.order = order })
 }
 
@@ -296,6 +317,37 @@ pub spec fn Record.has_none_ahead_of(self, first: Entry) -> Bool {
   }
 }
 
+pub spec fn Record.is_free(self, label: Label) -> Bool {
+  @entry(label) is some(entry)
+    and entry.order is none
+    and not (entry.place is :slot(slot) and @locked.has(slot.bay))
+}
+
+// Whether the pallet is free, and has these goods.
+pub spec fn Record.offers(self, label: Label, goods: Goods) -> Bool {
+  @is_free(label) and @entry(label)?.goods == goods
+}
+
+// Whether the pallet has goods, and none that's free has an older lot of its article.
+pub spec fn Record.has_none_free_before(self, label: Label) -> Bool {
+  @entry(label)?.goods is some(goods) and every other: Label {
+    if @is_free(other)
+        and @entry(other)?.goods is some(theirs)
+        and theirs.article == goods.article {
+      theirs.lot >= goods.lot
+    }
+  }
+}
+
+// Whether each order with this number is to fetch a pallet of this article.
+pub spec fn Record.fetches_only(self, number: MessageNumber, article: Article) -> Bool {
+  every label: Label {
+    if @entry(label) is some(entry) and entry.order?.number == number {
+      entry.order?.direction == :fetch and entry.goods?.article == article
+    }
+  }
+}
+
 pub spec fn Record.has_no_work(self) -> Bool {
   every label: Label {
     if @entry(label) is some(entry) { entry.order is none and entry.place is not :forks }
@@ -321,8 +373,9 @@ pub spec fn Record.has_in_bay(self, bay: BayId, entries: [Entry]) -> Bool {
 // How many pallets have an open order with this number.
 pub spec fn Record.open_orders(self, number: MessageNumber) -> Int {
   claim result >= 0
+  claim (result == 0) == every label: Label { @entry(label)?.order?.number != number }
 
-  @entries.sum(entry => orders_in(entry, number))
+  @entries.entries().sum(pair => orders_in(pair.1, number))
 }
 
 pub spec fn orders_in(entry: Entry?, number: MessageNumber) -> Int {

@@ -43,10 +43,17 @@ spec fn State.is_valid(self) -> Bool {
   @aisle.is_valid()
     and (if @receipts.count_in(:all) == 0 { @aisle.is_unused() })
     and @aisle.events.has_no_gaps()
-    // An order that was accepted is open or has ended once, and never both. No other is either.
-    and every order: MessageNumber {
-      @aisle.times_counted(order) == if @was_accepted(order) { 1 } else { 0 }
-    }
+    and every order: MessageNumber { @accounts_for(order) }
+}
+
+// An order that was accepted is open or has ended once, and never both. No other is either.
+spec fn State.accounts_for(self, order: MessageNumber) -> Bool {
+  if @receipts.row(order) is some(Receipt { command: :pick(article, count), reply: :ok }) {
+    @aisle.has_sound_pick(order, article, count)
+  } else {
+    @aisle.has_no_pick(order)
+      and @aisle.times_counted(order) == if @was_accepted(order) { 1 } else { 0 }
+  }
 }
 
 spec fn State.was_accepted(self, order: MessageNumber) -> Bool {

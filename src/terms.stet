@@ -42,6 +42,28 @@ spec fn Aisle.has_same_places_as(self, before: Aisle) -> Bool {
   }
 }
 
+// Whether all that has happened since `before` is that picks got pallets or ended.
+spec fn Aisle.has_reserved_since(self, before: Aisle) -> Bool {
+  @has_same_places_as(before)
+    and @keeps_goods_of(before)
+    and @keeps_plain_orders_of(before, none)
+    and @activity == before.activity
+    and @position == before.position
+    and every number: MessageNumber {
+      if before.picks.row(number) is none { @picks.row(number) is none }
+    }
+    and every label: Label {
+      if before.record.entry(label)?.order is some(order) { @record.entry(label)?.order == order }
+    }
+}
+
+// Whether the stock and the plan are valid, if they were.
+spec fn Aisle.stays_valid_since(self, before: Aisle) -> Bool {
+  if before.has_valid_stock() and before.has_valid_plan() {
+    @has_valid_stock() and @has_valid_plan()
+  }
+}
+
 // What `answer` knows as it books a slot.
 spec fn Aisle.is_ready_to_book(self, discrepancy: Discrepancy) -> Bool {
   @has_valid_stock()
@@ -62,6 +84,8 @@ spec fn Aisle.has_moved_soundly(self, before: Aisle) -> Bool {
     and @has_valid_plan()
     and @keeps_stock_of(before)
     and @has_told_truly(before)
+    and @keeps_goods_of(before)
+    and @keeps_picks_of(before)
 }
 
 pub spec fn Aisle.is_unused(self) -> Bool {
@@ -174,6 +198,24 @@ pub spec fn Aisle.keeps_orders_of(self, before: Aisle) -> Bool {
     and every order: MessageNumber { @times_counted(order) == before.times_counted(order) }
 }
 
+// The same of every order but those of the picks that were open, whose pallets may be replaced, and
+// of the pick that's `added`.
+pub spec fn Aisle.keeps_plain_orders_of(self, before: Aisle, added: MessageNumber?) -> Bool {
+  @events.follows(before.events)
+    and every label: Label {
+      if @record.entry(label)?.order is some(order)
+          and before.picks.row(order.number) is none
+          and order.number != added {
+        before.record.entry(label)?.order == order
+      }
+    }
+    and every order: MessageNumber {
+      if before.picks.row(order) is none and order != added {
+        @times_counted(order) == before.times_counted(order)
+      }
+    }
+}
+
 // Whether this order has been opened, and every other is accounted for as it was.
 pub spec fn Aisle.adds_order_to(self, before: Aisle, added: MessageNumber) -> Bool {
   @events.follows(before.events) and every order: MessageNumber {
@@ -181,11 +223,17 @@ pub spec fn Aisle.adds_order_to(self, before: Aisle, added: MessageNumber) -> Bo
   }
 }
 
-// Whether there's at most one new event since `before`, and it tells what a move really did.
+// Whether there's at most one new event since `before`, and it tells what a move really did. Only a
+// `FETCHED` may be followed by another, its pick's `PICKED`, which `has_sound_pick` vouches for.
 pub spec fn Aisle.has_told_truly(self, before: Aisle) -> Bool {
   if @events.last == before.events.last { return true }
-  event = @events.event(@events.last) else return false
-  @events.last == before.events.last + 1 and match event {
+  if @events.last < before.events.last { return false }
+  event = @events.event(before.events.last + 1) else return false
+  ends_pick = @events.last == before.events.last + 2
+    and event is :fetched(pick, _, _)
+    and @events.event(@events.last) is some(next)
+    and events.sums_up(next, pick)
+  (@events.last == before.events.last + 1 or ends_pick) and match event {
     :stored(order, label, slot) => before.has_order(order, :store, label, :forks)
       and @racks.contents(slot) == before.record.entry(label)?.pallet
       and @record.entry(label)?.place == :slot(slot)
@@ -211,4 +259,102 @@ pub spec fn Aisle.has_order(
     and entry.place == place
     and entry.order?.number == number
     and entry.order?.direction == direction
+}
+
+// ## Each pick delivers its article, and ends once with true counts
+
+// Whether this number's pick is open with a pallet waiting, or has ended with one true `PICKED`.
+pub spec fn Aisle.has_sound_pick(
+  self,
+  number: MessageNumber,
+  article: Article,
+  asked: PickCount,
+) -> Bool {
+  @has_true_tally(number, article, asked) and @vacancies(number) == 0
+}
+
+// How many of a pick's waiting fetches have no pallet, as some do partway through a command.
+pub spec fn Aisle.vacancies(self, number: MessageNumber) -> Int {
+  (@picks.row(number)?.waiting else 0) - @record.open_orders(number)
+}
+
+// What stays true of a pick meanwhile.
+pub spec fn Aisle.has_true_tally(
+  self,
+  number: MessageNumber,
+  article: Article,
+  asked: PickCount,
+) -> Bool {
+  delivered = @events.deliveries(number)
+  @record.fetches_only(number, article)
+    and @vacancies(number) >= 0
+    and delivered <= asked
+    and if @picks.row(number) is some(pick) {
+      pick.article == article
+        and pick.asked == asked
+        and pick.delivered == delivered
+        and @events.reports(number) == 0
+    } else {
+      @events.reports(number) == 1
+        and @events.copies_of(:picked(number, article, asked, delivered)) > 0
+    }
+}
+
+pub spec fn Aisle.has_no_pick(self, number: MessageNumber) -> Bool {
+  @picks.row(number) is none and @events.reports(number) == 0
+}
+
+// Whether this number has no pick if it had none, and a sound one if it had that.
+pub spec fn Aisle.keeps_pick_of(self, before: Aisle, number: MessageNumber) -> Bool {
+  (if before.has_no_pick(number) { @has_no_pick(number) }) and every article: Article {
+    every asked: PickCount {
+      if before.has_sound_pick(number, article, asked) { @has_sound_pick(number, article, asked) }
+    }
+  }
+}
+
+pub spec fn Aisle.keeps_picks_of(self, before: Aisle) -> Bool {
+  every number: MessageNumber { @keeps_pick_of(before, number) }
+}
+
+// Whether the picks are as they were, except that these orders have lost their pallets.
+spec fn Aisle.has_vacated(self, before: Aisle, orders: [Order]) -> Bool {
+  identical(@picks, before.picks) and every number: MessageNumber {
+    @events.reports(number) == before.events.reports(number)
+      and @vacancies(number)
+        == before.vacancies(number) + orders.count(order => order.number == number)
+      and every article: Article {
+        every asked: PickCount {
+          if before.has_true_tally(number, article, asked) {
+            @has_true_tally(number, article, asked)
+          }
+        }
+      }
+  }
+}
+
+// Whether each of these orders that's a pick's has been given a pallet, or counted off.
+spec fn Aisle.has_filled(self, before: Aisle, orders: [Order]) -> Bool {
+  every number: MessageNumber {
+    filled = orders.count(order => order.number == number)
+    (if before.has_no_pick(number) { @has_no_pick(number) }) and every article: Article {
+      every asked: PickCount {
+        if before.has_true_tally(number, article, asked) and before.vacancies(number) >= filled {
+          @has_true_tally(number, article, asked)
+            and @vacancies(number) == before.vacancies(number) - filled
+        }
+      }
+    }
+  }
+}
+
+spec fn are_fetches(orders: [Order]) -> Bool {
+  every order in orders { order.direction is :fetch }
+}
+
+// Whether each label in the record has the goods that it had, and one that's new to it has none.
+pub spec fn Aisle.keeps_goods_of(self, before: Aisle) -> Bool {
+  every label: Label {
+    if @record.entry(label) is some(entry) { entry.goods == before.record.entry(label)?.goods }
+  }
 }
