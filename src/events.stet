@@ -104,3 +104,22 @@ pub spec fn EventLog.copies_of(self, wanted: Event) -> Int {
 
   @events.sum(event => if event == wanted { 1 } else { 0 })
 }
+
+// If a pick has just one `PICKED`, and that's `report`, then no event tells of it otherwise.
+pub proof fn one_report_is_the_only(
+  log: EventLog,
+  order: MessageNumber,
+  report: Event,
+  number: EventNumber,
+) {
+  require sums_up(report, order)
+  claim if log.event(number) is some(event) and sums_up(event, order) {
+    log.reports(order) > 0
+      and if log.reports(order) == 1 and log.copies_of(report) > 0 { event == report }
+  }
+
+  if log.event(number) is some(event) and sums_up(event, order) and event != report {
+    prove log.copies_of(event) > 0
+    prove log.reports(order) >= log.copies_of(event) + log.copies_of(report)
+  }
+}

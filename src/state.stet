@@ -3,8 +3,10 @@
 import server/saved_state
 import server/store
 import ./aisle { Aisle }
+import ./events
 import ./layout { Layout }
-import ./messages { Command, MessageNumber, Reply }
+import ./messages { Command, EventNumber, MessageNumber, PickCount, Reply }
+import ./pallet { Article }
 
 data Receipt { command: Command, reply: Reply }
 
@@ -64,6 +66,35 @@ spec fn State.was_accepted(self, order: MessageNumber) -> Bool {
 
 pub proof fn new_state_is_valid() { claim State {}.is_valid() }
 
+// A customer never gets more than was asked, is never told a wrong count, and isn't left waiting by
+// an idle crane.
+pub proof fn pick_is_honored(
+  state: State,
+  order: MessageNumber,
+  article: Article,
+  count: PickCount,
+) {
+  require state.is_valid()
+  require state.receipts.row(order) == Receipt { command: :pick(article, count), reply: :ok }
+
+  spec log = state.aisle.events
+  claim log.deliveries(order) <= count and log.reports(order) <= 1
+  claim if state.aisle.activity is :idle { log.reports(order) == 1 }
+  claim every number: EventNumber {
+    if log.event(number) is some(:picked(named, told_article, asked, delivered))
+        and named == order {
+      told_article == article and asked == count and delivered == log.deliveries(order)
+    }
+  } by {
+    events.one_report_is_the_only(
+      log,
+      order,
+      :picked(order, article, count, log.deliveries(order)),
+      number,
+    )
+  }
+}
+
 // Returns false if it's too late, because an aisle of another shape has had commands.
 pub fn State.set_layout(edit self, wanted: Layout) -> Bool {
   if @receipts.size() == 0 { @aisle.set_layout(wanted) }
@@ -97,7 +128,20 @@ pub fn State.handle(edit self, number: MessageNumber, command: Command) -> Reply
   reply
 }
 
-pub fn State.finish_move(edit self) { @aisle.finish_move() }
+pub fn State.finish_move(edit self) {
+  // A customer who ordered an article is never handed a pallet of another, or one with no goods.
+  claim if old @is_valid() {
+    every number: EventNumber {
+      if number > old @aisle.events.last
+          and @aisle.events.event(number) is some(:fetched(order, label, _))
+          and @receipts.row(order)?.command is some(:pick(article, _)) {
+        old @aisle.record.entry(label)?.goods?.article == article
+      }
+    }
+  }
+
+  @aisle.finish_move()
+}
 
 fn run_command(edit aisle: Aisle, number: MessageNumber, command: Command) -> Reply {
   aisle.run(number, command) catch reason { return :refused(reason) }
