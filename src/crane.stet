@@ -134,6 +134,7 @@ fn Aisle.set_down(edit self, slot: Slot) {
   @racks.set_down(slot, load.pallet) catch obstacle { return @stop_at(@cause_of(obstacle, slot)) }
   if load.order?.direction != :store { return @relocate(label, :slot(slot)) }
   @record.set_place(label, :slot(slot))
+  prove @keeps_orders_of(old self)  // This step makes the proof quicker.
   @events.add(:stored(@record.end_order(label), label, slot))
   @trip = :paired
 }

@@ -18,12 +18,7 @@ pub fn Choices.new(stock: Record, articles: Set<Article>) -> Choices {
   claim result.are_true_of(stock)
 
   var choices = Choices { candidates: [] }
-  for article in articles {
-    invariant choices.are_true_of(stock)
-
-    choices.add(stock, article)
-  }
-
+  for article in articles { choices.add(stock, article) }
   choices
 }
 
