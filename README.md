@@ -1,8 +1,9 @@
 # Deep Rack Stacker Crane
 
 A simulated warehouse crane for racks two pallets deep. Inventory software sends it fixed-length
-messages over TCP. It chooses slots, moves blockers aside, pairs inbound with outbound trips, and
-stops to ask when a slot isn't as recorded. All of it is saved, and goes on after a crash.
+messages over TCP. It chooses slots, moves blockers aside, pairs inbound with outbound trips, picks
+goods by article with the oldest lot first, and stops to ask when a slot isn't as recorded. All of it
+is saved, and goes on after a crash.
 
     stet build
     tmp/main --listen 127.0.0.1:7000 --speed 100
@@ -55,6 +56,8 @@ to 7 characters, a space, the fields with one space between them, spaces to fill
 |-|-|
 | label | 8 digits. All zeros means none |
 | pallet | A label, kilograms (4 digits), millimeters of height (4 digits), and demand: `A` (most), `B` or `C` |
+| goods | An article (8 digits, not all zeros) and a lot (8 digits). A lower lot is older |
+| count | 2 digits |
 | bay | Side and number, as in `L03` or `R12` |
 | slot | A bay, a level and `F` (front) or `R` (rear), as in `L0302R` |
 | place | A slot, or `IN` (the inbound conveyor), `FORKS` or `STAND`, padded to 6 |
@@ -67,28 +70,34 @@ gets the first `OK` or `REFUSED`, and does nothing else.
 
 | Command | Meaning | Refused as |
 |-|-|-|
-| `STORE pallet` | The pallet is on the inbound conveyor, so store it | `DUPLICATE` label, `MISFIT` for every level, `BUSY` |
+| `STORE pallet`, `STORE pallet goods` | The pallet is on the inbound conveyor, so store it | `DUPLICATE` label, `MISFIT` for every level, `BUSY` |
 | `FETCH label` | Bring the pallet out | `UNKNOWN`, `PENDING` if it has an open order, `LOCKED`, `BUSY` |
+| `PICK article count` | Bring out that many pallets of the article, from `01` to `99` | `SHORT` if too few are free, or else `BUSY` |
 | `ANSWER event choice` | Answers a `STOPPED` event, as below | `STALE` question, `CHANGED` slot |
 | `UNLOCK bay` | Use the bay again | `NOWHERE` |
 | `PLANT slot pallet` | For testing: someone puts a pallet there, and tells nobody | `NOWHERE`, `DUPLICATE`, `OCCUPIED`, `MISFIT` |
 | `STEAL slot` | For testing: someone takes the pallet, and tells nobody | `NOWHERE`, `EMPTY` |
 
-`BUSY` means that 10,000 orders of that kind are waiting. Any command is refused as `REUSED` if its
-number was used for another, and any message as `SYNTAX` if its type or a field is wrong. Bytes that
-aren't a frame get `0000000000 REFUSED FRAME`, and the connection is closed.
+`BUSY` means that more than 10,000 stores, or fetches, would be waiting. Any command is refused as
+`REUSED` if its number was used for another, and any message as `SYNTAX` if its type or a field is
+wrong. Bytes that aren't a frame get `0000000000 REFUSED FRAME`, and the connection is closed.
 
 Stores are done in the order that they came. But while any fetch is waiting, a pallet with no slot
 is passed by later ones that have one. It keeps its turn, and is only turned away as `FULL` once no
 fetch is waiting.
+
+A pallet is *free* if it has no open order and isn't in a locked bay. A pick reserves free pallets at
+once, oldest lot first, and NOTES.md says how ties are broken. Each becomes a fetch with the pick's
+number, and gets its own `FETCHED` or `FAILED`. One that fails is replaced, if another is free.
 
 ### Queries
 These don't use up their numbers.
 
 | Query | Reply |
 |-|-|
-| `FIND label`, `SLOT slot` | `PALLET place pallet`, by the record. Or `REFUSED` as `UNKNOWN`, `EMPTY` or `NOWHERE` |
+| `FIND label`, `SLOT slot` | `PALLET place pallet` and any goods, by the record. Or `REFUSED` as `UNKNOWN`, `EMPTY` or `NOWHERE` |
 | `STATUS` | `STATUS`, then `IDLE`, `MOVING` or `STOPPED` (padded to 7), the label on the forks, the open question's event, the last event, and the waiting stores and fetches (5 digits each) |
+| `STOCK article` | `STOCK article free ordered locked incoming`, with counts of 5 digits. Ordered pallets have an open fetch, and incoming ones an open store. Each pallet counts once |
 | `WATCH event` | `OK`, and then this connection gets every event after that one, old and new. `REFUSED UNKNOWN` if it hasn't happened |
 
 ### Events
@@ -100,6 +109,7 @@ A watcher that closes its sending side gets the events so far, and then the conn
 | `STORED order label slot` | A store is done |
 | `FETCHED order label trip` | A fetch is done. The trip was `PAIRED` with a store, or `SINGLE` |
 | `FAILED order label reason` | The racks were `FULL` and the pallet was sent out, or it was `LOST`, or its bay was `LOCKED` |
+| `PICKED order article asked delivered` | A pick has no pallet left waiting. The last two fields are counts |
 | `MOVED label place` | A blocker has a new place |
 | `STOPPED slot kind label pallet` | The slot is unexpectedly `FULL`, `EMPTY` or has the `WRONG` pallet (padded to 5). The label is what was expected, and the pallet is what was found, or `00000000` |
 | `LOST label slot`, `BOOKED slot pallet`, `LOCKED bay` | What an answer did to the record |
@@ -134,17 +144,26 @@ Proved, in the order of the rules in NOTES.md:
    record has each pallet in one place, and never two in one slot or on the forks. A pallet leaves
    the record exactly when one event says that it's gone. It really enters the aisle only by `STORE`
    or `PLANT`, and really leaves only by `STEAL`, or by a move whose event says so.
-6. An order that was accepted is either open, or has exactly one event that ended it, and no other
-   number has either. An event is never changed or removed, and their numbers have no gaps. A move
-   that ends an order names that order and its pallet, and a pallet that's `STORED` or `MOVED` is
-   where the event says. The crane is never idle while an order is open. That its moves get to the
-   end of every order is only tested.
+6. A `STORE` or `FETCH` that was accepted is either open, or has exactly one event that ended it, and
+   no other number but a pick's has either. An event is never changed or removed, and their numbers
+   have no gaps. A move that ends an order names that order and its pallet, and a pallet that's
+   `STORED` or `MOVED` is where the event says. The crane is never idle while an order is open. That
+   its moves get to the end of every order is only tested.
 7. Whenever the crane chooses a move at the station, with empty forks and a fetch waiting, and any
    new pallet has a slot, it collects a pallet that has one, from the conveyor or the stand.
 8. It never chooses to collect or turn away a new pallet ahead of an older one that has a slot, or
    ahead of any older one if no fetch is waiting.
 9. No pallet is turned away as `FULL` while a fetch is waiting. That the racks really had no room
    for it is only tested.
+10. Each pallet that's `FETCHED` for a pick has its article in the record, and there are never more
+    of them than were asked for. A pick only reserves a pallet that's free. The record has room for
+    just one order on a pallet.
+11. When a pick reserves a pallet, at first or as a replacement, none of that article from an older
+    lot is free.
+12. A pick that was accepted is either open, with a pallet waiting, or has exactly one `PICKED`, and
+    no other number has one. That event gives the article and the count that were asked for, and the
+    number of the pick's `FETCHED` events. That a pick only falls short when no pallet is free is
+    only tested.
 
 In 7 and 8, a pallet has a slot if the record has a lane with its front free and the height and
 weight to spare, that isn't in a locked bay or the way to the oldest fetch. Two things there are
@@ -152,6 +171,8 @@ only tested: that a bay's weight counts no pallet twice, and that orders get the
 arrive.
 
 Also proved:
+- A pallet has the goods that its `STORE` named for as long as it's in the record, and any other
+  pallet has none.
 - No move or command reaches one of the panics that are written in the aisle's code, which are its
   calls of `impossible`. That doesn't cover the store's own panics, or the overflows below.
 - The crane only takes a pallet to a slot that, by the record, is empty, reachable and has room for
@@ -165,9 +186,14 @@ Checked as it runs:
 
 Only tested:
 - That every order does end, that the crane keeps out of a locked bay, and that the record follows
-  the events. Random shifts check these and the nine rules, with pallets planted and stolen. They save
-  each step in a real store, as the crane's other tests do, apart from the one for `BUSY`.
-- That receipts, orders and questions survive crashes, power failures, a bad disk and racing callers.
+  the events. Random shifts check these and the twelve rules, with pallets planted and stolen. They
+  save each step in a real store, as the crane's other tests do, apart from those for `BUSY`.
+- Which pallet of a lot is reserved, that a replacement takes over the turn, that a pick's pallet
+  gets its `FAILED`, where `PICKED` comes among the events, and the counts in `STOCK`. The shifts
+  compare these with a slow model.
+- That receipts, orders, picks and questions survive crashes, power failures, a bad disk and racing
+  callers.
+- That an aisle which was saved before there were goods still starts, by test/upgrade.py.
 - Which commands are accepted, and the reason that's given for a refusal.
 - That `WATCH` sends the saved events, even to a caller who has closed its sending side.
 - The replies to queries, a frame's time limit, travel times and the spelling of messages.
@@ -177,3 +203,5 @@ Only tested:
 slow/largest.sh fills and empties the largest aisle, of 11,880 slots, at about 3 ms a move.
 test/passing.py times a paired trip there behind 9,800 pallets with no slot, which adds about 7 ms.
 slow/passing.sh goes on until they've all been turned away.
+slow/picks.sh fills that aisle with one lot. `STOCK` then takes under 0.1 ms, a `PICK` of 1 about
+5 ms, and a `PICK` of 99 or an answer that replaces 60 pallets 10 to 20 ms.
