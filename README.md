@@ -204,4 +204,4 @@ slow/largest.sh fills and empties the largest aisle, of 11,880 slots, at about 3
 test/passing.py times a paired trip there behind 9,800 pallets with no slot, which adds about 7 ms.
 slow/passing.sh goes on until they've all been turned away.
 slow/picks.sh fills that aisle with one lot. `STOCK` then takes under 0.1 ms, a `PICK` of 1 about
-5 ms, and a `PICK` of 99 or an answer that replaces 60 pallets 10 to 20 ms.
+5 ms, and a `PICK` of 99 or an answer that replaces 60 pallets about 10 ms.
