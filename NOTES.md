@@ -1,7 +1,10 @@
 # Notes
 
 ## Open questions about the spec
-None.
+- What should `GOODS` do to a pallet that a pick has reserved, if it's given another article or none?
+  The ticket doesn't say, and delivering it would break rule 10. For now the pick lets it go and takes
+  another, as below. Only while the crane is carrying it out is `GOODS` refused, as `PENDING`, since
+  that move can't be changed. The other way would be to refuse it for every reserved pallet.
 
 ## Rules that must always hold
 1. The forks never reach a rear slot through an occupied front one, even if the record is wrong.
@@ -19,6 +22,9 @@ None.
 11. A pick never reserves a pallet while one of that article from an older lot is free.
 12. Each accepted pick ends with exactly one `PICKED`, whose counts are true, even after a crash or
     a repeated message.
+13. A pallet in the record has the goods that it was last given, even after a crash or a repeated
+    message.
+14. `GOODS` changes no other pallet's goods, and no pallet's place, weight, height or demand.
 
 ## Other rules
 - The program's own layout of 80 ASCII characters, which README.md describes, is the message layout.
@@ -59,21 +65,29 @@ None.
   for, or when a bay is too heavy for its load. It then asks about the slot with the extra weight.
 - Booking a pallet that's recorded in another slot moves its entry, and keeps its order.
 - Goods stay with a label while it's in the record, even if `BOOK` moves or resizes it. A booked
-  pallet that the record didn't have has none, even if it had some before it was written off.
+  pallet that the record didn't have has none until `GOODS` names it, even if it had some before it
+  was written off.
+- `GOODS` is for any pallet in the record, wherever it is and whatever the crane is doing. A `STORE`
+  or `FETCH` that named the label keeps its turn. It has no event of its own, changes no move that has
+  begun, and moves no pallet to sort the lanes.
 - A pallet is free if it has no open order and isn't in a locked bay. So a blocker on the forks or
   the stand is free, and a pick ranks it as it does a rear pallet with nothing in front.
 - A pick reserves its pallets at once, one after another. Each of these breaks the ties of those
   before it: the oldest lot; not behind a pallet that has no order, where one just reserved has one;
   not in a front slot; and the lowest label. Each is then a fetch like any other, in that order. A
-  reservation stands even if an older lot arrives.
+  reservation stands even if an older lot arrives, or `GOODS` changes a lot.
 - A reserved pallet that fails as `LOST` or `LOCKED` is replaced by the best that's free once the
   answer has changed the record, earliest turn first. The replacement takes over its turn, with no
   event. If none is free, the pick stays one short, whatever comes free later. A plain `FETCH` is
   never replaced.
-- `PICKED` comes right after a pick's last `FETCHED`, or just before `RESUMED`. There the oldest pick
-  is first, by when it came and not by its number.
+- A reserved pallet that `GOODS` gives another article, or none, loses its order and is replaced in
+  the same way, but gets no `FAILED`. If the crane is on its way to it, it's lifted and put back in a
+  slot, like a blocker. If the move that delivers it has begun, that `GOODS` is refused as `PENDING`.
+- `PICKED` comes right after a pick's last `FETCHED`, at a `GOODS` that leaves it no pallet, or just
+  before `RESUMED`. There the oldest pick is first, by when it came and not by its number.
 - `PICK` and `STOCK` stay quick when one article fills the largest aisle.
-- An aisle that was saved before there were goods still starts, with its orders and message numbers.
+- An aisle that an earlier build saved still starts, with any goods, its orders and its message
+  numbers.
 - `BOOK` is refused as `CHANGED` if the slot has changed since the question. `LOOK` gets a new one.
 - A refused command uses up its number, even for `BUSY`. A message refused as `SYNTAX` doesn't.
 - A label is a duplicate if the pallet really stands in the racks, even if the record doesn't know.
