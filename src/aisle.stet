@@ -113,7 +113,7 @@ pub fn Aisle.run(edit self, number: MessageNumber, command: Command) fails Refus
         :store(added) | :store_goods(added, _) | :plant(_, added) =>
           old @holds(pallet) or pallet == added
         :steal(slot) => old @holds(pallet) and old @racks.contents(slot) != pallet
-        :fetch(_) | :pick(_, _) | :answer(_, _) | :unlock(_) => old @holds(pallet)
+        :fetch(_) | :pick(_, _) | :goods(_, _) | :answer(_, _) | :unlock(_) => old @holds(pallet)
       }
     }
   }
@@ -131,6 +131,7 @@ pub fn Aisle.run(edit self, number: MessageNumber, command: Command) fails Refus
     :store_goods(pallet, goods) => @accept_store(number, pallet, goods)
     :fetch(label) => @accept_fetch(number, label)
     :pick(article, count) => @accept_pick(number, article, count)
+    :goods(label, goods) => @correct_goods(label, goods)
     :answer(question, choice) => @answer(question, choice)
     :unlock(bay) => @unlock(bay)
     :plant(slot, pallet) => @plant(slot, pallet)
@@ -164,6 +165,19 @@ fn Aisle.accept_fetch(edit self, number: MessageNumber, label: Label) {
   if @record.order_count(:fetch) >= max_waiting_orders { fail Refusal.busy }
   @record.add_order(label, :fetch, number)
   proof record.load_is_kept(old @record, @record, @racks.layout)
+}
+
+fn Aisle.correct_goods(edit self, label: Label, goods: Goods?) {
+  entry = @record.find(label) else fail Refusal.unknown
+
+  // A pick delivers only its article.
+  if entry.order is some(order)
+      and @picks.get(order.number) is some(pick)
+      and goods?.article != pick.article {
+    fail Refusal.pending
+  }
+
+  @record.set_goods(label, goods)
 }
 
 // Whether the pallet is really here. No message may put a second one with its label in the aisle.

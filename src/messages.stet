@@ -17,6 +17,7 @@ pub type Command =
   | store_goods(pallet: Pallet, goods: Goods)  // Receipts have `store`, so it can't gain a value.
   | fetch(label: Label)
   | pick(article: Article, count: PickCount)
+  | goods(label: Label, goods: Goods?)
   | answer(question: EventNumber, choice: Choice)
   | unlock(bay: BayId)
   // These two stand for a person who changes the racks, and doesn't tell the crane.

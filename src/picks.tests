@@ -203,3 +203,103 @@ test "of the picks that one answer ends, the oldest is first, whatever their num
     "RESUMED 0000000004",
   ]
 }
+
+// ## Correcting a pallet's goods
+
+fn goods_of(label: Int, article: Int, lot: Int) -> Text {
+  "GOODS   {label.zero_pad(8)} {article.zero_pad(8)} {lot.zero_pad(8)}"
+}
+
+test "a pallet that's given goods is found, counted and picked by them" {
+  var bench = stocked()
+  bench.send_all(["GOODS   00000006 00000041 00000000"])
+  expect bench.state.aisle.activity is :idle and bench.news() == []
+  expect bench.send("FIND    00000006") == "PALLET  R0201R 00000006 0500 1000 A 00000041 00000000"
+  expect bench.counts_of(41) == [6, 0, 0, 0]
+  bench.send_all(["PICK    00000041 01"])
+  expect bench.run() == ["FETCHED 0000000010 00000006 SINGLE", "PICKED  0000000010 00000041 01 01"]
+}
+
+test "a pallet that's given other goods, or none, leaves its old article" {
+  var bench = stocked()
+  bench.send_all([goods_of(7, 42, 3), "GOODS   00000003"])
+  expect bench.send("SLOT    R0101R") == "PALLET  R0101R 00000003 0500 1000 A"
+  expect bench.counts_of(41) == [3, 0, 0, 0]
+  expect bench.counts_of(42) == [2, 0, 0, 0]
+  expect bench.send("PICK    00000041 04") == "REFUSED SHORT"
+  bench.send_all(["PICK    00000042 02"])
+  expect bench.run() == [
+    "FETCHED 0000000012 00000004 SINGLE",
+    "FETCHED 0000000012 00000007 SINGLE",
+    "PICKED  0000000012 00000042 02 02",
+  ]
+}
+
+test "a pallet that's found can be given goods once it's booked" {
+  var bench = stocked()
+  bench.send_all(["PLANT   R0201F 00000009 0500 1000 A", "FETCH   00000006"])
+  expect bench.run() == ["STOPPED R0201F FULL  00000000 00000009 0500 1000 A"]
+  expect bench.send(goods_of(9, 43, 1)) == "REFUSED UNKNOWN"
+  bench.send_all(["ANSWER  0000000008 BOOK"])
+  expect bench.run() == [
+    "BOOKED  R0201F 00000009 0500 1000 A",
+    "RESUMED 0000000008",
+    "MOVED   00000009 L0301R",
+    "FETCHED 0000000009 00000006 SINGLE",
+  ]
+
+  expect bench.send_as(10, goods_of(9, 43, 1)) == "REFUSED UNKNOWN"
+  bench.send_all([goods_of(9, 43, 1), "PICK    00000043 01"])
+  expect bench.run() == ["FETCHED 0000000013 00000009 SINGLE", "PICKED  0000000013 00000043 01 01"]
+}
+
+test "a slot is chosen by the new goods, unless the move to it has begun" {
+  var bench = stocked()
+  bench.send_all([goods_of(6, 43, 1), "FETCH   00000002"])
+  _ = bench.run()
+  bench.send_all(["STORE   00000008 0500 1000 A"])
+  (moves_before, slot) = each((0, "R0201F"), (1, "L0101F"))
+  for _ in 0..moves_before { bench.finish_move() }
+  bench.send_all([goods_of(8, 43, 1)])
+  expect bench.counts_of(43) == [1, 0, 0, 1]
+  expect bench.run() == ["STORED  0000000010 00000008 {slot}"]
+}
+
+test "goods can be corrected while the crane is stopped, and in a locked bay" {
+  var bench = stocked()
+  bench.send_all(["STEAL   L0201F", "FETCH   00000007"])
+  expect bench.run() == ["STOPPED L0201F EMPTY 00000007 00000000"]
+  bench.send_all([goods_of(1, 41, 1)])
+  expect bench.state.aisle.activity is :stopped(_) and bench.news() == []
+  bench.send_all(["ANSWER  0000000008 LOCK", goods_of(5, 42, 1)])
+  expect bench.counts_of(42) == [1, 0, 1, 0]
+  expect bench.counts_of(41) == [3, 0, 1, 0]
+}
+
+test "a plain fetch goes on whatever goods its pallet is given, even on the forks" {
+  var bench = stocked()
+  bench.send_all(["FETCH   00000002"])
+  if each(false, true) { bench.finish_move() }
+  bench.send_all([goods_of(2, 42, 1)])
+  expect bench.counts_of(42) == [1, 1, 0, 0]
+  expect bench.run() == ["FETCHED 0000000008 00000002 SINGLE"]
+  expect bench.send(goods_of(2, 42, 1)) == "REFUSED UNKNOWN"
+}
+
+test "a reservation stands if only its lot is corrected" {
+  var bench = stocked()
+  bench.send_all(["PICK    00000041 01"])
+  if each(false, true) { bench.finish_move() }
+  bench.send_all([goods_of(7, 41, 9)])
+  expect bench.send("FIND    00000007").ends_with(" 00000041 00000009")
+  expect bench.run() == ["FETCHED 0000000008 00000007 SINGLE", "PICKED  0000000008 00000041 01 01"]
+}
+
+test "a pallet that the crane is delivering for a pick keeps its article" {
+  var bench = stocked()
+  bench.send_all(["PICK    00000041 01"])
+  bench.finish_move()
+  expect bench.send(each(goods_of(7, 42, 1), "GOODS   00000007")) == "REFUSED PENDING"
+  expect bench.send("FIND    00000007") == "PALLET  FORKS  00000007 0500 1000 A 00000041 00000001"
+  expect bench.run() == ["FETCHED 0000000008 00000007 SINGLE", "PICKED  0000000008 00000041 01 01"]
+}

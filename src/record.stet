@@ -194,6 +194,12 @@ pub fn Record.set_place(edit self, label: Label, place: Place) {
   @update(label, entry => { entry.place = place })
 }
 
+pub fn Record.set_goods(edit self, label: Label, goods: Goods?) {
+  claim old @entry(label) is some(was) and @is_edit_of(old self, label, Entry { ..was, goods })
+
+  @update(label, entry => { entry.goods = goods })
+}
+
 pub fn Record.add_order(edit self, label: Label, direction: Direction, number: MessageNumber) {
   claim old @entry(label) is some(was) and @is_edit_of(old self, label, Entry {
     ..was,

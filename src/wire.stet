@@ -47,6 +47,9 @@ fn parse_command(kind: Str, fields: [Str]) -> Command? {
     ("FETCH", [label]) => :fetch(try parse_label(label))
     ("PICK", [article, count]) =>
       :pick(try parse_article(article), try PickCount.of(try parse_digits(count, 2)))
+    ("GOODS", [label]) => :goods(try parse_label(label), none)
+    ("GOODS", [label, article, lot]) =>
+      :goods(try parse_label(label), try parse_goods(article, lot))
     ("ANSWER", [question, choice]) => :answer(
       try parse_event_number(question),
       try Choice.all.first_where(each => each.name.upper_ascii() == choice),

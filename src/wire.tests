@@ -37,6 +37,12 @@ test "a field that's out of its columns or its range isn't read" {
     "PICK    00000041 4",
     "PICK    00000041 100",
     "PICK    00000000 04",
+    "GOODS",
+    "GOODS   00000000",
+    "GOODS   00000007 00000041",
+    "GOODS   00000007 00000000 00000001",
+    "GOODS   00000007 00000041 0000001",
+    "GOODS   00000007 00000041 00000001 00000001",
     "STOCK   00000000",
     "STOCK   41",
     "PLANT   L0101R 00000007 0500 1200 B 00000041 00000001",
@@ -65,4 +71,13 @@ test "a slot and a pallet read back as they're written" (slot: Slot, pallet: Pal
 test "goods read back as they're written" (pallet: Pallet, goods: Goods) {
   frame = framed("0000000001 STORE   {pallet_fields(pallet)} {goods_fields(goods)}")
   expect parse_request(frame) == :command(:store_goods(pallet, goods))
+}
+
+test "a correction reads back as it's written, with goods or without" (
+  label: Label,
+  goods: Goods?,
+) {
+  fields = goods.map(given => goods_fields(given)) else ""
+  expect parse_request(framed("0000000001 GOODS   {label_field(label)} {fields}"))
+    == :command(:goods(label, goods))
 }
