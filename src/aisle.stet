@@ -170,14 +170,18 @@ fn Aisle.accept_fetch(edit self, number: MessageNumber, label: Label) {
 fn Aisle.correct_goods(edit self, label: Label, goods: Goods?) {
   entry = @record.find(label) else fail Refusal.unknown
 
-  // A pick delivers only its article.
+  // A pick delivers only its article, so it has to let go of a pallet that no longer has that. It's
+  // too late once the crane is carrying the pallet out.
   if entry.order is some(order)
       and @picks.get(order.number) is some(pick)
       and goods?.article != pick.article {
-    fail Refusal.pending
+    if entry.place is :forks and @activity is :moving(:deliver) { fail Refusal.pending }
+    _ = @record.end_order(label)
+    @record.set_goods(label, goods)
+    @reserve_for([order])
+  } else {
+    @record.set_goods(label, goods)
   }
-
-  @record.set_goods(label, goods)
 }
 
 // Whether the pallet is really here. No message may put a second one with its label in the aisle.

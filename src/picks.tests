@@ -303,3 +303,54 @@ test "a pallet that the crane is delivering for a pick keeps its article" {
   expect bench.send("FIND    00000007") == "PALLET  FORKS  00000007 0500 1000 A 00000041 00000001"
   expect bench.run() == ["FETCHED 0000000008 00000007 SINGLE", "PICKED  0000000008 00000041 01 01"]
 }
+
+test "a reserved pallet that leaves the article is replaced by one that takes over its turn" {
+  var bench = stocked()
+  bench.send_all(["FETCH   00000002", "PICK    00000041 01", "FETCH   00000006"])
+  bench.finish_move()  // The crane is delivering, but not the reserved pallet.
+  bench.send_all([each(goods_of(7, 42, 1), "GOODS   00000007")])
+  expect bench.counts_of(41) == [2, 2, 0, 0]
+  expect bench.run() == [
+    "FETCHED 0000000008 00000002 SINGLE",
+    "MOVED   00000004 L0101F",
+    "FETCHED 0000000009 00000003 SINGLE",
+    "PICKED  0000000009 00000041 01 01",
+    "FETCHED 0000000010 00000006 SINGLE",
+  ]
+}
+
+test "a pick with no replacement ends at once, and the pallet that the crane went for is put back" {
+  var bench = stocked()
+  bench.send_all(["PICK    00000042 01", "GOODS   00000004"])
+  expect bench.news() == ["PICKED  0000000008 00000042 01 00"]
+  expect bench.run() == ["MOVED   00000004 R0101F"]
+}
+
+test "a pick that GOODS left one short stays so, though the pallet gets its article back" {
+  var bench = stocked()
+  bench.send_all(["PICK    00000041 05", "GOODS   00000001", goods_of(1, 41, 2)])
+  expect bench.counts_of(41) == [1, 4, 0, 0]
+  expect bench.run().last() == "PICKED  0000000008 00000041 05 04"
+}
+
+test "a reserved blocker on the forks is let go, since it isn't being delivered" {
+  var bench = stocked()
+  bench.send_all(["FETCH   00000003"])
+  bench.finish_move()
+  bench.send_all(["PICK    00000042 01", goods_of(4, 43, 1)])
+  expect bench.run() == [
+    "PICKED  0000000009 00000042 01 00",
+    "MOVED   00000004 R0201F",
+    "FETCHED 0000000008 00000003 SINGLE",
+  ]
+}
+
+test "a pick can lose its pallet while the crane is stopped, and the question stays open" {
+  var bench = stocked()
+  bench.send_all(["STEAL   R0101F", "PICK    00000042 01"])
+  expect bench.run() == ["STOPPED R0101F EMPTY 00000004 00000000"]
+  bench.send_all(["GOODS   00000004"])
+  expect bench.run() == ["PICKED  0000000009 00000042 01 00"]
+  bench.send_all(["ANSWER  0000000008 BOOK"])
+  expect bench.run() == ["LOST    00000004 R0101F", "RESUMED 0000000008"]
+}
