@@ -16,7 +16,11 @@ pub fn new_store() -> saved_state_disk.OpenStore<State> {
 }
 
 // `state` is what was saved last.
-pub type Bench { pub readonly state: Frozen<State>, pub readonly sent: Int = 0, seen: Int = 0 }
+pub type Bench {
+  pub readonly state: Frozen<State>,
+  pub readonly sent: Int = 0,
+  pub readonly seen: Int = 0,
+}
 
 // Each level is written as in the option, such as "1800:1000".
 pub fn Bench.new(bays: BayNumber, levels: [Str], bay_limit: BayLimit = 99_999) -> Bench {

@@ -4,7 +4,7 @@ import random
 import system { FakeDisk, FakeEnv }
 import server/saved_state
 import ./bench { Bench, new_store }
-import ./layout { BayId, Side, Slot }
+import ./layout { BayId, Place, Side, Slot }
 import ./pallet { Pallet }
 import ./planning { Move }
 import ./travel
@@ -27,6 +27,7 @@ type Step =
   | store(Load, Contents?)
   | fetch(LabelNumber)
   | pick(ArticleNumber, Count)
+  | correct(LabelNumber, Contents?)
   | plant(SlotIndex, Load)
   | steal(SlotIndex)
   | answer(Choose3)
@@ -104,6 +105,10 @@ fn Inspector.take_step(edit self, step: Step) {
       if goods is some(contents) { @goods[load.label] = contents }
     }
     :pick(article, count) => @pick(article, count)
+    :correct(label, goods) => {
+      @correct(label, goods)
+      expect @bench.state.aisle.activity == activity
+    }
     :fetch(label) => _ = @order("FETCH   {label.zero_pad(8)}", label)
     :plant(index, load) => if @command("PLANT   {slot_name(index)} {load.fields()}") {
       expect @present.add(load.label.zero_pad(8))
@@ -369,6 +374,45 @@ fn Inspector.pick(edit self, article: Int, count: Int) {
   }
 }
 
+// What the record says of each label, apart from its goods and its order.
+fn Inspector.recorded(self) -> List<(Pallet, Place)?> {
+  List.filled_by(24, i => @bench.state.aisle.record.find(i + 1).map(it => (it.pallet, it.place)))
+}
+
+fn Inspector.correct(edit self, label: Int, goods: Contents?) {
+  is_known = @told.has(label.zero_pad(8)) or @order_for(label) is not none
+  spoiled = @open_orders.find_where(
+    order => order.label == label
+      and @open_picks.get(order.number) is some(pick)
+      and not (goods is some(given) and given.article == pick.article)
+  )
+  is_leaving = @bench.state.aisle.activity is :moving(:deliver)
+    and @bench.state.aisle.record.on_forks()?.pallet.label == label
+  reply = if not is_known {
+    "REFUSED UNKNOWN"
+  } else if spoiled is not none and is_leaving {
+    "REFUSED PENDING"
+  } else {
+    "OK"
+  }
+
+  before = @recorded()
+  _ = @command("GOODS   {label.zero_pad(8)} {goods?.fields() else ""}")
+  expect @history.last()?.2 == reply and @recorded() == before
+  @kinds_seen.add("GOODS {reply}")
+  if reply != "OK" { return }
+
+  if goods is some(given) { @goods[label] = given } else { _ = @goods.swap_remove(label) }
+  if spoiled is some(at) {
+    @open_orders[at].label = none
+    @replace_failed()
+    @kinds_seen.add(if @due.is_empty() { "LET GO" } else { "ENDED BY GOODS" })
+  }
+
+  // It has no event of its own.
+  expect @bench.state.aisle.events.last == @bench.seen + @due.size
+}
+
 fn Inspector.replace_failed(edit self) {
   for at in 0..@open_orders.size {
     if @open_orders[at].label is not none { continue }
@@ -494,6 +538,45 @@ test "the rules hold in long shifts with picks" {
 
   expect kinds_seen.has_all(Set.of<Text>([
     "PICKED", "REPLACED", "ONE SHORT", "STAND", "BOOKED", "FAILED LOST", "FAILED LOCKED",
+  ]))
+}
+
+// Half of the corrections are for a pallet that's ordered, if any is.
+fn random_correction(edit rng: random.Rng, ordered: [Int]) -> Step {
+  any_label = 1 + rng.below(24)
+  label = if rng.below(2) == 0 { rng.choice(ordered) else any_label } else { any_label }
+  goods = Contents { article: u8(1 + rng.below(2)), lot: u8(rng.below(3)) }
+  :correct(u8(label), if rng.below(5) == 0 { none } else { goods })
+}
+
+test "the rules hold in long shifts with corrections" {
+  set_time_limit(120s)
+  var kinds_seen = Set<Text>()
+  for seed in 0..12 {
+    with Fs, Disk, FileInfo, FileControl = FakeDisk.new(), saved_state.Store = new_store() {
+      var inspector = Inspector(), rng = random.new(u64(seed))
+      for _ in 0..400 {
+        inspector.take_step(random_picking_step(edit rng))
+        if rng.below(4) == 0 {
+          inspector.take_step(random_correction(edit rng, inspector.waiting("FETCH")))
+        }
+      }
+
+      inspector.finish_shift()
+      kinds_seen.add_all(inspector.kinds_seen)
+    }
+  }
+
+  expect kinds_seen.has_all(Set.of<Text>([
+    "GOODS OK",
+    "GOODS REFUSED UNKNOWN",
+    "GOODS REFUSED PENDING",
+    "LET GO",
+    "ENDED BY GOODS",
+    "STAND",
+    "BOOKED",
+    "FAILED LOST",
+    "FAILED LOCKED",
   ]))
 }
 
