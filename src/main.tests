@@ -527,3 +527,70 @@ test "a wrong count, article or lot is refused as SYNTAX, and doesn't use up its
     expect send("caller", "0000000001 PICK    00000041 01") == "0000000001 REFUSED SHORT"
   })
 }
+
+// ## Corrections
+
+test "a pallet keeps the goods that it was last given, through a crash and old messages" {
+  with_goods("100", () => {
+    first = "0000000008 GOODS   00000001 00000042 00000005"
+    expect send("before", first) == "0000000008 OK"
+    expect send("before", "0000000009 GOODS   00000001 00000043 00000006") == "0000000009 OK"
+    if each(true, false) { kill() } else { power_loss() }
+    start([])
+    for (message, reply) in [
+      (first, "OK"),
+      ("0000000001 STORE   00000001 0500 1000 A 00000041 00000002", "OK"),
+      ("0000000009 GOODS   00000001 00000043 00000007", "REFUSED REUSED"),
+      ("0000000009 GOODS   00000001", "REFUSED REUSED"),
+      ("0000000010 GOODS   00000001 00000000 00000001", "REFUSED SYNTAX"),
+      ("0000000010 GOODS   00000001 00000041", "REFUSED SYNTAX"),
+      ("0000000010 FIND    00000001", "PALLET  L0101R 00000001 0500 1000 A 00000043 00000006"),
+    ] {
+      expect send("after", message) == "{message[..10]} {reply}"
+    }
+  })
+}
+
+test "whatever fails, a correction and its pick's replacement are saved together, and once" {
+  with_goods("100", () => {
+    // The crane stops at pallet 6, so the pick of pallet 7 is still waiting.
+    for message in [
+      "0000000008 STEAL   R0201R",
+      "0000000009 FETCH   00000006",
+      "0000000010 PICK    00000041 01",
+    ] {
+      expect send("setup", message) == "{message[..10]} OK"
+    }
+
+    wait(1s)
+    correction = "0000000011 GOODS   00000007"
+    reply = simulate(() => send("first", correction))
+    counts = send("second", "0000000001 STOCK   00000041")[28..39]
+    expect counts == "00003 00001" or (counts == "00004 00001" and reply != "0000000011 OK")
+
+    expect send("second", correction) == "0000000011 OK"
+    expect send("second", "0000000012 ANSWER  0000000008 BOOK") == "0000000012 OK"
+    expect events_of_picks()[4..] == [
+      "0000000012 MOVED   00000004 R0201R",
+      "0000000013 FETCHED 0000000010 00000003 SINGLE",
+      "0000000014 PICKED  0000000010 00000041 01 01",
+    ]
+  })
+}
+
+test "when a pick races with a correction, it doesn't deliver the pallet that left its article" {
+  with_goods("1", () => {
+    messages = ["0000000008 PICK    00000042 01", "0000000009 GOODS   00000004 00000043 00000001"]
+    replies = simulate(only: [], () => tasks.map_index(2, i => {
+      copy send("caller-{i}", messages[i])[11..]
+    }))
+
+    expect replies[1] == "OK"
+    if replies[0] == "OK" {
+      expect events_of_picks()
+        == ["0000000008 PICKED  0000000008 00000042 01 00", "0000000009 MOVED   00000004 R0101F"]
+    } else {
+      expect replies[0] == "REFUSED SHORT" and events_of_picks() == []
+    }
+  })
+}
