@@ -1,5 +1,5 @@
 #!/usr/bin/env python3
-"""Fills an aisle with one lot of one article, times STOCK and PICK there, and carries the picks out.
+"""Fills an aisle with one lot of one article, times STOCK, PICK and GOODS, and carries picks out.
 
 Usage: picks.py [BAYS LEVELS], with the server in PROGRAM and a free port in PORT.
 """
@@ -57,6 +57,16 @@ def pick(caller, times):
     caller.send_all([(next(numbers), f"PICK    {ARTICLE} 99") for _ in range(times)])
 
 
+def time_goods(caller):
+    """Takes five reserved pallets out of the article, and then gives it back to them."""
+    labels = [f"{n:08}" for n in range(3, 8)]
+    for label in labels:
+        assert timed(caller, f"FETCH   {label}")[0] == ["REFUSED", "PENDING"]
+    reserved_ms = median_ms(caller, [f"GOODS   {label}" for label in labels], ["OK"])
+    free_ms = median_ms(caller, [f"GOODS   {label} {ARTICLE} 00000001" for label in labels], ["OK"])
+    print(f"GOODS takes {free_ms:.1f} ms, or {reserved_ms:.1f} ms with a replacement")
+
+
 def main():
     server = start_server(LAYOUT)
     try:
@@ -72,6 +82,7 @@ def main():
         one_ms = median_ms(caller, [f"PICK    {ARTICLE} 01"] * 5, ["OK"])
         question, kind, slot, *_ = watcher.receive()
         assert (kind, slot) == ("STOPPED", slots["00000002"])
+        time_goods(caller)
 
         # Half of the picks take in the third of the aisle that was filled first. So each pallet of
         # that bay is reserved, and has to be replaced.
