@@ -55,12 +55,12 @@ pub fn Aisle.run(edit self, number: MessageNumber, command: Command) fails Refus
   claim if command is not :plant(_, _) | :steal(_) { identical(@racks, old @racks) }
 
   // An order that's accepted is opened. No other is, and none is closed without an event. Only an
-  // answer gives an older order another pallet, and only if that order is a pick.
+  // answer or `GOODS` gives an older order another pallet, and only if that order is a pick.
   claim if succeeds and command is :store(_) | :store_goods(_, _) | :fetch(_) {
     @adds_order_to(old self, number)
   } else if succeeds and command is :pick(_, _) {
     @keeps_plain_orders_of(old self, number)
-  } else if command is :answer(_, _) {
+  } else if command is :answer(_, _) | :goods(_, _) {
     @keeps_plain_orders_of(old self, none)
   } else {
     @keeps_orders_of(old self)
@@ -88,16 +88,23 @@ pub fn Aisle.run(edit self, number: MessageNumber, command: Command) fails Refus
     every other: MessageNumber { other == number or @keeps_pick_of(old self, other) }
   }
 
-  // A pallet only gets goods from the `STORE` that names them.
+  // A pallet has the goods that it was last given, by a `STORE` or a `GOODS` that named it.
   claim every label: Label {
     if @record.entry(label) is some(entry) {
-      entry.goods
-        == if succeeds and command is :store_goods(pallet, goods) and pallet.label == label {
-          some(goods)
-        } else {
-          old @record.entry(label)?.goods
-        }
+      entry.goods == match command {
+        :store_goods(pallet, goods) if succeeds and pallet.label == label => some(goods)
+        :goods(named, goods) if succeeds and named == label => goods
+        else => old @record.entry(label)?.goods
+      }
     }
+  }
+
+  // `GOODS` is only refused for an unknown label, or where a pick would deliver another article. It
+  // leaves each pallet as and where it was, and takes an order away only to prevent that.
+  claim if command is :goods(label, goods) {
+    fails == (old @record.entry(label) is none or old @is_too_late_for(label, goods))
+      and @has_same_places_as(old self)
+      and @keeps_turns_of(old self, label, goods)
   }
 
   // A valid aisle stays valid, and reaches none of the points that only a bug could lead to.
@@ -168,19 +175,39 @@ fn Aisle.accept_fetch(edit self, number: MessageNumber, label: Label) {
 }
 
 fn Aisle.correct_goods(edit self, label: Label, goods: Goods?) {
+  claim fails == (old @record.entry(label) is none or old @is_too_late_for(label, goods))
+  claim if fails { identical(self, old self) }
+  claim if succeeds {
+    every other: Label {
+      @record.entry(other)?.goods
+        == if other == label { goods } else { old @record.entry(other)?.goods }
+    }
+  }
+
+  claim @has_same_places_as(old self) and @activity == old @activity
+  claim @keeps_plain_orders_of(old self, none) and @keeps_turns_of(old self, label, goods)
+  claim @keeps_picks_of(old self)
+  claim if old @is_valid() { @has_valid_stock() and @has_valid_plan() }
+  claim impossible never called
+
   entry = @record.find(label) else fail Refusal.unknown
 
   // A pick delivers only its article, so it has to let go of a pallet that no longer has that. It's
   // too late once the crane is carrying the pallet out.
   if entry.order is some(order)
+      and order.direction is :fetch
       and @picks.get(order.number) is some(pick)
       and goods?.article != pick.article {
     if entry.place is :forks and @activity is :moving(:deliver) { fail Refusal.pending }
     _ = @record.end_order(label)
     @record.set_goods(label, goods)
+    proof record.load_is_kept(old @record, @record, @racks.layout)
+    prove @has_vacated(old self, [order])
+    prove if old @is_valid() { @has_valid_stock() and @has_valid_plan() }
     @reserve_for([order])
   } else {
     @record.set_goods(label, goods)
+    proof record.load_is_kept(old @record, @record, @racks.layout)
   }
 }
 

@@ -34,7 +34,7 @@ pub spec fn Aisle.has_valid_plan(self) -> Bool {
 
 // Whether every pallet is where it was, in the racks and in the record, and none is said to be
 // gone.
-spec fn Aisle.has_same_places_as(self, before: Aisle) -> Bool {
+pub spec fn Aisle.has_same_places_as(self, before: Aisle) -> Bool {
   identical(@racks, before.racks) and every label: Label {
     @record.entry(label)?.place == before.record.entry(label)?.place
       and @record.entry(label)?.pallet == before.record.entry(label)?.pallet
@@ -356,5 +356,33 @@ spec fn are_fetches(orders: [Order]) -> Bool {
 pub spec fn Aisle.keeps_goods_of(self, before: Aisle) -> Bool {
   every label: Label {
     if @record.entry(label) is some(entry) { entry.goods == before.record.entry(label)?.goods }
+  }
+}
+
+// ## `GOODS` changes only what it has to
+
+// Whether a pick has reserved this pallet, and these goods aren't of the pick's article.
+pub spec fn Aisle.would_spoil_pick(self, label: Label, goods: Goods?) -> Bool {
+  @record.entry(label)?.order is some(order)
+    and order.direction is :fetch
+    and @picks.row(order.number) is some(pick)
+    and not (goods is some(given) and given.article == pick.article)
+}
+
+// Whether the crane is also carrying it out already.
+pub spec fn Aisle.is_too_late_for(self, label: Label, goods: Goods?) -> Bool {
+  @would_spoil_pick(label, goods)
+    and @record.entry(label)?.place == :forks
+    and @activity == :moving(:deliver)
+}
+
+// Whether each pallet that had an order still has it, with its turn, unless these goods for the
+// one that's `named` would spoil its pick.
+pub spec fn Aisle.keeps_turns_of(self, before: Aisle, named: Label, goods: Goods?) -> Bool {
+  every label: Label {
+    if before.record.entry(label)?.order is some(order)
+        and not (label == named and before.would_spoil_pick(named, goods)) {
+      @record.entry(label)?.order == order
+    }
   }
 }
