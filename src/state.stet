@@ -119,6 +119,12 @@ pub fn State.handle(edit self, number: MessageNumber, command: Command) -> Reply
   // A caller who is told of a refusal can rely on it.
   claim if result is :refused(_) { identical(@aisle, old @aisle) }
 
+  // The rules need this of every change, and the other orders are the hard part of it.
+  claim if old @is_valid() { @is_valid() } by {
+    prove every other: MessageNumber { other == number or @accounts_for(other) }
+    prove @accounts_for(number)
+  }
+
   if @receipts.get(number) is some(first) {
     return if first.command == command { first.reply } else { :refused(:reused) }
   }
