@@ -44,7 +44,7 @@ fn Aisle.reserve_for(edit self, orders: [Order]) {
   var choices = Choices(@record, Set.of(articles))
   for done, order in orders {
     invariant choices.are_true_of(@record)
-    invariant @has_reserved_since(old self)
+    invariant @has_reserved_since(old self)  // Nothing moves, and only picks change.
     invariant if are_fetches(orders) { @has_filled(old self, orders[..done]) }
     invariant if are_fetches(orders) { @stays_valid_since(old self) }
 

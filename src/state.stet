@@ -122,7 +122,6 @@ pub fn State.handle(edit self, number: MessageNumber, command: Command) -> Reply
   // The rules need this of every change, and the other orders are the hard part of it.
   claim if old @is_valid() { @is_valid() } by {
     prove every other: MessageNumber { other == number or @accounts_for(other) }
-    prove @accounts_for(number)
   }
 
   if @receipts.get(number) is some(first) {
