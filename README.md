@@ -73,6 +73,7 @@ gets the first `OK` or `REFUSED`, and does nothing else.
 | `STORE pallet`, `STORE pallet goods` | The pallet is on the inbound conveyor, so store it | `DUPLICATE` label, `MISFIT` for every level, `BUSY` |
 | `FETCH label` | Bring the pallet out | `UNKNOWN`, `PENDING` if it has an open order, `LOCKED`, `BUSY` |
 | `PICK article count` | Bring out that many pallets of the article, from `01` to `99` | `SHORT` if too few are free, or else `BUSY` |
+| `GOODS label goods`, `GOODS label` | The pallet has those goods from now on, or none | `UNKNOWN`, `PENDING` as below |
 | `ANSWER event choice` | Answers a `STOPPED` event, as below | `STALE` question, `CHANGED` slot |
 | `UNLOCK bay` | Use the bay again | `NOWHERE` |
 | `PLANT slot pallet` | For testing: someone puts a pallet there, and tells nobody | `NOWHERE`, `DUPLICATE`, `OCCUPIED`, `MISFIT` |
@@ -89,6 +90,11 @@ fetch is waiting.
 A pallet is *free* if it has no open order and isn't in a locked bay. A pick reserves free pallets at
 once, oldest lot first, and NOTES.md says how ties are broken. Each becomes a fetch with the pick's
 number, and gets its own `FETCHED` or `FAILED`. One that fails is replaced, if another is free.
+
+`GOODS` is for any pallet in the record, at any time, and a `STORE` or `FETCH` of it keeps its turn.
+If a pick has reserved the pallet and the new goods aren't of its article, the pick lets it go with no
+`FAILED`, and takes another if one is free. But once the crane is carrying it out for the pick, such
+a `GOODS` is refused as `PENDING`.
 
 ### Queries
 These don't use up their numbers.
@@ -164,6 +170,14 @@ Proved, in the order of the rules in NOTES.md:
     no other number has one. That event gives the article and the count that were asked for, and the
     number of the pick's `FETCHED` events. That a pick only falls short when no pallet is free is
     only tested.
+13. A pallet in the record has the goods that the last accepted `STORE` or `GOODS` for it gave, and
+    one that `BOOK` added has none until then. No move, other command or repeat changes them. That
+    they survive a crash is only tested.
+14. `GOODS` changes no other pallet's goods, no pallet's place, weight, height or demand, and no move
+    that has begun. Each pallet keeps its order and its turn, unless it's the one named and would now
+    be the wrong article for its pick. A `GOODS` with a new number is refused exactly when the label
+    is unknown, or the crane is already delivering such a pallet. That it has no event but a pick's
+    `PICKED` is only tested.
 
 In 7 and 8, a pallet has a slot if the record has a lane with its front free and the height and
 weight to spare, that isn't in a locked bay or the way to the oldest fetch. Two things there are
@@ -171,8 +185,6 @@ only tested: that a bay's weight counts no pallet twice, and that orders get the
 arrive.
 
 Also proved:
-- A pallet has the goods that its `STORE` named for as long as it's in the record, and any other
-  pallet has none.
 - No move or command reaches one of the panics that are written in the aisle's code, which are its
   calls of `impossible`. That doesn't cover the store's own panics, or the overflows below.
 - The crane only takes a pallet to a slot that, by the record, is empty, reachable and has room for
@@ -186,15 +198,16 @@ Checked as it runs:
 
 Only tested:
 - That every order does end, that the crane keeps out of a locked bay, and that the record follows
-  the events. Random shifts check these and the twelve rules, with pallets planted and stolen. They
+  the events. Random shifts check these and the fourteen rules, with pallets planted and stolen. They
   save each step in a real store, as the crane's other tests do, apart from those for `BUSY`.
 - Which pallet of a lot is reserved, that a replacement takes over the turn, that a pick's pallet
   gets its `FAILED`, where `PICKED` comes among the events, and the counts in `STOCK`. The shifts
   compare these with a slow model.
-- That receipts, orders, picks and questions survive crashes, power failures, a bad disk and racing
-  callers.
-- That an aisle which was saved before there were goods still starts, by test/upgrade.py.
-- Which commands are accepted, and the reason that's given for a refusal.
+- That receipts, orders, picks, goods and questions survive crashes, power failures, a bad disk and
+  racing callers.
+- That an aisle which was saved before there were goods, or before `GOODS`, still starts, by
+  test/upgrade.py.
+- Which commands other than `GOODS` are accepted, and the reason that's given for a refusal.
 - That `WATCH` sends the saved events, even to a caller who has closed its sending side.
 - The replies to queries, a frame's time limit, travel times and the spelling of messages.
 - That pallets on the stand go back first, and that a pallet that's passed gets no event.
@@ -204,4 +217,5 @@ slow/largest.sh fills and empties the largest aisle, of 11,880 slots, at about 3
 test/passing.py times a paired trip there behind 9,800 pallets with no slot, which adds about 7 ms.
 slow/passing.sh goes on until they've all been turned away.
 slow/picks.sh fills that aisle with one lot. `STOCK` then takes under 0.1 ms, a `PICK` of 1 about
-5 ms, and a `PICK` of 99 or an answer that replaces 60 pallets about 10 ms.
+5 ms, and a `PICK` of 99 or an answer that replaces 60 pallets about 10 ms. A `GOODS` that replaces a
+reserved pallet takes about as long as a `PICK` of 1, and any other far less.
