@@ -127,10 +127,18 @@ A stopped crane still accepts orders, and waits for one of these answers:
 - `LOCK`: Leave the record alone, and keep out of the bay until it's unlocked.
 
 ## What's proved, and what's tested
-The proofs take the store library's word for what its tables do. They begin at a command that has
-been read from its frame, and end at the reply and the events that are saved. Most rest on the aisle
-being *valid*, as src/state.stet and src/terms.stet define it. That's proved of a new aisle and of
-every change to it, but isn't tested of the data that's read at startup.
+Here the *racks* are what really stands in the slots, and the *record* is what the crane believes.
+A *receipt* is the saved copy of a command and its reply.
+
+The proofs are about what one command or move does to the aisle. They share these gaps:
+- Reading and sending messages, and saving to disk, are only tested. So is surviving a crash. The
+  storage library is trusted to do what it says.
+- Most assume that the aisle is in a consistent state. That's proved of a new aisle and of every
+  change to it, but isn't checked of the data that's read at startup.
+- An `OK` is proved to mean that a `STORE`, `FETCH` or `PICK` opened an order, and a `REFUSED` that
+  the aisle is unchanged. Beyond that, it's only tested that a new command is carried out as it was
+  sent, and that its reply tells the outcome. So it's not proved that a `GOODS` which got `OK` was
+  carried out.
 
 Proved, in the order of the rules in NOTES.md:
 1. No move of the crane changes a rear slot while the front one is occupied, whatever the record
@@ -138,9 +146,8 @@ Proved, in the order of the rules in NOTES.md:
 2. Every bay has the layout's limits. No pallet in the racks is too tall or too heavy for its level,
    and no bay carries more than the limit. The layout doesn't change after the first command. That
    it's the one given in the options is only tested.
-3. A command whose number has a receipt changes nothing, and a true repeat gets the first reply. Each
-   command that's run gets a receipt, and no receipt is changed or removed. A refused command leaves
-   the aisle as it was.
+3. A command whose number has been used changes nothing, and an exact repeat gets the first reply.
+   Each command with a new number gets a receipt, and no receipt is changed or removed.
 4. A move to a slot ends in a stop exactly when that slot or the one in front of it isn't as
    recorded, or the load would make the real bay too heavy. The racks and the record are then
    untouched. The question and its event name a slot that really differs, with what was expected and
@@ -150,11 +157,11 @@ Proved, in the order of the rules in NOTES.md:
    record has each pallet in one place, and never two in one slot or on the forks. A pallet leaves
    the record exactly when one event says that it's gone. It really enters the aisle only by `STORE`
    or `PLANT`, and really leaves only by `STEAL`, or by a move whose event says so.
-6. A `STORE` or `FETCH` that was accepted is either open, or has exactly one event that ended it, and
-   no other number but a pick's has either. An event is never changed or removed, and their numbers
-   have no gaps. A move that ends an order names that order and its pallet, and a pallet that's
-   `STORED` or `MOVED` is where the event says. The crane is never idle while an order is open. That
-   its moves get to the end of every order is only tested.
+6. A `STORE` or `FETCH` that was accepted is either open, or has exactly one event that ended it. No
+   order is open or reported that wasn't accepted. Events are never changed or removed, and their
+   numbers have no gaps. When a move ends an order, its event names that order and its pallet, and a
+   pallet that's `STORED` or `MOVED` is where the event says. The crane is never idle while an order
+   is open. That every order does end is only tested.
 7. Whenever the crane chooses a move at the station, with empty forks and a fetch waiting, and any
    new pallet has a slot, it collects a pallet that has one, from the conveyor or the stand.
 8. It never chooses to collect or turn away a new pallet ahead of an older one that has a slot, or
@@ -170,14 +177,13 @@ Proved, in the order of the rules in NOTES.md:
     no other number has one. That event gives the article and the count that were asked for, and the
     number of the pick's `FETCHED` events. That a pick only falls short when no pallet is free is
     only tested.
-13. A pallet in the record has the goods that the last accepted `STORE` or `GOODS` for it gave, and
-    one that `BOOK` added has none until then. No move, other command or repeat changes them. That
-    they survive a crash is only tested.
+13. When a `STORE` or `GOODS` is carried out, its pallet has the goods that it gave, or none. Nothing
+    else changes a pallet's goods. A pallet that `BOOK` adds to the record starts with none.
 14. `GOODS` changes no other pallet's goods, no pallet's place, weight, height or demand, and no move
-    that has begun. Each pallet keeps its order and its turn, unless it's the one named and would now
-    be the wrong article for its pick. A `GOODS` with a new number is refused exactly when the label
-    is unknown, or the crane is already delivering such a pallet. That it has no event but a pick's
-    `PICKED` is only tested.
+    that has begun. Each pallet keeps its order and its turn, unless `GOODS` takes it out of the
+    article that a pick reserved it for. The aisle refuses `GOODS` exactly when the label is unknown,
+    or it would do that to a pallet that the crane is already delivering. That it causes no event but
+    a pick's `PICKED` is only tested.
 
 In 7 and 8, a pallet has a slot if the record has a lane with its front free and the height and
 weight to spare, that isn't in a locked bay or the way to the oldest fetch. Two things there are
@@ -185,29 +191,29 @@ only tested: that a bay's weight counts no pallet twice, and that orders get the
 arrive.
 
 Also proved:
-- No move or command reaches one of the panics that are written in the aisle's code, which are its
-  calls of `impossible`. That doesn't cover the store's own panics, or the overflows below.
+- No move or command reaches a case that the aisle's code marks as `impossible`, where it would
+  panic. That doesn't cover panics in the storage library, or the overflows below.
 - The crane only takes a pallet to a slot that, by the record, is empty, reachable and has room for
   it. That the best such slot is chosen is only tested.
 
 Checked as it runs:
-- On every change, the store checks that the record doesn't have two pallets in one slot or on the
-  forks, that no label is in two bays, and that receipts are kept.
+- On every change, the storage library checks that the record doesn't have two pallets in one slot or
+  on the forks, that no label is in two bays, and that receipts are kept.
 - An overflow of an event's number, an order's turn or a travel time would panic. So would fields
   that don't fit in a frame, or setting the layout of racks that have been used.
 
 Only tested:
 - That every order does end, that the crane keeps out of a locked bay, and that the record follows
-  the events. Random shifts check these and the fourteen rules, with pallets planted and stolen. They
-  save each step in a real store, as the crane's other tests do, apart from those for `BUSY`.
+  the events. Random runs of commands check these and the fourteen rules, with pallets planted and
+  stolen. They really save each step, as the crane's other tests do, apart from those for `BUSY`.
 - Which pallet of a lot is reserved, that a replacement takes over the turn, that a pick's pallet
-  gets its `FAILED`, where `PICKED` comes among the events, and the counts in `STOCK`. The shifts
-  compare these with a slow model.
+  gets its `FAILED`, where `PICKED` comes among the events, and the counts in `STOCK`. The random
+  runs compare these with a slow model.
 - That receipts, orders, picks, goods and questions survive crashes, power failures, a bad disk and
   racing callers.
 - That an aisle which was saved before there were goods, or before `GOODS`, still starts, by
   test/upgrade.py.
-- Which commands other than `GOODS` are accepted, and the reason that's given for a refusal.
+- Which commands are accepted, and the reason that's given for a refusal.
 - That `WATCH` sends the saved events, even to a caller who has closed its sending side.
 - The replies to queries, a frame's time limit, travel times and the spelling of messages.
 - That pallets on the stand go back first, and that a pallet that's passed gets no event.
