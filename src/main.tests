@@ -594,3 +594,49 @@ test "when a pick races with a correction, it doesn't deliver the pallet that le
     }
   })
 }
+
+// ## Pallets that changed places
+
+// Four messages and events leave 1 and 2 of article 41 in L0101R and L0101F, and 3 and 4 opposite.
+fn with_two_full_lanes(scenario: fn()) {
+  flags = "--listen 127.0.0.1:8090 --bays 3 --level 1200:1000 --speed 100"
+  scenarios.run(main, settings: flags.words().list(), () => {
+    for i, article in [41, 41, 42, 43] {
+      order = "000000000{i + 1} STORE   0000000{i + 1} 0500 1000 A 000000{article} 00000001"
+      expect send("setup", order) == "{order[..10]} OK"
+      wait(1s)
+    }
+
+    scenario()
+  })
+}
+
+test "whatever fails, an answer that's sent again swaps two pallets in the record once" {
+  with_two_full_lanes(() => {
+    for message in [
+      "0000000005 STEAL   L0101F",
+      "0000000006 STEAL   L0101R",
+      "0000000007 PLANT   L0101R 00000002 0500 1000 A",
+      "0000000008 PLANT   L0101F 00000001 0500 1000 A",
+      "0000000009 PICK    00000041 02",
+    ] {
+      expect send("setup", message) == "{message[..10]} OK"
+    }
+
+    wait(1s)
+    answer = "0000000010 ANSWER  0000000005 BOOK"
+    _ = simulate(() => send("first", answer))
+    kill()
+    start([])
+    expect send("second", answer) == "0000000010 OK"
+    expect later_events()[1..] == [
+      "0000000005 STOPPED L0101F WRONG 00000002 00000001 0500 1000 A",
+      "0000000006 BOOKED  L0101F 00000001 0500 1000 A",
+      "0000000007 BOOKED  L0101R 00000002 0500 1000 A",
+      "0000000008 RESUMED 0000000005",
+      "0000000009 FETCHED 0000000009 00000001 SINGLE",
+      "0000000010 FETCHED 0000000009 00000002 SINGLE",
+      "0000000011 PICKED  0000000009 00000041 02 02",
+    ]
+  })
+}

@@ -115,6 +115,107 @@ test "an answer counts only for the open question, and BOOK only for what was re
   expect bench.send("ANSWER  0000000002 BOOK") == "REFUSED STALE"
 }
 
+// ## Pallets that changed places
+
+// Steals and plants these, once four messages and events have left this in the record, with each
+// rear pallet first, and its article:
+//   L01: 1 (41), 2 (41)    R01: 3 (42), 4 (43)
+fn rearranged(stolen: [Str], planted: [Str]) -> Bench {
+  var bench = Bench(3, ["1200:1000"])
+  for i, (article, slot) in [(41, "L0101R"), (41, "L0101F"), (42, "R0101R"), (43, "R0101F")] {
+    bench.send_all(["STORE   0000000{i + 1} 0500 1000 A 000000{article} 00000001"])
+    expect bench.run() == ["STORED  000000000{i + 1} 0000000{i + 1} {slot}"]
+  }
+
+  for slot in stolen { bench.send_all(["STEAL   {slot}"]) }
+  for fields in planted { bench.send_all(["PLANT   {fields}"]) }
+  bench
+}
+
+test "a pick delivers both of two pallets that changed places in their lane" {
+  var bench =
+    rearranged(["L0101F", "L0101R"], ["L0101R 00000002 0500 1000 A", "L0101F 00000001 0500 1000 A"])
+  bench.send_all(["PICK    00000041 02"])
+  expect bench.run() == ["STOPPED L0101F WRONG 00000002 00000001 0500 1000 A"]
+  expect bench.answer("BOOK") == "OK"
+  expect bench.run() == [
+    "BOOKED  L0101F 00000001 0500 1000 A",
+    "BOOKED  L0101R 00000002 0500 1000 A",
+    "RESUMED 0000000005",
+    "FETCHED 0000000009 00000001 SINGLE",
+    "FETCHED 0000000009 00000002 SINGLE",
+    "PICKED  0000000009 00000041 02 02",
+  ]
+}
+
+test "pallets that changed places keep their turns and goods, and the one found has its new size" {
+  var bench =
+    rearranged(["R0101F", "R0101R"], ["R0101R 00000004 0500 1000 A", "R0101F 00000003 0450 1000 A"])
+  bench.send_all(["FETCH   00000004", "FETCH   00000002"])
+  expect bench.run() == ["STOPPED R0101F WRONG 00000004 00000003 0450 1000 A"]
+  expect bench.answer("BOOK") == "OK"
+  expect bench.run() == [
+    "BOOKED  R0101F 00000003 0450 1000 A",
+    "BOOKED  R0101R 00000004 0500 1000 A",
+    "RESUMED 0000000005",
+    "MOVED   00000003 L0201R",
+    "FETCHED 0000000009 00000004 SINGLE",
+    "FETCHED 0000000010 00000002 SINGLE",
+  ]
+  expect bench.send("FIND    00000003") == "PALLET  L0201R 00000003 0450 1000 A 00000042 00000001"
+}
+
+test "if the expected pallet isn't in the other slot either, the crane asks when it gets there" {
+  var bench = rearranged(["L0101F", "L0101R"], ["L0101F 00000001 0500 1000 A"])
+  bench.send_all(["FETCH   00000002"])
+  expect bench.run() == ["STOPPED L0101F WRONG 00000002 00000001 0500 1000 A"]
+  expect bench.answer("BOOK") == "OK"
+  expect bench.run() == [
+    "BOOKED  L0101F 00000001 0500 1000 A",
+    "BOOKED  L0101R 00000002 0500 1000 A",
+    "RESUMED 0000000005",
+    "MOVED   00000001 L0201R",
+    "STOPPED L0101R EMPTY 00000002 00000000",
+  ]
+  expect bench.answer("BOOK") == "OK"
+  expect bench.run()
+    == ["LOST    00000002 L0101R", "FAILED  0000000008 00000002 LOST", "RESUMED 0000000010"]
+}
+
+test "of two pallets that changed lanes, one is written off" {
+  var bench =
+    rearranged(["L0101F", "R0101F"], ["L0101F 00000004 0500 1000 A", "R0101F 00000002 0500 1000 A"])
+  bench.send_all(["FETCH   00000002"])
+  expect bench.run() == ["STOPPED L0101F WRONG 00000002 00000004 0500 1000 A"]
+  expect bench.answer("BOOK") == "OK"
+  expect bench.run() == [
+    "LOST    00000002 L0101F",
+    "FAILED  0000000009 00000002 LOST",
+    "BOOKED  L0101F 00000004 0500 1000 A",
+    "RESUMED 0000000005",
+  ]
+}
+
+test "pallets that changed places are both kept when an overload has the crane ask about the rear" {
+  var bench = Bench(1, ["1200:1000", "1500:1000"], bay_limit: 1500)
+  for (label, weight, slot) in [(1, "0300", "L0101R"), (2, "0600", "L0101F")] {
+    bench.send_all(["STORE   0000000{label} {weight} 1000 A 00000041 00000001"])
+    expect bench.run() == ["STORED  000000000{label} 0000000{label} {slot}"]
+  }
+
+  bench.send_all(["STEAL   L0101F", "STEAL   L0101R", "PLANT   L0101R 00000002 0900 1000 A"])
+  bench.send_all(["PLANT   L0101F 00000001 0300 1000 A", "STORE   00000003 0500 1400 A"])
+  expect bench.run() == ["STOPPED L0101R WRONG 00000001 00000002 0900 1000 A"]
+  expect bench.answer("BOOK") == "OK"
+  expect bench.run() == [
+    "BOOKED  L0101R 00000002 0900 1000 A",
+    "BOOKED  L0101F 00000001 0300 1000 A",
+    "RESUMED 0000000003",
+    "STORED  0000000007 00000003 R0102R",
+  ]
+  expect bench.send("STOCK   00000041") == "STOCK   00000041 00002 00000 00000 00000"
+}
+
 // ## Locking
 
 test "nothing is stored in a locked bay until it's unlocked" {

@@ -1,5 +1,5 @@
 #!/usr/bin/env python3
-"""Starts the server on aisles that were saved before there were goods, and before GOODS.
+"""Starts the server on aisles that were saved before goods, before GOODS, and before BOOK swapped.
 
 Each .tar.gz is the data folder that such a build left when it was killed, without the files that
 only reserve disk space. It had been sent the messages below, and had stopped at pallet 2's slot.
@@ -29,6 +29,18 @@ BEFORE_CORRECTIONS = [
     ("PICK    00000041 02", "OK"),
     ("PICK    00000042 01", "REFUSED SHORT"),
     ("STORE   00000005 0500 1000 A 00000042 00000001", "OK"),
+]
+
+BEFORE_SWAPS = [
+    ("STORE   00000001 0500 1000 A 00000041 00000001", "OK"),
+    ("STORE   00000002 0500 1000 A 00000041 00000001", "OK"),
+    ("STORE   00000003 0500 1000 A 00000042 00000001", "OK"),
+    ("STORE   00000004 0500 1000 A 00000043 00000001", "OK"),
+    ("STEAL   L0101F", "OK"),
+    ("STEAL   L0101R", "OK"),
+    ("PLANT   L0101R 00000002 0500 1000 A", "OK"),
+    ("PLANT   L0101F 00000001 0500 1000 A", "OK"),
+    ("PICK    00000041 02", "OK"),
 ]
 
 
@@ -77,6 +89,21 @@ def before_corrections(expect, expect_events):
     )
 
 
+def before_swaps(expect, expect_events):
+    expect(1, "STATUS", "STATUS STOPPED 00000000 0000000005 0000000005 00000 00002")
+    expect(10, "ANSWER  0000000005 BOOK", "OK")
+    expect_events(
+        "STORED 0000000004 00000004 R0101F",
+        "STOPPED L0101F WRONG 00000002 00000001 0500 1000 A",
+        "BOOKED L0101F 00000001 0500 1000 A",
+        "BOOKED L0101R 00000002 0500 1000 A",
+        "RESUMED 0000000005",
+        "FETCHED 0000000009 00000001 SINGLE",
+        "FETCHED 0000000009 00000002 SINGLE",
+        "PICKED 0000000009 00000041 02 02",
+    )
+
+
 def upgrade(name, old_messages, carry_on):
     with tarfile.open(pathlib.Path(__file__).with_name(f"{name}.tar.gz")) as saved:
         saved.extractall(name)
@@ -103,3 +130,4 @@ def upgrade(name, old_messages, carry_on):
 
 upgrade("before_goods", BEFORE_GOODS, before_goods)
 upgrade("before_corrections", BEFORE_CORRECTIONS, before_corrections)
+upgrade("before_swaps", BEFORE_SWAPS, before_swaps)
