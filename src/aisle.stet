@@ -125,6 +125,18 @@ pub fn Aisle.run(edit self, number: MessageNumber, command: Command) fails Refus
     }
   }
 
+  // Only `BOOK` writes a pallet off, and only one that's missing from the slot in question. If the
+  // other pallet of its lane stands there instead, the two just change places in the record.
+  claim if old @is_valid() {
+    if succeeds and command is :answer(_, :book) {
+      @has_booked_soundly(old self)
+    } else {
+      every label: Label {
+        if old @record.entry(label) is not none { @record.entry(label) is not none }
+      }
+    }
+  }
+
   // A move that's under way goes on, and a new one neither holds up nor passes a pallet with a
   // slot.
   claim if old @activity is :moving(_) {

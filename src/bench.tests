@@ -71,8 +71,14 @@ pub fn Bench.run(edit self) -> List<Text> {
 
 // Returns the events since the last call, without their numbers or padding.
 pub fn Bench.news(edit self) -> List<Text> {
-  news = store.read_state(@state, state => state.aisle.events.after(@seen, 1_000))
+  news = @unread()
   @seen += news.size
+  news
+}
+
+// The same, but they stay news.
+pub fn Bench.unread(self) -> List<Text> {
+  news = store.read_state(@state, state => state.aisle.events.after(@seen, 1_000))
   news.map(((number, event)) => copy wire.event_frame(number, event)[11..].trim_end())
 }
 

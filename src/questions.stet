@@ -47,6 +47,7 @@ fn Aisle.answer(edit self, asked: EventNumber, choice: Choice) {
   claim if old @is_valid() { @keeps_picks_of(old self) }
   claim if old @is_valid() { @has_valid_stock() and @has_valid_plan() }
   claim if old @is_valid() { @keeps_entries_of(old self) and @holds_same_as(old self) }
+  claim if old @is_valid() and succeeds and choice is :book { @has_booked_soundly(old self) }
   claim before impossible(_) { not old @is_valid() }
 
   :stopped(question) = @activity else fail Refusal.stale

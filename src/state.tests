@@ -30,6 +30,7 @@ type Step =
   | correct(LabelNumber, Contents?)
   | plant(SlotIndex, Load)
   | steal(SlotIndex)
+  | exchange(SlotIndex, SlotIndex)
   | answer(Choose3)
   | unlock(SlotIndex)
   | repeat(u16)
@@ -110,16 +111,15 @@ fn Inspector.take_step(edit self, step: Step) {
       expect @bench.state.aisle.activity == activity
     }
     :fetch(label) => _ = @order("FETCH   {label.zero_pad(8)}", label)
-    :plant(index, load) => if @command("PLANT   {slot_name(index)} {load.fields()}") {
-      expect @present.add(load.label.zero_pad(8))
-      @was_tampered_with = true
-    }
+    :plant(index, load) => @plant(index, load.fields())
     :steal(index) => if @command("STEAL   {slot_name(index)}") {
       @present.swap_remove((before[index]?.label else 0).zero_pad(8))
       @was_tampered_with = true
     }
+    :exchange(one, other) => return @exchange(one, other)
     :answer(choice) => if activity is :stopped(question) {
-      _ = @command("ANSWER  {question.number.zero_pad(10)} {["BOOK", "LOOK", "LOCK"][choice]}")
+      answer = "ANSWER  {question.number.zero_pad(10)} {["BOOK", "LOOK", "LOCK"][choice]}"
+      if choice == 0 { @book(answer, question.discrepancy.slot) } else { _ = @command(answer) }
     }
     :unlock(index) => {
       expect @command("UNLOCK  {slot_name(index)[..3]}")
@@ -149,6 +149,26 @@ fn Inspector.take_step(edit self, step: Step) {
       and (step is :move or activity is not :moving(_)) {
     @check_choice(copy move)
   }
+}
+
+fn Inspector.plant(edit self, index: Int, fields: Str) {
+  if not @command("PLANT   {slot_name(index)} {fields}") { return }
+  expect @present.add(fields[..8])
+  @was_tampered_with = true
+}
+
+// Someone takes the pallets out of two slots, and puts each in the other's if it fits.
+fn Inspector.exchange(edit self, one: SlotIndex, other: SlotIndex) {
+  before = @look()
+  for index in [one, other] { @take_step(:steal(index)) }
+  for (from, to) in [(one, other), (other, one)] {
+    if before[from] is some(pallet) { @plant(to, fields_of(pallet)) }
+  }
+}
+
+fn fields_of(pallet: Pallet) -> Text {
+  size = "{pallet.weight.zero_pad(4)} {pallet.height.zero_pad(4)}"
+  "{pallet.label.zero_pad(8)} {size} {pallet.demand.letter}"
 }
 
 fn Inspector.repeat(edit self, which: Int) {
@@ -322,6 +342,36 @@ fn Inspector.check_locks(self) {
   :moving(move) = @bench.state.aisle.activity else return
   index = all_slots().find(move.slot() else return) else panic("the aisle has no such slot")
   expect not @locked.has(slot_name(index)[..3])
+}
+
+// ## A slow model of `BOOK`
+
+// Sends the answer, and checks what it writes off and books. The rest is checked as it's heard.
+fn Inspector.book(edit self, answer: Str, slot: Slot) {
+  index = all_slots().find(slot) else panic("the aisle has no such slot")
+  (expected, found) = (@bench.state.aisle.record.at(slot)?.pallet, @look()[index])
+  found_from = if found is some(pallet) { @slot_of(pallet.label) } else { none }
+
+  var wanted = List<Text>()
+  if found is some(pallet) {
+    wanted.push("BOOKED  {slot_name(index)} {fields_of(pallet)}")
+  }
+
+  var kind = "BOOKED ALONE"
+  if expected is some(missing) and found_from != index {
+    if found_from is some(from) and from / 2 == index / 2 {
+      wanted.push("BOOKED  {slot_name(from)} {fields_of(missing)}")
+      kind = "SWAPPED AT {slot.depth.letter}"
+    } else {
+      wanted.insert(0, "LOST    {missing.label.zero_pad(8)} {slot_name(index)}")
+      kind = if found_from is none { "WRITTEN OFF" } else { "CHANGED LANES" }
+    }
+  }
+
+  if not @command(answer) { return }
+  @kinds_seen.add(kind)
+  expect @bench.unread().filter(event => event[..7] is "BOOKED " | "LOST   ") == wanted
+  if kind.starts_with("SWAPPED") { expect @bench.unread()[2..] == ["RESUMED {answer[8..18]}"] }
 }
 
 // ## A slow model of picks
@@ -577,6 +627,37 @@ test "the rules hold in long shifts with corrections" {
     "BOOKED",
     "FAILED LOST",
     "FAILED LOCKED",
+  ]))
+}
+
+// Half of the exchanges are within a lane.
+fn random_exchange(edit rng: random.Rng) -> Step {
+  one = u8(rng.below(16))
+  :exchange(one, if rng.below(2) == 0 { one ^ 1 } else { u8(rng.below(16)) })
+}
+
+test "the rules hold in long shifts in which pallets change places" {
+  set_time_limit(120s)
+  var kinds_seen = Set<Text>()
+  for seed in 0..12 {
+    with Fs, Disk, FileInfo, FileControl = FakeDisk.new(), saved_state.Store = new_store() {
+      var inspector = Inspector(), rng = random.new(u64(seed))
+      for _ in 0..400 {
+        match rng.below(12) {
+          0 => inspector.take_step(random_exchange(edit rng))
+          1..=2 => inspector.take_step(:answer(0))
+          3..=6 => inspector.take_step(random_picking_step(edit rng))
+          else => inspector.take_step(random_step(edit rng, tampers: false))
+        }
+      }
+
+      inspector.finish_shift()
+      kinds_seen.add_all(inspector.kinds_seen)
+    }
+  }
+
+  expect kinds_seen.has_all(Set.of<Text>([
+    "SWAPPED AT F", "SWAPPED AT R", "CHANGED LANES", "WRITTEN OFF", "BOOKED ALONE", "PICKED",
   ]))
 }
 

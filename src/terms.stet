@@ -174,6 +174,62 @@ pub spec fn Aisle.keeps_stock_of(self, before: Aisle) -> Bool {
   @keeps_pallets_of(before) and @keeps_entries_of(before) and @keeps_record_true(before)
 }
 
+// ## `BOOK` writes off only what's missing
+
+// Whether the record has a pallet in this slot, and the one that's really there is recorded in the
+// other slot of the lane.
+pub spec fn Aisle.has_lane_mate_in(self, slot: Slot) -> Bool {
+  @record.contents(slot) is not none
+    and @racks.contents(slot) is some(found)
+    and @record.entry(found.label)?.place is some(:slot(other))
+    and other.bay == slot.bay
+    and other.level == slot.level
+    and other.depth != slot.depth
+}
+
+// Whether just the pallets that `BOOK` of this slot has to write off have left the record.
+pub spec fn Aisle.has_lost_only_missing(self, slot: Slot, before: Aisle) -> Bool {
+  every label: Label {
+    if before.record.entry(label) is some(was) {
+      (@record.entry(label) is none)
+        == (was.place == :slot(slot)
+          and before.racks.contents(slot)?.label != label
+          and not before.has_lane_mate_in(slot))
+    }
+  }
+}
+
+// Whether the pallet that's recorded in this slot and the one that's really there have changed
+// places in the record, as the next two events tell. Every pallet has the goods, order and turn
+// that it had.
+pub spec fn Aisle.has_swapped(self, slot: Slot, before: Aisle) -> Bool {
+  expected = before.record.contents(slot) else return false
+  found = before.racks.contents(slot) else return false
+  some(:slot(other)) = before.record.entry(found.label)?.place else return false
+  @events.event(before.events.last + 1) == :booked(slot, found)
+    and @events.event(before.events.last + 2) == :booked(other, expected)
+    and every label: Label {
+      @record.entry(label) == match before.record.entry(label) {
+        some(was) if label == found.label =>
+          some(Entry { ..was, pallet: found, place: :slot(slot) })
+        some(was) if label == expected.label => some(Entry { ..was, place: :slot(other) })
+        unchanged => unchanged
+      }
+    }
+}
+
+// Both, of the slot that the crane was asking about. A swap's only other event is `RESUMED`.
+pub spec fn Aisle.has_booked_soundly(self, before: Aisle) -> Bool {
+  :stopped(question) = before.activity else return false
+  slot = question.discrepancy.slot
+  @has_lost_only_missing(slot, before)
+    and if before.has_lane_mate_in(slot) {
+      @has_swapped(slot, before)
+        and @events.last == before.events.last + 3
+        and @events.event(@events.last) == :resumed(question.number)
+    }
+}
+
 // ## No pallet with a slot is held up or passed
 
 // Whether the current move, if there is one, would be a fair choice now.
