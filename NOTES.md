@@ -25,6 +25,8 @@
 13. A pallet in the record has the goods that it was last given, even after a crash or a repeated
     message.
 14. `GOODS` changes no other pallet's goods, and no pallet's place, weight, height or demand.
+15. `BOOK` never writes off a pallet when it finds the other pallet of that lane in its place. Both
+    keep their goods and their orders.
 
 ## Other rules
 - The program's own layout of 80 ASCII characters, which README.md describes, is the message layout.

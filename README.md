@@ -126,6 +126,13 @@ A stopped crane still accepts orders, and waits for one of these answers:
 - `BOOK`: The slot is right. What's missing is written off, and what was found becomes stock.
 - `LOCK`: Leave the record alone, and keep out of the bay until it's unlocked.
 
+If `BOOK` answers `WRONG`, and the record has the pallet that was found in the other slot of the same
+lane, the two change places in the record. The events are `BOOKED` for the slot that was asked about,
+with the pallet as found, `BOOKED` for the other slot, with the expected pallet as recorded, and
+`RESUMED`. Both keep their goods, orders and turns, and no pick chooses again. If the other slot isn't
+so, the crane asks when it next notices. That's only within a lane: **of two pallets that changed
+lanes, one is still written off.**
+
 ## What's proved, and what's tested
 Here the *racks* are what really stands in the slots, and the *record* is what the crane believes.
 A *receipt* is the saved copy of a command and its reply.
@@ -184,6 +191,10 @@ Proved, in the order of the rules in NOTES.md:
     article that a pick reserved it for. The aisle refuses `GOODS` exactly when the label is unknown,
     or it would do that to a pallet that the crane is already delivering. That it causes no event but
     a pick's `PICKED` is only tested.
+15. No command but `BOOK` takes a pallet out of the record. `BOOK` takes out just the one that's
+    missing from the slot in question, and not even that if the other pallet of its lane stands there.
+    Those two then change places in the record, with just the three events above, and every pallet
+    keeps its goods, its order and its turn.
 
 In 7 and 8, a pallet has a slot if the record has a lane with its front free and the height and
 weight to spare, that isn't in a locked bay or the way to the oldest fetch. Two things there are
@@ -204,20 +215,22 @@ Checked as it runs:
 
 Only tested:
 - That every order does end, that the crane keeps out of a locked bay, and that the record follows
-  the events. Random runs of commands check these and the fourteen rules, with pallets planted and
-  stolen. They really save each step, as the crane's other tests do, apart from those for `BUSY`.
+  the events. Random runs of commands check these and rules 1 to 15, with pallets planted, stolen
+  and exchanged. They really save each step, as the crane's other tests do, apart from those for
+  `BUSY`.
 - Which pallet of a lot is reserved, that a replacement takes over the turn, that a pick's pallet
   gets its `FAILED`, where `PICKED` comes among the events, and the counts in `STOCK`. The random
   runs compare these with a slow model.
 - That receipts, orders, picks, goods and questions survive crashes, power failures, a bad disk and
   racing callers.
-- That an aisle which was saved before there were goods, or before `GOODS`, still starts, by
-  test/upgrade.py.
+- That an aisle which was saved before there were goods, before `GOODS`, or before `BOOK` could swap
+  two pallets still starts, by test/upgrade.py.
 - Which commands are accepted, and the reason that's given for a refusal.
 - That `WATCH` sends the saved events, even to a caller who has closed its sending side.
 - The replies to queries, a frame's time limit, travel times and the spelling of messages.
 - That pallets on the stand go back first, and that a pallet that's passed gets no event.
-- Relocation and that each one is reported, pairing, and what each answer does and reports.
+- Relocation and that each one is reported, pairing, and what an answer does and reports, beyond
+  what 4 and 15 say.
 
 slow/largest.sh fills and empties the largest aisle, of 11,880 slots, at about 3 ms a move.
 test/passing.py times a paired trip there behind 9,800 pallets with no slot, which adds about 7 ms.

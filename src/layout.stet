@@ -31,6 +31,10 @@ pub fn BayId.key(self) -> BayKey { (@number, @side.letter) }
 
 pub fn Slot.key(self) -> SlotKey { (@bay.number, @bay.side.letter, @level, @depth.letter) }
 
+pub fn Slot.other_in_lane(self) -> Slot {
+  Slot { ..self, depth: if @depth is :front { :rear } else { :front } }
+}
+
 // The limits on each pallet that stands on a level.
 pub data Level { max_height: Height, max_weight: Weight }
 

@@ -34,6 +34,7 @@ fn Aisle.accept_pick(edit self, number: MessageNumber, article: Article, count: 
 // short. An order that isn't a pick's is left out.
 fn Aisle.reserve_for(edit self, orders: [Order]) {
   claim @has_reserved_since(old self)
+  claim if orders.is_empty() { identical(self, old self) }
   claim if are_fetches(orders) {
     @has_filled(old self, orders) and @stays_valid_since(old self)
   }

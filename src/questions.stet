@@ -82,7 +82,28 @@ fn Aisle.book(edit self, discrepancy: Discrepancy) -> List<Order> {
       and @holds_same_as(old self)
   }
 
+  claim if old @is_ready_to_book(discrepancy) {
+    @has_lost_only_missing(discrepancy.slot, old self)
+      and if old @has_lane_mate_in(discrepancy.slot) {
+        @has_swapped(discrepancy.slot, old self)
+          and @events.last == old @events.last + 2
+          and result.is_empty()
+      }
+  }
+
   Discrepancy { slot, expected, found } = discrepancy
+
+  // The two pallets of a lane are taken to have changed places. If the other slot isn't so either,
+  // that's a later question.
+  other = slot.other_in_lane()
+  if expected is some(displaced)
+      and found is some(pallet)
+      and @record.find(pallet.label)?.place == :slot(other) {
+    @book_into(slot, pallet)
+    @book_into(other, displaced)
+    return []
+  }
+
   var failed = List<Order>()
   if expected is some(missing) and found?.label != missing.label {
     @events.add(:lost(missing.label, slot))
@@ -90,12 +111,13 @@ fn Aisle.book(edit self, discrepancy: Discrepancy) -> List<Order> {
     @record.remove(missing.label)
   }
 
-  if found is some(pallet) {
-    @record.correct(pallet, slot)
-    @events.add(:booked(slot, pallet))
-  }
-
+  if found is some(pallet) { @book_into(slot, pallet) }
   failed
+}
+
+fn Aisle.book_into(edit self, slot: Slot, pallet: Pallet) {
+  @record.correct(pallet, slot)
+  @events.add(:booked(slot, pallet))
 }
 
 // The whole bay is locked, since its load is in doubt along with the slot. Returns the orders that

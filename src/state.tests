@@ -30,7 +30,7 @@ type Step =
   | correct(LabelNumber, Contents?)
   | plant(SlotIndex, Load)
   | steal(SlotIndex)
-  | exchange(SlotIndex, SlotIndex)
+  | exchange(SlotIndex, SlotIndex, is_restacked: Bool)
   | answer(Choose3)
   | unlock(SlotIndex)
   | repeat(u16)
@@ -116,7 +116,7 @@ fn Inspector.take_step(edit self, step: Step) {
       @present.swap_remove((before[index]?.label else 0).zero_pad(8))
       @was_tampered_with = true
     }
-    :exchange(one, other) => return @exchange(one, other)
+    :exchange(one, other, is_restacked) => return @exchange(one, other, is_restacked)
     :answer(choice) => if activity is :stopped(question) {
       answer = "ANSWER  {question.number.zero_pad(10)} {["BOOK", "LOOK", "LOCK"][choice]}"
       if choice == 0 { @book(answer, question.discrepancy.slot) } else { _ = @command(answer) }
@@ -157,9 +157,11 @@ fn Inspector.plant(edit self, index: Int, fields: Str) {
   @was_tampered_with = true
 }
 
-// Someone takes the pallets out of two slots, and puts each in the other's if it fits.
-fn Inspector.exchange(edit self, one: SlotIndex, other: SlotIndex) {
-  before = @look()
+// Someone takes the pallets out of two slots, and puts each in the other's if it fits. The first
+// may be restacked to all that its new level can carry.
+fn Inspector.exchange(edit self, one: SlotIndex, other: SlotIndex, is_restacked: Bool) {
+  var before = @look()
+  if is_restacked and edit before[one] is some(pallet) { pallet.weight = levels[other / 2 % 2].1 }
   for index in [one, other] { @take_step(:steal(index)) }
   for (from, to) in [(one, other), (other, one)] {
     if before[from] is some(pallet) { @plant(to, fields_of(pallet)) }
@@ -630,10 +632,12 @@ test "the rules hold in long shifts with corrections" {
   ]))
 }
 
-// Half of the exchanges are within a lane.
+// Most exchanges are within a lane. Only an overload has the crane ask about the rear of a full
+// one, so half of them add weight.
 fn random_exchange(edit rng: random.Rng) -> Step {
   one = u8(rng.below(16))
-  :exchange(one, if rng.below(2) == 0 { one ^ 1 } else { u8(rng.below(16)) })
+  other = if rng.below(3) > 0 { one ^ 1 } else { u8(rng.below(16)) }
+  :exchange(one, other, is_restacked: rng.below(2) == 0)
 }
 
 test "the rules hold in long shifts in which pallets change places" {
