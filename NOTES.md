@@ -27,6 +27,7 @@
 14. `GOODS` changes no other pallet's goods, and no pallet's place, weight, height or demand.
 15. `BOOK` never writes off a pallet when it finds the other pallet of that lane in its place. Both
     keep their goods and their orders.
+16. With `DATA_THERE=1`, the server never starts a new aisle.
 
 ## Other rules
 - The program's own layout of 80 ASCII characters, which README.md describes, is the message layout.
@@ -99,4 +100,6 @@
 - Receipts and events are kept on disk for good.
 - A journal that has been cut short is taken for a crash, and is only logged. The aisle starts from
   what's left, and has forgotten the later commands and their numbers.
+- `DATA_THERE=1` only asks that the folder has a saved aisle. One that has had no commands counts,
+  and its layout can still be changed.
 - A connection may be silent for any time, but a frame that has begun has 30 s to arrive.

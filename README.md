@@ -11,11 +11,17 @@ is saved, and goes on after a crash.
 | Option | Default | |
 |-|-|-|
 | `--listen HOST:PORT` | | There's no sign-in, so anyone who can connect can give orders |
-| `--data DIR` | `data` | Where the aisle is saved |
+| `--data DIR` | `data` | Where the aisle is saved. The default is relative to where the server is started |
 | `--speed N` | 1 | How many times faster than a real crane to run |
 | `--bays N` | 20 | Bays on each side, up to 99 |
 | `--level MM:KG` | 2000:1500, 1800:1200, twice 1500:1000, twice 1200:750 | The height and weight that a pallet may have. Give it once for each level, from the floor up, to at most 30 |
 | `--bay-limit KG` | 9000 | What all the pallets in a bay may weigh together |
+
+**After the first start, set `DATA_THERE=1` in the environment.** If the data folder has no saved
+aisle, the server then exits with code 2, and creates nothing. Without it, a mistyped `--data`, or a
+start from another directory, begins an empty aisle with only a warning in the log. That aisle knows
+no pallets and no message numbers, so it would carry out a resent `STORE` again. Remove a folder that
+was made by such a mistake, since `DATA_THERE=1` would accept it too.
 
 Once an aisle has had a command, it only starts with the same layout.
 
@@ -225,6 +231,8 @@ Only tested:
   racing callers.
 - That an aisle which was saved before there were goods, before `GOODS`, or before `BOOK` could swap
   two pallets still starts, by test/upgrade.py.
+- Rule 16, that `DATA_THERE=1` never starts a new aisle, by test/data_there.py. The storage library
+  makes that check.
 - Which commands are accepted, and the reason that's given for a refusal.
 - That `WATCH` sends the saved events, even to a caller who has closed its sending side.
 - The replies to queries, a frame's time limit, travel times and the spelling of messages.

@@ -6,10 +6,14 @@ import subprocess
 PORT = int(os.environ["PORT"])
 
 
-def start_server(flags=""):
+def server_command(flags):
     """The crane runs so fast that its moves take no time to speak of."""
     command = [os.environ["PROGRAM"], "--listen", f"127.0.0.1:{PORT}", "--speed", "1000000"]
-    server = subprocess.Popen(command + flags.split(), stdout=subprocess.PIPE)
+    return command + flags.split()
+
+
+def start_server(flags="", env=None):
+    server = subprocess.Popen(server_command(flags), stdout=subprocess.PIPE, env=env)
     assert server.stdout.readline().startswith(b"listening")
     return server
 

@@ -1,0 +1,59 @@
+#!/usr/bin/env python3
+"""With DATA_THERE=1, the server starts on a saved aisle, and never begins a new one."""
+import os
+import pathlib
+import subprocess
+
+from client import Connection, server_command, start_server
+
+GUARDED = {**os.environ, "DATA_THERE": "1"}
+HERE = pathlib.Path()
+
+
+def check_refused(flags, folder=HERE):
+    """The server exits with code 2, and has neither listened nor created anything."""
+    before = set(HERE.rglob("*"))
+    ended = subprocess.run(
+        server_command(flags), cwd=folder, env=GUARDED, capture_output=True, timeout=60
+    )
+    assert (ended.returncode, ended.stdout) == (2, b""), ended
+    assert b"DATA_THERE" in ended.stderr, ended
+    assert set(HERE.rglob("*")) == before, flags
+
+
+def store_pallet(flags):
+    server = start_server(flags)
+    try:
+        watcher = Connection()
+        watcher.send_all([(1, "WATCH   0000000000")])
+        Connection().send_all([(1, "STORE   00000001 0500 1000 A")])
+        assert watcher.receive()[1] == "STORED"
+    finally:
+        server.terminate()
+        server.wait()
+
+
+def check_has_pallet(flags):
+    server = start_server(flags, GUARDED)
+    try:
+        reply = Connection().ask(1, "FIND    00000001")
+        assert reply == "PALLET L0105R 00000001 0500 1000 A".split(), reply
+    finally:
+        server.kill()
+        server.wait()
+
+
+pathlib.Path("empty").mkdir()
+for flags in ["--data aisle", "--data empty", "--data no/such/aisle", ""]:
+    check_refused(flags)
+
+for flags in ["--data aisle", ""]:
+    store_pallet(flags)
+    check_has_pallet(flags)
+
+# Neither a folder that has aisles inside it nor one inside an aisle is itself an aisle.
+for flags in ["--data .", "--data aisle/store"]:
+    check_refused(flags)
+
+# The default folder is relative to where the server is started.
+check_refused("", folder="empty")
