@@ -640,3 +640,26 @@ test "whatever fails, an answer that's sent again swaps two pallets in the recor
     ]
   })
 }
+
+// ## Frames and their numbers
+
+test "a query may have the number 0, and any other message with it is refused as SYNTAX" {
+  with_two_full_lanes(() => {
+    status = "STATUS  IDLE    00000000 0000000000 0000000004 00000 00000"
+    for (body, reply) in [
+      ("STATUS", status),
+      ("FIND    00000001", "PALLET  L0101R 00000001 0500 1000 A 00000041 00000001"),
+      ("FIND    00000009", "REFUSED UNKNOWN"),
+      ("FETCH   00000001", "REFUSED SYNTAX"),
+      ("HELLO", "REFUSED SYNTAX"),
+      ("WATCH   0000000003", "OK\n0000000004 STORED  0000000004 00000004 R0101F"),
+      ("STATUS", status),
+    ] {
+      expect send("caller", "0000000000 {body}") == "0000000000 {reply}"
+    }
+
+    last = write_bytes("caller", "x".repeat(80), 1s)
+    expect unframed(last.bytes()) == ["0000000000 REFUSED FRAME"]
+    expect last.is_closed()
+  })
+}
