@@ -663,3 +663,45 @@ test "a query may have the number 0, and any other message with it is refused as
     expect last.is_closed()
   })
 }
+
+// The last of these asks for events, but the crane has no time to cause one.
+const sample_bodies: List<Text> = [
+  "STORE   00000001 0500 1000 A",
+  "FETCH   00000001",
+  "PICK    00000041 01",
+  "GOODS   00000001",
+  "ANSWER  0000000000 BOOK",
+  "UNLOCK  L01",
+  "PLANT   L0101R 00000002 0500 1000 A",
+  "STEAL   L0101R",
+  "FIND    00000001",
+  "SLOT    L9999F",
+  "STATUS",
+  "STOCK   00000041",
+  "WATCH   9999999999",
+  "WATCH   0000000000",
+]
+
+// These are README.md's ten digits, and not the range of any of the program's types.
+type TenDigits = Int where 0 <= it <= 9_999_999_999
+type Body = sample(u8) | noise([u8; 68])
+
+fn frame_of(number: TenDigits, body: Body) -> List<u8> {
+  match body {
+    :sample(i) =>
+      framed("{number.zero_pad(10)} {sample_bodies[i % sample_bodies.size]}").into_bytes()
+    :noise(bytes) => concat(["{number.zero_pad(10)} ", bytes[..], "\n"])
+  }
+}
+
+test "every whole frame gets a reply with its own number, and the connection stays open" (
+  messages: List<(TenDigits, Body)>,
+) {
+  with_server(() => {
+    sent = messages.flat_map(((number, body)) => frame_of(number, body))
+    replies = write_bytes("caller", sent, 1s)
+    expect unframed(replies.bytes()).map(reply => copy reply[..10])
+      == messages.map(((number, _)) => number.zero_pad(10))
+    expect not replies.is_closed()
+  })
+}

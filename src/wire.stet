@@ -20,6 +20,10 @@ pub type Frame = List<u8> where it.size == frame_size
 
 // Returns none if the bytes aren't a frame of ours, as when the caller has lost count of them.
 pub fn parse_number(frame: Frame) -> MessageNumber? {
+  // Only its shape makes a frame. What its number or its body says is a matter for the reply.
+  claim (result is not none)
+    == (frame[..10].all(byte => byte.is_digit()) and frame[10] == ' ' and frame[79] == '\n')
+
   if frame[number_width] != ' ' or frame[frame_size - 1] != '\n' { return none }
   MessageNumber.of(try frame[..number_width].parse_digits(10))
 }
