@@ -28,6 +28,7 @@
 15. `BOOK` never writes off a pallet when it finds the other pallet of that lane in its place. Both
     keep their goods and their orders.
 16. With `DATA_THERE=1`, the server never starts a new aisle.
+17. A whole frame gets a reply with its own number, and never closes the connection.
 
 ## Other rules
 - The program's own layout of 80 ASCII characters, which README.md describes, is the message layout.

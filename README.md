@@ -86,8 +86,9 @@ gets the first `OK` or `REFUSED`, and does nothing else.
 | `STEAL slot` | For testing: someone takes the pallet, and tells nobody | `NOWHERE`, `EMPTY` |
 
 `BUSY` means that more than 10,000 stores, or fetches, would be waiting. Any command is refused as
-`REUSED` if its number was used for another, and any message as `SYNTAX` if its type or a field is
-wrong. Bytes that aren't a frame get `0000000000 REFUSED FRAME`, and the connection is closed.
+`REUSED` if its number was used for another, or as `SYNTAX` if its number is 0. Any message is
+refused as `SYNTAX` if its type or a field is wrong, and the connection stays open. Bytes that aren't
+a frame get `0000000000 REFUSED FRAME`, and the connection is closed.
 
 Stores are done in the order that they came. But while any fetch is waiting, a pallet with no slot
 is passed by later ones that have one. It keeps its turn, and is only turned away as `FULL` once no
@@ -103,7 +104,7 @@ If a pick has reserved the pallet and the new goods aren't of its article, the p
 a `GOODS` is refused as `PENDING`.
 
 ### Queries
-These don't use up their numbers.
+These don't use up their numbers, and may have the number 0.
 
 | Query | Reply |
 |-|-|
@@ -212,6 +213,9 @@ Also proved:
   panic. That doesn't cover panics in the storage library, or the overflows below.
 - The crane only takes a pallet to a slot that, by the record, is empty, reachable and has room for
   it. That the best such slot is chosen is only tested.
+- Any 80 bytes that begin with ten digits and a space, and end with a line feed, pass the check for a
+  frame, and no others do. That each then gets a reply with its number, on a connection that stays
+  open, is only tested. That's rule 17.
 
 Checked as it runs:
 - On every change, the storage library checks that the record doesn't have two pallets in one slot or

@@ -6,7 +6,7 @@ import server/store
 import ./messages { Command, EventNumber, MessageNumber, Reply, Request }
 import ./queries
 import ./state { database }
-import ./wire { Frame }
+import ./wire { Frame, FrameNumber }
 
 const events_per_read = 100
 
@@ -40,9 +40,9 @@ pub fn handle_connection(edit connection: listener.Connection) {
   }
 }
 
-fn respond(number: MessageNumber, request: Request?, edit last_seen: EventNumber?) -> Reply {
+fn respond(number: FrameNumber, request: Request?, edit last_seen: EventNumber?) -> Reply {
   match request else return :refused(:syntax) {
-    :command(command) => save(number, command)
+    :command(command) => save(MessageNumber.of(number) else return :refused(:syntax), command)
     :query(query) => queries.answer(database.state().aisle, query)
     :watch(after) => {
       // Such a caller remembers some other aisle, and would silently miss this one's events.

@@ -16,16 +16,19 @@ const fields_start = type_start + type_width + 1
 
 pub type Frame = List<u8> where it.size == frame_size
 
+// A frame may have any ten digits, but only a MessageNumber will do for a command.
+pub type FrameNumber = Int where 0 <= it <= 9_999_999_999
+
 // ## Reading
 
 // Returns none if the bytes aren't a frame of ours, as when the caller has lost count of them.
-pub fn parse_number(frame: Frame) -> MessageNumber? {
+pub fn parse_number(frame: Frame) -> FrameNumber? {
   // Only its shape makes a frame. What its number or its body says is a matter for the reply.
   claim (result is not none)
     == (frame[..10].all(byte => byte.is_digit()) and frame[10] == ' ' and frame[79] == '\n')
 
   if frame[number_width] != ' ' or frame[frame_size - 1] != '\n' { return none }
-  MessageNumber.of(try frame[..number_width].parse_digits(10))
+  FrameNumber.of(try frame[..number_width].parse_digits(10))
 }
 
 pub fn parse_request(frame: Frame) -> Request? {
@@ -116,7 +119,7 @@ fn parse_slot(field: Str) -> Slot? {
 
 // ## Writing
 
-pub fn reply_frame(number: MessageNumber, reply: Reply) -> Text {
+pub fn reply_frame(number: FrameNumber, reply: Reply) -> Text {
   match reply {
     :ok => frame(number, "OK", "")
     :pallet(place, pallet) =>

@@ -1,9 +1,10 @@
 fn framed(message: Str) -> Frame { concat([message, " ".repeat(79 - message.size), "\n"]) }
 
-test "a frame begins with a number above zero, and ends with a line feed" {
+test "a frame begins with a number, and ends with a line feed" {
   expect parse_number(framed("0000000012 STORE")) == 12
   expect parse_number(framed("9999999999")) == 9_999_999_999
-  expect parse_number(framed(each("0000000000", "12 STORE", "+000000012", "00000000123"))) is none
+  expect parse_number(framed("0000000000")) == 0
+  expect parse_number(framed(each("12 STORE", "+000000012", "00000000123"))) is none
   expect parse_number(concat(["0000000012".pad_end(80)])) is none
 }
 
