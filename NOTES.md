@@ -1,10 +1,10 @@
 # Notes
 
 ## Open questions about the spec
-- What should `GOODS` do to a pallet that a pick has reserved, if it's given another article or none?
-  The ticket doesn't say, and delivering it would break rule 10. For now the pick lets it go and takes
-  another, as below. Only while the crane is carrying it out is `GOODS` refused, as `PENDING`, since
-  that move can't be changed. The other way would be to refuse it for every reserved pallet.
+- Is it a whole frame under rule 17 if it also reads as an HTTP request line, as `0000000001`, 59
+  letters and `HTTP/1.1` do? For now it isn't. A connection that begins as HTTP, TLS or STUN is closed
+  with no reply, and no message that README.md lists looks like that. The other way is `http: true` in
+  talk.stet, but that would change what such strangers get, and the ticket says to leave that.
 
 ## Rules that must always hold
 1. The forks never reach a rear slot through an occupied front one, even if the record is wrong.

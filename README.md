@@ -215,7 +215,7 @@ Also proved:
   it. That the best such slot is chosen is only tested.
 - Any 80 bytes that begin with ten digits and a space, and end with a line feed, pass the check for a
   frame, and no others do. That each then gets a reply with its number, on a connection that stays
-  open, is only tested. That's rule 17.
+  open, is only tested. That's rule 17, and NOTES.md has an exception for bytes that read as HTTP.
 
 Checked as it runs:
 - On every change, the storage library checks that the record doesn't have two pallets in one slot or

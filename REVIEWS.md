@@ -78,3 +78,7 @@ These add to the eight above. None breaks a written rule, and I saw each happen.
     back, so a new pallet was turned away as `FULL` while L0101R was empty.
 14. **A query with the number 0 closes the connection,** with `REFUSED FRAME`. README.md only says of
     commands that their numbers start at 1.
+
+### What the owner decided
+Points 10 and 14 have been mended, and for point 9 README.md now gives `DATA_THERE=1`. The other
+eleven are accepted as they stand, so `GOODS` for a reserved pallet (point 3) is a rule in NOTES.md.
