@@ -2,6 +2,7 @@
 import tasks
 import server/scenarios {
   checkpoint, kill, power_loss, run_command, send_sigterm, set_disk_fault, start, wait, write_bytes,
+  write_bytes_until,
 }
 
 with scenarios
@@ -664,7 +665,6 @@ test "a query may have the number 0, and any other message with it is refused as
   })
 }
 
-// The last of these asks for events, but the crane has no time to cause one.
 const sample_bodies: List<Text> = [
   "STORE   00000001 0500 1000 A",
   "FETCH   00000001",
@@ -694,14 +694,29 @@ fn frame_of(number: TenDigits, body: Body) -> List<u8> {
   }
 }
 
+// The numbers of the replies that have fully arrived, leaving out any events between them.
+fn reply_numbers(bytes: [u8]) -> List<Text> {
+  unframed(bytes[..bytes.size / 80 * 80])
+    .filter(
+      message => message.words().get(1) is some("OK" | "REFUSED" | "PALLET" | "STATUS" | "STOCK")
+    )
+    .map(reply => copy reply[..10])
+}
+
 test "every whole frame gets a reply with its own number, and the connection stays open" (
   messages: List<(TenDigits, Body)>,
 ) {
   with_server(() => {
     sent = messages.flat_map(((number, body)) => frame_of(number, body))
-    replies = write_bytes("caller", sent, 1s)
-    expect unframed(replies.bytes()).map(reply => copy reply[..10])
-      == messages.map(((number, _)) => number.zero_pad(10))
+
+    // The server holds its replies back while it works through frames that have already arrived.
+    replies = write_bytes_until(
+      "caller",
+      sent,
+      1m,
+      so_far => reply_numbers(so_far.bytes()).size >= messages.size,
+    )
+    expect reply_numbers(replies.bytes()) == messages.map(((number, _)) => number.zero_pad(10))
     expect not replies.is_closed()
   })
 }
