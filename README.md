@@ -198,10 +198,10 @@ Proved, in the order of the rules in NOTES.md:
     article that a pick reserved it for. The aisle refuses `GOODS` exactly when the label is unknown,
     or it would do that to a pallet that the crane is already delivering. That it causes no event but
     a pick's `PICKED` is only tested.
-15. No command but `BOOK` takes a pallet out of the record. `BOOK` takes out just the one that's
-    missing from the slot in question, and not even that if the other pallet of its lane stands there.
-    Those two then change places in the record, with just the three events above, and every pallet
-    keeps its goods, its order and its turn.
+15. Apart from the crane's moves, only `BOOK` takes a pallet out of the record. It takes out just the
+    one that's missing from the slot in question, and not even that if the other pallet of its lane
+    stands there. Those two then change places in the record, with just the three events above, and
+    every pallet keeps its goods, its order and its turn.
 
 In 7 and 8, a pallet has a slot if the record has a lane with its front free and the height and
 weight to spare, that isn't in a locked bay or the way to the oldest fetch. Two things there are
