@@ -25,8 +25,8 @@ was made by such a mistake, since `DATA_THERE=1` would accept it too.
 
 Once an aisle has had a command, it only starts with the same layout.
 
-A journal that was cut short can't be told from a crash. So a data folder that's been copied in part
-or cut short forgets the later commands, and they would run again if resent.
+A journal that was cut short can't be told from a crash, and is only logged. So a data folder that's
+been copied in part or cut short forgets the later commands, and they would run again if resent.
 
 ## Try it
 In bash, with a new data folder. This stores a pallet, removes it in secret, and then asks for it.
@@ -96,7 +96,8 @@ fetch is waiting.
 
 A pallet is *free* if it has no open order and isn't in a locked bay. A pick reserves free pallets at
 once, oldest lot first, and NOTES.md says how ties are broken. Each becomes a fetch with the pick's
-number, and gets its own `FETCHED` or `FAILED`. One that fails is replaced, if another is free.
+number, and gets its own `FETCHED` or `FAILED`. One that fails is replaced, if another is free. A plain
+`FETCH` is never replaced.
 
 `GOODS` is for any pallet in the record, at any time, and a `STORE` or `FETCH` of it keeps its turn.
 If a pick has reserved the pallet and the new goods aren't of its article, the pick lets it go with no
@@ -131,6 +132,7 @@ A watcher that closes its sending side gets the events so far, and then the conn
 A stopped crane still accepts orders, and waits for one of these answers:
 - `LOOK`: The record is right, so look again. If the slot still differs, that's a new question.
 - `BOOK`: The slot is right. What's missing is written off, and what was found becomes stock.
+  This is refused as `CHANGED` if the slot has changed since the question, and `LOOK` gets a new one.
 - `LOCK`: Leave the record alone, and keep out of the bay until it's unlocked.
 
 If `BOOK` answers `WRONG`, and the record has the pallet that was found in the other slot of the same
