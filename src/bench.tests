@@ -5,8 +5,10 @@ import server/rules
 import server/saved_state
 import server/saved_state_disk
 import server/store
+import ./bodies { body_of, int_of, number_field }
 import ./layout { BayLimit, BayNumber, Layout, Level }
 import ./queries
+import ./setups { Setup, stored_event }
 import ./state { State, database }
 import ./wire
 
@@ -34,6 +36,17 @@ pub fn Bench.new(bays: BayNumber, levels: [Str], bay_limit: BayLimit = 99_999) -
   Bench { state: database.state() }
 }
 
+// Returns a bench on which the setup's pallets have been stored, one at a time.
+pub fn stocked(setup: Setup) -> Bench {
+  var bench = Bench(setup.bays, setup.levels, setup.bay_limit)
+  for i, (body, slot) in setup.stores {
+    bench.send_all([body])
+    expect bench.run() == [stored_event(i + 1, slot)]
+  }
+
+  bench
+}
+
 // Sends a message with the next number, and returns the reply without its number or padding.
 pub fn Bench.send(edit self, body: Str) -> Text {
   @sent += 1
@@ -41,7 +54,7 @@ pub fn Bench.send(edit self, body: Str) -> Text {
 }
 
 pub fn Bench.send_as(edit self, number: Int, body: Str) -> Text {
-  frame: wire.Frame = concat(["{number.zero_pad(10)} {body}".pad_end(79), "\n"])
+  frame: wire.Frame = concat(["{number_field(number)} {body}".pad_end(79), "\n"])
   reply = match wire.parse_request(frame) {
     some(:command(command)) =>
       database.change(rules.no_caller(), (state, _) => state.handle(number, command))
@@ -50,12 +63,25 @@ pub fn Bench.send_as(edit self, number: Int, body: Str) -> Text {
   }
 
   @state = database.state()
-  wire.reply_frame(number, reply)[11..].trim_end()
+  body_of(wire.reply_frame(number, reply))
 }
 
 // Sends messages that all have to be accepted.
 pub fn Bench.send_all(edit self, bodies: [Str]) {
   for body in bodies { expect @send(body) == "OK" }
+}
+
+// Answers the question that the crane is asking, and expects that to be accepted.
+pub fn Bench.answer(edit self, choice: Str) {
+  :stopped(question) = @state.aisle.activity else panic("the crane hasn't stopped")
+  @send_all(["ANSWER  {number_field(question.number)} {choice}"])
+}
+
+// The four counts of `STOCK`. This uses up no number.
+pub fn Bench.counts_of(edit self, article: Int) -> List<Int> {
+  ["STOCK", _, free, ordered, locked, incoming] =
+    @send_as(0, "STOCK   {article.zero_pad(8)}").words().list()[..] else panic("a bad reply")
+  [int_of(free), int_of(ordered), int_of(locked), int_of(incoming)]
 }
 
 pub fn Bench.finish_move(edit self) {
@@ -79,14 +105,5 @@ pub fn Bench.news(edit self) -> List<Text> {
 // The same, but they stay news.
 pub fn Bench.unread(self) -> List<Text> {
   news = store.read_state(@state, state => state.aisle.events.after(@seen, 1_000))
-  news.map(((number, event)) => copy wire.event_frame(number, event)[11..].trim_end())
-}
-
-// Returns an aisle with one lane on each side, into which these pallets have been stored. They go
-// to L0101R, R0101R, L0101F and R0101F, in that order.
-pub fn two_lanes(pallets: Int) -> Bench {
-  var bench = Bench(1, ["2000:1000"])
-  for label in 1..=pallets { bench.send_all(["STORE   0000000{label} 0500 1200 A"]) }
-  expect bench.run().size == pallets
-  bench
+  news.map(((number, event)) => body_of(wire.event_frame(number, event)))
 }

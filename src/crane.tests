@@ -1,6 +1,8 @@
 import system { FakeDisk }
 import server/saved_state
-import ./bench { Bench, new_store, two_lanes }
+import ./bench { Bench, new_store, stocked }
+import ./bodies { fetch_of, store_of }
+import ./setups { full_floor, two_lanes }
 
 with Fs, Disk, FileInfo, FileControl = FakeDisk.new(), saved_state.Store = new_store()
 
@@ -73,7 +75,7 @@ test "an overload isn't blamed on a slot that's lighter than recorded, or just a
 // ## Fetching
 
 test "a pallet is fetched once, and only after it has been stored" {
-  var bench = two_lanes(1)
+  var bench = stocked(two_lanes(1))
   bench.send_all(["FETCH   00000001", "STORE   00000002 0500 1200 A"])
   expect bench.send("FETCH   00000001") == "REFUSED PENDING"
   expect bench.send("FETCH   00000002") == "REFUSED PENDING"
@@ -82,7 +84,7 @@ test "a pallet is fetched once, and only after it has been stored" {
 }
 
 test "a blocker is moved to another lane first" {
-  var bench = two_lanes(3)
+  var bench = stocked(two_lanes(3))
   bench.send_all(["FETCH   00000001"])
   expect bench.run() == ["MOVED   00000003 R0101F", "FETCHED 0000000004 00000001 SINGLE"]
 }
@@ -105,13 +107,13 @@ test "a blocker goes in front of its own lot, though an empty lane is nearer" {
 }
 
 test "a blocker that's ordered too goes straight out" {
-  var bench = two_lanes(3)
+  var bench = stocked(two_lanes(3))
   bench.send_all(["FETCH   00000001", "FETCH   00000003"])
   expect bench.run() == ["FETCHED 0000000005 00000003 SINGLE", "FETCHED 0000000004 00000001 SINGLE"]
 }
 
 test "a blocker that's ordered on its way to a slot is set down, and fetched in its turn" {
-  var bench = two_lanes(3)
+  var bench = stocked(two_lanes(3))
   bench.send_all(["FETCH   00000001"])
   bench.finish_move()
   bench.send_all(["FETCH   00000003"])
@@ -123,7 +125,7 @@ test "a blocker that's ordered on its way to a slot is set down, and fetched in 
 }
 
 test "a pallet that's on its way to a slot goes there, even if the one behind it is then ordered" {
-  var bench = two_lanes(2)
+  var bench = stocked(two_lanes(2))
   bench.send_all(["STORE   00000003 0500 1200 A"])
   bench.finish_move()
   bench.send_all(["FETCH   00000001"])
@@ -135,7 +137,7 @@ test "a pallet that's on its way to a slot goes there, even if the one behind it
 }
 
 test "in full racks, a blocker waits on the stand, and goes back before any new pallet" {
-  var bench = two_lanes(4)
+  var bench = stocked(two_lanes(4))
   bench.send_all(["FETCH   00000001", "STORE   00000005 0500 1200 A"])
   expect bench.run() == [
     "MOVED   00000003 STAND",
@@ -164,7 +166,7 @@ test "a blocker whose weight a new pallet has used stays on the stand until ther
 }
 
 test "a pallet can be fetched from the stand" {
-  var bench = two_lanes(4)
+  var bench = stocked(two_lanes(4))
   bench.send_all(["FETCH   00000001"])
   for _ in 0..2 { bench.finish_move() }
   expect bench.send("FIND    00000003") == "PALLET  STAND  00000003 0500 1200 A"
@@ -174,7 +176,7 @@ test "a pallet can be fetched from the stand" {
 }
 
 test "the crane stops if the pallet is missing, swapped or blocked by one that isn't recorded" {
-  var bench = two_lanes(1)
+  var bench = stocked(two_lanes(1))
   (steals, planted_at, question) = each(
     (true, "R0101R", "L0101R EMPTY 00000001 00000000"),
     (true, "L0101R", "L0101R WRONG 00000001 00000009 0300 0900 B"),
@@ -207,40 +209,24 @@ test "a store and a fetch share each trip while both are waiting" {
 }
 
 test "a pallet whose slot is lost on the way goes back, and waits for the fetch that makes room" {
-  var bench = two_lanes(3)
+  var bench = stocked(two_lanes(3))
   bench.send_all(["STORE   00000004 0500 1200 A", "FETCH   00000002"])
   expect bench.run() == ["FETCHED 0000000005 00000002 SINGLE", "STORED  0000000004 00000004 R0101R"]
 }
 
 test "a pallet isn't turned away if a fetch arrives before it has left" {
-  var bench = two_lanes(4)
+  var bench = stocked(two_lanes(4))
   bench.send_all(["STORE   00000005 0500 1200 A", "FETCH   00000003"])
   expect bench.run() == ["FETCHED 0000000006 00000003 SINGLE", "STORED  0000000005 00000005 L0101F"]
 }
 
 // ## Passing a pallet that has no slot
 
-fn store_tall(label: Int) -> Text { "STORE   {label.zero_pad(8)} 0500 1900 A" }
-
-fn store_short(label: Int) -> Text { "STORE   {label.zero_pad(8)} 0500 1000 A" }
-
-fn fetch(label: Int) -> Text { "FETCH   {label.zero_pad(8)}" }
-
-// Tall pallets fill the floor level, and each lane of the low level above it has one short pallet.
-fn full_floor(bay_limit: layout.BayLimit = 9_000) -> Bench {
-  var bench = Bench(1, ["2000:1000", "1200:1000"], bay_limit)
-  for i, slot in ["L0101R", "R0101R", "L0101F", "R0101F", "L0102R", "R0102R"] {
-    label = i + 1
-    bench.send_all([if label <= 4 { store_tall(label) } else { store_short(label) }])
-    expect bench.run() == ["STORED  000000000{label} 0000000{label} {slot}"]
-  }
-
-  bench
-}
+fn store_tall(label: Int) -> Text { store_of(label, height: 1900) }
 
 test "a pallet with no slot is passed, and is only turned away after the last fetch" {
-  var bench = full_floor()
-  bench.send_all([fetch(5), fetch(6), store_tall(7), store_short(8)])
+  var bench = stocked(full_floor())
+  bench.send_all([fetch_of(5), fetch_of(6), store_tall(7), store_of(8)])
   expect bench.run() == [
     "FETCHED 0000000007 00000005 SINGLE",
     "STORED  0000000010 00000008 L0102R",
@@ -250,8 +236,8 @@ test "a pallet with no slot is passed, and is only turned away after the last fe
 }
 
 test "a pallet that's been passed still goes ahead of later ones, once it has a slot" {
-  var bench = full_floor()
-  bench.send_all([fetch(5), fetch(3), store_tall(7), store_short(8), store_short(9)])
+  var bench = stocked(full_floor())
+  bench.send_all([fetch_of(5), fetch_of(3), store_tall(7), store_of(8), store_of(9)])
   expect bench.run() == [
     "FETCHED 0000000007 00000005 SINGLE",
     "STORED  0000000010 00000008 L0102R",
@@ -262,8 +248,8 @@ test "a pallet that's been passed still goes ahead of later ones, once it has a 
 }
 
 test "of two pallets that were passed, the older gets the slot that a fetch frees" {
-  var bench = full_floor()
-  bench.send_all([fetch(5), fetch(3), store_tall(7), store_tall(8), store_short(9)])
+  var bench = stocked(full_floor())
+  bench.send_all([fetch_of(5), fetch_of(3), store_tall(7), store_tall(8), store_of(9)])
   expect bench.run() == [
     "FETCHED 0000000007 00000005 SINGLE",
     "STORED  0000000011 00000009 L0102R",
@@ -274,14 +260,14 @@ test "of two pallets that were passed, the older gets the slot that a fetch free
 }
 
 test "with no fetch waiting, a pallet with no slot is turned away before the next is stored" {
-  var bench = full_floor()
-  bench.send_all([store_tall(7), store_short(8)])
+  var bench = stocked(full_floor())
+  bench.send_all([store_tall(7), store_of(8)])
   expect bench.run() == ["FAILED  0000000007 00000007 FULL", "STORED  0000000008 00000008 L0102F"]
 }
 
 test "a pallet that passes may use the weight that the other would have needed" {
-  var bench = full_floor(bay_limit: 1_500)
-  bench.send_all([fetch(5), fetch(3), "STORE   00000007 0900 1000 A", store_short(8)])
+  var bench = stocked(full_floor(bay_limit: 1_500))
+  bench.send_all([fetch_of(5), fetch_of(3), "STORE   00000007 0900 1000 A", store_of(8)])
   expect bench.run() == [
     "FETCHED 0000000007 00000005 SINGLE",
     "STORED  0000000010 00000008 L0102R",
@@ -291,8 +277,8 @@ test "a pallet that passes may use the weight that the other would have needed" 
 }
 
 test "a pallet that was about to be turned away is passed, if a fetch arrives in time" {
-  var bench = full_floor()
-  bench.send_all([store_tall(7), store_short(8), fetch(3)])
+  var bench = stocked(full_floor())
+  bench.send_all([store_tall(7), store_of(8), fetch_of(3)])
   expect bench.run() == [
     "STORED  0000000008 00000008 L0102F",
     "FETCHED 0000000009 00000003 PAIRED",
@@ -301,8 +287,8 @@ test "a pallet that was about to be turned away is passed, if a fetch arrives in
 }
 
 test "a pallet is passed if its only slot is in the way of the next fetch" {
-  var bench = full_floor()
-  bench.send_all([fetch(3), fetch(1), store_tall(7), store_short(8)])
+  var bench = stocked(full_floor())
+  bench.send_all([fetch_of(3), fetch_of(1), store_tall(7), store_of(8)])
   expect bench.run() == [
     "FETCHED 0000000007 00000003 SINGLE",
     "STORED  0000000010 00000008 L0102F",
@@ -312,11 +298,11 @@ test "a pallet is passed if its only slot is in the way of the next fetch" {
 }
 
 test "a pallet is passed if its only slot is locked, and an unlock counts at the next choice" {
-  var bench = full_floor()
-  bench.send_all([fetch(3), "STEAL   L0102R", fetch(5)])
+  var bench = stocked(full_floor())
+  bench.send_all([fetch_of(3), "STEAL   L0102R", fetch_of(5)])
   expect bench.run().last() == "STOPPED L0102R EMPTY 00000005 00000000"
-  bench.send_all([fetch(6), fetch(4), store_tall(7), store_short(8), store_short(9)])
-  bench.send_all(["ANSWER  0000000008 LOCK"])
+  bench.send_all([fetch_of(6), fetch_of(4), store_tall(7), store_of(8), store_of(9)])
+  bench.answer("LOCK")
 
   // Pallet 6 is picked up and delivered, and the crane chooses pallet 8.
   for _ in 0..2 { bench.finish_move() }
@@ -336,12 +322,12 @@ test "one tall pallet doesn't close the dock of the standard aisle" {
   var bench =
     Bench(layout.standard.bays_per_side, levels.map(level => level[..]), layout.standard.bay_limit)
   for label in 1..=80 { bench.send_all([store_tall(label)]) }
-  for label in 81..=230 { bench.send_all([store_short(label)]) }
+  for label in 81..=230 { bench.send_all([store_of(label)]) }
   expect bench.run().count(event => event.starts_with("STORED")) == 230
 
-  for label in 81..=146 { bench.send_all([fetch(label)]) }
+  for label in 81..=146 { bench.send_all([fetch_of(label)]) }
   bench.send_all([store_tall(231)])
-  for label in 232..=264 { bench.send_all([store_short(label)]) }
+  for label in 232..=264 { bench.send_all([store_of(label)]) }
   events = bench.run()
   last_fetch = events.find_last_where(event => event.starts_with("FETCHED")) else panic("no fetch")
   expect events[..last_fetch].count(event => event.starts_with("STORED")) == 33

@@ -56,7 +56,7 @@ test "STOCK counts each pallet of an article once, wherever it is" {
   }
 
   expect bench.run().last() == "STOPPED L0101R EMPTY 00000001 00000000"
-  bench.send_all(["ANSWER  0000000006 LOCK"])
+  bench.answer("LOCK")
   expect bench.send("STOCK   00000041") == "STOCK   00000041 00003 00000 00001 00000"
   bench.send_all(["UNLOCK  L01"])
   expect bench.send("STOCK   00000041") == "STOCK   00000041 00004 00000 00000 00000"

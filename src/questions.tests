@@ -1,18 +1,14 @@
 import system { FakeDisk }
 import server/saved_state
-import ./bench { Bench, new_store, two_lanes }
+import ./bench { Bench, new_store, stocked }
+import ./bodies { lot, store_of }
+import ./setups { Setup, two_full_lanes, two_lanes }
 
 with Fs, Disk, FileInfo, FileControl = FakeDisk.new(), saved_state.Store = new_store()
 
-// Answers the question that the crane is asking.
-fn Bench.answer(edit self, choice: Str) -> Text {
-  :stopped(question) = @state.aisle.activity else panic("the crane hasn't stopped")
-  @send("ANSWER  {question.number.zero_pad(10)} {choice}")
-}
-
 // The crane has stopped with pallet 1, since pallet 9 is in its slot. That's event 1.
 fn stopped_at_full_slot() -> Bench {
-  var bench = two_lanes(0)
+  var bench = stocked(two_lanes(0))
   bench.send_all(["PLANT   L0101R 00000009 0300 0900 B", "STORE   00000001 0500 1200 A"])
   expect bench.run() == ["STOPPED L0101R FULL  00000000 00000009 0300 0900 B"]
   bench
@@ -20,7 +16,8 @@ fn stopped_at_full_slot() -> Bench {
 
 test "BOOK adds a pallet that was found, which can then be fetched" {
   var bench = stopped_at_full_slot()
-  bench.send_all(["ANSWER  0000000001 BOOK", "FETCH   00000009"])
+  bench.answer("BOOK")
+  bench.send_all(["FETCH   00000009"])
   expect bench.run() == [
     "BOOKED  L0101R 00000009 0300 0900 B",
     "RESUMED 0000000001",
@@ -30,10 +27,10 @@ test "BOOK adds a pallet that was found, which can then be fetched" {
 }
 
 test "BOOK writes off a pallet that's missing, and fails its order" {
-  var bench = two_lanes(2)
+  var bench = stocked(two_lanes(2))
   bench.send_all(["STEAL   L0101R", "FETCH   00000001", "FETCH   00000002"])
   expect bench.run() == ["STOPPED L0101R EMPTY 00000001 00000000"]
-  expect bench.answer("BOOK") == "OK"
+  bench.answer("BOOK")
   expect bench.run() == [
     "LOST    00000001 L0101R",
     "FAILED  0000000004 00000001 LOST",
@@ -44,29 +41,29 @@ test "BOOK writes off a pallet that's missing, and fails its order" {
 }
 
 test "a missing blocker is written off, and the fetch goes on" {
-  var bench = two_lanes(3)
+  var bench = stocked(two_lanes(3))
   bench.send_all(["STEAL   L0101F", "FETCH   00000001"])
   expect bench.run() == ["STOPPED L0101F EMPTY 00000003 00000000"]
-  expect bench.answer("BOOK") == "OK"
+  bench.answer("BOOK")
   expect bench.run()
     == ["LOST    00000003 L0101F", "RESUMED 0000000004", "FETCHED 0000000005 00000001 SINGLE"]
 }
 
 test "a pallet that turns up in another slot is booked there, and keeps its order" {
-  var bench = two_lanes(2)
+  var bench = stocked(two_lanes(2))
   bench.send_all(["STEAL   L0101R", "STEAL   R0101R", "PLANT   L0101R 00000002 0500 1200 A"])
   bench.send_all(["FETCH   00000001", "FETCH   00000002"])
   expect bench.run() == ["STOPPED L0101R WRONG 00000001 00000002 0500 1200 A"]
-  expect bench.answer("BOOK") == "OK"
+  bench.answer("BOOK")
   expect bench.send("SLOT    R0101R") == "REFUSED EMPTY"
   expect bench.run().last() == "FETCHED 0000000007 00000002 SINGLE"
 }
 
 test "a pallet that was restacked is booked with its new size, and isn't lost" {
-  var bench = two_lanes(1)
+  var bench = stocked(two_lanes(1))
   bench.send_all(["STEAL   L0101R", "PLANT   L0101R 00000001 0700 1500 A", "FETCH   00000001"])
   expect bench.run() == ["STOPPED L0101R WRONG 00000001 00000001 0700 1500 A"]
-  expect bench.answer("BOOK") == "OK"
+  bench.answer("BOOK")
   expect bench.run() == [
     "BOOKED  L0101R 00000001 0700 1500 A",
     "RESUMED 0000000002",
@@ -75,7 +72,7 @@ test "a pallet that was restacked is booked with its new size, and isn't lost" {
 }
 
 test "a booked pallet keeps its goods, unless it had been written off" {
-  var bench = two_lanes(0)
+  var bench = stocked(two_lanes(0))
   for n in 1..=2 {
     bench.send_all(["STORE   0000000{n} 0500 1200 A 00000041 0000000{n}"])
   }
@@ -84,23 +81,23 @@ test "a booked pallet keeps its goods, unless it had been written off" {
   bench.send_all(["STEAL   L0101R", "STEAL   R0101R", "PLANT   L0101R 00000002 0600 1200 A"])
   bench.send_all(["PLANT   R0101R 00000001 0500 1200 A", "FETCH   00000001"])
   expect bench.run() == ["STOPPED L0101R WRONG 00000001 00000002 0600 1200 A"]
-  expect bench.answer("BOOK") == "OK"
+  bench.answer("BOOK")
   expect bench.run().has("BOOKED  L0101R 00000002 0600 1200 A")
   expect bench.send("FIND    00000002") == "PALLET  L0101R 00000002 0600 1200 A 00000041 00000002"
 
   bench.send_all(["STORE   00000003 0500 1200 A"])
   expect bench.run() == ["STOPPED R0101R FULL  00000000 00000001 0500 1200 A"]
-  expect bench.answer("BOOK") == "OK"
+  bench.answer("BOOK")
   expect bench.send("FIND    00000001") == "PALLET  R0101R 00000001 0500 1200 A"
 }
 
 test "LOOK asks again until the slot has been put right" {
   var bench = stopped_at_full_slot()
-  expect bench.answer("LOOK") == "OK"
+  bench.answer("LOOK")
   expect bench.run() == ["STOPPED L0101R FULL  00000000 00000009 0300 0900 B"]
   bench.send_all(["STEAL   L0101R"])
   expect bench.run() == []
-  expect bench.answer("LOOK") == "OK"
+  bench.answer("LOOK")
   expect bench.run() == ["RESUMED 0000000002", "STORED  0000000002 00000001 L0101R"]
 }
 
@@ -117,16 +114,9 @@ test "an answer counts only for the open question, and BOOK only for what was re
 
 // ## Pallets that changed places
 
-// Steals and plants these, once four messages and events have left this in the record, with each
-// rear pallet first, and its article:
-//   L01: 1 (41), 2 (41)    R01: 3 (42), 4 (43)
+// Steals and plants these, once the crane has filled two lanes.
 fn rearranged(stolen: [Str], planted: [Str]) -> Bench {
-  var bench = Bench(3, ["1200:1000"])
-  for i, (article, slot) in [(41, "L0101R"), (41, "L0101F"), (42, "R0101R"), (43, "R0101F")] {
-    bench.send_all(["STORE   0000000{i + 1} 0500 1000 A 000000{article} 00000001"])
-    expect bench.run() == ["STORED  000000000{i + 1} 0000000{i + 1} {slot}"]
-  }
-
+  var bench = stocked(two_full_lanes())
   for slot in stolen { bench.send_all(["STEAL   {slot}"]) }
   for fields in planted { bench.send_all(["PLANT   {fields}"]) }
   bench
@@ -137,7 +127,7 @@ test "a pick delivers both of two pallets that changed places in their lane" {
     rearranged(["L0101F", "L0101R"], ["L0101R 00000002 0500 1000 A", "L0101F 00000001 0500 1000 A"])
   bench.send_all(["PICK    00000041 02"])
   expect bench.run() == ["STOPPED L0101F WRONG 00000002 00000001 0500 1000 A"]
-  expect bench.answer("BOOK") == "OK"
+  bench.answer("BOOK")
   expect bench.run() == [
     "BOOKED  L0101F 00000001 0500 1000 A",
     "BOOKED  L0101R 00000002 0500 1000 A",
@@ -153,7 +143,7 @@ test "pallets that changed places keep their turns and goods, and the one found 
     rearranged(["R0101F", "R0101R"], ["R0101R 00000004 0500 1000 A", "R0101F 00000003 0450 1000 A"])
   bench.send_all(["FETCH   00000004", "FETCH   00000002"])
   expect bench.run() == ["STOPPED R0101F WRONG 00000004 00000003 0450 1000 A"]
-  expect bench.answer("BOOK") == "OK"
+  bench.answer("BOOK")
   expect bench.run() == [
     "BOOKED  R0101F 00000003 0450 1000 A",
     "BOOKED  R0101R 00000004 0500 1000 A",
@@ -169,7 +159,7 @@ test "if the expected pallet isn't in the other slot either, the crane asks when
   var bench = rearranged(["L0101F", "L0101R"], ["L0101F 00000001 0500 1000 A"])
   bench.send_all(["FETCH   00000002"])
   expect bench.run() == ["STOPPED L0101F WRONG 00000002 00000001 0500 1000 A"]
-  expect bench.answer("BOOK") == "OK"
+  bench.answer("BOOK")
   expect bench.run() == [
     "BOOKED  L0101F 00000001 0500 1000 A",
     "BOOKED  L0101R 00000002 0500 1000 A",
@@ -177,7 +167,7 @@ test "if the expected pallet isn't in the other slot either, the crane asks when
     "MOVED   00000001 L0201R",
     "STOPPED L0101R EMPTY 00000002 00000000",
   ]
-  expect bench.answer("BOOK") == "OK"
+  bench.answer("BOOK")
   expect bench.run()
     == ["LOST    00000002 L0101R", "FAILED  0000000008 00000002 LOST", "RESUMED 0000000010"]
 }
@@ -187,7 +177,7 @@ test "of two pallets that changed lanes, one is written off" {
     rearranged(["L0101F", "R0101F"], ["L0101F 00000004 0500 1000 A", "R0101F 00000002 0500 1000 A"])
   bench.send_all(["FETCH   00000002"])
   expect bench.run() == ["STOPPED L0101F WRONG 00000002 00000004 0500 1000 A"]
-  expect bench.answer("BOOK") == "OK"
+  bench.answer("BOOK")
   expect bench.run() == [
     "LOST    00000002 L0101F",
     "FAILED  0000000009 00000002 LOST",
@@ -197,16 +187,20 @@ test "of two pallets that changed lanes, one is written off" {
 }
 
 test "pallets that changed places are both kept when an overload has the crane ask about the rear" {
-  var bench = Bench(1, ["1200:1000", "1500:1000"], bay_limit: 1500)
-  for (label, weight, slot) in [(1, "0300", "L0101R"), (2, "0600", "L0101F")] {
-    bench.send_all(["STORE   0000000{label} {weight} 1000 A 00000041 00000001"])
-    expect bench.run() == ["STORED  000000000{label} 0000000{label} {slot}"]
-  }
+  var bench = stocked(Setup {
+    bays: 1,
+    levels: ["1200:1000", "1500:1000"],
+    bay_limit: 1_500,
+    stores: [
+      (store_of(1, lot(41, 1), weight: 300), "L0101R"),
+      (store_of(2, lot(41, 1), weight: 600), "L0101F"),
+    ],
+  })
 
   bench.send_all(["STEAL   L0101F", "STEAL   L0101R", "PLANT   L0101R 00000002 0900 1000 A"])
   bench.send_all(["PLANT   L0101F 00000001 0300 1000 A", "STORE   00000003 0500 1400 A"])
   expect bench.run() == ["STOPPED L0101R WRONG 00000001 00000002 0900 1000 A"]
-  expect bench.answer("BOOK") == "OK"
+  bench.answer("BOOK")
   expect bench.run() == [
     "BOOKED  L0101R 00000002 0900 1000 A",
     "BOOKED  L0101F 00000001 0300 1000 A",
@@ -220,7 +214,7 @@ test "pallets that changed places are both kept when an overload has the crane a
 
 test "nothing is stored in a locked bay until it's unlocked" {
   var bench = stopped_at_full_slot()
-  expect bench.answer("LOCK") == "OK"
+  bench.answer("LOCK")
   bench.send_all(["STORE   00000002 0500 1200 A", "STORE   00000003 0500 1200 A"])
   expect bench.run() == [
     "LOCKED  L01",
@@ -236,10 +230,10 @@ test "nothing is stored in a locked bay until it's unlocked" {
 }
 
 test "a locked bay keeps its record, and its pallets can't be fetched meanwhile" {
-  var bench = two_lanes(3)
+  var bench = stocked(two_lanes(3))
   bench.send_all(["STEAL   L0101F", "FETCH   00000001", "FETCH   00000002"])
   expect bench.run() == ["STOPPED L0101F EMPTY 00000003 00000000"]
-  expect bench.answer("LOCK") == "OK"
+  bench.answer("LOCK")
   expect bench.run() == [
     "LOCKED  L01",
     "FAILED  0000000005 00000001 LOCKED",
@@ -254,7 +248,8 @@ test "a locked bay keeps its record, and its pallets can't be fetched meanwhile"
 
 test "a pallet isn't turned away if a bay with room is unlocked before it has left" {
   var bench = stopped_at_full_slot()
-  bench.send_all(["ANSWER  0000000001 LOCK", "STORE   00000002 0500 1200 A", "STEAL   L0101R"])
+  bench.answer("LOCK")
+  bench.send_all(["STORE   00000002 0500 1200 A", "STEAL   L0101R"])
   _ = bench.run()
   bench.send_all(["STORE   00000003 0500 1200 A", "UNLOCK  L01"])
   expect bench.run() == ["STORED  0000000006 00000003 L0101R"]
