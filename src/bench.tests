@@ -5,10 +5,10 @@ import server/rules
 import server/saved_state
 import server/saved_state_disk
 import server/store
-import ./bodies { body_of, int_of, number_field }
+import ./bodies { body_of, int_of, label_field, number_field }
 import ./layout { BayLimit, BayNumber, Layout, Level }
 import ./queries
-import ./setups { Setup, stored_event }
+import ./setups { Setup }
 import ./state { State, database }
 import ./wire
 
@@ -41,7 +41,7 @@ pub fn stocked(setup: Setup) -> Bench {
   var bench = Bench(setup.bays, setup.levels, setup.bay_limit)
   for i, (body, slot) in setup.stores {
     bench.send_all([body])
-    expect bench.run() == [stored_event(i + 1, slot)]
+    expect bench.run() == ["STORED  {number_field(i + 1)} {label_field(i + 1)} {slot}"]
   }
 
   bench

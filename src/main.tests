@@ -4,32 +4,17 @@ import server/scenarios {
   checkpoint, kill, power_loss, run_command, send_sigterm, set_disk_fault, start, wait, write_bytes,
   write_bytes_until,
 }
+import ./bodies { body_of }
+import ./scene {
+  events_after, framed, receive, send, send_all, unframed, with_server, with_stocked,
+}
+import ./setups { full_floor, mixed_lots, two_full_lanes, two_lanes }
 
 with scenarios
 
-fn with_server(scenario: fn()) {
-  scenarios.run(main, settings: ["--listen", "127.0.0.1:8090"], scenario)
-}
-
-fn framed(message: Str) -> Text { "{message.pad_end(79)}\n" }
-
-// Returns the messages in whole frames, without their padding.
-fn unframed(bytes: [u8]) -> List<Text> {
-  bytes.chunks(80).map(frame => {
-    expect frame.size == 80 and frame[79] == '\n'
-    frame.trim_end().utf8_lossy()
-  })
-}
-
-// Sends a message on the named connection, which stays open, and returns what comes back.
-fn send(connection: Str, message: Str) -> Text {
-  unframed(write_bytes(connection, framed(message), 5s).bytes()).join("\n")
-}
-
-// Returns what arrives on the connection after this much more time.
-fn receive(connection: Str, time: Duration) -> List<Text> {
-  wait(time)
-  unframed(write_bytes(connection, "", 100ms).bytes())
+// Runs a scene on a server that was started with these options. scene.tests has the other helpers.
+pub fn with_flags(flags: Str, scenario: fn()) {
+  scenarios.run(main, settings: "--listen 127.0.0.1:8090 {flags}".words().list(), scenario)
 }
 
 test "a pallet that was accepted is remembered after a power failure" {
@@ -163,8 +148,7 @@ test "an aisle that has had commands keeps its layout" {
 }
 
 test "the options set the bays, the levels and the bay limit" {
-  flags = "--listen 127.0.0.1:8090 --bays 2 --level 1000:900 --level 1500:400 --bay-limit 700"
-  scenarios.run(main, settings: flags.words().list(), () => {
+  with_flags("--bays 2 --level 1000:900 --level 1500:400 --bay-limit 700", () => {
     for i, (body, reply) in [
       ("PLANT   L0301R 00000001 0100 0100 A", "REFUSED NOWHERE"),
       ("PLANT   L0201R 00000001 0100 1001 A", "REFUSED MISFIT"),
@@ -201,7 +185,7 @@ test "a watcher is told when the crane has had the time to store a pallet" {
 }
 
 test "--speed shortens the moves" {
-  scenarios.run(main, settings: ["--listen", "127.0.0.1:8090", "--speed", "10"], () => {
+  with_flags("--speed 10", () => {
     expect send("caller", "0000000001 WATCH   0000000000") == "0000000001 OK"
     expect send("caller", "0000000002 STORE   00000007 0500 2000 A") == "0000000002 OK"
     expect receive("caller", 1s) == []
@@ -253,28 +237,9 @@ test "a full disk holds the crane up only while it lasts" {
 
 // ## Crashes and races
 
-// Each side has one lane. Pallet 1 is behind pallet 3, and pallet 2 is across the aisle.
-fn with_blocked_pallet(scenario: fn()) {
-  flags: List<Str> = ["--speed", "100", "--bays", "1", "--level", "2000:1000"]
-  scenarios.run(main, settings: ["--listen", "127.0.0.1:8090"] + flags, () => {
-    for n in 1..=3 {
-      expect send("setup", "000000000{n} STORE   0000000{n} 0500 1200 A") == "000000000{n} OK"
-    }
-
-    wait(1s)
-    scenario()
-  })
-}
-
-// Returns the events since those three were stored.
-fn later_events() -> List<Text> {
-  wait(5s)
-  send("auditor", "0000000099 WATCH   0000000003").lines()[1..].map(line => copy line)
-}
-
 // This runs many times, with a crash, a power loss or a bad disk at each write in turn.
 test "whatever fails, an order that's sent again is carried out exactly once" {
-  with_blocked_pallet(() => {
+  with_stocked(two_lanes(3), speed: 100, () => {
     order = "0000000004 FETCH   00000001"
     simulate(() => {
       _ = send("first", order)
@@ -282,22 +247,22 @@ test "whatever fails, an order that's sent again is carried out exactly once" {
     })
 
     expect send("second", order) == "0000000004 OK"
-    expect later_events()
+    expect events_after(3)
       == ["0000000004 MOVED   00000003 R0101F", "0000000005 FETCHED 0000000004 00000001 SINGLE"]
   })
 }
 
 test "whatever fails, an order that was confirmed is carried out without being sent again" {
-  with_blocked_pallet(() => {
+  with_stocked(two_lanes(3), speed: 100, () => {
     reply = simulate(() => send("first", "0000000004 FETCH   00000003"))
-    events = later_events()
+    events = events_after(3)
     was_done = events == ["0000000004 FETCHED 0000000004 00000003 SINGLE"]
     expect was_done or (events == [] and reply != "0000000004 OK")
   })
 }
 
 test "when callers fetch one pallet at once, under one number or several, it moves once" {
-  with_blocked_pallet(() => {
+  with_stocked(two_lanes(3), speed: 100, () => {
     numbers = ["0000000004", "0000000004", "0000000005"]
     replies = simulate(only: [], () => tasks.map_index(3, i => {
       send("caller-{i}", "{numbers[i]} FETCH   00000003")
@@ -306,12 +271,12 @@ test "when callers fetch one pallet at once, under one number or several, it mov
     expect replies[0] == replies[1]
     expect replies[1].ends_with("OK") != replies[2].ends_with("OK")
     winner = if replies[2].ends_with("OK") { numbers[2] } else { numbers[0] }
-    expect later_events() == ["0000000004 FETCHED {winner} 00000003 SINGLE"]
+    expect events_after(3) == ["0000000004 FETCHED {winner} 00000003 SINGLE"]
   })
 }
 
 test "a question outlives a power failure, and only one of two answers counts" {
-  with_blocked_pallet(() => {
+  with_stocked(two_lanes(3), speed: 100, () => {
     expect send("before", "0000000004 STEAL   R0101R") == "0000000004 OK"
     expect send("before", "0000000005 FETCH   00000002") == "0000000005 OK"
     wait(1s)
@@ -322,11 +287,11 @@ test "a question outlives a power failure, and only one of two answers counts" {
       == "0000000006 STATUS  STOPPED 00000000 0000000004 0000000004 00000 00001"
 
     replies = simulate(only: [], () => tasks.map_index(2, i => {
-      copy send("caller-{i}", "000000000{7 + i} ANSWER  0000000004 BOOK")[11..]
+      body_of(send("caller-{i}", "000000000{7 + i} ANSWER  0000000004 BOOK"))
     }))
 
     expect replies.sorted() == ["OK", "REFUSED STALE"]
-    expect later_events() == [
+    expect events_after(3) == [
       "0000000004 STOPPED R0101R EMPTY 00000002 00000000",
       "0000000005 LOST    00000002 R0101R",
       "0000000006 FAILED  0000000005 00000002 LOST",
@@ -336,24 +301,15 @@ test "a question outlives a power failure, and only one of two answers counts" {
 }
 
 test "a pallet that's been passed keeps its order, its number and its turn through a crash" {
-  flags = "--listen 127.0.0.1:8090 --bays 1 --level 2000:1000 --level 1200:1000"
-  scenarios.run(main, settings: flags.words().list(), () => {
-    for n in 1..=6 {
-      height = if n <= 4 { 1900 } else { 1000 }
-      expect send("setup", "000000000{n} STORE   0000000{n} 0500 {height} A") == "000000000{n} OK"
-      wait(30s)
-    }
-
+  with_stocked(full_floor(), speed: 1, () => {
     passed = "0000000013 STORE   00000007 0500 1900 A"
-    for order in [
+    send_all("before", [
       "0000000011 FETCH   00000005",
       "0000000012 FETCH   00000003",
       passed,
       "0000000014 STORE   00000008 0500 1000 A",
       "0000000015 STORE   00000009 0500 1000 A",
-    ] {
-      expect send("before", order) == "{order[..10]} OK"
-    }
+    ])
 
     // The server is killed within a second of storing pallet 8.
     while not send("before", "0000000001 FIND    00000008").contains("L0102R") { wait(1s) }
@@ -365,8 +321,7 @@ test "a pallet that's been passed keeps its order, its number and its turn throu
     expect send("after", "0000000001 STATUS")
       == "0000000001 STATUS  MOVING  00000000 0000000000 0000000008 00002 00001"
 
-    wait(2m)
-    expect send("after", "0000000001 WATCH   0000000006").lines()[1..] == [
+    expect events_after(6) == [
       "0000000007 FETCHED 0000000011 00000005 SINGLE",
       "0000000008 STORED  0000000014 00000008 L0102R",
       "0000000009 FETCHED 0000000012 00000003 PAIRED",
@@ -377,7 +332,7 @@ test "a pallet that's been passed keeps its order, its number and its turn throu
 }
 
 test "every kind of move and answer can be saved, and is read back after a restart" {
-  with_blocked_pallet(() => {
+  with_stocked(two_lanes(3), speed: 100, () => {
     for i, body in [
       "STORE   00000004 0500 1200 A",
       "STORE   00000005 0500 1200 A",
@@ -398,7 +353,7 @@ test "every kind of move and answer can be saved, and is read back after a resta
       start([])
     }
 
-    expect later_events() == [
+    expect events_after(3) == [
       "0000000004 STORED  0000000010 00000004 R0101F",
       "0000000005 FAILED  0000000011 00000005 FULL",
       "0000000006 MOVED   00000003 STAND",
@@ -419,28 +374,6 @@ test "every kind of move and answer can be saved, and is read back after a resta
 
 // ## Picks
 
-// These are the pallets of `stocked` in picks.tests. Article 41 has 3, 5 and 7 in its older lot,
-// and 1 and 2 in the newer.
-fn with_goods(speed: Str, scenario: fn()) {
-  flags = "--listen 127.0.0.1:8090 --bays 3 --level 1200:1000 --speed {speed}"
-  scenarios.run(main, settings: flags.words().list(), () => {
-    for i, (article, lot) in [(41, 2), (41, 2), (41, 1), (42, 1), (41, 1), (0, 0), (41, 1)] {
-      goods: Text = if article == 0 { "" } else { "000000{article} 0000000{lot}" }
-      expect send("setup", "000000000{i + 1} STORE   0000000{i + 1} 0500 1000 A {goods}")
-        == "000000000{i + 1} OK"
-    }
-
-    while not send("setup", "0000000001 STATUS").contains("IDLE") { wait(1s) }
-    scenario()
-  })
-}
-
-// Returns the events after those seven were stored, once the crane has done all that it can.
-fn events_of_picks() -> List<Text> {
-  while send("auditor", "0000000099 STATUS").contains("MOVING") { wait(1s) }
-  send("auditor", "0000000099 WATCH   0000000007").lines()[1..].map(line => copy line)
-}
-
 const pick_of_four = "0000000008 PICK    00000041 04"
 
 const events_of_four: List<Text> = [
@@ -453,7 +386,7 @@ const events_of_four: List<Text> = [
 ]
 
 test "a pick goes on after a crash, and its repeat reserves nothing more" {
-  with_goods("1", () => {
+  with_stocked(mixed_lots(), speed: 1, () => {
     expect send("before", pick_of_four) == "0000000008 OK"
     while not send("before", "0000000001 FIND    00000007").contains("UNKNOWN") { wait(1s) }
     if each(true, false) { kill() } else { power_loss() }
@@ -461,31 +394,31 @@ test "a pick goes on after a crash, and its repeat reserves nothing more" {
     expect send("after", pick_of_four) == "0000000008 OK"
     expect send("after", "0000000001 STOCK   00000041")
       == "0000000001 STOCK   00000041 00001 00003 00000 00000"
-    expect events_of_picks() == events_of_four
+    expect events_after(7) == events_of_four
   })
 }
 
 test "whatever fails, a pick that's sent again is carried out once, and ends once" {
-  with_goods("100", () => {
+  with_stocked(mixed_lots(), speed: 100, () => {
     simulate(() => {
       _ = send("first", pick_of_four)
       wait(2s)
     })
 
     expect send("second", pick_of_four) == "0000000008 OK"
-    expect events_of_picks() == events_of_four
+    expect events_after(7) == events_of_four
   })
 }
 
 test "whatever fails, an answer that's sent again replaces a pick's pallets once" {
-  with_goods("100", () => {
+  with_stocked(mixed_lots(), speed: 100, () => {
     expect send("setup", "0000000020 STEAL   L0201F") == "0000000020 OK"
     expect send("setup", pick_of_four) == "0000000008 OK"
     wait(1s)
     answer = "0000000021 ANSWER  0000000008 LOCK"
     _ = simulate(() => send("first", answer))
     expect send("second", answer) == "0000000021 OK"
-    expect events_of_picks()[4..] == [
+    expect events_after(11) == [
       "0000000012 RESUMED 0000000008",
       "0000000013 FETCHED 0000000008 00000002 SINGLE",
       "0000000014 FETCHED 0000000008 00000001 SINGLE",
@@ -496,15 +429,20 @@ test "whatever fails, an answer that's sent again replaces a pick's pallets once
   })
 }
 
+fn fetched_label(event: Str) -> Text {
+  [_, "FETCHED", _, label, _] = event.words().list()[..] else panic("a bad event")
+  label
+}
+
 test "when callers pick one article at once, no pallet is promised twice" {
-  with_goods("100", () => {
+  with_stocked(mixed_lots(), speed: 100, () => {
     replies = simulate(only: [], () => tasks.map_index(3, i => {
-      copy send("caller-{i}", "000000001{i} PICK    00000041 02")[11..]
+      body_of(send("caller-{i}", "000000001{i} PICK    00000041 02"))
     }))
 
     expect replies.sorted() == ["OK", "OK", "REFUSED SHORT"]
-    events = events_of_picks()
-    expect events.filter(event => event.contains("FETCHED")).map(event => copy event[30..38])
+    events = events_after(7)
+    expect events.filter(event => event.contains("FETCHED")).map(event => fetched_label(event))
       == ["00000007", "00000005", "00000003", "00000002"]
     for i, reply in replies {
       expect events.count(event => event.ends_with("PICKED  000000001{i} 00000041 02 02"))
@@ -532,7 +470,7 @@ test "a wrong count, article or lot is refused as SYNTAX, and doesn't use up its
 // ## Corrections
 
 test "a pallet keeps the goods that it was last given, through a crash and old messages" {
-  with_goods("100", () => {
+  with_stocked(mixed_lots(), speed: 100, () => {
     first = "0000000008 GOODS   00000001 00000042 00000005"
     expect send("before", first) == "0000000008 OK"
     expect send("before", "0000000009 GOODS   00000001 00000043 00000006") == "0000000009 OK"
@@ -553,25 +491,25 @@ test "a pallet keeps the goods that it was last given, through a crash and old m
 }
 
 test "whatever fails, a correction and its pick's replacement are saved together, and once" {
-  with_goods("100", () => {
+  with_stocked(mixed_lots(), speed: 100, () => {
     // The crane stops at pallet 6, so the pick of pallet 7 is still waiting.
-    for message in [
+    send_all("setup", [
       "0000000008 STEAL   R0201R",
       "0000000009 FETCH   00000006",
       "0000000010 PICK    00000041 01",
-    ] {
-      expect send("setup", message) == "{message[..10]} OK"
-    }
+    ])
 
     wait(1s)
     correction = "0000000011 GOODS   00000007"
     reply = simulate(() => send("first", correction))
-    counts = send("second", "0000000001 STOCK   00000041")[28..39]
-    expect counts == "00003 00001" or (counts == "00004 00001" and reply != "0000000011 OK")
+    counts = body_of(send("second", "0000000001 STOCK   00000041"))
+    was_saved = counts == "STOCK   00000041 00003 00001 00000 00000"
+    expect was_saved
+      or (counts == "STOCK   00000041 00004 00001 00000 00000" and reply != "0000000011 OK")
 
     expect send("second", correction) == "0000000011 OK"
     expect send("second", "0000000012 ANSWER  0000000008 BOOK") == "0000000012 OK"
-    expect events_of_picks()[4..] == [
+    expect events_after(11) == [
       "0000000012 MOVED   00000004 R0201R",
       "0000000013 FETCHED 0000000010 00000003 SINGLE",
       "0000000014 PICKED  0000000010 00000041 01 01",
@@ -580,49 +518,33 @@ test "whatever fails, a correction and its pick's replacement are saved together
 }
 
 test "when a pick races with a correction, it doesn't deliver the pallet that left its article" {
-  with_goods("1", () => {
+  with_stocked(mixed_lots(), speed: 1, () => {
     messages = ["0000000008 PICK    00000042 01", "0000000009 GOODS   00000004 00000043 00000001"]
     replies = simulate(only: [], () => tasks.map_index(2, i => {
-      copy send("caller-{i}", messages[i])[11..]
+      body_of(send("caller-{i}", messages[i]))
     }))
 
     expect replies[1] == "OK"
     if replies[0] == "OK" {
-      expect events_of_picks()
+      expect events_after(7)
         == ["0000000008 PICKED  0000000008 00000042 01 00", "0000000009 MOVED   00000004 R0101F"]
     } else {
-      expect replies[0] == "REFUSED SHORT" and events_of_picks() == []
+      expect replies[0] == "REFUSED SHORT" and events_after(7) == []
     }
   })
 }
 
 // ## Pallets that changed places
 
-// Four messages and events leave 1 and 2 of article 41 in L0101R and L0101F, and 3 and 4 opposite.
-fn with_two_full_lanes(scenario: fn()) {
-  flags = "--listen 127.0.0.1:8090 --bays 3 --level 1200:1000 --speed 100"
-  scenarios.run(main, settings: flags.words().list(), () => {
-    for i, article in [41, 41, 42, 43] {
-      order = "000000000{i + 1} STORE   0000000{i + 1} 0500 1000 A 000000{article} 00000001"
-      expect send("setup", order) == "{order[..10]} OK"
-      wait(1s)
-    }
-
-    scenario()
-  })
-}
-
 test "whatever fails, an answer that's sent again swaps two pallets in the record once" {
-  with_two_full_lanes(() => {
-    for message in [
+  with_stocked(two_full_lanes(), speed: 100, () => {
+    send_all("setup", [
       "0000000005 STEAL   L0101F",
       "0000000006 STEAL   L0101R",
       "0000000007 PLANT   L0101R 00000002 0500 1000 A",
       "0000000008 PLANT   L0101F 00000001 0500 1000 A",
       "0000000009 PICK    00000041 02",
-    ] {
-      expect send("setup", message) == "{message[..10]} OK"
-    }
+    ])
 
     wait(1s)
     answer = "0000000010 ANSWER  0000000005 BOOK"
@@ -630,7 +552,7 @@ test "whatever fails, an answer that's sent again swaps two pallets in the recor
     kill()
     start([])
     expect send("second", answer) == "0000000010 OK"
-    expect later_events()[1..] == [
+    expect events_after(4) == [
       "0000000005 STOPPED L0101F WRONG 00000002 00000001 0500 1000 A",
       "0000000006 BOOKED  L0101F 00000001 0500 1000 A",
       "0000000007 BOOKED  L0101R 00000002 0500 1000 A",
@@ -645,7 +567,7 @@ test "whatever fails, an answer that's sent again swaps two pallets in the recor
 // ## Frames and their numbers
 
 test "a query may have the number 0, and any other message with it is refused as SYNTAX" {
-  with_two_full_lanes(() => {
+  with_stocked(two_full_lanes(), speed: 100, () => {
     status = "STATUS  IDLE    00000000 0000000000 0000000004 00000 00000"
     for (body, reply) in [
       ("STATUS", status),

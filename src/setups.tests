@@ -1,5 +1,5 @@
 // The stocked aisles that tests begin with, on a bench or in a scene.
-import ./bodies { label_field, lot, number_field, store_of }
+import ./bodies { lot, store_of }
 import ./layout { BayLimit, BayNumber }
 
 // The pallets have the labels 1, 2 and so on. Each takes one message and one event, which have its
@@ -9,11 +9,6 @@ pub data Setup {
   levels: List<Str>,  // Each is written as in the option, such as "1800:1000".
   bay_limit: BayLimit = 9_000,
   stores: List<(Text, Str)>,  // Each pallet's `STORE`, and the slot that it has to get.
-}
-
-// The body of the event that ends a setup's store.
-pub fn stored_event(label: Int, slot: Str) -> Text {
-  "STORED  {number_field(label)} {label_field(label)} {slot}"
 }
 
 // One lane on each side, with up to four pallets that have no goods. The third blocks the first.
