@@ -4,7 +4,7 @@ import os
 import pathlib
 import subprocess
 
-from client import Connection, server_command, start_server
+from client import Connection, Watcher, running_server, server_command, shut_down
 
 GUARDED = {**os.environ, "DATA_THERE": "1"}
 HERE = pathlib.Path()
@@ -22,25 +22,15 @@ def check_refused(flags, folder=HERE):
 
 
 def store_pallet(flags):
-    server = start_server(flags)
-    try:
-        watcher = Connection()
-        watcher.send_all([(1, "WATCH   0000000000")])
-        Connection().send_all([(1, "STORE   00000001 0500 1000 A")])
-        assert watcher.receive()[1] == "STORED"
-    finally:
-        server.terminate()
-        server.wait()
+    with running_server(flags) as server:
+        Connection().store_all(["STORE   00000001 0500 1000 A"], Watcher())
+        shut_down(server)
 
 
 def check_has_pallet(flags):
-    server = start_server(flags, GUARDED)
-    try:
+    with running_server(flags, GUARDED):
         reply = Connection().ask(1, "FIND    00000001")
         assert reply == "PALLET L0105R 00000001 0500 1000 A".split(), reply
-    finally:
-        server.kill()
-        server.wait()
 
 
 pathlib.Path("empty").mkdir()

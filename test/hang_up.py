@@ -1,20 +1,17 @@
 #!/usr/bin/env python3
 """Callers that close their sending side and read on, as `nc -N` does. A scene can't do that."""
-import itertools
 import random
 import socket
 
-from client import Connection, frame, start_server
+from client import Connection, Watcher, frame, numbered, numbers, running_server
 
 HISTORY = 350  # The server reads events 100 at a time.
 
 
 def make_history():
     """Stores some pallets, and returns the events that a watcher who stays is sent."""
-    watcher = Connection()
-    watcher.send_all([(1, "WATCH   0000000000")])
-    Connection().send_all([(n, f"STORE   {n:08} 0100 1000 A") for n in range(1, HISTORY + 1)])
-    return [watcher.receive() for _ in range(HISTORY)]
+    stores = numbered(f"STORE   {n:08} 0100 1000 A" for n in range(1, HISTORY + 1))
+    return Connection().carry_out(stores, Watcher())
 
 
 def send_and_hang_up(sent):
@@ -32,7 +29,7 @@ def check_whole_history(history):
     assert events == history, f"got {len(events)} of {len(history)} events"
 
 
-def check_any_talk(history, rng, numbers):
+def check_any_talk(history, rng):
     """Each whole frame gets its reply, and the last WATCH gets every event that it asked for."""
     talk = []  # Each message's number, its body, the type of its reply and the events it asks for.
     for _ in range(rng.randint(1, 5)):
@@ -60,15 +57,12 @@ def check_any_talk(history, rng, numbers):
 
 
 def main():
-    server = start_server()
-    try:
+    with running_server():
         history = make_history()
-        rng, numbers = random.Random(1), itertools.count(HISTORY + 1)
+        rng = random.Random(1)
         for _ in range(300):
-            check_any_talk(history, rng, numbers)
+            check_any_talk(history, rng)
         check_whole_history(history)
-    finally:
-        server.kill()
 
 
 main()

@@ -8,21 +8,14 @@ import itertools
 import sys
 import time
 
-from client import Connection, start_server
+from client import MAX_WAITING, Connection, Watcher, running_server
 
 LAYOUT = "--bays 99 --bay-limit 9999999 --level 2000:1000" + "".join(
     f" --level {1000 + n}:{900 - n}" for n in range(29))
 FLOOR_SLOTS = 99 * 4
 TRIPS = 200
-MAX_WAITING = 10_000
-BATCH = 200
 
-numbers, labels = itertools.count(1), itertools.count(1)
-
-
-def give(caller, bodies):
-    for start in range(0, len(bodies), BATCH):
-        caller.send_all([(next(numbers), body) for body in bodies[start:start + BATCH]])
+labels = itertools.count(1)
 
 
 def short_stores(count):
@@ -36,29 +29,21 @@ def floor_stores(count):
     return [f"STORE   {next(labels):08} {kg:04} {mm:04} A" for kg, mm in sizes]
 
 
-def store_all(caller, watcher, stores):
-    """Returns each pallet's label and slot."""
-    give(caller, stores)
-    events = [watcher.receive() for _ in stores]
-    assert all(event[1] == "STORED" for event in events), events
-    return [(label, slot) for _, _, _, label, slot in events]
-
-
 def time_trips(caller, watcher, slotless):
     """Returns how long the trips take, with this many pallets to pass on each."""
-    stock = [label for label, _ in store_all(caller, watcher, short_stores(TRIPS))]
+    stock = list(caller.store_all(short_stores(TRIPS), watcher))
 
     # The crane is stopped at a missing pallet, so that all the orders are in before it goes on.
-    [(label, slot)] = store_all(caller, watcher, short_stores(1))
-    give(caller, [f"STEAL   {slot}", f"FETCH   {label}"])
+    [(label, slot)] = caller.store_all(short_stores(1), watcher).items()
+    caller.give([f"STEAL   {slot}", f"FETCH   {label}"])
     question, kind, *_ = watcher.receive()
     assert kind == "STOPPED"
-    give(caller, [f"PLANT   {slot} {label} 0500 1000 A"])
-    give(caller, [f"FETCH   {label}" for label in reversed(stock)])
-    give(caller, floor_stores(slotless) + short_stores(TRIPS))
+    caller.give([f"PLANT   {slot} {label} 0500 1000 A"])
+    caller.give([f"FETCH   {label}" for label in reversed(stock)])
+    caller.give(floor_stores(slotless) + short_stores(TRIPS))
 
     began, stored, paired = time.monotonic(), 0, 0
-    give(caller, [f"ANSWER  {question} LOOK"])
+    caller.give([f"ANSWER  {question} LOOK"])
     while paired < TRIPS:
         _, kind, *fields = watcher.receive()
         assert kind in ("RESUMED", "STORED", "FETCHED"), (kind, fields)
@@ -71,11 +56,9 @@ def time_trips(caller, watcher, slotless):
 
 
 def main():
-    server = start_server(LAYOUT)
-    try:
-        caller, watcher = Connection(), Connection()
-        watcher.send_all([(1, "WATCH   0000000000")])
-        store_all(caller, watcher, floor_stores(FLOOR_SLOTS))
+    with running_server(LAYOUT):
+        caller, watcher = Connection(), Watcher()
+        caller.store_all(floor_stores(FLOOR_SLOTS), watcher)
 
         slotless = MAX_WAITING - TRIPS
         alone, behind = time_trips(caller, watcher, 0), time_trips(caller, watcher, slotless)
@@ -90,8 +73,6 @@ def main():
             assert all((kind, why) == ("FAILED", "FULL") for kind, _, _, why in refused)
             assert all(one[1] < other[1] for one, other in zip(refused, refused[1:]))
             assert caller.ask(1, "STATUS")[1] == "IDLE"
-    finally:
-        server.kill()
 
 
 main()

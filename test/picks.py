@@ -3,21 +3,16 @@
 
 Usage: picks.py [BAYS LEVELS], with the server in PROGRAM and a free port in PORT.
 """
-import itertools
 import statistics
 import sys
 import time
 
-from client import Connection, start_server
+from client import MAX_WAITING, Connection, Watcher, numbers, running_server
 
 BAYS, LEVELS = map(int, sys.argv[1:] or [20, 30])
 SLOTS = BAYS * LEVELS * 4
 LAYOUT = f"--bays {BAYS} --bay-limit 9999999" + " --level 2000:1000" * LEVELS
-BATCH = 200
-MAX_WAITING = 10_000
 ARTICLE = "00000041"
-
-numbers = itertools.count(1)
 
 
 def timed(caller, body):
@@ -38,23 +33,8 @@ def time_stock(caller, *counts):
     return median_ms(caller, [f"STOCK   {ARTICLE}"] * 50, wanted)
 
 
-def fill(caller, watcher):
-    """Returns each pallet's slot, by its label."""
-    stores = [(next(numbers), f"STORE   {n:08} 1000 2000 A {ARTICLE} 00000001")
-              for n in range(1, SLOTS + 1)]
-    slots = {}
-    for start in range(0, SLOTS, BATCH):
-        batch = stores[start:start + BATCH]
-        caller.send_all(batch)
-        for _ in batch:
-            _, kind, _, label, slot = watcher.receive()
-            assert kind == "STORED"
-            slots[label] = slot
-    return slots
-
-
 def pick(caller, times):
-    caller.send_all([(next(numbers), f"PICK    {ARTICLE} 99") for _ in range(times)])
+    caller.give([f"PICK    {ARTICLE} 99"] * times)
 
 
 def time_goods(caller):
@@ -68,15 +48,14 @@ def time_goods(caller):
 
 
 def main():
-    server = start_server(LAYOUT)
-    try:
-        caller, watcher = Connection(), Connection()
-        watcher.send_all([(1, "WATCH   0000000000")])
-        slots = fill(caller, watcher)
+    with running_server(LAYOUT):
+        caller, watcher = Connection(), Watcher()
+        stores = [f"STORE   {n:08} 1000 2000 A {ARTICLE} 00000001" for n in range(1, SLOTS + 1)]
+        slots = caller.store_all(stores, watcher)
         stock_ms = time_stock(caller, SLOTS, 0, 0, 0)
 
         # The crane stops at the first pallet of the first pick, so the aisle stays full.
-        caller.send_all([(next(numbers), f"STEAL   {slots['00000002']}")])
+        caller.give([f"STEAL   {slots['00000002']}"])
         picks = (min(SLOTS, MAX_WAITING) - 2 * LEVELS - 5) // 99
         pick_ms = median_ms(caller, [f"PICK    {ARTICLE} 99"] * 5, ["OK"])
         one_ms = median_ms(caller, [f"PICK    {ARTICLE} 01"] * 5, ["OK"])
@@ -108,8 +87,6 @@ def main():
         assert sorted(ended) == [[ARTICLE, "01", "01"]] * 5 + [[ARTICLE, "99", "99"]] * picks
         assert failed == 2 * LEVELS and len(set(fetched)) == len(fetched) == picks * 99 + 5
         time_stock(caller, SLOTS - len(fetched) - failed, 0, failed, 0)
-    finally:
-        server.kill()
 
 
 main()

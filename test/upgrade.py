@@ -7,7 +7,7 @@ only reserve disk space. It had been sent the messages below, and had stopped at
 import pathlib
 import tarfile
 
-from client import Connection, start_server
+from client import Connection, Watcher, running_server
 
 BEFORE_GOODS = [
     ("STORE   00000001 0500 1000 A", "OK"),
@@ -108,10 +108,8 @@ def upgrade(name, old_messages, carry_on):
     with tarfile.open(pathlib.Path(__file__).with_name(f"{name}.tar.gz")) as saved:
         saved.extractall(name)
 
-    server = start_server(f"--data {name}/data --bays 3 --level 1200:1000")
-    try:
-        caller, watcher = Connection(), Connection()
-        watcher.send_all([(1, "WATCH   0000000003")])
+    with running_server(f"--data {name}/data --bays 3 --level 1200:1000"):
+        caller, watcher = Connection(), Watcher(after=3)
 
         def expect(number, body, reply):
             assert caller.ask(number, body) == reply.split(), body
@@ -123,9 +121,6 @@ def upgrade(name, old_messages, carry_on):
         for number, (body, reply) in enumerate(old_messages, 1):
             expect(number, body, reply)
         carry_on(expect, expect_events)
-    finally:
-        server.kill()
-        server.wait()
 
 
 upgrade("before_goods", BEFORE_GOODS, before_goods)
