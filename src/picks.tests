@@ -2,7 +2,7 @@ import system { FakeDisk }
 import server/saved_state
 import ./bench { Bench, new_store, stocked }
 import ./bodies { goods_of, lot, store_of }
-import ./setups { mixed_lots }
+import ./setups { mixed_lots, three_bays }
 
 with Fs, Disk, FileInfo, FileControl = FakeDisk.new(), saved_state.Store = new_store()
 
@@ -67,7 +67,53 @@ test "a blocker on the forks can be picked" {
   ]
 }
 
-// ## When a reserved pallet fails
+// ## When a reserved pallet isn't as recorded
+
+test "a reserved pallet that's found in front of its slot is booked there, and delivered" {
+  var bench = stocked(three_bays([(store_of(1, lot(41, 1)), "L0101R")]))
+  bench.send_all(["STEAL   L0101R", "PLANT   L0101F 00000001 0500 1000 A", "PICK    00000041 01"])
+  expect bench.run() == ["STOPPED L0101F FULL  00000000 00000001 0500 1000 A"]
+  bench.answer("BOOK")
+  expect bench.run() == [
+    "BOOKED  L0101F 00000001 0500 1000 A",
+    "RESUMED 0000000002",
+    "FETCHED 0000000004 00000001 SINGLE",
+    "PICKED  0000000004 00000041 01 01",
+  ]
+}
+
+test "a reserved pallet that's booked with another weight is still delivered" {
+  var bench =
+    stocked(three_bays([(store_of(1, lot(41, 1)), "L0101R"), (store_of(2, lot(41, 2)), "R0101R")]))
+  bench.send_all(["STEAL   L0101R", "PLANT   L0101R 00000001 0050 1000 A", "PICK    00000041 01"])
+  expect bench.run() == ["STOPPED L0101R WRONG 00000001 00000001 0050 1000 A"]
+  bench.answer("BOOK")
+  expect bench.run() == [
+    "BOOKED  L0101R 00000001 0050 1000 A",
+    "RESUMED 0000000003",
+    "FETCHED 0000000005 00000001 SINGLE",
+    "PICKED  0000000005 00000041 01 01",
+  ]
+  expect bench.counts_of(41) == [1, 0, 0, 0]
+}
+
+test "a pallet is stored in front of a missing one, which isn't noticed until it's picked" {
+  var bench = stocked(three_bays([(store_of(1, lot(41, 1)), "L0101R")]))
+  bench.send_all(["STEAL   L0101R", store_of(2, lot(41, 1))])
+  expect bench.run() == ["STORED  0000000003 00000002 L0101F"]
+  expect bench.counts_of(41) == [2, 0, 0, 0]
+
+  bench.send_all(["PICK    00000041 02"])
+  expect bench.run()
+    == ["FETCHED 0000000004 00000002 SINGLE", "STOPPED L0101R EMPTY 00000001 00000000"]
+  bench.answer("BOOK")
+  expect bench.run() == [
+    "LOST    00000001 L0101R",
+    "FAILED  0000000004 00000001 LOST",
+    "PICKED  0000000004 00000041 02 01",
+    "RESUMED 0000000004",
+  ]
+}
 
 test "a pallet that's lost is replaced by one that takes over its turn" {
   var bench = stocked(mixed_lots())

@@ -26,6 +26,26 @@ test "BOOK adds a pallet that was found, which can then be fetched" {
   ]
 }
 
+test "a pallet that's booked into a front slot wastes the one behind it, until it's fetched" {
+  var bench = stocked(Setup { bays: 1, levels: ["1200:1000"], stores: [(store_of(1), "L0101R")] })
+  bench.send_all(["PLANT   R0101F 00000009 0500 1000 A", store_of(2)])
+  expect bench.run() == ["STOPPED R0101F FULL  00000000 00000009 0500 1000 A"]
+  bench.answer("BOOK")
+  expect bench.run() == [
+    "BOOKED  R0101F 00000009 0500 1000 A",
+    "RESUMED 0000000002",
+    "STORED  0000000003 00000002 L0101F",
+  ]
+
+  bench.send_all([store_of(3)])
+  expect bench.run() == ["FAILED  0000000005 00000003 FULL"]
+  expect bench.send("SLOT    R0101R") == "REFUSED EMPTY"
+  bench.send_all(["FETCH   00000009"])
+  expect bench.run() == ["FETCHED 0000000007 00000009 SINGLE"]
+  bench.send_all([store_of(3)])
+  expect bench.run() == ["STORED  0000000008 00000003 R0101R"]
+}
+
 test "BOOK writes off a pallet that's missing, and fails its order" {
   var bench = stocked(two_lanes(2))
   bench.send_all(["STEAL   L0101R", "FETCH   00000001", "FETCH   00000002"])

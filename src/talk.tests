@@ -1,5 +1,6 @@
 // Scenes of frames and connections.
 import server/scenarios { checkpoint, send_sigterm, wait, write_bytes, write_bytes_until }
+import ./main { with_flags }
 import ./scene { framed, receive, send, unframed, with_server, with_stocked }
 import ./setups { two_full_lanes }
 
@@ -60,6 +61,19 @@ test "a query may have the number 0, and any other message with it is refused as
     last = write_bytes("caller", "x".repeat(80), 1s)
     expect unframed(last.bytes()) == ["0000000000 REFUSED FRAME"]
     expect last.is_closed()
+  })
+}
+
+test "a frame that reads as HTTP closes the connection, but only if it's the first" {
+  with_flags("--bays 3 --level 1200:1000", () => {
+    request_line = "0000000001 {"x".repeat(59)} HTTP/1.1"
+    first = write_bytes("stranger", framed(request_line), 1s)
+    expect first.bytes() == "" and first.is_closed()
+
+    status = "0000000002 STATUS  IDLE    00000000 0000000000 0000000000 00000 00000"
+    expect send("caller", "0000000002 STATUS") == status
+    expect send("caller", request_line) == "0000000001 REFUSED SYNTAX"
+    expect send("caller", "0000000002 STATUS") == status
   })
 }
 

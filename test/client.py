@@ -14,9 +14,9 @@ BATCH = 200
 numbers = itertools.count(1)
 
 
-def server_command(flags):
+def server_command(flags, port=PORT):
     """The crane runs so fast that its moves take no time to speak of."""
-    command = [os.environ["PROGRAM"], "--listen", f"127.0.0.1:{PORT}", "--speed", "1000000"]
+    command = [os.environ["PROGRAM"], "--listen", f"127.0.0.1:{port}", "--speed", "1000000"]
     return command + flags.split()
 
 

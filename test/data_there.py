@@ -33,6 +33,26 @@ def check_has_pallet(flags):
         assert reply == "PALLET L0105R 00000001 0500 1000 A".split(), reply
 
 
+def check_first_command_fixes_layout():
+    """An aisle that has only been asked questions is saved, but may still get another layout."""
+    wide, narrow = (f"--data unused --bays {bays} --level 1200:1000" for bays in (3, 2))
+    with running_server(wide):
+        caller = Connection()
+        assert caller.ask(1, "STATUS")[:2] == ["STATUS", "IDLE"]
+        assert caller.ask(2, "SLOT    L0301R") == ["REFUSED", "EMPTY"]
+        assert caller.ask(3, "HELLO") == ["REFUSED", "SYNTAX"]
+
+    with running_server(narrow, GUARDED):
+        caller = Connection()
+        assert caller.ask(4, "SLOT    L0301R") == ["REFUSED", "NOWHERE"]
+        assert caller.ask(5, "FETCH   00000001") == ["REFUSED", "UNKNOWN"]
+
+    # Even a refused command counts.
+    ended = subprocess.run(server_command(wide), capture_output=True, timeout=60)
+    assert ended.returncode == 2, ended
+    assert b"--bays 2 --level 1200:1000 --bay-limit 9000" in ended.stderr, ended
+
+
 pathlib.Path("empty").mkdir()
 for flags in ["--data aisle", "--data empty", "--data no/such/aisle", ""]:
     check_refused(flags)
@@ -47,3 +67,5 @@ for flags in ["--data .", "--data aisle/store"]:
 
 # The default folder is relative to where the server is started.
 check_refused("", folder="empty")
+
+check_first_command_fixes_layout()
