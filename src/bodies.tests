@@ -1,5 +1,6 @@
 // How tests spell the body of a message, which is all of it but the number and the padding. This
 // follows README.md, and shares no code with wire.stet.
+import ./layout { BayId, Slot }
 import ./pallet { Goods, Pallet }
 
 // The usual test pallet: 500 kg, 1000 mm and of demand A.
@@ -32,6 +33,14 @@ pub fn label_field(label: Int) -> Text { label.zero_pad(8) }
 pub fn pallet_fields(pallet: Pallet) -> Text {
   size = "{pallet.weight.zero_pad(4)} {pallet.height.zero_pad(4)}"
   "{label_field(pallet.label)} {size} {pallet.demand.letter}"
+}
+
+pub fn bay_field(bay: BayId) -> Text {
+  "{if bay.side is :left { "L" } else { "R" }}{bay.number.zero_pad(2)}"
+}
+
+pub fn slot_field(slot: Slot) -> Text {
+  "{bay_field(slot.bay)}{slot.level.zero_pad(2)}{if slot.depth is :front { "F" } else { "R" }}"
 }
 
 // Reads any field of digits.

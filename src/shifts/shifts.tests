@@ -4,126 +4,88 @@ import random
 import system { FakeDisk, FakeEnv }
 import server/saved_state
 import /src/bench { Bench, new_store }
-import /src/layout { BayId, Place, Side, Slot }
-import /src/pallet { Pallet }
+import /src/bodies {
+  bay_field, fetch_of, goods_of, int_of, label_field, number_field, pallet_fields, slot_field,
+  store_body, with_goods,
+}
+import /src/layout { Place, Slot }
+import /src/messages { Choice }
+import /src/pallet { Goods, Pallet }
 import /src/planning { Move }
+import /src/record { Record }
 import /src/travel
+import ./small_aisle {
+  all_bays, all_slots, bay_limit, in_lane_of, last_label, level_of, new_bench, recorded_in,
+  recorded_slot, share_a_lane, slots_of,
+}
+import ./steps {
+  AnySlot, Step, random_correction, random_exchanging_step, random_picking_step, random_step,
+}
 
 with Env = FakeEnv {}
 with Fs, Disk, FileInfo, FileControl = FakeDisk.new(), saved_state.Store = new_store()
 
-const levels = [(2000, 1000), (1200, 600)]  // Each level's height and weight.
-const bay_limit = 2_000
+type Kind = store | fetch
 
-type LabelNumber = u8 where 1 <= it <= 24
-type Load { label: LabelNumber, weight: Choose3, height: Choose3, demand: Choose3 }
-type Contents { article: ArticleNumber, lot: Choose3 }
-type ArticleNumber = u8 where 1 <= it <= 2
-type Count = u8 where 1 <= it <= 4
-type Choose3 = u8 where it < 3
-type SlotIndex = u8 where it < 16
-
-type Step =
-  | store(Load, Contents?)
-  | fetch(LabelNumber)
-  | pick(ArticleNumber, Count)
-  | correct(LabelNumber, Contents?)
-  | plant(SlotIndex, Load)
-  | steal(SlotIndex)
-  | exchange(SlotIndex, SlotIndex, is_restacked: Bool)
-  | answer(Choose3)
-  | unlock(SlotIndex)
-  | repeat(u16)
-  | move
-
-fn all_slots() -> List<Slot> {
-  List.filled_by(16, i => Slot {
-    bay: BayId { side: Side.all[i / 8], number: i / 4 % 2 + 1 },
-    level: i / 2 % 2 + 1,
-    depth: if i % 2 == 0 { :front } else { :rear },
-  })
-}
-
-fn slot_name(index: Int) -> Text {
-  "{["L", "R"][index / 8]}0{index / 4 % 2 + 1}0{index / 2 % 2 + 1}{["F", "R"][index % 2]}"
-}
-
-fn Load.fields(self) -> Text {
-  size = "{["0200", "0600", "1000"][@weight]} {["0800", "1200", "2000"][@height]}"
-  "{@label.zero_pad(8)} {size} {["A", "B", "C"][@demand]}"
-}
-
-fn Contents.fields(self) -> Text { "{@article.zero_pad(8)} {@lot.zero_pad(8)}" }
-
-// A store or a fetch. A pick's has no label between its pallet's failure and the replacement.
-type OpenOrder { number: Text, kind: Text, label: Int? }
+// A pick's fetch has no label between its pallet's failure and the replacement.
+type OpenOrder { number: Int, kind: Kind, label: Int? }
 type OpenPick { article: Int, asked: Int, delivered: Int = 0 }
+
+// What really stands in the slots that aren't empty.
+type Sighting = Map<Slot, Pallet>
 
 type Inspector {
   bench: Bench,
-  history: List<(Int, Text, Text)> = [],    // Each command's number, body and reply.
-  present: Set<Text> = Set(),               // The labels that came in and haven't left.
-  told: Map<Text, Text> = Map(),            // Where the events say that each stored pallet is.
-  open_orders: List<OpenOrder> = [],        // They're in the order of their turns.
-  open_picks: Map<Text, OpenPick> = Map(),  // These are by number, with the oldest first.
-  due: List<Text> = [],                     // The `PICKED` events that have to come next.
-  goods: Map<Int, Contents> = Map(),        // What each label in the record carries, if anything.
-  locked: Set<Text> = Set(),                // The bays that are locked.
+  history: List<(Int, Text, Text)> = [],   // Each command's number, body and reply.
+  present: Set<Int> = Set(),               // The labels that came in and haven't left.
+  told: Map<Int, Text> = Map(),            // Where the events say that each stored pallet is.
+  open_orders: List<OpenOrder> = [],       // They're in the order of their turns.
+  open_picks: Map<Int, OpenPick> = Map(),  // These are by number, with the oldest first.
+  due: List<Text> = [],                    // The `PICKED` events that have to come next.
+  goods: Map<Int, Goods> = Map(),          // What each label in the record carries, if anything.
+  locked: Set<Text> = Set(),               // The bays that are locked.
   was_tampered_with: Bool = false,
   kinds_seen: Set<Text> = Set(),
 }
 
-fn Inspector.new() -> Inspector {
-  Inspector { bench: Bench(2, ["2000:1000", "1200:600"], bay_limit) }
+fn Inspector.new() -> Inspector { Inspector { bench: new_bench() } }
+
+fn Inspector.record(self) -> read Record { @bench.state.aisle.record }
+
+fn Inspector.look(self) -> Sighting {
+  Map.of_pairs(all_slots.filter_map(slot => (slot, try @bench.state.aisle.racks.at(slot))))
 }
 
-// What really stands in each of all_slots().
-fn Inspector.look(self) -> List<Pallet?> {
-  all_slots().map(slot => @bench.state.aisle.racks.at(slot))
-}
-
-// Returns whether the command was accepted.
-fn Inspector.command(edit self, body: Str) -> Bool {
+// Returns the reply.
+fn Inspector.command(edit self, body: Str) -> Text {
   reply = @bench.send(body)
   @history.push((@bench.sent, body, reply))
-  reply == "OK"
-}
-
-fn Inspector.order(edit self, body: Str, label: LabelNumber) -> Bool {
-  if not @command(body) { return false }
-  @open_orders.push(OpenOrder { number: @bench.sent.zero_pad(10), kind: body[..5], label })
-  true
+  reply
 }
 
 fn Inspector.take_step(edit self, step: Step) {
   (before, activity) = (@look(), copy @bench.state.aisle.activity)
   match step {
-    :store(load, goods) => if @order(
-      "STORE   {load.fields()} {goods?.fields() else ""}",
-      load.label,
-    ) {
-      expect @present.add(load.label.zero_pad(8))
-      if goods is some(contents) { @goods[load.label] = contents }
-    }
+    :store(pallet, goods) => @store(pallet.pallet(), goods?.goods())
+    :fetch(label) => if @command(fetch_of(label)) == "OK" { @open(:fetch, label) }
     :pick(article, count) => @pick(article, count)
-    :correct(label, goods) => {
-      @correct(label, goods)
+    :give_goods(label, goods) => {
+      @give_goods(label, goods?.goods())
       expect @bench.state.aisle.activity == activity
     }
-    :fetch(label) => _ = @order("FETCH   {label.zero_pad(8)}", label)
-    :plant(index, load) => @plant(index, load.fields())
-    :steal(index) => if @command("STEAL   {slot_name(index)}") {
-      @present.swap_remove((before[index]?.label else 0).zero_pad(8))
+    :plant(slot, pallet) => @plant(slot.slot(), pallet.pallet())
+    :steal(slot) => if @command("STEAL   {slot_field(slot.slot())}") == "OK" {
+      @present.swap_remove(before[slot.slot()].label)
       @was_tampered_with = true
     }
     :exchange(one, other, is_restacked) => return @exchange(one, other, is_restacked)
     :answer(choice) => if activity is :stopped(question) {
-      answer = "ANSWER  {question.number.zero_pad(10)} {["BOOK", "LOOK", "LOCK"][choice]}"
-      if choice == 0 { @book(answer, question.discrepancy.slot) } else { _ = @command(answer) }
+      @answer(question.number, question.discrepancy.slot, choice)
     }
-    :unlock(index) => {
-      expect @command("UNLOCK  {slot_name(index)[..3]}")
-      @locked.swap_remove(slot_name(index)[..3])
+    :unlock(slot) => {
+      bay = bay_field(slot.slot().bay)
+      expect @command("UNLOCK  {bay}") == "OK"
+      @locked.swap_remove(bay)
     }
     :repeat(which) => @repeat(which)
     :move => @bench.finish_move()
@@ -140,7 +102,7 @@ fn Inspector.take_step(edit self, step: Step) {
   check_limits(@look())
   for event in @bench.news() { @hear(event) }
   expect @due == []
-  @check_stock()
+  @check_pallets()
   @check_orders()
   @check_locks()
 
@@ -151,26 +113,35 @@ fn Inspector.take_step(edit self, step: Step) {
   }
 }
 
-fn Inspector.plant(edit self, index: Int, fields: Str) {
-  if not @command("PLANT   {slot_name(index)} {fields}") { return }
-  expect @present.add(fields[..8])
+fn Inspector.open(edit self, kind: Kind, label: Int) {
+  @open_orders.push(OpenOrder { number: @bench.sent, kind, label })
+}
+
+fn Inspector.store(edit self, pallet: Pallet, goods: Goods?) {
+  if @command(store_body(pallet, goods)) != "OK" { return }
+  expect @present.add(pallet.label)
+  @open(:store, pallet.label)
+  if goods is some(given) { @goods[pallet.label] = given }
+}
+
+fn Inspector.plant(edit self, slot: Slot, pallet: Pallet) {
+  if @command("PLANT   {slot_field(slot)} {pallet_fields(pallet)}") != "OK" { return }
+  expect @present.add(pallet.label)
   @was_tampered_with = true
 }
 
 // Someone takes the pallets out of two slots, and puts each in the other's if it fits. The first
 // may be restacked to all that its new level can carry.
-fn Inspector.exchange(edit self, one: SlotIndex, other: SlotIndex, is_restacked: Bool) {
+fn Inspector.exchange(edit self, one: AnySlot, other: AnySlot, is_restacked: Bool) {
   var before = @look()
-  if is_restacked and edit before[one] is some(pallet) { pallet.weight = levels[other / 2 % 2].1 }
-  for index in [one, other] { @take_step(:steal(index)) }
-  for (from, to) in [(one, other), (other, one)] {
-    if before[from] is some(pallet) { @plant(to, fields_of(pallet)) }
+  if is_restacked and edit before.get(one.slot()) is some(pallet) {
+    pallet.weight = level_of(other.slot()).max_weight
   }
-}
 
-fn fields_of(pallet: Pallet) -> Text {
-  size = "{pallet.weight.zero_pad(4)} {pallet.height.zero_pad(4)}"
-  "{pallet.label.zero_pad(8)} {size} {pallet.demand.letter}"
+  for slot in [one, other] { @take_step(:steal(slot)) }
+  for (from, to) in [(one, other), (other, one)] {
+    if before.get(from.slot()) is some(pallet) { @plant(to.slot(), pallet) }
+  }
 }
 
 fn Inspector.repeat(edit self, which: Int) {
@@ -181,54 +152,55 @@ fn Inspector.repeat(edit self, which: Int) {
   expect @bench.send("STATUS") == status
 }
 
-fn check_reach(before: [Pallet?], after: [Pallet?], may_move: Bool) {
-  changed = List.filled_by(16, i => i).filter(i => before[i] != after[i])
+fn check_reach(before: Sighting, after: Sighting, may_move: Bool) {
+  changed = all_slots.filter(slot => before.get(slot) != after.get(slot))
   expect changed.size <= if may_move { 1 } else { 0 }
-  for i in changed {
-    expect before[i] is none or after[i] is none
-    if i % 2 == 1 { expect before[i - 1] is none }
+  for slot in changed {
+    expect not (before.has(slot) and after.has(slot))
+    if slot.depth is :rear { expect not before.has(in_lane_of(slot, :front)) }
   }
 }
 
-fn check_limits(contents: [Pallet?]) {
-  for bay in contents.chunks(4) {
-    expect bay.sum(each => each?.weight else 0) <= bay_limit
-    for i, each in bay {
-      (height, weight) = levels[i / 2]
-      if each is some(load) { expect load.height <= height and load.weight <= weight }
-    }
+fn check_limits(seen: Sighting) {
+  for bay in all_bays() {
+    expect slots_of(bay).sum(slot => seen.get(slot)?.weight else 0) <= bay_limit
+  }
+
+  for slot, pallet in seen {
+    expect pallet.height <= level_of(slot).max_height and pallet.weight <= level_of(slot).max_weight
   }
 }
 
 fn Inspector.hear(edit self, event: Str) {
   words = event.words().list()
-  @kinds_seen.add(words[0])
-  if words[0] is "PICKED" | "RESUMED" { @replace_failed() }
-  if words[0] == "PICKED" or not @due.is_empty() {
+  [kind, ..] = words[..] else panic("an empty event")
+  @kinds_seen.add(kind)
+  if kind is "PICKED" | "RESUMED" { @replace_failed() }
+  if kind == "PICKED" or not @due.is_empty() {
     expect @due.first() == event
     _ = @due.remove(0)
   }
 
   if words[..] is ["STORED" | "FETCHED" | "FAILED", order, label, detail] {
-    @close_order(order, label_of(label), has_failed: words[0] == "FAILED")
-    if words[0] != "STORED" { @kinds_seen.add("{words[0]} {detail}") }
-    if detail == "FULL" { @check_turned_away(order) }
+    @close_order(int_of(order), int_of(label), has_failed: kind == "FAILED")
+    if kind != "STORED" { @kinds_seen.add("{kind} {detail}") }
+    if detail == "FULL" { @check_turned_away(int_of(order)) }
   }
 
   match words[..] {
     ["STORED", _, label, place] | ["MOVED", label, place] | ["BOOKED", place, label, ..] => {
-      @told[label] = place
+      @told[int_of(label)] = place
       if place == "STAND" { @kinds_seen.add(place) }
     }
     ["FETCHED", _, label, _] | ["FAILED", _, label, "FULL"] => {
-      expect @present.has(label)
-      @present.swap_remove(label)
-      _ = @told.swap_remove(label)
-      @goods.swap_remove(label_of(label))
+      expect @present.has(int_of(label))
+      @present.swap_remove(int_of(label))
+      _ = @told.swap_remove(int_of(label))
+      @goods.swap_remove(int_of(label))
     }
     ["LOST", label, place] => {
-      expect @told.swap_remove(label) == place
-      @goods.swap_remove(label_of(label))
+      expect @told.swap_remove(int_of(label)) == place
+      @goods.swap_remove(int_of(label))
     }
     ["STOPPED", ..] => expect @was_tampered_with
     ["LOCKED", bay] => expect @locked.add(bay)
@@ -236,9 +208,7 @@ fn Inspector.hear(edit self, event: Str) {
   }
 }
 
-fn label_of(word: Str) -> Int { word.to_int() else panic("a bad label") }
-
-fn Inspector.close_order(edit self, number: Str, label: Int, has_failed: Bool) {
+fn Inspector.close_order(edit self, number: Int, label: Int, has_failed: Bool) {
   at = @open_orders.find_where(order => order.number == number and order.label == label)
     else panic("no such order is open")
   if has_failed and @open_picks.has(number) {
@@ -254,29 +224,27 @@ fn Inspector.close_order(edit self, number: Str, label: Int, has_failed: Bool) {
   @end_picks()
 }
 
-// The words of the command that has this number.
-fn Inspector.words_of(self, order: Str) -> List<Text> {
-  (_, body, _) = @history.first_where(((number, _, _)) => number.zero_pad(10) == order)
-    else panic("no such order was given")
-  body.words().map(word => copy word)
-}
-
 // The labels of the open orders of one kind, with the oldest first.
-fn Inspector.waiting(self, kind: Str) -> List<Int> {
+fn Inspector.waiting(self, kind: Kind) -> List<Int> {
   @open_orders.filter(order => order.kind == kind).filter_map(order => order.label)
 }
+
+fn Inspector.is_locked(self, slot: Slot) -> Bool { @locked.has(bay_field(slot.bay)) }
 
 // Whether the record has room for such a pallet in a lane that the forks may enter, and that isn't
 // the way to the next fetch.
 fn Inspector.has_slot_for(self, weight: Int, height: Int) -> Bool {
-  recorded = all_slots().map(slot => @bench.state.aisle.record.at(slot)?.pallet)
-  next_fetch = @waiting("FETCH").first()
-  for front in 0..16 by 2 {
-    if recorded[front] is not none or @locked.has(slot_name(front)[..3]) { continue }
-    if next_fetch is not none and recorded[front + 1]?.label == next_fetch { continue }
-    (max_height, max_weight) = levels[front / 2 % 2]
-    bay_load = recorded[front / 4 * 4..][..4].sum(each => each?.weight else 0)
-    if height <= max_height and weight <= max_weight and bay_load + weight <= bay_limit {
+  (record, next_fetch) = (@record(), @waiting(:fetch).first())
+  for front in all_slots.filter(slot => slot.depth is :front) {
+    if recorded_in(record, front) is not none or @is_locked(front) { continue }
+    behind = recorded_in(record, in_lane_of(front, :rear))
+    if next_fetch is not none and behind?.label == next_fetch { continue }
+
+    level = level_of(front)
+    bay_weight = slots_of(front.bay).sum(slot => recorded_in(record, slot)?.weight else 0)
+    if height <= level.max_height
+        and weight <= level.max_weight
+        and bay_weight + weight <= bay_limit {
       return true
     }
   }
@@ -285,30 +253,32 @@ fn Inspector.has_slot_for(self, weight: Int, height: Int) -> Bool {
 }
 
 fn Inspector.has_slot(self, label: Int) -> Bool {
-  pallet = @bench.state.aisle.record.find(label)?.pallet else panic("no such pallet is recorded")
+  pallet = @record().find(label)?.pallet else panic("no such pallet is recorded")
   @has_slot_for(pallet.weight, pallet.height)
 }
 
 // A pallet is only turned away if no fetch is waiting, and it has no slot.
-fn Inspector.check_turned_away(edit self, order: Str) {
-  expect @bench.send("STATUS").words().last() == "00000"
+fn Inspector.check_turned_away(edit self, order: Int) {
+  ["STATUS", _, _, _, _, _, waiting_fetches] =
+    @bench.send("STATUS").words().list()[..] else panic("a bad status")
+  expect waiting_fetches == "00000"
 
-  ["STORE", _, kg, mm, ..] = @words_of(order)[..] else panic("the order wasn't a store")
-  (weight, height) =
-    (kg.to_int() else panic("a bad weight"), mm.to_int() else panic("a bad height"))
-  expect not @has_slot_for(weight, height)
+  (_, body, _) =
+    @history.first_where(((number, _, _)) => number == order) else panic("no such order was given")
+  ["STORE", _, kg, mm, ..] = body.words().list()[..] else panic("the order wasn't a store")
+  expect not @has_slot_for(int_of(kg), int_of(mm))
 }
 
 // With empty forks, the crane takes in the right pallet, unless it's the turn of a fetch.
 fn Inspector.check_choice(edit self, move: Move) {
-  (stores, fetches) = (@waiting("STORE"), @waiting("FETCH"))
-  if @bench.state.aisle.record.on_forks() is not none { return }
+  (stores, fetches) = (@waiting(:store), @waiting(:fetch))
+  if @record().on_forks() is not none { return }
   if @bench.state.aisle.position != travel.station and not fetches.is_empty() {
     expect not stores.any(label => move == :collect(label) or move == :turn_away(label))
     return
   }
 
-  parked = @told.filter_map((label, place) => if place == "STAND" { label.to_int() } else { none })
+  parked = @told.keys().filter(label => @told[label] == "STAND")
   if parked.any(label => @has_slot(label)) {
     expect move is :collect(label) and parked.has(label) and @has_slot(label)
   } else if fetches.is_empty() {
@@ -323,123 +293,139 @@ fn Inspector.check_choice(edit self, move: Move) {
 }
 
 // Each pallet that's present is in exactly one place, and the record says what the events did.
-fn Inspector.check_stock(edit self) {
-  contents = @look()
-  for number in 1..=24 {
-    label = number.zero_pad(8)
-    found = @bench.send("FIND    {label}")
-    place: Text? = if found.starts_with("PALLET") { found[8..14].trim_end() } else { none }
-    in_racks = contents.count(each => each?.label == number)
+fn Inspector.check_pallets(edit self) {
+  seen = @look()
+  for label in 1..=last_label {
+    place = @find(label)
+    in_racks = seen.count((_, pallet) => pallet.label == label)
     outside = if place is some("IN" | "FORKS" | "STAND") { 1 } else { 0 }
     expect in_racks + outside == if @present.has(label) { 1 } else { 0 }
     if place is not some("IN" | "FORKS") { expect place == @told.get(label) }
-    if place is not none {
-      expect found[35..].trim() == (@goods.get(number)?.fields() else "")
-    }
   }
+}
+
+// Returns the place that `FIND` gives, and checks the goods that it gives.
+fn Inspector.find(edit self, label: Int) -> Text? {
+  reply = @bench.send("FIND    {label_field(label)}")
+  ["PALLET", place, _, kg, mm, demand, ..] = reply.words().list()[..] else return none
+  pallet = "PALLET  {place.pad_end(6)} {label_field(label)} {kg} {mm} {demand}"
+  expect reply == with_goods(pallet, @goods.get(label))
+  place
 }
 
 // The crane is never on its way to a locked bay.
 fn Inspector.check_locks(self) {
   :moving(move) = @bench.state.aisle.activity else return
-  index = all_slots().find(move.slot() else return) else panic("the aisle has no such slot")
-  expect not @locked.has(slot_name(index)[..3])
+  slot = move.slot() else return
+  expect all_slots.has(slot) and not @is_locked(slot)
 }
 
 // ## A slow model of `BOOK`
 
-// Sends the answer, and checks what it writes off and books. The rest is checked as it's heard.
-fn Inspector.book(edit self, answer: Str, slot: Slot) {
-  index = all_slots().find(slot) else panic("the aisle has no such slot")
-  (expected, found) = (@bench.state.aisle.record.at(slot)?.pallet, @look()[index])
-  found_from = if found is some(pallet) { @slot_of(pallet.label) } else { none }
+// Sends the answer, and checks what a `BOOK` writes off and books. The rest is checked as it's
+// heard.
+fn Inspector.answer(edit self, question: Int, slot: Slot, choice: Choice) {
+  booking = booking_of(@record(), slot, @look().get(slot))
+  reply = @command("ANSWER  {number_field(question)} {choice.name.upper_ascii()}")
+  if reply != "OK" or choice is not :book { return }
 
-  var wanted = List<Text>()
-  if found is some(pallet) {
-    wanted.push("BOOKED  {slot_name(index)} {fields_of(pallet)}")
+  @kinds_seen.add(booking.kind)
+  news = @bench.unread()
+  expect news.filter(event => event.words().first() is some("BOOKED" | "LOST")) == booking.events
+  if booking.kind.starts_with("SWAPPED") {
+    expect news == booking.events + ["RESUMED {number_field(question)}"]
+  }
+}
+
+// The `LOST` and `BOOKED` events that a `BOOK` has to cause, and a name for the case.
+data Booking { kind: Text, events: List<Text> }
+
+fn booking_of(record: Record, slot: Slot, found: Pallet?) -> Booking {
+  expect all_slots.has(slot)
+  (booked, found_from): (List<Text>, Slot?) = match found {
+    some(pallet) => ([booked_event(slot, pallet)], recorded_slot(record, pallet.label))
+    none => ([], none)
   }
 
-  var kind = "BOOKED ALONE"
-  if expected is some(missing) and found_from != index {
-    if found_from is some(from) and from / 2 == index / 2 {
-      wanted.push("BOOKED  {slot_name(from)} {fields_of(missing)}")
-      kind = "SWAPPED AT {slot.depth.letter}"
-    } else {
-      wanted.insert(0, "LOST    {missing.label.zero_pad(8)} {slot_name(index)}")
-      kind = if found_from is none { "WRITTEN OFF" } else { "CHANGED LANES" }
-    }
+  alone = Booking { kind: "BOOKED ALONE", events: booked }
+  missing = recorded_in(record, slot) else return alone
+  if found_from == slot { return alone }
+  if found_from is some(from) and share_a_lane(from, slot) {
+    kind = "SWAPPED AT {slot.depth.letter}"
+    return Booking { kind, events: booked + [booked_event(from, missing)] }
   }
 
-  if not @command(answer) { return }
-  @kinds_seen.add(kind)
-  expect @bench.unread().filter(event => event[..7] is "BOOKED " | "LOST   ") == wanted
-  if kind.starts_with("SWAPPED") { expect @bench.unread()[2..] == ["RESUMED {answer[8..18]}"] }
+  Booking {
+    kind: if found_from is none { "WRITTEN OFF" } else { "CHANGED LANES" },
+    events: ["LOST    {label_field(missing.label)} {slot_field(slot)}"] + booked,
+  }
+}
+
+fn booked_event(slot: Slot, pallet: Pallet) -> Text {
+  "BOOKED  {slot_field(slot)} {pallet_fields(pallet)}"
 }
 
 // ## A slow model of picks
 
-// The slot that the record has a pallet in, as an index of all_slots().
-fn Inspector.slot_of(self, label: Int) -> Int? {
-  all_slots().find_where(slot => @bench.state.aisle.record.at(slot)?.pallet.label == label)
-}
+// Which of the counts in `STOCK` a pallet belongs to, in their order.
+type Standing = free | ordered | locked | incoming
 
-fn Inspector.order_for(self, label: Int) -> Text? {
+fn Inspector.order_for(self, label: Int) -> Kind? {
   @open_orders.first_where(order => order.label == label)?.kind
 }
 
-// Which of the counts in `STOCK` a pallet belongs to.
-fn Inspector.status_of(self, label: Int) -> Str {
-  if @order_for(label) is some(kind) {
-    return if kind == "FETCH" { "ordered" } else { "incoming" }
+fn Inspector.standing_of(self, label: Int) -> Standing {
+  match @order_for(label) {
+    some(:fetch) => :ordered
+    some(:store) => :incoming
+    none if recorded_slot(@record(), label) is some(slot) and @is_locked(slot) => :locked
+    none => :free
   }
-
-  is_locked = @slot_of(label) is some(index) and @locked.has(slot_name(index)[..3])
-  if is_locked { "locked" } else { "free" }
 }
 
-fn Inspector.pallets_of(self, article: Int, status: Str) -> List<Int> {
-  @goods.keys().filter(label => @goods[label].article == article and @status_of(label) == status)
+fn Inspector.pallets_of(self, article: Int, standing: Standing) -> List<Int> {
+  @goods.keys()
+    .filter(label => @goods[label].article == article and @standing_of(label) == standing)
 }
 
 fn Inspector.best_free(self, article: Int) -> Int? {
-  @pallets_of(article, "free").min_by(label => {
-    index = @slot_of(label)
-    is_in_front = index is some(i) and i % 2 == 0
-    is_blocked = index is some(i)
-      and i % 2 == 1
-      and @bench.state.aisle.record.at(all_slots()[i - 1]) is some(front)
-      and @order_for(front.pallet.label) is none
-    (@goods[label].lot, is_blocked, is_in_front, label)
+  @pallets_of(article, :free).min_by(label => {
+    slot = recorded_slot(@record(), label)
+    is_blocked = slot is some(rear)
+      and rear.depth is :rear
+      and recorded_in(@record(), in_lane_of(rear, :front)) is some(front)
+      and @order_for(front.label) is none
+    (@goods[label].lot, is_blocked, slot?.depth == :front, label)
   })
 }
 
 fn Inspector.pick(edit self, article: Int, count: Int) {
-  is_short = @pallets_of(article, "free").size < count
-  _ = @command("PICK    {article.zero_pad(8)} {count.zero_pad(2)}")
-  expect @history.last()?.2 == if is_short { "REFUSED SHORT" } else { "OK" }
+  is_short = @pallets_of(article, :free).size < count
+  expect @command("PICK    {article.zero_pad(8)} {count.zero_pad(2)}")
+    == if is_short { "REFUSED SHORT" } else { "OK" }
   if is_short { return }
 
-  number = @bench.sent.zero_pad(10)
+  number = @bench.sent
   @open_picks[number] = OpenPick { article, asked: count }
   for _ in 0..count {
-    @open_orders.push(OpenOrder { number, kind: "FETCH", label: @best_free(article) })
+    @open_orders.push(OpenOrder { number, kind: :fetch, label: @best_free(article) })
   }
 }
 
 // What the record says of each label, apart from its goods and its order.
 fn Inspector.recorded(self) -> List<(Pallet, Place)?> {
-  List.filled_by(24, i => @bench.state.aisle.record.find(i + 1).map(it => (it.pallet, it.place)))
+  List.filled_by(last_label, i => @record().find(i + 1).map(it => (it.pallet, it.place)))
 }
 
-fn Inspector.correct(edit self, label: Int, goods: Contents?) {
-  is_known = @told.has(label.zero_pad(8)) or @order_for(label) is not none
+fn Inspector.give_goods(edit self, label: Int, goods: Goods?) {
+  is_known = @told.has(label) or @order_for(label) is not none
   spoiled = @open_orders.find_where(
     order => order.label == label
       and @open_picks.get(order.number) is some(pick)
       and not (goods is some(given) and given.article == pick.article)
   )
-  is_leaving = @bench.state.aisle.activity is :moving(:deliver)
-    and @bench.state.aisle.record.on_forks()?.pallet.label == label
+  is_leaving =
+    @bench.state.aisle.activity is :moving(:deliver) and @record().on_forks()?.pallet.label == label
   reply = if not is_known {
     "REFUSED UNKNOWN"
   } else if spoiled is not none and is_leaving {
@@ -449,8 +435,7 @@ fn Inspector.correct(edit self, label: Int, goods: Contents?) {
   }
 
   before = @recorded()
-  _ = @command("GOODS   {label.zero_pad(8)} {goods?.fields() else ""}")
-  expect @history.last()?.2 == reply and @recorded() == before
+  expect @command(goods_of(label, goods)) == reply and @recorded() == before
   @kinds_seen.add("GOODS {reply}")
   if reply != "OK" { return }
 
@@ -482,20 +467,17 @@ fn Inspector.end_picks(edit self) {
   @open_picks.retain((number, _) => not ended.has(number))
   for number, pick in ended {
     counts = "{pick.asked.zero_pad(2)} {pick.delivered.zero_pad(2)}"
-    @due.push("PICKED  {number} {pick.article.zero_pad(8)} {counts}")
+    @due.push("PICKED  {number_field(number)} {pick.article.zero_pad(8)} {counts}")
   }
 }
 
 // The record has the model's fetches in the model's order, and `STOCK` counts as the model does.
 fn Inspector.check_orders(edit self) {
-  expect @bench.state.aisle.record.orders(:fetch).map(entry => Int(entry.pallet.label))
-    == @waiting("FETCH")
+  expect @record().orders(:fetch).map(entry => Int(entry.pallet.label)) == @waiting(:fetch)
   for article in 1..=2 {
-    counts = ["free", "ordered", "locked", "incoming"].map(
-      status => @pallets_of(article, status).size.zero_pad(5)
-    )
+    counts = Standing.all.map(standing => @pallets_of(article, standing).size.zero_pad(5))
     query = "STOCK   {article.zero_pad(8)}"
-    expect @bench.send(query) == "{query} {counts[..].join(" ")}"
+    expect @bench.send(query) == "{query} {counts.join(" ")}"
   }
 }
 
@@ -508,7 +490,7 @@ fn Inspector.finish_shift(edit self) {
       :idle => break
       :moving(_) => @take_step(:move)
       // The slot may have changed since the question, so the caller has the crane look first.
-      :stopped(_) => for choice in [1, 0] { @take_step(:answer(u8(choice))) }
+      :stopped(_) => for choice in [Choice.look, :book] { @take_step(:answer(choice)) }
     }
   }
 
@@ -519,64 +501,6 @@ test "the rules hold in any short shift" (steps: List<Step>) {
   var inspector = Inspector()
   for step in steps { inspector.take_step(step) }
   inspector.finish_shift()
-}
-
-fn random_step(edit rng: random.Rng, tampers: Bool) -> Step {
-  load = Load {
-    label: u8(1 + rng.below(24)),
-    weight: u8(rng.below(3)),
-    height: u8(rng.below(3)),
-    demand: u8(rng.below(3)),
-  }
-
-  slot = u8(rng.below(16))
-  match rng.below(if tampers { 26 } else { 20 }) {
-    0..=3 => :store(load, none)
-    4..=6 => :fetch(load.label)
-    7 => :repeat(u16(rng.below(1 << 16)))
-    20 => :plant(slot, load)
-    21 => :steal(slot)
-    22..=23 => :answer(u8(rng.below(3)))
-    24..=25 => :unlock(slot)
-    else => :move
-  }
-}
-
-// Most pallets have goods, and most answers follow a theft, so that picks often lose pallets.
-fn random_picking_step(edit rng: random.Rng) -> Step {
-  (article, slot) = (u8(1 + rng.below(2)), u8(rng.below(16)))
-  match random_step(edit rng, tampers: true) {
-    :store(load, _) if rng.below(6) > 0 =>
-      :store(Load { ..load, weight: 0 }, Contents { article, lot: u8(rng.below(3)) })
-    :fetch(_) if rng.below(3) == 0 => :pick(article, u8(1 + rng.below(4)))
-    :move if rng.below(12) == 0 => :steal(slot)
-    other => other
-  }
-}
-
-// Half of the corrections are for a pallet that's ordered, if any is.
-fn random_correction(edit rng: random.Rng, ordered: [Int]) -> Step {
-  any_label = 1 + rng.below(24)
-  label = if rng.below(2) == 0 { rng.choice(ordered) else any_label } else { any_label }
-  goods = Contents { article: u8(1 + rng.below(2)), lot: u8(rng.below(3)) }
-  :correct(u8(label), if rng.below(5) == 0 { none } else { goods })
-}
-
-// Most exchanges are within a lane. Only an overload has the crane ask about the rear of a full
-// one, so half of them add weight.
-fn random_exchange(edit rng: random.Rng) -> Step {
-  one = u8(rng.below(16))
-  other = if rng.below(3) > 0 { one ^ 1 } else { u8(rng.below(16)) }
-  :exchange(one, other, is_restacked: rng.below(2) == 0)
-}
-
-fn random_exchanging_step(edit rng: random.Rng) -> Step {
-  match rng.below(12) {
-    0 => random_exchange(edit rng)
-    1..=2 => :answer(0)
-    3..=6 => random_picking_step(edit rng)
-    else => random_step(edit rng, tampers: false)
-  }
 }
 
 // Generated lists are too short to fill the racks, so each of these has long shifts of its own.
@@ -610,7 +534,7 @@ fn take_round(edit inspector: Inspector, edit rng: random.Rng, theme: Theme, see
   })
 
   if theme is :correcting and rng.below(4) == 0 {
-    inspector.take_step(random_correction(edit rng, inspector.waiting("FETCH")))
+    inspector.take_step(random_correction(edit rng, inspector.waiting(:fetch)))
   }
 }
 
