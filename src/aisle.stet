@@ -11,7 +11,7 @@ import ./messages {
   Choice, Command, Discrepancy, EventNumber, Failure, MessageNumber, PickCount, Refusal, Trip,
 }
 import ./pallet { Article, Goods, Label, Pallet }
-import ./picking { Choices }
+import ./free_pallets { FreePallets }
 import ./planning { Move }
 import ./racks { Racks }
 import ./record { Entry, Order, Record }
@@ -163,7 +163,7 @@ pub fn Aisle.run(edit self, number: MessageNumber, command: Command) fails Refus
 fn Aisle.accept_store(edit self, number: MessageNumber, pallet: Pallet, goods: Goods?) {
   claim every other: MessageNumber { other == number or @keeps_pick_of(old self, other) }
   claim if succeeds { @adds_order_to(old self, number) } else { identical(self, old self) }
-  claim if old @is_valid() { @has_valid_stock() and @has_valid_plan() }
+  claim if old @is_valid() { @has_valid_contents() and @has_valid_plan() }
 
   if @is_present(pallet.label) or @record.find(pallet.label) is not none { fail Refusal.duplicate }
   if not @racks.layout.could_hold(pallet) { fail Refusal.misfit }
@@ -176,7 +176,7 @@ fn Aisle.accept_store(edit self, number: MessageNumber, pallet: Pallet, goods: G
 fn Aisle.accept_fetch(edit self, number: MessageNumber, label: Label) {
   claim every other: MessageNumber { other == number or @keeps_pick_of(old self, other) }
   claim if succeeds { @adds_order_to(old self, number) } else { identical(self, old self) }
-  claim if old @is_valid() { @has_valid_stock() and @has_valid_plan() }
+  claim if old @is_valid() { @has_valid_contents() and @has_valid_plan() }
 
   entry = @record.find(label) else fail Refusal.unknown
   if entry.order is not none { fail Refusal.pending }
@@ -199,7 +199,7 @@ fn Aisle.correct_goods(edit self, label: Label, goods: Goods?) {
   claim @has_same_places_as(old self) and @activity == old @activity
   claim @keeps_plain_orders_of(old self, none) and @keeps_turns_of(old self, label, goods)
   claim @keeps_picks_of(old self)
-  claim if old @is_valid() { @has_valid_stock() and @has_valid_plan() }
+  claim if old @is_valid() { @has_valid_contents() and @has_valid_plan() }
   claim impossible never called
 
   entry = @record.find(label) else fail Refusal.unknown
@@ -215,7 +215,7 @@ fn Aisle.correct_goods(edit self, label: Label, goods: Goods?) {
     @record.set_goods(label, goods)
     proof record.load_is_kept(old @record, @record, @racks.layout)
     prove @has_vacated(old self, [order])
-    prove if old @is_valid() { @has_valid_stock() and @has_valid_plan() }
+    prove if old @is_valid() { @has_valid_contents() and @has_valid_plan() }
     @reserve_for([order])
   } else {
     @record.set_goods(label, goods)
@@ -231,7 +231,7 @@ fn Aisle.is_present(self, label: Label) -> Bool {
 // ## Changes behind the crane's back
 
 fn Aisle.plant(edit self, slot: Slot, pallet: Pallet) {
-  claim if old @is_valid() { @has_valid_stock() and @has_valid_plan() }
+  claim if old @is_valid() { @has_valid_contents() and @has_valid_plan() }
 
   if not @racks.layout.has_slot(slot) { fail Refusal.nowhere }
   if @is_present(pallet.label) { fail Refusal.duplicate }
@@ -239,7 +239,7 @@ fn Aisle.plant(edit self, slot: Slot, pallet: Pallet) {
 }
 
 fn Aisle.steal(edit self, slot: Slot) {
-  claim if old @is_valid() { @has_valid_stock() and @has_valid_plan() }
+  claim if old @is_valid() { @has_valid_contents() and @has_valid_plan() }
 
   if not @racks.layout.has_slot(slot) { fail Refusal.nowhere }
   @racks.steal(slot) catch obstacle { fail refusal_for(obstacle) }

@@ -25,9 +25,9 @@ fn Aisle.dispatch(edit self) {
   claim identical(self, Aisle { ..old self, activity: @activity, trip: @trip })
   claim if old @activity is not :idle { identical(self, old self) }
   claim if @activity is :stopped(_) { old @activity is :stopped(_) }
-  claim if old @has_valid_stock() and old @has_valid_plan() { @is_valid() }
-  claim if old @has_valid_stock() and old @activity is :idle { @has_chosen_fairly() }
-  claim before impossible(_) { not old @has_valid_stock() }
+  claim if old @has_valid_contents() and old @has_valid_plan() { @is_valid() }
+  claim if old @has_valid_contents() and old @activity is :idle { @has_chosen_fairly() }
+  claim before impossible(_) { not old @has_valid_contents() }
 
   if @activity is not :idle { return }
   move = planning.next_move(@racks.layout, @record, @position)
@@ -65,7 +65,7 @@ pub fn Aisle.finish_move(edit self) {
   claim before impossible(_) { not old @is_valid() }
 
   // No pallet appears, and none leaves the aisle or the record unless the caller is told.
-  claim if old @is_valid() { @keeps_stock_of(old self) }
+  claim if old @is_valid() { @keeps_contents_of(old self) }
 
   // Goods stay with their labels, and each pick stays sound.
   claim if old @is_valid() { @keeps_goods_of(old self) and @keeps_picks_of(old self) }

@@ -1,4 +1,6 @@
-// A pick orders several pallets of one article. Each is a fetch with the pick's number.
+// The picks that are open, from their acceptance to their `PICKED`. A pick orders several pallets
+// of one article, and each is a fetch with the pick's number. free_pallets.stet says which are
+// best.
 part of aisle
 
 // A pick that's open.
@@ -9,7 +11,7 @@ fn Aisle.accept_pick(edit self, number: MessageNumber, article: Article, count: 
   claim if fails { identical(self, old self) }
   claim @keeps_plain_orders_of(old self, number) and @has_same_places_as(old self)
   claim @keeps_goods_of(old self) and @activity == old @activity
-  claim if old @is_valid() { @has_valid_stock() and @has_valid_plan() }
+  claim if old @is_valid() { @has_valid_contents() and @has_valid_plan() }
   claim impossible never called
   claim every other: MessageNumber { other == number or @keeps_pick_of(old self, other) }
   claim if succeeds and old @has_no_pick(number) and old @times_counted(number) == 0 {
@@ -42,27 +44,27 @@ fn Aisle.reserve_for(edit self, orders: [Order]) {
   claim impossible never called
 
   articles = orders.filter_map(order => @picks.get(order.number)?.article)
-  var choices = Choices(@record, Set.of(articles))
+  var free = FreePallets(@record, Set.of(articles))
   for done, order in orders {
-    invariant choices.are_true_of(@record)
+    invariant free.are_true_of(@record)
     invariant @has_reserved_since(old self)  // Nothing moves, and only picks change.
     invariant if are_fetches(orders) { @has_filled(old self, orders[..done]) }
     invariant if are_fetches(orders) { @stays_valid_since(old self) }
 
-    @reserve_one(order, edit choices)
+    @reserve_one(order, edit free)
   }
 }
 
-fn Aisle.reserve_one(edit self, order: Order, edit choices: Choices) {
-  proved require choices.are_true_of(@record)
-  claim choices.are_true_of(@record)
+fn Aisle.reserve_one(edit self, order: Order, edit free: FreePallets) {
+  proved require free.are_true_of(@record)
+  claim free.are_true_of(@record)
   claim @has_reserved_since(old self)
   claim if order.direction is :fetch { @has_filled(old self, [order]) }
   claim if order.direction is :fetch { @stays_valid_since(old self) }
   claim impossible never called
 
   pick = @picks.get(order.number) else return
-  label = choices.take_best(pick.article) else return @count_off(order.number, was_delivered: false)
+  label = free.take_best(pick.article) else return @count_off(order.number, was_delivered: false)
   @record.reserve(label, order)
   proof record.load_is_kept(old @record, @record, @racks.layout)
 }

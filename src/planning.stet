@@ -25,37 +25,37 @@ pub fn Move.slot(self) -> Slot? {
 }
 
 // Whether the move can be made, if the racks are as recorded.
-pub spec fn Move.is_possible(self, shape: Layout, stock: Record) -> Bool {
-  load = stock.entry_in(:forks)
+pub spec fn Move.is_possible(self, shape: Layout, record: Record) -> Bool {
+  load = record.entry_in(:forks)
   match self {
-    :collect(label) => load is none and stock.entry(label)?.place is some(:inbound | :stand)
+    :collect(label) => load is none and record.entry(label)?.place is some(:inbound | :stand)
     :pick_up(slot) => load is none
-      and stock.contents(slot) is not none
-      and (slot.depth is :front or stock.contents(Slot { ..slot, depth: :front }) is none)
+      and record.contents(slot) is not none
+      and (slot.depth is :front or record.contents(Slot { ..slot, depth: :front }) is none)
     :set_down(slot) => load is some(Entry { pallet, .. })
       and shape.has_slot(slot)
-      and stock.contents(slot) is none
-      and stock.contents(Slot { ..slot, depth: :front }) is none
+      and record.contents(slot) is none
+      and record.contents(Slot { ..slot, depth: :front }) is none
       and shape.has_room_for(slot, pallet)
-      and stock.load(slot.bay, shape.levels.size) + pallet.weight <= shape.bay_limit
+      and record.load(slot.bay, shape.levels.size) + pallet.weight <= shape.bay_limit
     :deliver => load?.order?.direction == :fetch
     :set_aside => load is not none
-    :turn_away(label) => stock.entry(label)?.place == :inbound
+    :turn_away(label) => record.entry(label)?.place == :inbound
   }
 }
 
 // Whether a pallet has a slot by the record, leaving out the way to the next fetch.
-spec fn has_slot(shape: Layout, stock: Record, pallet: Pallet) -> Bool {
-  slotting.has_slot_for(shape, stock, pallet, next_fetch(stock))
+spec fn has_slot(shape: Layout, record: Record, pallet: Pallet) -> Bool {
+  slotting.has_slot_for(shape, record, pallet, next_fetch(record))
 }
 
 // Whether choosing this move treats the new pallets as rules 7 and 8 say.
-pub spec fn Move.is_fair(self, shape: Layout, stock: Record, position: Position) -> Bool {
+pub spec fn Move.is_fair(self, shape: Layout, record: Record, position: Position) -> Bool {
   opaque
 
   every label: Label {
-    if stock.entry(label) is some(waiting) and waiting.place is :inbound {
-      @is_fair_to(waiting, shape, stock, position)
+    if record.entry(label) is some(waiting) and waiting.place is :inbound {
+      @is_fair_to(waiting, shape, record, position)
     }
   }
 }
@@ -64,117 +64,117 @@ spec fn Move.is_fair_to(
   self,
   waiting: Entry,
   shape: Layout,
-  stock: Record,
+  record: Record,
   position: Position,
 ) -> Bool {
-  can_be_stored = has_slot(shape, stock, waiting.pallet)
-  is_inbound_turn = position == travel.station and stock.entry_in(:forks) is none
+  can_be_stored = has_slot(shape, record, waiting.pallet)
+  is_inbound_turn = position == travel.station and record.entry_in(:forks) is none
 
   // With no fetch waiting, nothing passes it. Otherwise that's only if it has no slot.
   keeps_turn = if self is :collect(label) | :turn_away(label)
-      and stock.entry(label) is some(chosen)
+      and record.entry(label) is some(chosen)
       and waiting.is_ahead_of(chosen) {
-    not can_be_stored and not stock.has_no_fetches()
+    not can_be_stored and not record.has_no_fetches()
   }
 
   // If it has a slot, the crane doesn't leave the station without a pallet that has one.
-  is_not_held_up = if can_be_stored and is_inbound_turn and not stock.has_no_fetches() {
+  is_not_held_up = if can_be_stored and is_inbound_turn and not record.has_no_fetches() {
     self is :collect(label)
-      and stock.entry(label) is some(chosen)
-      and has_slot(shape, stock, chosen.pallet)
+      and record.entry(label) is some(chosen)
+      and has_slot(shape, record, chosen.pallet)
   }
 
   keeps_turn and is_not_held_up
 }
 
-pub fn next_move(shape: Layout, stock: Record, position: Position) -> Move? {
+pub fn next_move(shape: Layout, record: Record, position: Position) -> Move? {
   // There's a move as long as an order is open or a pallet is on the forks, and it can be made.
-  claim if result is none { stock.has_no_work() }
-  claim if stock.is_valid(shape) and result is some(move) { move.is_possible(shape, stock) }
-  claim before impossible(_) { not stock.is_valid(shape) }
+  claim if result is none { record.has_no_work() }
+  claim if record.is_valid(shape) and result is some(move) { move.is_possible(shape, record) }
+  claim before impossible(_) { not record.is_valid(shape) }
 
   // No pallet is turned away while a fetch may yet make room for it.
-  claim if result is some(:turn_away(_)) { stock.has_no_fetches() }
+  claim if result is some(:turn_away(_)) { record.has_no_fetches() }
 
   // A pallet with a slot is neither held up nor passed.
-  claim if stock.is_valid(shape) and result is some(move) { move.is_fair(shape, stock, position) }
+  claim if record.is_valid(shape) and result is some(move) { move.is_fair(shape, record, position) }
 
-  if stock.on_forks() is some(load) { return unload(shape, stock, position, load) }
+  if record.on_forks() is some(load) { return unload(shape, record, position, load) }
 
   // The crane takes a pallet along if it's leaving the station, and brings one if it's going back.
   // That pairs the trips, and neither direction can hold the other up.
   if position == travel.station {
-    inbound_move(shape, stock) else outbound_move(stock)
+    inbound_move(shape, record) else outbound_move(record)
   } else {
-    outbound_move(stock) else inbound_move(shape, stock)
+    outbound_move(record) else inbound_move(shape, record)
   }
 }
 
-fn unload(shape: Layout, stock: Record, position: Position, load: Entry) -> Move {
+fn unload(shape: Layout, record: Record, position: Position, load: Entry) -> Move {
   // That includes a blocker which has been ordered too, out of its turn.
   if load.order?.direction == :fetch { return :deliver }
-  offered = openings(shape, stock, position)
+  offered = openings(shape, record, position)
   opening = slotting.choose(offered, load.pallet, load.goods) else return :set_aside
   :set_down(opening.slot)
 }
 
 // Goes for the oldest fetch, or for the pallet that's in front of it.
-fn outbound_move(stock: Record) -> Move? {
-  wanted = try stock.first_order(:fetch)
+fn outbound_move(record: Record) -> Move? {
+  wanted = try record.first_order(:fetch)
   :slot(slot) = wanted.place else return :collect(wanted.pallet.label)
   front = Slot { ..slot, depth: :front }
-  :pick_up(if stock.at(front) is none { slot } else { front })
+  :pick_up(if record.at(front) is none { slot } else { front })
 }
 
-// A pallet on the stand is stock already, so it comes before a new one.
-fn inbound_move(shape: Layout, stock: Record) -> Move? {
-  claim if stock.is_valid(shape) and result is some(move) {
-    move.is_fair(shape, stock, travel.station)
+// A pallet on the stand has been stored already, so it comes before a new one.
+fn inbound_move(shape: Layout, record: Record) -> Move? {
+  claim if record.is_valid(shape) and result is some(move) {
+    move.is_fair(shape, record, travel.station)
   }
 
-  claim if stock.is_valid(shape) and result is none {
+  claim if record.is_valid(shape) and result is none {
     every label: Label {
-      if stock.entry(label) is some(waiting) and waiting.place is :inbound {
-        not has_slot(shape, stock, waiting.pallet)
+      if record.entry(label) is some(waiting) and waiting.place is :inbound {
+        not has_slot(shape, record, waiting.pallet)
       }
     }
   }
 
-  (parked, arrival) = (stock.on_stand(), stock.first_order(:store))
+  (parked, arrival) = (record.on_stand(), record.first_order(:store))
   if parked.is_empty() and arrival is none { return none }
 
-  room = slotting.room_in(openings(shape, stock, travel.station))
-  prove every pallet: Pallet { room.fits(pallet) == has_slot(shape, stock, pallet) }
+  room = slotting.room_in(openings(shape, record, travel.station))
+  prove every pallet: Pallet { room.fits(pallet) == has_slot(shape, record, pallet) }
   for entry in parked {
     if room.fits(entry.pallet) { return :collect(entry.pallet.label) }
   }
 
   pallet = (try arrival).pallet
   if room.fits(pallet) { return :collect(pallet.label) }
-  if stock.first_order(:fetch) is none { return :turn_away(pallet.label) }
+  if record.first_order(:fetch) is none { return :turn_away(pallet.label) }
 
   // A fetch may yet make room for it, so it keeps its turn, and later pallets pass it meanwhile.
-  passing = try stock.orders(:store).first_where(entry => room.fits(entry.pallet))
+  passing = try record.orders(:store).first_where(entry => room.fits(entry.pallet))
   :collect(passing.pallet.label)
 }
 
-fn openings(shape: Layout, stock: Record, from: Position) -> List<Opening> {
-  claim every opening in result { opening.is_true_of(shape, stock) }
-  claim before impossible(_) { not stock.is_valid(shape) }
+fn openings(shape: Layout, record: Record, from: Position) -> List<Opening> {
+  claim every opening in result { opening.is_true_of(shape, record) }
+  claim before impossible(_) { not record.is_valid(shape) }
 
-  slotting.openings(shape, stock, from, next_fetch(stock))
+  slotting.openings(shape, record, from, next_fetch(record))
 }
 
 // Where the oldest fetch is, if that's a slot.
-fn next_fetch(stock: Record) -> Slot? {
+fn next_fetch(record: Record) -> Slot? {
   claim if result is some(slot) {
     any label: Label {
-      stock.entry(label) is some(wanted)
+      record.entry(label) is some(wanted)
         and wanted.place == :slot(slot)
         and wanted.order?.direction == :fetch
-        and stock.has_none_ahead_of(wanted)
+        and record.has_none_ahead_of(wanted)
     }
   }
 
-  if stock.first_order(:fetch)?.place is some(:slot(slot)) { slot } else { none }
+  if record.first_order(:fetch)?.place is some(:slot(slot)) { slot } else { none }
 }

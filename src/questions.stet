@@ -45,7 +45,7 @@ fn Aisle.stop_at(edit self, slot: Slot) {
 fn Aisle.answer(edit self, asked: EventNumber, choice: Choice) {
   claim @keeps_plain_orders_of(old self, none) and @keeps_goods_of(old self)
   claim if old @is_valid() { @keeps_picks_of(old self) }
-  claim if old @is_valid() { @has_valid_stock() and @has_valid_plan() }
+  claim if old @is_valid() { @has_valid_contents() and @has_valid_plan() }
   claim if old @is_valid() { @keeps_entries_of(old self) and @holds_same_as(old self) }
   claim if old @is_valid() and succeeds and choice is :book { @has_booked_soundly(old self) }
   claim before impossible(_) { not old @is_valid() }
@@ -75,7 +75,7 @@ fn Aisle.book(edit self, discrepancy: Discrepancy) -> List<Order> {
   claim @keeps_orders_of(old self)
   claim @has_vacated(old self, result) and @keeps_goods_of(old self)
   claim if old @is_ready_to_book(discrepancy) {
-    @has_valid_stock()
+    @has_valid_contents()
       and are_fetches(result)
       and @is_as_recorded(discrepancy.slot)
       and @keeps_entries_of(old self)
@@ -124,7 +124,7 @@ fn Aisle.book_into(edit self, slot: Slot, pallet: Pallet) {
 // have failed.
 fn Aisle.lock(edit self, bay: BayId) -> List<Order> {
   claim @keeps_orders_of(old self)
-  claim if old @has_valid_stock() { @has_valid_stock() and are_fetches(result) }
+  claim if old @has_valid_contents() { @has_valid_contents() and are_fetches(result) }
   claim @has_same_places_as(old self)
   claim @has_vacated(old self, result) and @keeps_goods_of(old self)
 
@@ -133,7 +133,7 @@ fn Aisle.lock(edit self, bay: BayId) -> List<Order> {
   var failed = List<Order>()
   for entry in @record.in_bay(bay) {
     invariant @keeps_orders_of(old self)
-    invariant if old @has_valid_stock() { @has_valid_stock() and are_fetches(failed) }
+    invariant if old @has_valid_contents() { @has_valid_contents() and are_fetches(failed) }
     invariant @has_same_places_as(old self)
     invariant @has_vacated(old self, failed)
     invariant @keeps_goods_of(old self)
@@ -150,7 +150,7 @@ fn Aisle.fail_any_order(edit self, label: Label, reason: Failure, edit failed: L
 }
 
 fn Aisle.unlock(edit self, bay: BayId) {
-  claim if old @is_valid() { @has_valid_stock() and @has_valid_plan() }
+  claim if old @is_valid() { @has_valid_contents() and @has_valid_plan() }
 
   if not @racks.layout.has_bay(bay) { fail Refusal.nowhere }
   @record.unlock(bay)

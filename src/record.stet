@@ -124,7 +124,7 @@ pub fn Record.order_count(self, direction: Direction) -> Size {
 pub fn Record.is_locked(self, bay: BayId) -> Bool { @locked.has(bay) }
 
 // The article's pallets that have no order, and aren't in a locked bay.
-pub fn Record.free_pallets(self, article: Article) -> List<(Label, Entry)> {
+pub fn Record.free_entries(self, article: Article) -> List<(Label, Entry)> {
   claim every pair in result {
     @entry(pair.0) == pair.1 and @is_free(pair.0) and pair.1.goods?.article == article
   }

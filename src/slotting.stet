@@ -4,7 +4,7 @@ part proofs/slotting
 import ./bugs { impossible }
 import ./layout { BayId, BayNumber, Layout, Level, Side, Slot }
 import ./pallet { Demand, Goods, Pallet }
-import ./record { Entry, Record }
+import ./record { Entry, Record, entries_cover_load }
 import ./travel { Position }
 
 // An empty slot that the forks can reach.
@@ -18,32 +18,32 @@ pub data Opening {
 }
 
 // Whether the record bears out what the opening says of its slot.
-pub spec fn Opening.is_true_of(self, shape: Layout, stock: Record) -> Bool {
+pub spec fn Opening.is_true_of(self, shape: Layout, record: Record) -> Bool {
   shape.has_slot(@slot)
     and @level == shape.levels[@slot.level - 1]
-    and not stock.is_locked(@slot.bay)
-    and stock.contents(@slot) is none
-    and stock.contents(Slot { ..@slot, depth: :front }) is none
-    and @spare_load <= shape.bay_limit - stock.load(@slot.bay, shape.levels.size)
+    and not record.is_locked(@slot.bay)
+    and record.contents(@slot) is none
+    and record.contents(Slot { ..@slot, depth: :front }) is none
+    and @spare_load <= shape.bay_limit - record.load(@slot.bay, shape.levels.size)
 }
 
 // The crane is at `from`, and the next pallet that it will fetch is at `next`, if that's a slot.
-pub fn openings(shape: Layout, stock: Record, from: Position, next: Slot?) -> List<Opening> {
-  claim every opening in result { opening.is_true_of(shape, stock) }
+pub fn openings(shape: Layout, record: Record, from: Position, next: Slot?) -> List<Opening> {
+  claim every opening in result { opening.is_true_of(shape, record) }
 
   // Just the open lanes are offered, each with all the load that its bay can spare.
-  claim offers_lanes_before(result, shape, stock, next, shape.bays_per_side + 1, 0, 0)
+  claim offers_lanes_before(result, shape, record, next, shape.bays_per_side + 1, 0, 0)
   claim every opening in result {
-    is_in_open_lane(shape, stock, opening.slot, next)
-      and opening.spare_load == spare_load_of(shape, stock, opening.slot.bay)
+    is_in_open_lane(shape, record, opening.slot, next)
+      and opening.spare_load == spare_load_of(shape, record, opening.slot.bay)
   }
 
   // They have room for a pallet exactly when it has a slot.
   claim every pallet: Pallet {
     (any opening in result { has_room(opening, pallet) })
-      == has_slot_for(shape, stock, pallet, next)
+      == has_slot_for(shape, record, pallet, next)
   } by {
-    room_means_a_slot(result, shape, stock, next)
+    room_means_a_slot(result, shape, record, next)
   }
 
   claim before impossible(_) { next is some(slot) and not shape.has_slot(slot) }
@@ -52,15 +52,15 @@ pub fn openings(shape: Layout, stock: Record, from: Position, next: Slot?) -> Li
   var found = List<Opening>()
   for number in 1..=shape.bays_per_side {
     for side_index, side in Side.all {
-      invariant offers_lanes_before(found, shape, stock, next, number, side_index, 0)
+      invariant offers_lanes_before(found, shape, record, next, number, side_index, 0)
 
       bay = BayId { side, number }
-      if stock.is_locked(bay) { continue }
-      entries = stock.in_bay(bay)
+      if record.is_locked(bay) { continue }
+      entries = record.in_bay(bay)
       spare_load = shape.bay_limit - entries.sum(entry => entry.pallet.weight)
-      proof record.entries_cover_load(stock, bay, entries, shape.levels.size)
+      proof entries_cover_load(record, bay, entries, shape.levels.size)
       for index, level in shape.levels {
-        invariant offers_lanes_before(found, shape, stock, next, number, side_index, index)
+        invariant offers_lanes_before(found, shape, record, next, number, side_index, index)
 
         rear = Slot { bay, level: index + 1, depth: :rear }
         front = Slot { ..rear, depth: :front }
@@ -156,24 +156,24 @@ fn blocking_cost(opening: Opening, pallet: Pallet) -> Int {
 // ## For claims
 
 // Whether, by the record, some open lane has the height and the weight to spare for the pallet.
-pub spec fn has_slot_for(shape: Layout, stock: Record, pallet: Pallet, next: Slot?) -> Bool {
+pub spec fn has_slot_for(shape: Layout, record: Record, pallet: Pallet, next: Slot?) -> Bool {
   any slot: Slot {
-    is_in_open_lane(shape, stock, slot, next)
+    is_in_open_lane(shape, record, slot, next)
       and shape.has_room_for(slot, pallet)
-      and pallet.weight <= spare_load_of(shape, stock, slot.bay)
+      and pallet.weight <= spare_load_of(shape, record, slot.bay)
   }
 }
 
 // Whether the forks may take a pallet into this slot's lane, when the next fetch is at `next`.
-spec fn is_in_open_lane(shape: Layout, stock: Record, slot: Slot, next: Slot?) -> Bool {
+spec fn is_in_open_lane(shape: Layout, record: Record, slot: Slot, next: Slot?) -> Bool {
   shape.has_slot(slot)
-    and not stock.is_locked(slot.bay)
-    and stock.contents(Slot { ..slot, depth: :front }) is none
+    and not record.is_locked(slot.bay)
+    and record.contents(Slot { ..slot, depth: :front }) is none
     and next != Slot { ..slot, depth: :rear }
 }
 
 // How many more kilograms the bay can carry. A proof can't tell that the store's index lists each
 // pallet just once, so it only knows that this is no more than `Record.load` leaves.
-spec fn spare_load_of(shape: Layout, stock: Record, bay: BayId) -> Int {
-  shape.bay_limit - stock.in_bay(bay).sum(entry => entry.pallet.weight)
+spec fn spare_load_of(shape: Layout, record: Record, bay: BayId) -> Int {
+  shape.bay_limit - record.in_bay(bay).sum(entry => entry.pallet.weight)
 }

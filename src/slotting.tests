@@ -1,3 +1,5 @@
+import ./record { Order }
+
 fn shape_of(bays: BayNumber, levels: [Str], bay_limit: layout.BayLimit = 99_999) -> Layout {
   Layout {
     bays_per_side: bays,
@@ -18,16 +20,16 @@ const plain = Pallet { label: 99, weight: 500, height: 1000, demand: :fast }
 
 // The pallets get the labels 1, 2 and so on.
 fn record_of(pallets: [(Slot, Demand)]) -> Record {
-  var stock = Record()
+  var record = Record()
   for i, (slot, demand) in pallets {
-    stock.add(Pallet { ..plain, label: i + 1, demand }, :slot(slot))
+    record.add(Pallet { ..plain, label: i + 1, demand }, :slot(slot))
   }
 
-  stock
+  record
 }
 
-fn slot_for(shape: Layout, stock: Record, pallet: Pallet, next: Slot? = none) -> Slot? {
-  choose(openings(shape, stock, travel.station, next), pallet, none)?.slot
+fn slot_for(shape: Layout, record: Record, pallet: Pallet, next: Slot? = none) -> Slot? {
+  choose(openings(shape, record, travel.station, next), pallet, none)?.slot
 }
 
 test "a pallet gets the lowest ceiling and the weakest level that will do" {
@@ -47,20 +49,20 @@ test "the faster the goods, the nearer to the station" {
 
 test "a bay isn't loaded past its limit" {
   shape = shape_of(1, ["2000:1500", "2000:1500"], bay_limit: 1_200)
-  stock =
+  record =
     record_of([(left(1, 1, :rear), :fast), (left(1, 2, :rear), :fast), (right(1, 1, :rear), :fast)])
-  expect slot_for(shape, stock, Pallet { ..plain, weight: 700 }) == right(1, 2, :rear)
-  expect slot_for(shape, stock, Pallet { ..plain, weight: 701 }) is none
+  expect slot_for(shape, record, Pallet { ..plain, weight: 700 }) == right(1, 2, :rear)
+  expect slot_for(shape, record, Pallet { ..plain, weight: 701 }) is none
 }
 
 test "a pallet fits only if one opening has both the level and the spare load for it" {
   shape = shape_of(1, ["2000:1500", "1200:1500"], bay_limit: 1_400)
-  stock = record_of([
+  record = record_of([
     (left(1, 1, :front), :fast),
     (right(1, 1, :rear), :fast),
     (right(1, 2, :rear), :fast),
   ])
-  room = room_in(openings(shape, stock, travel.station, none))
+  room = room_in(openings(shape, record, travel.station, none))
   expect room.fits(Pallet { ..plain, weight: 900, height: 1200 })
   expect room.fits(Pallet { ..plain, weight: 400, height: 2000 })
   expect not room.fits(Pallet { ..plain, weight: 901, height: 1200 })
@@ -69,8 +71,8 @@ test "a pallet fits only if one opening has both the level and the spare load fo
 }
 
 test "an empty slot behind a full one isn't offered" {
-  stock = record_of([(left(1, 1, :front), :fast), (right(1, 1, :front), :fast)])
-  expect slot_for(shape_of(1, ["2000:1500"]), stock, plain) is none
+  record = record_of([(left(1, 1, :front), :fast), (right(1, 1, :front), :fast)])
+  expect slot_for(shape_of(1, ["2000:1500"]), record, plain) is none
 }
 
 test "a pallet blocks nothing, or else slower goods, and last of all goods that are ordered" {
@@ -78,15 +80,15 @@ test "a pallet blocks nothing, or else slower goods, and last of all goods that 
   medium = Pallet { ..plain, demand: :medium }
   expect slot_for(shape, record_of([(left(1, 1, :rear), :slow)]), medium) == right(1, 1, :rear)
 
-  var stock = record_of([(left(1, 1, :rear), :fast), (right(1, 1, :rear), :slow)])
-  expect slot_for(shape, stock, medium) == right(1, 1, :front)
-  stock.add_order(2, :fetch, 1)
-  expect slot_for(shape, stock, medium) == left(1, 1, :front)
+  var record = record_of([(left(1, 1, :rear), :fast), (right(1, 1, :rear), :slow)])
+  expect slot_for(shape, record, medium) == right(1, 1, :front)
+  record.add_order(2, :fetch, 1)
+  expect slot_for(shape, record, medium) == left(1, 1, :front)
 }
 
 test "the next pallet to be fetched is never blocked" {
-  stock = record_of([(left(1, 1, :rear), :fast), (right(1, 1, :front), :fast)])
-  expect slot_for(shape_of(1, ["2000:1500"]), stock, plain, next: left(1, 1, :rear)) is none
+  record = record_of([(left(1, 1, :rear), :fast), (right(1, 1, :front), :fast)])
+  expect slot_for(shape_of(1, ["2000:1500"]), record, plain, next: left(1, 1, :rear)) is none
 }
 
 test "of equal slots, a pallet gets one on the way to the next fetch" {
@@ -112,11 +114,7 @@ fn opening_with(is_worse: [Bool]) -> Opening {
     behind: Entry {
       pallet: Pallet { ..plain, label: 1, demand: if blocks_faster { :fast } else { :medium } },
       place: :slot(left(1, 1, :rear)),
-      order: if blocks_order {
-        record.Order { direction: :fetch, number: 1, turn: 1 }
-      } else {
-        none
-      },
+      order: if blocks_order { Order { direction: :fetch, number: 1, turn: 1 } } else { none },
       goods: Goods { ..bolts, lot: if is_mixed { 2 } else { 1 } },
     },
     zone: if is_out_of_zone { :fast } else { :medium },
@@ -136,9 +134,9 @@ test "each respect in which a slot is ranked outweighs all of those after it" {
 test "a pallet joins only its own article and lot, and one with no goods joins nothing" {
   all_goods: List<Goods?> = [none, bolts, Goods { ..bolts, lot: 2 }, Goods { ..bolts, article: 42 }]
   (behind, goods) = (each(all_goods), each(all_goods))
-  var stock = Record()
-  stock.add(Pallet { ..plain, label: 1 }, :slot(left(1, 1, :rear)), behind)
-  offered = openings(shape_of(1, ["2000:1500"]), stock, travel.station, none)
+  var record = Record()
+  record.add(Pallet { ..plain, label: 1 }, :slot(left(1, 1, :rear)), behind)
+  offered = openings(shape_of(1, ["2000:1500"]), record, travel.station, none)
   expect choose(offered, plain, goods)?.slot
     == if goods is not none and goods == behind { left(1, 1, :front) } else { right(1, 1, :rear) }
 }

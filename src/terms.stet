@@ -5,10 +5,11 @@ part of aisle
 
 // This is true of a new aisle, and every change keeps it true.
 pub spec fn Aisle.is_valid(self) -> Bool {
-  @has_valid_stock() and @has_valid_plan() and if @activity is :idle { @record.has_no_work() }
+  @has_valid_contents() and @has_valid_plan() and if @activity is :idle { @record.has_no_work() }
 }
 
-pub spec fn Aisle.has_valid_stock(self) -> Bool {
+// The contents are the pallets, both in the racks and in the record.
+pub spec fn Aisle.has_valid_contents(self) -> Bool {
   @racks.has_layouts_limits() and @record.is_valid(@racks.layout) and @has_no_doubles()
 }
 
@@ -57,16 +58,16 @@ spec fn Aisle.has_reserved_since(self, before: Aisle) -> Bool {
     }
 }
 
-// Whether the stock and the plan are valid, if they were.
+// Whether the contents and the plan are valid, if they were.
 spec fn Aisle.stays_valid_since(self, before: Aisle) -> Bool {
-  if before.has_valid_stock() and before.has_valid_plan() {
-    @has_valid_stock() and @has_valid_plan()
+  if before.has_valid_contents() and before.has_valid_plan() {
+    @has_valid_contents() and @has_valid_plan()
   }
 }
 
 // What `answer` knows as it books a slot.
 spec fn Aisle.is_ready_to_book(self, discrepancy: Discrepancy) -> Bool {
-  @has_valid_stock()
+  @has_valid_contents()
     and @racks.layout.has_slot(discrepancy.slot)
     and discrepancy.expected == @record.contents(discrepancy.slot)
     and discrepancy.found == @racks.contents(discrepancy.slot)
@@ -74,15 +75,15 @@ spec fn Aisle.is_ready_to_book(self, discrepancy: Discrepancy) -> Bool {
 
 // What `finish_move` knows as it hands a move to a helper.
 spec fn Aisle.is_ready_for(self, move: Move) -> Bool {
-  @activity is :idle and @has_valid_stock() and move.is_possible(@racks.layout, @record)
+  @activity is :idle and @has_valid_contents() and move.is_possible(@racks.layout, @record)
 }
 
 // What it gets back.
 spec fn Aisle.has_moved_soundly(self, before: Aisle) -> Bool {
   @activity is not :moving(_)
-    and @has_valid_stock()
+    and @has_valid_contents()
     and @has_valid_plan()
-    and @keeps_stock_of(before)
+    and @keeps_contents_of(before)
     and @has_told_truly(before)
     and @keeps_goods_of(before)
     and @keeps_picks_of(before)
@@ -170,7 +171,7 @@ pub spec fn Aisle.keeps_record_true(self, before: Aisle) -> Bool {
 }
 
 // All three, as a move keeps them.
-pub spec fn Aisle.keeps_stock_of(self, before: Aisle) -> Bool {
+pub spec fn Aisle.keeps_contents_of(self, before: Aisle) -> Bool {
   @keeps_pallets_of(before) and @keeps_entries_of(before) and @keeps_record_true(before)
 }
 

@@ -16,27 +16,27 @@ pub proof fn load_is_kept(before: Record, after: Record, shape: Layout) {
 }
 
 // A bay's entries weigh at least as much as its slots hold.
-pub proof fn entries_cover_load(stock: Record, bay: BayId, entries: [Entry], levels: Int) {
-  require stock.has_in_bay(bay, entries), 0 <= levels <= 99
-  claim stock.load(bay, levels) <= entries.sum(entry => entry.pallet.weight)
+pub proof fn entries_cover_load(record: Record, bay: BayId, entries: [Entry], levels: Int) {
+  require record.has_in_bay(bay, entries), 0 <= levels <= 99
+  claim record.load(bay, levels) <= entries.sum(entry => entry.pallet.weight)
 
-  entries_cover_levels(stock, bay, entries, levels)
+  entries_cover_levels(record, bay, entries, levels)
 }
 
-proof fn entries_cover_levels(stock: Record, bay: BayId, entries: [Entry], levels: Int) {
-  require stock.has_in_bay(bay, entries), 0 <= levels <= 99
-  claim stock.load(bay, levels) <= entries.sum(entry => weight_up_to(entry, levels))
+proof fn entries_cover_levels(record: Record, bay: BayId, entries: [Entry], levels: Int) {
+  require record.has_in_bay(bay, entries), 0 <= levels <= 99
+  claim record.load(bay, levels) <= entries.sum(entry => weight_up_to(entry, levels))
   decreases levels
 
   if levels > 0 {
-    entries_cover_levels(stock, bay, entries, levels - 1)
+    entries_cover_levels(record, bay, entries, levels - 1)
     prove entries.sum(entry => weight_up_to(entry, levels))
       == entries.sum(entry => weight_up_to(entry, levels - 1))
         + entries.sum(entry => weight_on(entry, levels, :front))
         + entries.sum(entry => weight_on(entry, levels, :rear))
-    prove stock.weight_at(bay, levels, :front)
+    prove record.weight_at(bay, levels, :front)
       <= entries.sum(entry => weight_on(entry, levels, :front))
-    prove stock.weight_at(bay, levels, :rear)
+    prove record.weight_at(bay, levels, :rear)
       <= entries.sum(entry => weight_on(entry, levels, :rear))
   }
 }

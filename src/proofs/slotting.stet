@@ -5,7 +5,7 @@ part of slotting
 spec fn offers_lanes_before(
   offered: [Opening],
   shape: Layout,
-  stock: Record,
+  record: Record,
   next: Slot?,
   number: Int,
   side: Int,
@@ -15,7 +15,7 @@ spec fn offers_lanes_before(
     is_in_earlier_bay =
       slot.bay.number < number or (slot.bay.number == number and Int(slot.bay.side) < side)
     is_lower = slot.bay.number == number and Int(slot.bay.side) == side and slot.level <= index
-    if (is_in_earlier_bay or is_lower) and is_in_open_lane(shape, stock, slot, next) {
+    if (is_in_earlier_bay or is_lower) and is_in_open_lane(shape, record, slot, next) {
       any opening in offered {
         opening.slot.bay == slot.bay and opening.slot.level == slot.level
       }
@@ -24,16 +24,16 @@ spec fn offers_lanes_before(
 }
 
 // Such openings have room for a pallet exactly when the record has a slot for it.
-proof fn room_means_a_slot(offered: [Opening], shape: Layout, stock: Record, next: Slot?) {
-  require offers_lanes_before(offered, shape, stock, next, shape.bays_per_side + 1, 0, 0)
+proof fn room_means_a_slot(offered: [Opening], shape: Layout, record: Record, next: Slot?) {
+  require offers_lanes_before(offered, shape, record, next, shape.bays_per_side + 1, 0, 0)
   require every opening in offered {
-    is_in_open_lane(shape, stock, opening.slot, next)
+    is_in_open_lane(shape, record, opening.slot, next)
       and opening.level == shape.levels[opening.slot.level - 1]
-      and opening.spare_load == spare_load_of(shape, stock, opening.slot.bay)
+      and opening.spare_load == spare_load_of(shape, record, opening.slot.bay)
   }
 
   claim every pallet: Pallet {
     (any opening in offered { has_room(opening, pallet) })
-      == has_slot_for(shape, stock, pallet, next)
+      == has_slot_for(shape, record, pallet, next)
   }
 }

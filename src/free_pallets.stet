@@ -1,4 +1,5 @@
-// Chooses the pallets for a pick, going by the record.
+// Ranks the free pallets of an article, going by the record, so that picks.stet can reserve the
+// best. Nothing here is saved.
 import ./layout { Slot }
 import ./pallet { Article, Goods, Label }
 import ./record { Entry, Record }
@@ -12,46 +13,46 @@ data Candidate {
 
 // The free pallets of some articles. One article may fill the aisle, so the record is read once,
 // and not again for each pallet that's chosen.
-pub type Choices { candidates: List<Candidate> }
+pub type FreePallets { candidates: List<Candidate> }
 
-pub fn Choices.new(stock: Record, articles: Set<Article>) -> Choices {
-  claim result.are_true_of(stock)
+pub fn FreePallets.new(record: Record, articles: Set<Article>) -> FreePallets {
+  claim result.are_true_of(record)
 
-  var choices = Choices { candidates: [] }
-  for article in articles { choices.add(stock, article) }
-  choices
+  var free = FreePallets { candidates: [] }
+  for article in articles { free.add(record, article) }
+  free
 }
 
-fn Choices.add(edit self, stock: Record, article: Article) {
+fn FreePallets.add(edit self, record: Record, article: Article) {
   claim every label: Label {
     every goods: Goods {
       @has(label, goods)
-        == (old @has(label, goods) or (stock.offers(label, goods) and goods.article == article))
+        == (old @has(label, goods) or (record.offers(label, goods) and goods.article == article))
     }
   }
 
-  free = stock.free_pallets(article)
-  @candidates.append(free.filter_map(((label, entry)) => candidate_for(stock, label, entry)))
+  entries = record.free_entries(article)
+  @candidates.append(entries.filter_map(((label, entry)) => candidate_for(record, label, entry)))
 }
 
-fn candidate_for(stock: Record, label: Label, entry: Entry) -> Candidate? {
+fn candidate_for(record: Record, label: Label, entry: Entry) -> Candidate? {
   Candidate {
     label,
     goods: try entry.goods,
-    blocker: blocker_of(stock, entry),
+    blocker: blocker_of(record, entry),
     is_in_front: entry.place is :slot(Slot { depth: :front, .. }),
   }
 }
 
-fn blocker_of(stock: Record, entry: Entry) -> Label? {
+fn blocker_of(record: Record, entry: Entry) -> Label? {
   :slot(slot) = entry.place else return none
   if slot.depth is :front { return none }
-  front = try stock.at(Slot { ..slot, depth: :front })
+  front = try record.at(Slot { ..slot, depth: :front })
   if front.order is none { front.pallet.label } else { none }
 }
 
 // Returns the article's best pallet, which the caller has to give an order.
-pub fn Choices.take_best(edit self, article: Article) -> Label? {
+pub fn FreePallets.take_best(edit self, article: Article) -> Label? {
   // It's of the article's oldest lot, and there's one as long as the article has any.
   claim if result is some(label) {
     any goods: Goods {
@@ -98,18 +99,18 @@ fn rank(candidate: Candidate, wanted: Article) -> (Bool, Int, Bool, Bool, Int) {
 
 // ## For claims
 
-pub spec fn Choices.has(self, label: Label, goods: Goods) -> Bool {
+pub spec fn FreePallets.has(self, label: Label, goods: Goods) -> Bool {
   any candidate in @candidates { candidate.label == label and candidate.goods == goods }
 }
 
 // Whether these pallets are all free, and include every free one of their articles.
-pub spec fn Choices.are_true_of(self, stock: Record) -> Bool {
+pub spec fn FreePallets.are_true_of(self, record: Record) -> Bool {
   every label: Label {
     every goods: Goods {
       if @has(label, goods) {
-        stock.offers(label, goods) and every other: Label {
+        record.offers(label, goods) and every other: Label {
           every theirs: Goods {
-            if stock.offers(other, theirs) and theirs.article == goods.article {
+            if record.offers(other, theirs) and theirs.article == goods.article {
               @has(other, theirs)
             }
           }
