@@ -170,7 +170,7 @@ fn Aisle.accept_store(edit self, number: MessageNumber, pallet: Pallet, goods: G
   if @record.order_count(:store) >= max_waiting_orders { fail Refusal.busy }
   @record.add(pallet, :inbound, goods)
   @record.add_order(pallet.label, :store, number)
-  proof record.load_is_kept(old @record, @record, @racks.layout)
+  proof record.bay_weights_are_kept(old @record, @record, @racks.layout)
 }
 
 fn Aisle.accept_fetch(edit self, number: MessageNumber, label: Label) {
@@ -183,7 +183,7 @@ fn Aisle.accept_fetch(edit self, number: MessageNumber, label: Label) {
   if entry.place is :slot(slot) and @record.is_locked(slot.bay) { fail Refusal.locked }
   if @record.order_count(:fetch) >= max_waiting_orders { fail Refusal.busy }
   @record.add_order(label, :fetch, number)
-  proof record.load_is_kept(old @record, @record, @racks.layout)
+  proof record.bay_weights_are_kept(old @record, @record, @racks.layout)
 }
 
 fn Aisle.correct_goods(edit self, label: Label, goods: Goods?) {
@@ -213,13 +213,13 @@ fn Aisle.correct_goods(edit self, label: Label, goods: Goods?) {
     if entry.place is :forks and @activity is :moving(:deliver) { fail Refusal.pending }
     _ = @record.end_order(label)
     @record.set_goods(label, goods)
-    proof record.load_is_kept(old @record, @record, @racks.layout)
+    proof record.bay_weights_are_kept(old @record, @record, @racks.layout)
     prove @has_vacated(old self, [order])
     prove if old @is_valid() { @has_valid_contents() and @has_valid_plan() }
     @reserve_for([order])
   } else {
     @record.set_goods(label, goods)
-    proof record.load_is_kept(old @record, @record, @racks.layout)
+    proof record.bay_weights_are_kept(old @record, @record, @racks.layout)
   }
 }
 

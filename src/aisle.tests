@@ -34,13 +34,13 @@ test "a person is bound by the racks' limits too" {
 test "an order is refused as busy once 10,000 of its own kind are waiting" {
   set_time_limit(120s)
   var aisle = Aisle()
-  goods = Pallet { label: 1, weight: 500, height: 1000, demand: :fast }
-  for label in 1..=10_001 { aisle.record.add(Pallet { ..goods, label }, :stand) }
+  pallet = Pallet { label: 1, weight: 500, height: 1000, demand: :fast }
+  for label in 1..=10_001 { aisle.record.add(Pallet { ..pallet, label }, :stand) }
   for label in 1..=10_000 { aisle.run(label, :fetch(label)) }
   expect aisle.run(10_001, :fetch(10_001)) fails :busy
 
-  for label in 20_001..=30_000 { aisle.run(label, :store(Pallet { ..goods, label })) }
-  expect aisle.run(30_001, :store(Pallet { ..goods, label: 30_001 })) fails :busy
+  for label in 20_001..=30_000 { aisle.run(label, :store(Pallet { ..pallet, label })) }
+  expect aisle.run(30_001, :store(Pallet { ..pallet, label: 30_001 })) fails :busy
 
   // The first pallet is collected and delivered, which makes room for one more fetch.
   for _ in 0..2 { aisle.finish_move() }

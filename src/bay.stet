@@ -19,7 +19,7 @@ pub spec fn Lane.has_label(self, label: Label) -> Bool {
   @front?.label == label or @rear?.label == label
 }
 
-pub fn Lane.load(self) -> Int { (@front?.weight else 0) + (@rear?.weight else 0) }
+pub fn Lane.weight(self) -> Int { (@front?.weight else 0) + (@rear?.weight else 0) }
 
 pub type Bay { pub readonly limit: BayLimit, pub readonly lanes: List<Lane> }
   // No pallet is too tall or too heavy for its slot.
@@ -76,7 +76,7 @@ spec fn Bay.has_room(self, level: LevelNumber, depth: Depth, pallet: Pallet) -> 
     and lane.at(depth) is none
     and pallet.height <= lane.level.max_height
     and pallet.weight <= lane.level.max_weight
-    and @lanes.sum(each => each.load()) + pallet.weight <= @limit
+    and @lanes.sum(each => each.weight()) + pallet.weight <= @limit
 }
 
 // ## By the crane's forks
@@ -130,7 +130,7 @@ fn Bay.add(edit self, level: LevelNumber, depth: Depth, pallet: Pallet) {
   if lane.at(depth) is not none { fail Obstacle.occupied }
   if pallet.height > lane.level.max_height { fail Obstacle.too_tall }
   if pallet.weight > lane.level.max_weight { fail Obstacle.too_heavy }
-  if @lanes.sum(each => each.load()) + pallet.weight > @limit { fail Obstacle.overload }
+  if @lanes.sum(each => each.weight()) + pallet.weight > @limit { fail Obstacle.overload }
   @lanes[level - 1] = lane.with_slot(depth, pallet)
 }
 

@@ -93,6 +93,7 @@ pub fn Aisle.finish_move(edit self) {
   @dispatch()
 }
 
+// The load is the pallet on the forks.
 fn Aisle.load(self) -> Entry {
   @record.on_forks() else impossible("this move was planned for a load")
 }

@@ -22,7 +22,7 @@ fn Aisle.accept_pick(edit self, number: MessageNumber, article: Article, count: 
   if @record.order_count(:fetch) + count > max_waiting_orders { fail Refusal.busy }
   @picks.insert(number, Pick { article, asked: count, waiting: count })
   fetches = @record.new_fetches(number, count)
-  proof record.load_is_kept(old @record, @record, @racks.layout)
+  proof record.bay_weights_are_kept(old @record, @record, @racks.layout)
   prove @stays_valid_since(old self)
   prove fetches.count(order => order.number == number) == count
   prove if old @has_no_pick(number) and old @times_counted(number) == 0 {
@@ -66,7 +66,7 @@ fn Aisle.reserve_one(edit self, order: Order, edit free: FreePallets) {
   pick = @picks.get(order.number) else return
   label = free.take_best(pick.article) else return @count_off(order.number, was_delivered: false)
   @record.reserve(label, order)
-  proof record.load_is_kept(old @record, @record, @racks.layout)
+  proof record.bay_weights_are_kept(old @record, @record, @racks.layout)
 }
 
 // A fetch has ended. If it was a pick's last, the pick ends too.

@@ -37,15 +37,15 @@ pub spec fn Move.is_possible(self, shape: Layout, record: Record) -> Bool {
       and record.contents(slot) is none
       and record.contents(Slot { ..slot, depth: :front }) is none
       and shape.has_room_for(slot, pallet)
-      and record.load(slot.bay, shape.levels.size) + pallet.weight <= shape.bay_limit
+      and record.bay_weight(slot.bay, shape.levels.size) + pallet.weight <= shape.bay_limit
     :deliver => load?.order?.direction == :fetch
     :set_aside => load is not none
     :turn_away(label) => record.entry(label)?.place == :inbound
   }
 }
 
-// Whether a pallet has a slot by the record, leaving out the way to the next fetch.
-spec fn has_slot(shape: Layout, record: Record, pallet: Pallet) -> Bool {
+// Whether the record has a slot with room for the pallet, leaving out the way to the next fetch.
+spec fn can_store(shape: Layout, record: Record, pallet: Pallet) -> Bool {
   slotting.has_slot_for(shape, record, pallet, next_fetch(record))
 }
 
@@ -67,7 +67,7 @@ spec fn Move.is_fair_to(
   record: Record,
   position: Position,
 ) -> Bool {
-  can_be_stored = has_slot(shape, record, waiting.pallet)
+  can_be_stored = can_store(shape, record, waiting.pallet)
   is_inbound_turn = position == travel.station and record.entry_in(:forks) is none
 
   // With no fetch waiting, nothing passes it. Otherwise that's only if it has no slot.
@@ -81,7 +81,7 @@ spec fn Move.is_fair_to(
   is_not_held_up = if can_be_stored and is_inbound_turn and not record.has_no_fetches() {
     self is :collect(label)
       and record.entry(label) is some(chosen)
-      and has_slot(shape, record, chosen.pallet)
+      and can_store(shape, record, chosen.pallet)
   }
 
   keeps_turn and is_not_held_up
@@ -135,7 +135,7 @@ fn inbound_move(shape: Layout, record: Record) -> Move? {
   claim if record.is_valid(shape) and result is none {
     every label: Label {
       if record.entry(label) is some(waiting) and waiting.place is :inbound {
-        not has_slot(shape, record, waiting.pallet)
+        not can_store(shape, record, waiting.pallet)
       }
     }
   }
@@ -144,7 +144,7 @@ fn inbound_move(shape: Layout, record: Record) -> Move? {
   if parked.is_empty() and arrival is none { return none }
 
   room = slotting.room_in(openings(shape, record, travel.station))
-  prove every pallet: Pallet { room.fits(pallet) == has_slot(shape, record, pallet) }
+  prove every pallet: Pallet { room.fits(pallet) == can_store(shape, record, pallet) }
   for entry in parked {
     if room.fits(entry.pallet) { return :collect(entry.pallet.label) }
   }

@@ -116,12 +116,12 @@ fn Aisle.book(edit self, discrepancy: Discrepancy) -> List<Order> {
 }
 
 fn Aisle.book_into(edit self, slot: Slot, pallet: Pallet) {
-  @record.correct(pallet, slot)
+  @record.put_in_slot(pallet, slot)
   @events.add(:booked(slot, pallet))
 }
 
-// The whole bay is locked, since its load is in doubt along with the slot. Returns the orders that
-// have failed.
+// The whole bay is locked, since its weight is in doubt along with the slot. Returns the orders
+// that have failed.
 fn Aisle.lock(edit self, bay: BayId) -> List<Order> {
   claim @keeps_orders_of(old self)
   claim if old @has_valid_contents() { @has_valid_contents() and are_fetches(result) }

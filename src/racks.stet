@@ -59,7 +59,7 @@ pub spec fn Racks.weight_at(self, bay: BayId, level: Int, depth: Depth) -> Int {
   if 1 <= level <= 99 { @contents(Slot { bay, level, depth })?.weight else 0 } else { 0 }
 }
 
-pub spec fn Racks.load(self, bay: BayId) -> Int {
+pub spec fn Racks.bay_weight(self, bay: BayId) -> Int {
   range_list(0, @layout.levels.size)
     .sum(i => @weight_at(bay, i + 1, :front) + @weight_at(bay, i + 1, :rear))
 }
@@ -70,7 +70,7 @@ pub spec fn Racks.is_obstructed(self, slot: Slot) -> Bool {
 }
 
 pub spec fn Racks.would_overload(self, bay: BayId, pallet: Pallet) -> Bool {
-  @load(bay) + pallet.weight > @layout.bay_limit
+  @bay_weight(bay) + pallet.weight > @layout.bay_limit
 }
 
 // A bay keeps its own limits, and this says that they're the right ones.
@@ -89,15 +89,15 @@ pub proof fn every_pallet_fits(racks: Racks, slot: Slot) {
 // No bay carries more than the layout allows.
 pub proof fn no_bay_is_overloaded(racks: Racks, id: BayId) {
   require racks.has_layouts_limits()
-  claim racks.load(id) <= racks.layout.bay_limit
+  claim racks.bay_weight(id) <= racks.layout.bay_limit
 
-  load_is_of_lanes(racks, id)
+  bay_weight_is_of_lanes(racks, id)
 }
 
-proof fn load_is_of_lanes(racks: Racks, id: BayId) {
+proof fn bay_weight_is_of_lanes(racks: Racks, id: BayId) {
   require racks.has_layouts_limits()
-  claim racks.load(id)
-    == if racks.bays.row(id.key()) is some(bay) { bay.lanes.sum(lane => lane.load()) } else { 0 }
+  claim racks.bay_weight(id)
+    == if racks.bays.row(id.key()) is some(bay) { bay.lanes.sum(lane => lane.weight()) } else { 0 }
 }
 
 // Whether this is `before` with these contents in one slot, and with the same limits.
@@ -144,7 +144,7 @@ pub fn Racks.set_down(edit self, slot: Slot, pallet: Pallet) fails Obstacle {
       and (if fails :too_tall | :too_heavy { not @layout.has_room_for(slot, pallet) })
   }
 
-  proof if @has_layouts_limits() { load_is_of_lanes(self, slot.bay) }
+  proof if @has_layouts_limits() { bay_weight_is_of_lanes(self, slot.bay) }
   @edit_bay(slot.bay, bay => bay.set_down(slot.level, slot.depth, pallet))
 }
 

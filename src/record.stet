@@ -168,7 +168,7 @@ pub fn Record.add(edit self, pallet: Pallet, place: Place, goods: Goods? = none)
 
 // Records that the pallet is in this slot, wherever it was thought to be. It keeps its order and
 // its goods.
-pub fn Record.correct(edit self, pallet: Pallet, slot: Slot) {
+pub fn Record.put_in_slot(edit self, pallet: Pallet, slot: Slot) {
   spec order = old @entry(pallet.label)?.order
   spec goods = old @entry(pallet.label)?.goods
   claim @is_edit_of(old self, pallet.label, Entry { pallet, place: :slot(slot), order, goods })
@@ -279,7 +279,7 @@ pub spec fn Record.weight_at(self, bay: BayId, level: Int, depth: Depth) -> Int 
   if 1 <= level <= 99 { @contents(Slot { bay, level, depth })?.weight else 0 } else { 0 }
 }
 
-pub spec fn Record.load(self, bay: BayId, levels: Int) -> Int {
+pub spec fn Record.bay_weight(self, bay: BayId, levels: Int) -> Int {
   range_list(0, levels).sum(i => @weight_at(bay, i + 1, :front) + @weight_at(bay, i + 1, :rear))
 }
 

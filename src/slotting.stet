@@ -4,15 +4,15 @@ part proofs/slotting
 import ./bugs { impossible }
 import ./layout { BayId, BayNumber, Layout, Level, Side, Slot }
 import ./pallet { Demand, Goods, Pallet }
-import ./record { Entry, Record, entries_cover_load }
+import ./record { Entry, Record, entries_cover_bay_weight }
 import ./travel { Position }
 
 // An empty slot that the forks can reach.
 pub data Opening {
   slot: Slot,
   level: Level,
-  spare_load: Int,  // How many more kilograms its bay can carry.
-  behind: Entry?,   // The pallet that it would block.
+  spare_weight: Int,  // How many more kilograms its bay can carry.
+  behind: Entry?,     // The pallet that it would block.
   zone: Demand,
   trip_ms: Int,  // From the crane to the slot, and on to where the crane goes next.
 }
@@ -24,18 +24,18 @@ pub spec fn Opening.is_true_of(self, shape: Layout, record: Record) -> Bool {
     and not record.is_locked(@slot.bay)
     and record.contents(@slot) is none
     and record.contents(Slot { ..@slot, depth: :front }) is none
-    and @spare_load <= shape.bay_limit - record.load(@slot.bay, shape.levels.size)
+    and @spare_weight <= shape.bay_limit - record.bay_weight(@slot.bay, shape.levels.size)
 }
 
 // The crane is at `from`, and the next pallet that it will fetch is at `next`, if that's a slot.
 pub fn openings(shape: Layout, record: Record, from: Position, next: Slot?) -> List<Opening> {
   claim every opening in result { opening.is_true_of(shape, record) }
 
-  // Just the open lanes are offered, each with all the load that its bay can spare.
+  // Just the open lanes are offered, each with all the weight that its bay can spare.
   claim offers_lanes_before(result, shape, record, next, shape.bays_per_side + 1, 0, 0)
   claim every opening in result {
     is_in_open_lane(shape, record, opening.slot, next)
-      and opening.spare_load == spare_load_of(shape, record, opening.slot.bay)
+      and opening.spare_weight == spare_weight_of(shape, record, opening.slot.bay)
   }
 
   // They have room for a pallet exactly when it has a slot.
@@ -57,8 +57,8 @@ pub fn openings(shape: Layout, record: Record, from: Position, next: Slot?) -> L
       bay = BayId { side, number }
       if record.is_locked(bay) { continue }
       entries = record.in_bay(bay)
-      spare_load = shape.bay_limit - entries.sum(entry => entry.pallet.weight)
-      proof entries_cover_load(record, bay, entries, shape.levels.size)
+      spare_weight = shape.bay_limit - entries.sum(entry => entry.pallet.weight)
+      proof entries_cover_bay_weight(record, bay, entries, shape.levels.size)
       for index, level in shape.levels {
         invariant offers_lanes_before(found, shape, record, next, number, side_index, index)
 
@@ -72,7 +72,7 @@ pub fn openings(shape: Layout, record: Record, from: Position, next: Slot?) -> L
         found.push(Opening {
           slot: if behind is none { rear } else { front },
           level,
-          spare_load,
+          spare_weight,
           behind,
           zone: zone_of(shape, number),
           trip_ms: travel.ms_between(from, position) + travel.ms_between(position, onward),
@@ -98,37 +98,37 @@ pub fn choose(offered: [Opening], pallet: Pallet, goods: Goods?) -> Opening? {
   claim if result is some(chosen) { offered.has(chosen) and has_room(chosen, pallet) }
 
   offered
-    .filter(opening => opening.level.holds(pallet) and pallet.weight <= opening.spare_load)
+    .filter(opening => opening.level.holds(pallet) and pallet.weight <= opening.spare_weight)
     .min_by(opening => cost(opening, pallet, goods))
 }
 
 spec fn has_room(opening: Opening, pallet: Pallet) -> Bool {
   pallet.height <= opening.level.max_height
     and pallet.weight <= opening.level.max_weight
-    and pallet.weight <= opening.spare_load
+    and pallet.weight <= opening.spare_weight
 }
 
-// The openings, summed up as the most spare load that one has on each kind of level. The largest
+// The openings, summed up as the most spare weight that one has on each kind of level. The largest
 // aisle has thousands of openings, and thousands of pallets may have to be tried against them.
-pub type Room { spare_loads: Map<Level, Int> }
+pub type Room { spare_weights: Map<Level, Int> }
 
 pub fn room_in(offered: [Opening]) -> Room {
   claim every pallet: Pallet {
     result.fits(pallet) == any opening in offered { has_room(opening, pallet) }
   }
 
-  var spare_loads = Map<Level, Int>()
+  var spare_weights = Map<Level, Int>()
   for opening in offered {
-    edit most = spare_loads.get_or_insert(opening.level, opening.spare_load)
-    most = max(most, opening.spare_load)
+    edit most = spare_weights.get_or_insert(opening.level, opening.spare_weight)
+    most = max(most, opening.spare_weight)
   }
 
-  Room { spare_loads }
+  Room { spare_weights }
 }
 
 // Whether `choose` would find the pallet a slot.
 pub fn Room.fits(self, pallet: Pallet) -> Bool {
-  @spare_loads.any((level, spare_load) => level.holds(pallet) and pallet.weight <= spare_load)
+  @spare_weights.any((level, spare_weight) => level.holds(pallet) and pallet.weight <= spare_weight)
 }
 
 // Each part only breaks the ties of those before it.
@@ -160,7 +160,7 @@ pub spec fn has_slot_for(shape: Layout, record: Record, pallet: Pallet, next: Sl
   any slot: Slot {
     is_in_open_lane(shape, record, slot, next)
       and shape.has_room_for(slot, pallet)
-      and pallet.weight <= spare_load_of(shape, record, slot.bay)
+      and pallet.weight <= spare_weight_of(shape, record, slot.bay)
   }
 }
 
@@ -173,7 +173,7 @@ spec fn is_in_open_lane(shape: Layout, record: Record, slot: Slot, next: Slot?) 
 }
 
 // How many more kilograms the bay can carry. A proof can't tell that the store's index lists each
-// pallet just once, so it only knows that this is no more than `Record.load` leaves.
-spec fn spare_load_of(shape: Layout, record: Record, bay: BayId) -> Int {
+// pallet just once, so it only knows that this is no more than `Record.bay_weight` leaves.
+spec fn spare_weight_of(shape: Layout, record: Record, bay: BayId) -> Int {
   shape.bay_limit - record.in_bay(bay).sum(entry => entry.pallet.weight)
 }

@@ -55,7 +55,7 @@ test "a bay isn't loaded past its limit" {
   expect slot_for(shape, record, Pallet { ..plain, weight: 701 }) is none
 }
 
-test "a pallet fits only if one opening has both the level and the spare load for it" {
+test "a pallet fits only if one opening has both the level and the spare weight for it" {
   shape = shape_of(1, ["2000:1500", "1200:1500"], bay_limit: 1_400)
   record = record_of([
     (left(1, 1, :front), :fast),
@@ -110,7 +110,7 @@ fn opening_with(is_worse: [Bool]) -> Opening {
       max_height: if is_taller { 2000 } else { 1999 },
       max_weight: if is_stronger { 1000 } else { 999 },
     },
-    spare_load: 1000,
+    spare_weight: 1000,
     behind: Entry {
       pallet: Pallet { ..plain, label: 1, demand: if blocks_faster { :fast } else { :medium } },
       place: :slot(left(1, 1, :rear)),

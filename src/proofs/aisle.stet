@@ -9,6 +9,6 @@ proof fn extra_weight_is_in_a_slot(aisle: Aisle, bay: BayId) {
       (aisle.racks.contents(slot)?.weight else 0) <= (aisle.record.contents(slot)?.weight else 0)
     }
   } {
-    aisle.racks.load(bay) <= aisle.record.load(bay, levels)
+    aisle.racks.bay_weight(bay) <= aisle.record.bay_weight(bay, levels)
   }
 }

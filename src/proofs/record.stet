@@ -1,8 +1,8 @@
 // Lemmas about the weight that the record has in a bay.
 part of record
 
-// An edit that puts nothing in a slot and takes nothing out leaves every bay's load as it was.
-pub proof fn load_is_kept(before: Record, after: Record, shape: Layout) {
+// An edit that puts nothing in a slot and takes nothing out leaves every bay's weight as it was.
+pub proof fn bay_weights_are_kept(before: Record, after: Record, shape: Layout) {
   claim if before.is_valid(shape) and every label: Label {
     if before.entry(label)?.place is some(:slot(_)) or after.entry(label)?.place is some(:slot(_)) {
       after.entry(label)?.place == before.entry(label)?.place
@@ -10,22 +10,22 @@ pub proof fn load_is_kept(before: Record, after: Record, shape: Layout) {
     }
   } {
     every bay: BayId {
-      after.load(bay, shape.levels.size) == before.load(bay, shape.levels.size)
+      after.bay_weight(bay, shape.levels.size) == before.bay_weight(bay, shape.levels.size)
     }
   }
 }
 
 // A bay's entries weigh at least as much as its slots hold.
-pub proof fn entries_cover_load(record: Record, bay: BayId, entries: [Entry], levels: Int) {
+pub proof fn entries_cover_bay_weight(record: Record, bay: BayId, entries: [Entry], levels: Int) {
   require record.has_in_bay(bay, entries), 0 <= levels <= 99
-  claim record.load(bay, levels) <= entries.sum(entry => entry.pallet.weight)
+  claim record.bay_weight(bay, levels) <= entries.sum(entry => entry.pallet.weight)
 
   entries_cover_levels(record, bay, entries, levels)
 }
 
 proof fn entries_cover_levels(record: Record, bay: BayId, entries: [Entry], levels: Int) {
   require record.has_in_bay(bay, entries), 0 <= levels <= 99
-  claim record.load(bay, levels) <= entries.sum(entry => weight_up_to(entry, levels))
+  claim record.bay_weight(bay, levels) <= entries.sum(entry => weight_up_to(entry, levels))
   decreases levels
 
   if levels > 0 {

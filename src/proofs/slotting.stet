@@ -29,7 +29,7 @@ proof fn room_means_a_slot(offered: [Opening], shape: Layout, record: Record, ne
   require every opening in offered {
     is_in_open_lane(shape, record, opening.slot, next)
       and opening.level == shape.levels[opening.slot.level - 1]
-      and opening.spare_load == spare_load_of(shape, record, opening.slot.bay)
+      and opening.spare_weight == spare_weight_of(shape, record, opening.slot.bay)
   }
 
   claim every pallet: Pallet {

@@ -341,7 +341,7 @@ fn Inspector.has_slot_for(self, weight: Int, height: Int) -> Bool {
   false
 }
 
-fn Inspector.has_slot(self, label: Int) -> Bool {
+fn Inspector.can_store(self, label: Int) -> Bool {
   pallet = @record().find(label)?.pallet else panic("no such pallet is recorded")
   @has_slot_for(pallet.weight, pallet.height)
 }
@@ -368,12 +368,12 @@ fn Inspector.check_choice(edit self, move: Move) {
   }
 
   parked = @told.keys().filter(label => @told[label] == "STAND")
-  if parked.any(label => @has_slot(label)) {
-    expect move is :collect(label) and parked.has(label) and @has_slot(label)
+  if parked.any(label => @can_store(label)) {
+    expect move is :collect(label) and parked.has(label) and @can_store(label)
   } else if fetches.is_empty() {
     oldest = stores.first() else panic("the crane has nothing to do")
-    expect move == if @has_slot(oldest) { :collect(oldest) } else { :turn_away(oldest) }
-  } else if stores.first_where(label => @has_slot(label)) is some(first) {
+    expect move == if @can_store(oldest) { :collect(oldest) } else { :turn_away(oldest) }
+  } else if stores.first_where(label => @can_store(label)) is some(first) {
     expect move == :collect(first)
     if first != stores[0] { @kinds_seen.add("PASSED") }
   } else {
