@@ -6,7 +6,7 @@ import server/store
 import ./bay { Obstacle }
 import ./bugs { impossible }
 import ./events { EventLog }
-import ./layout { BayId, Layout, Place, Slot }
+import ./layout { BayId, Layout, Place, Slot, front_of }
 import ./messages {
   Choice, Command, Discrepancy, EventNumber, Failure, MessageNumber, PickCount, Refusal, Trip,
 }

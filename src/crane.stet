@@ -106,7 +106,7 @@ fn Aisle.pick_up(edit self, slot: Slot) {
   claim if old @is_ready_for(:pick_up(slot)) { @has_moved_soundly(old self) }
 
   // The crane looks along the lane as far as the slot, and reads the label there.
-  for seen in [Slot { ..slot, depth: :front }, slot] {
+  for seen in [slot.front(), slot] {
     if @inspect(seen) is not none { return @stop_at(seen) }
   }
 

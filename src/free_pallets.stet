@@ -47,7 +47,7 @@ fn candidate_for(record: Record, label: Label, entry: Entry) -> Candidate? {
 fn blocker_of(record: Record, entry: Entry) -> Label? {
   :slot(slot) = entry.place else return none
   if slot.depth is :front { return none }
-  front = try record.at(Slot { ..slot, depth: :front })
+  front = try record.at(slot.front())
   if front.order is none { front.pallet.label } else { none }
 }
 

@@ -31,9 +31,17 @@ pub fn BayId.key(self) -> BayKey { (@number, @side.letter) }
 
 pub fn Slot.key(self) -> SlotKey { (@bay.number, @bay.side.letter, @level, @depth.letter) }
 
+// The front slot of this one's lane, which may be itself.
+pub fn Slot.front(self) -> Slot { Slot { ..self, depth: :front } }
+
 pub fn Slot.other_in_lane(self) -> Slot {
   Slot { ..self, depth: if @depth is :front { :rear } else { :front } }
 }
+
+// Claims name a lane's slots by these, so that they share no mistake with the code's two above.
+pub spec fn front_of(slot: Slot) -> Slot { Slot { ..slot, depth: :front } }
+
+pub spec fn rear_of(slot: Slot) -> Slot { Slot { ..slot, depth: :rear } }
 
 // The limits on each pallet that stands on a level.
 pub data Level { max_height: Height, max_weight: Weight }

@@ -1,7 +1,7 @@
 // Decides the crane's next move, going by the record. Only one move is planned at a time, so there
 // is no plan to mend when an order arrives or the record is corrected.
 import ./bugs { impossible }
-import ./layout { Layout, Slot }
+import ./layout { Layout, Slot, front_of }
 import ./pallet { Label, Pallet }
 import ./record { Entry, Record }
 import ./slotting { Opening }
@@ -31,11 +31,11 @@ pub spec fn Move.is_possible(self, shape: Layout, record: Record) -> Bool {
     :collect(label) => load is none and record.entry(label)?.place is some(:inbound | :stand)
     :pick_up(slot) => load is none
       and record.contents(slot) is not none
-      and (slot.depth is :front or record.contents(Slot { ..slot, depth: :front }) is none)
+      and (slot.depth is :front or record.contents(front_of(slot)) is none)
     :set_down(slot) => load is some(Entry { pallet, .. })
       and shape.has_slot(slot)
       and record.contents(slot) is none
-      and record.contents(Slot { ..slot, depth: :front }) is none
+      and record.contents(front_of(slot)) is none
       and shape.has_room_for(slot, pallet)
       and record.bay_weight(slot.bay, shape.levels.size) + pallet.weight <= shape.bay_limit
     :deliver => load?.order?.direction == :fetch
@@ -122,7 +122,7 @@ fn unload(shape: Layout, record: Record, position: Position, load: Entry) -> Mov
 fn outbound_move(record: Record) -> Move? {
   wanted = try record.first_order(:fetch)
   :slot(slot) = wanted.place else return :collect(wanted.pallet.label)
-  front = Slot { ..slot, depth: :front }
+  front = slot.front()
   :pick_up(if record.at(front) is none { slot } else { front })
 }
 

@@ -10,7 +10,7 @@ pub data Question { number: EventNumber, discrepancy: Discrepancy }
 // Returns the slot that isn't as recorded, and so kept the forks from `target`.
 fn Aisle.cause_of(self, obstacle: Obstacle, target: Slot) -> Slot {
   match obstacle {
-    :front_occupied => Slot { ..target, depth: :front }
+    :front_occupied => target.front()
     :occupied | :empty => target
     :overload => @racks.layout.slots_in(target.bay)
         .first_where(slot => @is_heavier_than_recorded(slot))

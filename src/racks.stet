@@ -2,7 +2,7 @@
 // slot.
 import server/store
 import ./bay { Bay, Obstacle }
-import ./layout { BayId, BayKey, Depth, Layout, LevelNumber, Slot }
+import ./layout { BayId, BayKey, Depth, Layout, LevelNumber, Slot, front_of }
 import ./pallet { Label, Pallet }
 
 data BayIndexes { label: store.Index<Label> }
@@ -66,7 +66,7 @@ pub spec fn Racks.bay_weight(self, bay: BayId) -> Int {
 
 // Whether the slot is full, or the one in front of it is.
 pub spec fn Racks.is_obstructed(self, slot: Slot) -> Bool {
-  @contents(slot) is not none or @contents(Slot { ..slot, depth: :front }) is not none
+  @contents(slot) is not none or @contents(front_of(slot)) is not none
 }
 
 pub spec fn Racks.would_overload(self, bay: BayId, pallet: Pallet) -> Bool {
@@ -113,8 +113,7 @@ pub spec fn Racks.is_edit_of(self, before: Racks, slot: Slot, contents: Pallet?)
 pub spec fn Racks.kept_clear_since(self, before: Racks) -> Bool {
   every slot: Slot {
     if slot.depth is :rear and @contents(slot) != before.contents(slot) {
-      before.contents(Slot { ..slot, depth: :front }) is none
-        and @contents(Slot { ..slot, depth: :front }) is none
+      before.contents(front_of(slot)) is none and @contents(front_of(slot)) is none
     }
   }
 }
@@ -133,7 +132,7 @@ pub fn Racks.set_down(edit self, slot: Slot, pallet: Pallet) fails Obstacle {
   // heavy.
   claim if old @is_obstructed(slot) { fails :front_occupied | :occupied }
   claim if fails :front_occupied {
-    slot.depth is :rear and old @contents(Slot { ..slot, depth: :front }) is not none
+    slot.depth is :rear and old @contents(front_of(slot)) is not none
   }
 
   claim if fails :occupied { old @contents(slot) is not none }
@@ -153,7 +152,7 @@ pub fn Racks.pick_up(edit self, slot: Slot) fails Obstacle {
   claim if succeeds { @is_edit_of(old self, slot, none) } else { identical(self, old self) }
   claim succeeds
     == (old @contents(slot) is not none
-      and (slot.depth is :front or old @contents(Slot { ..slot, depth: :front }) is none))
+      and (slot.depth is :front or old @contents(front_of(slot)) is none))
 
   @edit_bay(slot.bay, bay => { _ = bay.pick_up(slot.level, slot.depth) })
 }

@@ -2,7 +2,7 @@
 part proofs/slotting
 
 import ./bugs { impossible }
-import ./layout { BayId, BayNumber, Layout, Level, Side, Slot }
+import ./layout { BayId, BayNumber, Layout, Level, Side, Slot, front_of, rear_of }
 import ./pallet { Demand, Goods, Pallet }
 import ./record { Entry, Record, entries_cover_bay_weight }
 import ./travel { Position }
@@ -23,7 +23,7 @@ pub spec fn Opening.is_true_of(self, shape: Layout, record: Record) -> Bool {
     and @level == shape.levels[@slot.level - 1]
     and not record.is_locked(@slot.bay)
     and record.contents(@slot) is none
-    and record.contents(Slot { ..@slot, depth: :front }) is none
+    and record.contents(front_of(@slot)) is none
     and @spare_weight <= shape.bay_limit - record.bay_weight(@slot.bay, shape.levels.size)
 }
 
@@ -63,7 +63,7 @@ pub fn openings(shape: Layout, record: Record, from: Position, next: Slot?) -> L
         invariant offers_lanes_before(found, shape, record, next, number, side_index, index)
 
         rear = Slot { bay, level: index + 1, depth: :rear }
-        front = Slot { ..rear, depth: :front }
+        front = rear.front()
 
         // Blocking the next fetch would undo the work of clearing the way to it.
         if next == rear or entries.any(entry => entry.place == :slot(front)) { continue }
@@ -168,8 +168,8 @@ pub spec fn has_slot_for(shape: Layout, record: Record, pallet: Pallet, next: Sl
 spec fn is_in_open_lane(shape: Layout, record: Record, slot: Slot, next: Slot?) -> Bool {
   shape.has_slot(slot)
     and not record.is_locked(slot.bay)
-    and record.contents(Slot { ..slot, depth: :front }) is none
-    and next != Slot { ..slot, depth: :rear }
+    and record.contents(front_of(slot)) is none
+    and next != rear_of(slot)
 }
 
 // How many more kilograms the bay can carry. A proof can't tell that the store's index lists each

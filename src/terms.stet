@@ -113,7 +113,7 @@ pub spec fn Aisle.has_asked_about(self, slot: Slot, before: Aisle) -> Bool {
 
 // Whether the crane went as rule 4 says, when it came to take the pallet in this slot.
 pub spec fn Aisle.has_checked_pick_up(self, slot: Slot, before: Aisle) -> Bool {
-  front = Slot { ..slot, depth: :front }
+  front = front_of(slot)
   if not before.is_as_recorded(front) { return @has_asked_about(front, before) }
   if not before.is_as_recorded(slot) { return @has_asked_about(slot, before) }
   @activity is not :stopped(_)
@@ -121,7 +121,7 @@ pub spec fn Aisle.has_checked_pick_up(self, slot: Slot, before: Aisle) -> Bool {
 
 // The same, when it came to put its load there.
 pub spec fn Aisle.has_checked_set_down(self, slot: Slot, before: Aisle) -> Bool {
-  front = Slot { ..slot, depth: :front }
+  front = front_of(slot)
   load = before.record.entry_in(:forks) else return false
   if before.racks.contents(front) is not none { return @has_asked_about(front, before) }
   if before.racks.contents(slot) is not none { return @has_asked_about(slot, before) }
