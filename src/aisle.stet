@@ -56,7 +56,7 @@ pub fn Aisle.run(edit self, number: MessageNumber, command: Command) fails Refus
 
   // An order that's accepted is opened. No other is, and none is closed without an event. Only an
   // answer or `GOODS` gives an older order another pallet, and only if that order is a pick.
-  claim if succeeds and command is :store(_) | :store_goods(_, _) | :fetch(_) {
+  claim if succeeds and command is :store(_, _) | :fetch(_) {
     @adds_order_to(old self, number)
   } else if succeeds and command is :pick(_, _) {
     @keeps_plain_orders_of(old self, number)
@@ -67,7 +67,7 @@ pub fn Aisle.run(edit self, number: MessageNumber, command: Command) fails Refus
   }
 
   // It's for the pallet that was named.
-  claim if succeeds and command is :store(pallet) | :store_goods(pallet, _) {
+  claim if succeeds and command is :store(pallet, _) {
     @has_order(number, :store, pallet.label, :inbound)
   }
 
@@ -92,7 +92,7 @@ pub fn Aisle.run(edit self, number: MessageNumber, command: Command) fails Refus
   claim every label: Label {
     if @record.entry(label) is some(entry) {
       entry.goods == match command {
-        :store_goods(pallet, goods) if succeeds and pallet.label == label => some(goods)
+        :store(pallet, goods) if succeeds and pallet.label == label => goods
         :goods(named, goods) if succeeds and named == label => goods
         else => old @record.entry(label)?.goods
       }
@@ -117,8 +117,7 @@ pub fn Aisle.run(edit self, number: MessageNumber, command: Command) fails Refus
   claim if old @is_valid() and succeeds {
     every pallet: Pallet {
       @holds(pallet) == match command {
-        :store(added) | :store_goods(added, _) | :plant(_, added) =>
-          old @holds(pallet) or pallet == added
+        :store(added, _) | :plant(_, added) => old @holds(pallet) or pallet == added
         :steal(slot) => old @holds(pallet) and old @racks.contents(slot) != pallet
         :fetch(_) | :pick(_, _) | :goods(_, _) | :answer(_, _) | :unlock(_) => old @holds(pallet)
       }
@@ -146,8 +145,7 @@ pub fn Aisle.run(edit self, number: MessageNumber, command: Command) fails Refus
   }
 
   match command {
-    :store(pallet) => @accept_store(number, pallet, none)
-    :store_goods(pallet, goods) => @accept_store(number, pallet, goods)
+    :store(pallet, goods) => @accept_store(number, pallet, goods)
     :fetch(label) => @accept_fetch(number, label)
     :pick(article, count) => @accept_pick(number, article, count)
     :goods(label, goods) => @correct_goods(label, goods)

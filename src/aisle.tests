@@ -39,8 +39,8 @@ test "an order is refused as busy once 10,000 of its own kind are waiting" {
   for label in 1..=10_000 { aisle.run(label, :fetch(label)) }
   expect aisle.run(10_001, :fetch(10_001)) fails :busy
 
-  for label in 20_001..=30_000 { aisle.run(label, :store(Pallet { ..pallet, label })) }
-  expect aisle.run(30_001, :store(Pallet { ..pallet, label: 30_001 })) fails :busy
+  for label in 20_001..=30_000 { aisle.run(label, :store(Pallet { ..pallet, label }, none)) }
+  expect aisle.run(30_001, :store(Pallet { ..pallet, label: 30_001 }, none)) fails :busy
 
   // The first pallet is collected and delivered, which makes room for one more fetch.
   for _ in 0..2 { aisle.finish_move() }

@@ -11,10 +11,9 @@ pub type PickCount = Int where 1 <= it <= 99
 
 pub type Request = command(Command) | query(Query) | watch(after: EventNumber)
 
-// A request that changes something.
+// A request that changes something. receipts.stet has how it's saved.
 pub type Command =
-  | store(pallet: Pallet)
-  | store_goods(pallet: Pallet, goods: Goods)  // Receipts have `store`, so it can't gain a value.
+  | store(pallet: Pallet, goods: Goods?)
   | fetch(label: Label)
   | pick(article: Article, count: PickCount)
   | goods(label: Label, goods: Goods?)
@@ -34,8 +33,7 @@ pub type Query = find(label: Label) | slot(slot: Slot) | status | stock(article:
 
 pub type Reply =
   | ok
-  | pallet(place: Place, pallet: Pallet)
-  | pallet_of_goods(place: Place, pallet: Pallet, goods: Goods)
+  | pallet(place: Place, pallet: Pallet, goods: Goods?)
   | status(Status)
   | stock(article: Article, counts: StockCounts)
   | refused(Refusal)

@@ -15,10 +15,7 @@ pub fn answer(aisle: Aisle, query: Query) -> Reply {
   }
 }
 
-fn describe(entry: Entry) -> Reply {
-  goods = entry.goods else return :pallet(entry.place, entry.pallet)
-  :pallet_of_goods(entry.place, entry.pallet, goods)
-}
+fn describe(entry: Entry) -> Reply { :pallet(entry.place, entry.pallet, entry.goods) }
 
 fn status_of(aisle: Aisle) -> Status {
   Status {

@@ -7,8 +7,7 @@ import ./events
 import ./layout { Layout }
 import ./messages { Command, EventNumber, MessageNumber, PickCount, Reply }
 import ./pallet { Article }
-
-data Receipt { command: Command, reply: Reply }
+import ./receipts { Receipt }
 
 pub type State {
   pub readonly aisle: Aisle = Aisle(),
@@ -50,18 +49,19 @@ spec fn State.is_valid(self) -> Bool {
 
 // An order that was accepted is open or has ended once, and never both. No other is either.
 spec fn State.accounts_for(self, order: MessageNumber) -> Bool {
-  if @receipts.row(order) is some(Receipt { command: :pick(article, count), reply: :ok }) {
+  if @accepted(order) is some(:pick(article, count)) {
     @aisle.has_sound_pick(order, article, count)
   } else {
     @aisle.has_no_pick(order)
-      and @aisle.times_counted(order) == if @was_accepted(order) { 1 } else { 0 }
+      and @aisle.times_counted(order)
+        == if @accepted(order) is some(:store(_, _) | :fetch(_)) { 1 } else { 0 }
   }
 }
 
-spec fn State.was_accepted(self, order: MessageNumber) -> Bool {
-  @receipts.row(order) is some(receipt)
-    and receipt.command is :store(_) | :store_goods(_, _) | :fetch(_)
-    and receipt.reply is :ok
+// The command that got `OK` under this number, if any did.
+spec fn State.accepted(self, number: MessageNumber) -> Command? {
+  receipt = @receipts.row(number) else return none
+  if receipt.reply() is :ok { receipt.command() } else { none }
 }
 
 pub proof fn new_state_is_valid() { claim State {}.is_valid() }
@@ -75,7 +75,7 @@ pub proof fn pick_is_honored(
   count: PickCount,
 ) {
   require state.is_valid()
-  require state.receipts.row(order) == Receipt { command: :pick(article, count), reply: :ok }
+  require state.accepted(order) == :pick(article, count)
 
   spec log = state.aisle.events
   claim log.deliveries(order) <= count and log.reports(order) <= 1
@@ -106,12 +106,14 @@ pub fn State.handle(edit self, number: MessageNumber, command: Command) -> Reply
   // A number that was used before changes nothing, and a true repeat gets the first reply.
   claim if (old @receipts).row(number) is some(first) {
     identical(self, old self)
-      and result == if first.command == command { first.reply } else { :refused(:reused) }
+      and result == if first.command() == command { first.reply() } else { :refused(:reused) }
   }
 
   // A new number is used up, and no other is.
   claim if (old @receipts).row(number) is none {
-    @receipts.row(number) == Receipt { command, reply: result }
+    @receipts.row(number) is some(receipt)
+      and receipt.command() == command
+      and receipt.reply() == result
   }
 
   claim @receipts.differs_only_at(old @receipts, number)
@@ -125,11 +127,11 @@ pub fn State.handle(edit self, number: MessageNumber, command: Command) -> Reply
   }
 
   if @receipts.get(number) is some(first) {
-    return if first.command == command { first.reply } else { :refused(:reused) }
+    return if first.command() == command { first.reply() } else { :refused(:reused) }
   }
 
   reply = run_command(edit @aisle, number, command)
-  @receipts.insert(number, Receipt { command, reply })
+  @receipts.insert(number, Receipt(command, reply))
   reply
 }
 
@@ -139,7 +141,7 @@ pub fn State.finish_move(edit self) {
     every number: EventNumber {
       if number > old @aisle.events.last
           and @aisle.events.event(number) is some(:fetched(order, label, _))
-          and @receipts.row(order)?.command is some(:pick(article, _)) {
+          and @receipts.row(order)?.command() is some(:pick(article, _)) {
         old @aisle.record.entry(label)?.goods?.article == article
       }
     }

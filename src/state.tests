@@ -41,7 +41,7 @@ test "the store refuses a change that edits or removes a receipt" {
   var after = copy before, tx = saved_state.fake_tx("", Moment.epoch())
   number = each(1, 2)
   if each(true, false) {
-    after.receipts.put(number, Receipt { command: :fetch(7), reply: :ok })
+    after.receipts.put(number, Receipt(:fetch(7), :ok))
   } else {
     after.receipts.remove(number)
   }

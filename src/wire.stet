@@ -48,9 +48,9 @@ pub fn parse_request(frame: Frame) -> Request? {
 fn parse_command(kind: Str, fields: [Str]) -> Command? {
   match (kind, fields) {
     ("STORE", [label, weight, height, demand]) =>
-      :store(try parse_pallet(label, weight, height, demand))
+      :store(try parse_pallet(label, weight, height, demand), none)
     ("STORE", [label, weight, height, demand, article, lot]) =>
-      :store_goods(try parse_pallet(label, weight, height, demand), try parse_goods(article, lot))
+      :store(try parse_pallet(label, weight, height, demand), try parse_goods(article, lot))
     ("FETCH", [label]) => :fetch(try parse_label(label))
     ("PICK", [article, count]) =>
       :pick(try parse_article(article), try PickCount.of(try parse_digits(count, 2)))
@@ -122,10 +122,7 @@ fn parse_slot(field: Str) -> Slot? {
 pub fn reply_frame(number: FrameNumber, reply: Reply) -> Text {
   match reply {
     :ok => frame(number, "OK", "")
-    :pallet(place, pallet) =>
-      frame(number, "PALLET", "{place_field(place)} {pallet_fields(pallet)}")
-    :pallet_of_goods(place, pallet, goods) =>
-      frame(number, "PALLET", "{place_field(place)} {pallet_fields(pallet)} {goods_fields(goods)}")
+    :pallet(place, pallet, goods) => frame(number, "PALLET", entry_fields(place, pallet, goods))
     :status(status) => frame(number, "STATUS", status_fields(status))
     :stock(article, counts) => frame(number, "STOCK", stock_fields(article, counts))
     :refused(reason) => frame(number, "REFUSED", reason.name.upper_ascii())
@@ -193,6 +190,11 @@ fn place_field(place: Place) -> Text {
     :stand => "STAND "
     :slot(slot) => slot_field(slot)
   }
+}
+
+fn entry_fields(place: Place, pallet: Pallet, goods: Goods?) -> Text {
+  fields = "{place_field(place)} {pallet_fields(pallet)}"
+  if goods is some(given) { "{fields} {goods_fields(given)}" } else { fields }
 }
 
 fn discrepancy_fields(discrepancy: Discrepancy) -> Text {

@@ -10,7 +10,7 @@ test "a frame begins with a number, and ends with a line feed" {
 
 test "a pallet is read from its columns" {
   expect parse_request(framed("0000000001 STORE   00000007 0500 1200 B"))
-    == :command(:store(Pallet { label: 7, weight: 500, height: 1200, demand: :medium }))
+    == :command(:store(Pallet { label: 7, weight: 500, height: 1200, demand: :medium }, none))
 }
 
 test "a field that's out of its columns or its range isn't read" {
@@ -71,7 +71,7 @@ test "a slot and a pallet read back as they're written" (slot: Slot, pallet: Pal
 
 test "goods read back as they're written" (pallet: Pallet, goods: Goods) {
   frame = framed("0000000001 STORE   {pallet_fields(pallet)} {goods_fields(goods)}")
-  expect parse_request(frame) == :command(:store_goods(pallet, goods))
+  expect parse_request(frame) == :command(:store(pallet, goods))
 }
 
 test "a correction reads back as it's written, with goods or without" (
