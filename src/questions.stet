@@ -74,45 +74,34 @@ fn Aisle.answer(edit self, asked: EventNumber, choice: Choice) {
 fn Aisle.book(edit self, discrepancy: Discrepancy) -> List<Order> {
   claim @keeps_orders_of(old self)
   claim @has_vacated(old self, result) and @keeps_goods_of(old self)
-  claim if old @is_ready_to_book(discrepancy) {
-    @has_valid_contents()
-      and are_fetches(result)
-      and @is_as_recorded(discrepancy.slot)
-      and @keeps_entries_of(old self)
-      and @holds_same_as(old self)
-  }
-
-  claim if old @is_ready_to_book(discrepancy) {
-    @has_lost_only_missing(discrepancy.slot, old self)
-      and if old @has_lane_mate_in(discrepancy.slot) {
-        @has_swapped(discrepancy.slot, old self)
-          and @events.last == old @events.last + 2
-          and result.is_empty()
-      }
-  }
+  claim if old @is_ready_to_book(discrepancy) { @has_booked(discrepancy.slot, old self, result) }
 
   Discrepancy { slot, expected, found } = discrepancy
-
-  // The two pallets of a lane are taken to have changed places. If the other slot isn't so either,
-  // that's a later question.
   other = slot.other_in_lane()
-  if expected is some(displaced)
-      and found is some(pallet)
-      and @record.find(pallet.label)?.place == :slot(other) {
-    @book_into(slot, pallet)
-    @book_into(other, displaced)
-    return []
-  }
-
   var failed = List<Order>()
-  if expected is some(missing) and found?.label != missing.label {
-    @events.add(:lost(missing.label, slot))
-    @fail_any_order(missing.label, :lost, edit failed)
-    @record.remove(missing.label)
+  match (expected, found) {
+    // The two pallets of a lane are taken to have changed places. If the other slot isn't so
+    // either, that's a later question.
+    (some(displaced), some(pallet)) if @record.find(pallet.label)?.place == :slot(other) => {
+      @book_into(slot, pallet)
+      @book_into(other, displaced)
+    }
+    (some(missing), some(pallet)) if pallet.label != missing.label => {
+      @write_off(missing.label, slot, edit failed)
+      @book_into(slot, pallet)
+    }
+    (some(missing), none) => @write_off(missing.label, slot, edit failed)
+    (_, some(pallet)) => @book_into(slot, pallet)
+    (none, none) => {}
   }
 
-  if found is some(pallet) { @book_into(slot, pallet) }
   failed
+}
+
+fn Aisle.write_off(edit self, label: Label, slot: Slot, edit failed: List<Order>) {
+  @events.add(:lost(label, slot))
+  @fail_any_order(label, :lost, edit failed)
+  @record.remove(label)
 }
 
 fn Aisle.book_into(edit self, slot: Slot, pallet: Pallet) {

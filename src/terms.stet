@@ -73,6 +73,19 @@ spec fn Aisle.is_ready_to_book(self, discrepancy: Discrepancy) -> Bool {
     and discrepancy.found == @racks.contents(discrepancy.slot)
 }
 
+// What it gets back, along with the orders that have `failed`.
+spec fn Aisle.has_booked(self, slot: Slot, before: Aisle, failed: [Order]) -> Bool {
+  @has_valid_contents()
+    and are_fetches(failed)
+    and @is_as_recorded(slot)
+    and @keeps_entries_of(before)
+    and @holds_same_as(before)
+    and @has_lost_only_missing(slot, before)
+    and if before.has_lane_mate_in(slot) {
+      @has_swapped(slot, before) and @events.last == before.events.last + 2 and failed.is_empty()
+    }
+}
+
 // What `finish_move` knows as it hands a move to a helper.
 spec fn Aisle.is_ready_for(self, move: Move) -> Bool {
   @activity is :idle and @has_valid_contents() and move.is_possible(@racks.layout, @record)
