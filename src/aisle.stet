@@ -200,25 +200,13 @@ fn Aisle.correct_goods(edit self, label: Label, goods: Goods?) {
   claim if old @is_valid() { @has_valid_contents() and @has_valid_plan() }
   claim impossible never called
 
-  entry = @record.find(label) else fail Refusal.unknown
-
-  // A pick delivers only its article, so it has to let go of a pallet that no longer has that. It's
-  // too late once the crane is carrying the pallet out.
-  if entry.order is some(order)
-      and order.direction is :fetch
-      and @picks.get(order.number) is some(pick)
-      and goods?.article != pick.article {
-    if entry.place is :forks and @activity is :moving(:deliver) { fail Refusal.pending }
-    _ = @record.end_order(label)
-    @record.set_goods(label, goods)
-    proof record.bay_weights_are_kept(old @record, @record, @racks.layout)
-    prove @has_vacated(old self, [order])
-    prove if old @is_valid() { @has_valid_contents() and @has_valid_plan() }
-    @reserve_for([order])
-  } else {
-    @record.set_goods(label, goods)
-    proof record.bay_weights_are_kept(old @record, @record, @racks.layout)
-  }
+  if @record.find(label) is none { fail Refusal.unknown }
+  vacated = @release_from_pick(label, goods)
+  @record.set_goods(label, goods)
+  proof record.bay_weights_are_kept(old @record, @record, @racks.layout)
+  prove @has_vacated(old self, vacated)
+  prove if old @is_valid() { @has_valid_contents() and @has_valid_plan() }
+  @reserve_for(vacated)
 }
 
 // Whether the pallet is really here. No message may put a second one with its label in the aisle.

@@ -32,6 +32,20 @@ fn Aisle.accept_pick(edit self, number: MessageNumber, article: Article, count: 
   @reserve_for(fetches)
 }
 
+// A pick delivers only its article, so it has to let go of a pallet that's about to get these other
+// goods. It's too late once the crane is carrying the pallet out. Returns any fetch that has lost
+// its pallet.
+fn Aisle.release_from_pick(edit self, label: Label, goods: Goods?) -> List<Order> {
+  entry = @record.find(label) else return []
+  order = entry.order else return []
+  pick = @picks.get(order.number) else return []
+  if order.direction is :store or goods?.article == pick.article { return [] }
+
+  if entry.place is :forks and @activity is :moving(:deliver) { fail Refusal.pending }
+  _ = @record.end_order(label)
+  [order]
+}
+
 // Gives each of these fetches, in turn, the best pallet that's free. With none, its pick stays one
 // short. An order that isn't a pick's is left out.
 fn Aisle.reserve_for(edit self, orders: [Order]) {
