@@ -1,6 +1,6 @@
 // The aisle, and the commands that change it. A command makes all its checks before its first edit,
 // because a refusal is saved like any other reply, and nothing is rolled back.
-part crane, picks, questions, terms, proofs/aisle
+part crane, picks, questions, terms, proofs/aisle, proofs/contracts
 
 import server/store
 import ./bay { Obstacle }
@@ -161,26 +161,30 @@ pub fn Aisle.run(edit self, number: MessageNumber, command: Command) fails Refus
 fn Aisle.accept_store(edit self, number: MessageNumber, pallet: Pallet, goods: Goods?) {
   claim every other: MessageNumber { other == number or @keeps_pick_of(old self, other) }
   claim if succeeds { @adds_order_to(old self, number) } else { identical(self, old self) }
-  claim if old @is_valid() { @has_valid_contents() and @has_valid_plan() }
+  claim if old @is_valid() { @is_consistent() }
 
   if @is_present(pallet.label) or @record.find(pallet.label) is not none { fail Refusal.duplicate }
   if not @racks.layout.could_hold(pallet) { fail Refusal.misfit }
   if @record.order_count(:store) >= max_waiting_orders { fail Refusal.busy }
   @record.add(pallet, :inbound, goods)
   @record.add_order(pallet.label, :store, number)
+
+  // The new pallet is in no bay, so a load that's on its way to a slot still fits there.
   proof record.bay_weights_are_kept(old @record, @record, @racks.layout)
 }
 
 fn Aisle.accept_fetch(edit self, number: MessageNumber, label: Label) {
   claim every other: MessageNumber { other == number or @keeps_pick_of(old self, other) }
   claim if succeeds { @adds_order_to(old self, number) } else { identical(self, old self) }
-  claim if old @is_valid() { @has_valid_contents() and @has_valid_plan() }
+  claim if old @is_valid() { @is_consistent() }
 
   entry = @record.find(label) else fail Refusal.unknown
   if entry.order is not none { fail Refusal.pending }
   if entry.place is :slot(slot) and @record.is_locked(slot.bay) { fail Refusal.locked }
   if @record.order_count(:fetch) >= max_waiting_orders { fail Refusal.busy }
   @record.add_order(label, :fetch, number)
+
+  // An order moves nothing yet, so a load that's on its way to a slot still fits there.
   proof record.bay_weights_are_kept(old @record, @record, @racks.layout)
 }
 
@@ -197,15 +201,17 @@ fn Aisle.correct_goods(edit self, label: Label, goods: Goods?) {
   claim @has_same_places_as(old self) and @activity == old @activity
   claim @keeps_plain_orders_of(old self, none) and @keeps_turns_of(old self, label, goods)
   claim @keeps_picks_of(old self)
-  claim if old @is_valid() { @has_valid_contents() and @has_valid_plan() }
+  claim if old @is_valid() { @is_consistent() }
   claim impossible never called
 
   if @record.find(label) is none { fail Refusal.unknown }
   vacated = @release_from_pick(label, goods)
   @record.set_goods(label, goods)
+
+  // Goods change no weight, so a load that's on its way to a slot still fits there.
   proof record.bay_weights_are_kept(old @record, @record, @racks.layout)
   prove @has_vacated(old self, vacated)
-  prove if old @is_valid() { @has_valid_contents() and @has_valid_plan() }
+  prove if old @is_valid() { @is_consistent() }
   @reserve_for(vacated)
 }
 
@@ -217,7 +223,7 @@ fn Aisle.is_present(self, label: Label) -> Bool {
 // ## Changes behind the crane's back
 
 fn Aisle.plant(edit self, slot: Slot, pallet: Pallet) {
-  claim if old @is_valid() { @has_valid_contents() and @has_valid_plan() }
+  claim if old @is_valid() { @is_consistent() }
 
   if not @racks.layout.has_slot(slot) { fail Refusal.nowhere }
   if @is_present(pallet.label) { fail Refusal.duplicate }
@@ -225,7 +231,7 @@ fn Aisle.plant(edit self, slot: Slot, pallet: Pallet) {
 }
 
 fn Aisle.steal(edit self, slot: Slot) {
-  claim if old @is_valid() { @has_valid_contents() and @has_valid_plan() }
+  claim if old @is_valid() { @is_consistent() }
 
   if not @racks.layout.has_slot(slot) { fail Refusal.nowhere }
   @racks.steal(slot) catch obstacle { fail refusal_for(obstacle) }

@@ -25,7 +25,7 @@ fn Aisle.dispatch(edit self) {
   claim identical(self, Aisle { ..old self, activity: @activity, trip: @trip })
   claim if old @activity is not :idle { identical(self, old self) }
   claim if @activity is :stopped(_) { old @activity is :stopped(_) }
-  claim if old @has_valid_contents() and old @has_valid_plan() { @is_valid() }
+  claim if old @is_consistent() { @is_valid() }
   claim if old @has_valid_contents() and old @activity is :idle { @has_chosen_fairly() }
   claim before impossible(_) { not old @has_valid_contents() }
 

@@ -11,7 +11,7 @@ fn Aisle.accept_pick(edit self, number: MessageNumber, article: Article, count: 
   claim if fails { identical(self, old self) }
   claim @keeps_plain_orders_of(old self, number) and @has_same_places_as(old self)
   claim @keeps_goods_of(old self) and @activity == old @activity
-  claim if old @is_valid() { @has_valid_contents() and @has_valid_plan() }
+  claim if old @is_valid() { @is_consistent() }
   claim impossible never called
   claim every other: MessageNumber { other == number or @keeps_pick_of(old self, other) }
   claim if succeeds and old @has_no_pick(number) and old @times_counted(number) == 0 {
@@ -22,8 +22,10 @@ fn Aisle.accept_pick(edit self, number: MessageNumber, article: Article, count: 
   if @record.order_count(:fetch) + count > max_waiting_orders { fail Refusal.busy }
   @picks.insert(number, Pick { article, asked: count, waiting: count })
   fetches = @record.new_fetches(number, count)
+
+  // Only turns were given out, so a load that's on its way to a slot still fits there.
   proof record.bay_weights_are_kept(old @record, @record, @racks.layout)
-  prove @stays_valid_since(old self)
+  prove @stays_consistent_since(old self)
   prove fetches.count(order => order.number == number) == count
   prove if old @has_no_pick(number) and old @times_counted(number) == 0 {
     @has_true_tally(number, article, count) and @vacancies(number) == count
@@ -52,7 +54,7 @@ fn Aisle.reserve_for(edit self, orders: [Order]) {
   claim @has_reserved_since(old self)
   claim if orders.is_empty() { identical(self, old self) }
   claim if are_fetches(orders) {
-    @has_filled(old self, orders) and @stays_valid_since(old self)
+    @has_filled(old self, orders) and @stays_consistent_since(old self)
   }
 
   claim impossible never called
@@ -63,7 +65,7 @@ fn Aisle.reserve_for(edit self, orders: [Order]) {
     invariant free.are_true_of(@record)
     invariant @has_reserved_since(old self)  // Nothing moves, and only picks change.
     invariant if are_fetches(orders) { @has_filled(old self, orders[..done]) }
-    invariant if are_fetches(orders) { @stays_valid_since(old self) }
+    invariant if are_fetches(orders) { @stays_consistent_since(old self) }
 
     @reserve_one(order, edit free)
   }
@@ -74,12 +76,14 @@ fn Aisle.reserve_one(edit self, order: Order, edit free: FreePallets) {
   claim free.are_true_of(@record)
   claim @has_reserved_since(old self)
   claim if order.direction is :fetch { @has_filled(old self, [order]) }
-  claim if order.direction is :fetch { @stays_valid_since(old self) }
+  claim if order.direction is :fetch { @stays_consistent_since(old self) }
   claim impossible never called
 
   pick = @picks.get(order.number) else return
   label = free.take_best(pick.article) else return @count_off(order.number, was_delivered: false)
   @record.reserve(label, order)
+
+  // A reservation moves nothing yet, so a load that's on its way to a slot still fits there.
   proof record.bay_weights_are_kept(old @record, @record, @racks.layout)
 }
 

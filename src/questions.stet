@@ -45,7 +45,7 @@ fn Aisle.stop_at(edit self, slot: Slot) {
 fn Aisle.answer(edit self, asked: EventNumber, choice: Choice) {
   claim @keeps_plain_orders_of(old self, none) and @keeps_goods_of(old self)
   claim if old @is_valid() { @keeps_picks_of(old self) }
-  claim if old @is_valid() { @has_valid_contents() and @has_valid_plan() }
+  claim if old @is_valid() { @is_consistent() }
   claim if old @is_valid() { @keeps_entries_of(old self) and @holds_same_as(old self) }
   claim if old @is_valid() and succeeds and choice is :book { @has_booked_soundly(old self) }
   claim before impossible(_) { not old @is_valid() }
@@ -139,7 +139,7 @@ fn Aisle.fail_any_order(edit self, label: Label, reason: Failure, edit failed: L
 }
 
 fn Aisle.unlock(edit self, bay: BayId) {
-  claim if old @is_valid() { @has_valid_contents() and @has_valid_plan() }
+  claim if old @is_valid() { @is_consistent() }
 
   if not @racks.layout.has_bay(bay) { fail Refusal.nowhere }
   @record.unlock(bay)

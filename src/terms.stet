@@ -1,12 +1,17 @@
-// The terms in which the claims state the rules of NOTES.md. None of this runs.
+// The terms in which the claims state the rules of NOTES.md, in the order of those rules. None of
+// this runs.
 part of aisle
 
 // ## A valid aisle
 
 // This is true of a new aisle, and every change keeps it true.
 pub spec fn Aisle.is_valid(self) -> Bool {
-  @has_valid_contents() and @has_valid_plan() and if @activity is :idle { @record.has_no_work() }
+  @is_consistent() and if @activity is :idle { @record.has_no_work() }
 }
+
+// What each step of a change keeps true. The crane may be left idle with work to do, since
+// `dispatch` comes last.
+pub spec fn Aisle.is_consistent(self) -> Bool { @has_valid_contents() and @has_valid_plan() }
 
 // The contents are the pallets, both in the racks and in the record.
 pub spec fn Aisle.has_valid_contents(self) -> Bool {
@@ -33,80 +38,11 @@ pub spec fn Aisle.has_valid_plan(self) -> Bool {
   }
 }
 
-// Whether every pallet is where it was, in the racks and in the record, and none is said to be
-// gone.
-pub spec fn Aisle.has_same_places_as(self, before: Aisle) -> Bool {
-  identical(@racks, before.racks) and every label: Label {
-    @record.entry(label)?.place == before.record.entry(label)?.place
-      and @record.entry(label)?.pallet == before.record.entry(label)?.pallet
-      and @events.departures(label) == before.events.departures(label)
-  }
-}
-
-// Whether all that has happened since `before` is that picks got pallets or ended.
-spec fn Aisle.has_reserved_since(self, before: Aisle) -> Bool {
-  @has_same_places_as(before)
-    and @keeps_goods_of(before)
-    and @keeps_plain_orders_of(before, none)
-    and @activity == before.activity
-    and @position == before.position
-    and every number: MessageNumber {
-      if before.picks.row(number) is none { @picks.row(number) is none }
-    }
-    and every label: Label {
-      if before.record.entry(label)?.order is some(order) { @record.entry(label)?.order == order }
-    }
-}
-
-// Whether the contents and the plan are valid, if they were.
-spec fn Aisle.stays_valid_since(self, before: Aisle) -> Bool {
-  if before.has_valid_contents() and before.has_valid_plan() {
-    @has_valid_contents() and @has_valid_plan()
-  }
-}
-
-// What `answer` knows as it books a slot.
-spec fn Aisle.is_ready_to_book(self, discrepancy: Discrepancy) -> Bool {
-  @has_valid_contents()
-    and @racks.layout.has_slot(discrepancy.slot)
-    and discrepancy.expected == @record.contents(discrepancy.slot)
-    and discrepancy.found == @racks.contents(discrepancy.slot)
-}
-
-// What it gets back, along with the orders that have `failed`.
-spec fn Aisle.has_booked(self, slot: Slot, before: Aisle, failed: [Order]) -> Bool {
-  @has_valid_contents()
-    and are_fetches(failed)
-    and @is_as_recorded(slot)
-    and @keeps_entries_of(before)
-    and @holds_same_as(before)
-    and @has_lost_only_missing(slot, before)
-    and if before.has_lane_mate_in(slot) {
-      @has_swapped(slot, before) and @events.last == before.events.last + 2 and failed.is_empty()
-    }
-}
-
-// What `finish_move` knows as it hands a move to a helper.
-spec fn Aisle.is_ready_for(self, move: Move) -> Bool {
-  @activity is :idle and @has_valid_contents() and move.is_possible(@racks.layout, @record)
-}
-
-// What it gets back.
-spec fn Aisle.has_moved_soundly(self, before: Aisle) -> Bool {
-  @activity is not :moving(_)
-    and @has_valid_contents()
-    and @has_valid_plan()
-    and @keeps_contents_of(before)
-    and @has_told_truly(before)
-    and @keeps_goods_of(before)
-    and @keeps_picks_of(before)
-}
-
 pub spec fn Aisle.is_unused(self) -> Bool {
   @activity is :idle and every label: Label { @record.entry(label) is none }
 }
 
-// ## The crane stops at a slot that isn't as recorded
+// ## Rule 4: the crane stops at a slot that isn't as recorded
 
 pub spec fn Aisle.is_as_recorded(self, slot: Slot) -> Bool {
   @racks.contents(slot) == @record.contents(slot)
@@ -146,7 +82,7 @@ pub spec fn Aisle.has_checked_set_down(self, slot: Slot, before: Aisle) -> Bool 
     and (found?.weight else 0) > (expected?.weight else 0)
 }
 
-// ## No pallet is lost
+// ## Rule 5: no pallet is lost
 
 // Whether the pallet is really here: in the real racks, or on the conveyor, the forks or the stand.
 pub spec fn Aisle.holds(self, pallet: Pallet) -> Bool {
@@ -188,70 +124,7 @@ pub spec fn Aisle.keeps_contents_of(self, before: Aisle) -> Bool {
   @keeps_pallets_of(before) and @keeps_entries_of(before) and @keeps_record_true(before)
 }
 
-// ## `BOOK` writes off only what's missing
-
-// Whether the record has a pallet in this slot, and the one that's really there is recorded in the
-// other slot of the lane.
-pub spec fn Aisle.has_lane_mate_in(self, slot: Slot) -> Bool {
-  @record.contents(slot) is not none
-    and @racks.contents(slot) is some(found)
-    and @record.entry(found.label)?.place is some(:slot(other))
-    and other.bay == slot.bay
-    and other.level == slot.level
-    and other.depth != slot.depth
-}
-
-// Whether just the pallets that `BOOK` of this slot has to write off have left the record.
-pub spec fn Aisle.has_lost_only_missing(self, slot: Slot, before: Aisle) -> Bool {
-  every label: Label {
-    if before.record.entry(label) is some(was) {
-      (@record.entry(label) is none)
-        == (was.place == :slot(slot)
-          and before.racks.contents(slot)?.label != label
-          and not before.has_lane_mate_in(slot))
-    }
-  }
-}
-
-// Whether the pallet that's recorded in this slot and the one that's really there have changed
-// places in the record, as the next two events tell. Every pallet has the goods, order and turn
-// that it had.
-pub spec fn Aisle.has_swapped(self, slot: Slot, before: Aisle) -> Bool {
-  expected = before.record.contents(slot) else return false
-  found = before.racks.contents(slot) else return false
-  some(:slot(other)) = before.record.entry(found.label)?.place else return false
-  @events.event(before.events.last + 1) == :booked(slot, found)
-    and @events.event(before.events.last + 2) == :booked(other, expected)
-    and every label: Label {
-      @record.entry(label) == match before.record.entry(label) {
-        some(was) if label == found.label =>
-          some(Entry { ..was, pallet: found, place: :slot(slot) })
-        some(was) if label == expected.label => some(Entry { ..was, place: :slot(other) })
-        unchanged => unchanged
-      }
-    }
-}
-
-// Both, of the slot that the crane was asking about. A swap's only other event is `RESUMED`.
-pub spec fn Aisle.has_booked_soundly(self, before: Aisle) -> Bool {
-  :stopped(question) = before.activity else return false
-  slot = question.discrepancy.slot
-  @has_lost_only_missing(slot, before)
-    and if before.has_lane_mate_in(slot) {
-      @has_swapped(slot, before)
-        and @events.last == before.events.last + 3
-        and @events.event(@events.last) == :resumed(question.number)
-    }
-}
-
-// ## No pallet with a slot is held up or passed
-
-// Whether the current move, if there is one, would be a fair choice now.
-pub spec fn Aisle.has_chosen_fairly(self) -> Bool {
-  if @activity is :moving(move) { move.is_fair(@racks.layout, @record, @position) }
-}
-
-// ## Each order ends once
+// ## Rule 6: each order ends once
 
 // How often an order is accounted for, by being open or by an event that ended it.
 pub spec fn Aisle.times_counted(self, order: MessageNumber) -> Int {
@@ -331,7 +204,14 @@ pub spec fn Aisle.has_order(
     and entry.order?.direction == direction
 }
 
-// ## Each pick delivers its article, and ends once with true counts
+// ## Rule 7, Rule 8: no pallet with a slot is held up or passed
+
+// Whether the current move, if there is one, would be a fair choice now.
+pub spec fn Aisle.has_chosen_fairly(self) -> Bool {
+  if @activity is :moving(move) { move.is_fair(@racks.layout, @record, @position) }
+}
+
+// ## Rule 10, Rule 12: each pick delivers its article, and ends once with true counts
 
 // Whether this number's pick is open with a pallet waiting, or has ended with one true `PICKED`.
 pub spec fn Aisle.has_sound_pick(
@@ -387,40 +267,7 @@ pub spec fn Aisle.keeps_picks_of(self, before: Aisle) -> Bool {
   every number: MessageNumber { @keeps_pick_of(before, number) }
 }
 
-// Whether the picks are as they were, except that these orders have lost their pallets.
-spec fn Aisle.has_vacated(self, before: Aisle, orders: [Order]) -> Bool {
-  identical(@picks, before.picks) and every number: MessageNumber {
-    @events.reports(number) == before.events.reports(number)
-      and @vacancies(number)
-        == before.vacancies(number) + orders.count(order => order.number == number)
-      and every article: Article {
-        every asked: PickCount {
-          if before.has_true_tally(number, article, asked) {
-            @has_true_tally(number, article, asked)
-          }
-        }
-      }
-  }
-}
-
-// Whether each of these orders that's a pick's has been given a pallet, or counted off.
-spec fn Aisle.has_filled(self, before: Aisle, orders: [Order]) -> Bool {
-  every number: MessageNumber {
-    filled = orders.count(order => order.number == number)
-    (if before.has_no_pick(number) { @has_no_pick(number) }) and every article: Article {
-      every asked: PickCount {
-        if before.has_true_tally(number, article, asked) and before.vacancies(number) >= filled {
-          @has_true_tally(number, article, asked)
-            and @vacancies(number) == before.vacancies(number) - filled
-        }
-      }
-    }
-  }
-}
-
-spec fn are_fetches(orders: [Order]) -> Bool {
-  every order in orders { order.direction is :fetch }
-}
+// ## Rule 13: a pallet has the goods that it was last given
 
 // Whether each label in the record has the goods that it had, and one that's new to it has none.
 pub spec fn Aisle.keeps_goods_of(self, before: Aisle) -> Bool {
@@ -429,7 +276,17 @@ pub spec fn Aisle.keeps_goods_of(self, before: Aisle) -> Bool {
   }
 }
 
-// ## `GOODS` changes only what it has to
+// ## Rule 14: `GOODS` changes only what it has to
+
+// Whether every pallet is where it was, in the racks and in the record, and none is said to be
+// gone.
+pub spec fn Aisle.has_same_places_as(self, before: Aisle) -> Bool {
+  identical(@racks, before.racks) and every label: Label {
+    @record.entry(label)?.place == before.record.entry(label)?.place
+      and @record.entry(label)?.pallet == before.record.entry(label)?.pallet
+      and @events.departures(label) == before.events.departures(label)
+  }
+}
 
 // Whether a pick has reserved this pallet, and these goods aren't of the pick's article.
 pub spec fn Aisle.would_spoil_pick(self, label: Label, goods: Goods?) -> Bool {
@@ -455,4 +312,60 @@ pub spec fn Aisle.keeps_turns_of(self, before: Aisle, named: Label, goods: Goods
       @record.entry(label)?.order == order
     }
   }
+}
+
+// ## Rule 15: `BOOK` writes off only what's missing
+
+// Whether the record has a pallet in this slot, and the one that's really there is recorded in the
+// other slot of the lane.
+pub spec fn Aisle.has_lane_mate_in(self, slot: Slot) -> Bool {
+  @record.contents(slot) is not none
+    and @racks.contents(slot) is some(found)
+    and @record.entry(found.label)?.place is some(:slot(other))
+    and other.bay == slot.bay
+    and other.level == slot.level
+    and other.depth != slot.depth
+}
+
+// Whether just the pallets that `BOOK` of this slot has to write off have left the record.
+pub spec fn Aisle.has_lost_only_missing(self, slot: Slot, before: Aisle) -> Bool {
+  every label: Label {
+    if before.record.entry(label) is some(was) {
+      (@record.entry(label) is none)
+        == (was.place == :slot(slot)
+          and before.racks.contents(slot)?.label != label
+          and not before.has_lane_mate_in(slot))
+    }
+  }
+}
+
+// Whether the pallet that's recorded in this slot and the one that's really there have changed
+// places in the record, as the next two events tell. Every pallet has the goods, order and turn
+// that it had.
+pub spec fn Aisle.has_swapped(self, slot: Slot, before: Aisle) -> Bool {
+  expected = before.record.contents(slot) else return false
+  found = before.racks.contents(slot) else return false
+  some(:slot(other)) = before.record.entry(found.label)?.place else return false
+  @events.event(before.events.last + 1) == :booked(slot, found)
+    and @events.event(before.events.last + 2) == :booked(other, expected)
+    and every label: Label {
+      @record.entry(label) == match before.record.entry(label) {
+        some(was) if label == found.label =>
+          some(Entry { ..was, pallet: found, place: :slot(slot) })
+        some(was) if label == expected.label => some(Entry { ..was, place: :slot(other) })
+        unchanged => unchanged
+      }
+    }
+}
+
+// Both, of the slot that the crane was asking about. A swap's only other event is `RESUMED`.
+pub spec fn Aisle.has_booked_soundly(self, before: Aisle) -> Bool {
+  :stopped(question) = before.activity else return false
+  slot = question.discrepancy.slot
+  @has_lost_only_missing(slot, before)
+    and if before.has_lane_mate_in(slot) {
+      @has_swapped(slot, before)
+        and @events.last == before.events.last + 3
+        and @events.event(@events.last) == :resumed(question.number)
+    }
 }

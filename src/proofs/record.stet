@@ -2,6 +2,8 @@
 part of record
 
 // An edit that puts nothing in a slot and takes nothing out leaves every bay's weight as it was.
+// Commands need this for `has_valid_plan`, since a `set_down` that's under way relies on that
+// weight, and the prover doesn't see by itself that a sum over the slots is unchanged.
 pub proof fn bay_weights_are_kept(before: Record, after: Record, shape: Layout) {
   claim if before.is_valid(shape) and every label: Label {
     if before.entry(label)?.place is some(:slot(_)) or after.entry(label)?.place is some(:slot(_)) {
