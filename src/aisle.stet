@@ -43,106 +43,43 @@ pub fn Aisle.set_layout(edit self, shape: Layout) {
 }
 
 pub fn Aisle.run(edit self, number: MessageNumber, command: Command) fails Refusal {
-  // A refused command changes nothing.
+  // A refused command changes nothing, so the rules below need only speak of the others.
   claim if fails { identical(self, old self) }
-
-  // Only an answer to its question starts a crane that has stopped.
-  claim if old @activity is :stopped(question) and @activity != old @activity {
-    command is :answer(asked, _) and asked == question.number
-  }
-
-  // No command moves a pallet in the racks by itself, apart from the two that stand for a person.
-  claim if command is not :plant(_, _) | :steal(_) { identical(@racks, old @racks) }
-
-  // An order that's accepted is opened. No other is, and none is closed without an event. Only an
-  // answer or `GOODS` gives an older order another pallet, and only if that order is a pick.
-  claim if succeeds and command is :store(_, _) | :fetch(_) {
-    @adds_order_to(old self, number)
-  } else if succeeds and command is :pick(_, _) {
-    @keeps_plain_orders_of(old self, number)
-  } else if command is :answer(_, _) | :goods(_, _) {
-    @keeps_plain_orders_of(old self, none)
-  } else {
-    @keeps_orders_of(old self)
-  }
-
-  // It's for the pallet that was named.
-  claim if succeeds and command is :store(pallet, _) {
-    @has_order(number, :store, pallet.label, :inbound)
-  }
-
-  claim if succeeds and command is :fetch(label) {
-    old @record.entry(label) is some(was) and @has_order(number, :fetch, label, was.place)
-  }
-
-  // A pick that's accepted is sound from the start, and every other stays so.
-  claim if old @is_valid() and old @has_no_pick(number) and old @times_counted(number) == 0 {
-    if succeeds and command is :pick(article, count) {
-      @has_sound_pick(number, article, count)
-    } else {
-      @has_no_pick(number)
-    }
-  }
-
-  claim if old @is_valid() {
-    every other: MessageNumber { other == number or @keeps_pick_of(old self, other) }
-  }
-
-  // A pallet has the goods that it was last given, by a `STORE` or a `GOODS` that named it.
-  claim every label: Label {
-    if @record.entry(label) is some(entry) {
-      entry.goods == match command {
-        :store(pallet, goods) if succeeds and pallet.label == label => goods
-        :goods(named, goods) if succeeds and named == label => goods
-        else => old @record.entry(label)?.goods
-      }
-    }
-  }
-
-  // `GOODS` is only refused for an unknown label, or where a pick would deliver another article. It
-  // leaves each pallet as and where it was, and takes an order away only to prevent that.
-  claim if command is :goods(label, goods) {
-    fails == (old @record.entry(label) is none or old @is_too_late_for(label, goods))
-      and @has_same_places_as(old self)
-      and @keeps_turns_of(old self, label, goods)
-  }
 
   // A valid aisle stays valid, and reaches none of the points that only a bug could lead to.
   claim if old @is_valid() { @is_valid() }
   claim before impossible(_) { not old @is_valid() }
 
-  // No pallet leaves the record unless the caller is told, and only these three commands change
-  // which pallets are really here.
+  // Rule 4: only a person's two commands touch the racks, and only its answer ends a question.
+  claim if command is not :plant(_, _) | :steal(_) { identical(@racks, old @racks) }
+  claim @has_waited_for_answer(command, old self)
+
+  // Rule 5: no pallet leaves the record untold, and none comes or goes but by the command.
   claim if old @is_valid() { @keeps_entries_of(old self) }
-  claim if old @is_valid() and succeeds {
-    every pallet: Pallet {
-      @holds(pallet) == match command {
-        :store(added, _) | :plant(_, added) => old @holds(pallet) or pallet == added
-        :steal(slot) => old @holds(pallet) and old @racks.contents(slot) != pallet
-        :fetch(_) | :pick(_, _) | :goods(_, _) | :answer(_, _) | :unlock(_) => old @holds(pallet)
-      }
-    }
+  claim if old @is_valid() and succeeds { @holds_pallets_after(command, old self) }
+
+  // Rule 6: an order that's accepted is opened. No other is, and none is closed without an event.
+  claim if succeeds { @has_orders_after(number, command, old self) }
+
+  // Rule 7, Rule 8: a move that's under way goes on, and a new one is a fair choice.
+  claim if old @activity is :moving(_) { @activity == old @activity }
+  claim if old @activity is not :moving(_) and old @is_valid() { @has_chosen_fairly() }
+
+  // Rule 10, Rule 12: a pick that's accepted is sound from the start, and every other stays so.
+  claim if old @is_valid() and succeeds { @has_picks_after(number, command, old self) }
+
+  // Rule 13: a pallet has the goods that it was last given.
+  claim if succeeds { @has_goods_after(command, old self) }
+
+  // Rule 14: `GOODS` is only refused where it has to be, and changes only what it has to.
+  claim if command is :goods(label, goods) {
+    fails == old @has_to_refuse_goods(label, goods)
+      and @has_same_places_as(old self)
+      and @keeps_turns_of(old self, label, goods)
   }
 
-  // Only `BOOK` writes a pallet off, and only one that's missing from the slot in question. If the
-  // other pallet of its lane stands there instead, the two just change places in the record.
-  claim if old @is_valid() {
-    if succeeds and command is :answer(_, :book) {
-      @has_booked_soundly(old self)
-    } else {
-      every label: Label {
-        if old @record.entry(label) is not none { @record.entry(label) is not none }
-      }
-    }
-  }
-
-  // A move that's under way goes on, and a new one neither holds up nor passes a pallet with a
-  // slot.
-  claim if old @activity is :moving(_) {
-    @activity == old @activity
-  } else if old @is_valid() {
-    @has_chosen_fairly()
-  }
+  // Rule 15: only `BOOK` writes a pallet off, and only one that's missing.
+  claim if old @is_valid() and succeeds { @has_labels_after(command, old self) }
 
   match command {
     :store(pallet, goods) => @accept_store(number, pallet, goods)
@@ -189,7 +126,7 @@ fn Aisle.accept_fetch(edit self, number: MessageNumber, label: Label) {
 }
 
 fn Aisle.correct_goods(edit self, label: Label, goods: Goods?) {
-  claim fails == (old @record.entry(label) is none or old @is_too_late_for(label, goods))
+  claim fails == old @has_to_refuse_goods(label, goods)
   claim if fails { identical(self, old self) }
   claim if succeeds {
     every other: Label {

@@ -22,7 +22,7 @@ pub spec fn Lane.has_label(self, label: Label) -> Bool {
 pub fn Lane.weight(self) -> Int { (@front?.weight else 0) + (@rear?.weight else 0) }
 
 pub type Bay { pub readonly limit: BayLimit, pub readonly lanes: List<Lane> }
-  // No pallet is too tall or too heavy for its slot.
+  // Rule 2: no pallet is too tall or too heavy for its slot.
   claim every lane in @lanes {
     (lane.front?.height else 0) <= lane.level.max_height
       and (lane.rear?.height else 0) <= lane.level.max_height
@@ -30,7 +30,7 @@ pub type Bay { pub readonly limit: BayLimit, pub readonly lanes: List<Lane> }
       and (lane.rear?.weight else 0) <= lane.level.max_weight
   }
 
-  // The bay never carries more than its limit.
+  // Rule 2: the bay never carries more than its limit.
   claim @lanes.sum(lane => (lane.front?.weight else 0) + (lane.rear?.weight else 0)) <= @limit
 
 pub Bay is store.Row
@@ -82,8 +82,8 @@ spec fn Bay.has_room(self, level: LevelNumber, depth: Depth, pallet: Pallet) -> 
 // ## By the crane's forks
 
 pub fn Bay.set_down(edit self, level: LevelNumber, depth: Depth, pallet: Pallet) fails Obstacle {
-  // The forks never reach through an occupied front slot, and nothing else but a lack of room stops
-  // them.
+  // Rule 1: the forks never reach through an occupied front slot, and nothing else but a lack of
+  // room stops them.
   claim succeeds
     == ((depth is :front or old @lane(level).front is none)
       and (old self).has_room(level, depth, pallet))

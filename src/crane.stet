@@ -39,42 +39,44 @@ fn Aisle.dispatch(edit self) {
 
 // Ends the current move, if there is one, and begins the next.
 pub fn Aisle.finish_move(edit self) {
-  // The forks never reach through an occupied front slot, whatever the record or the plan says.
+  // A valid aisle stays valid, and reaches none of the points that only a bug could lead to.
+  claim if old @is_valid() { @is_valid() }
+  claim before impossible(_) { not old @is_valid() }
+
+  // Rule 1: the forks never reach through an occupied front slot, whatever the record or the plan
+  // says.
   claim @racks.kept_clear_since(old @racks)
 
-  // A crane that has stopped does nothing.
+  // Rule 4: a crane that has stopped does nothing.
   claim if old @activity is :stopped(_) { identical(self, old self) }
 
-  // It stops, touches nothing and asks about the right slot, exactly when the lane isn't as
+  // Rule 4: it stops, touches nothing and asks about the right slot, exactly when the lane isn't as
   // recorded as far as the slot that it came for, or the bay is too heavy for its load.
   claim if old @activity is :moving(:pick_up(slot)) { @has_checked_pick_up(slot, old self) }
   claim if old @activity is :moving(:set_down(slot)) and old @racks.has_layouts_limits() {
     @has_checked_set_down(slot, old self)
   }
 
-  // A full slot stops it whatever the bays' limits are.
+  // Rule 4: a full slot stops it whatever the bays' limits are.
   claim if old @activity is :moving(:set_down(slot)) and old @racks.is_obstructed(slot) {
     @activity is :stopped(_) and identical(@racks, old @racks) and identical(@record, old @record)
   }
 
-  // An order is closed exactly when an event says so.
-  claim @keeps_orders_of(old self)
-
-  // A valid aisle stays valid, and reaches none of the points that only a bug could lead to.
-  claim if old @is_valid() { @is_valid() }
-  claim before impossible(_) { not old @is_valid() }
-
-  // No pallet appears, and none leaves the aisle or the record unless the caller is told.
+  // Rule 5: no pallet appears, and none leaves the aisle or the record unless the caller is told.
   claim if old @is_valid() { @keeps_contents_of(old self) }
 
-  // Goods stay with their labels, and each pick stays sound.
-  claim if old @is_valid() { @keeps_goods_of(old self) and @keeps_picks_of(old self) }
+  // Rule 6: an order is closed exactly when an event says so.
+  claim @keeps_orders_of(old self)
 
-  // What the caller is told of a move is true.
+  // Rule 6, Rule 9: what the caller is told of a move is true, and `FULL` means that no fetch
+  // waited.
   claim if old @is_valid() { @has_told_truly(old self) }
 
-  // The next move neither holds up nor passes a pallet that has a slot.
+  // Rule 7, Rule 8: the next move neither holds up nor passes a pallet that has a slot.
   claim if old @is_valid() { @has_chosen_fairly() }
+
+  // Rule 10, Rule 12, Rule 13: each pick stays sound, and goods stay with their labels.
+  claim if old @is_valid() { @keeps_goods_of(old self) and @keeps_picks_of(old self) }
 
   :moving(move) = @activity else return
   @position = @destination(move)

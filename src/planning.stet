@@ -93,10 +93,10 @@ pub fn next_move(shape: Layout, record: Record, position: Position) -> Move? {
   claim if record.is_valid(shape) and result is some(move) { move.is_possible(shape, record) }
   claim before impossible(_) { not record.is_valid(shape) }
 
-  // No pallet is turned away while a fetch may yet make room for it.
+  // Rule 9: no pallet is turned away while a fetch may yet make room for it.
   claim if result is some(:turn_away(_)) { record.has_no_fetches() }
 
-  // A pallet with a slot is neither held up nor passed.
+  // Rule 7, Rule 8: a pallet with a slot is neither held up nor passed.
   claim if record.is_valid(shape) and result is some(move) { move.is_fair(shape, record, position) }
 
   if record.on_forks() is some(load) { return unload(shape, record, position, load) }

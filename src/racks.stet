@@ -80,13 +80,13 @@ pub spec fn Racks.has_layouts_limits(self) -> Bool {
   }
 }
 
-// No pallet is too tall or too heavy for its level of the layout.
+// Rule 2: no pallet is too tall or too heavy for its level of the layout.
 pub proof fn every_pallet_fits(racks: Racks, slot: Slot) {
   require racks.has_layouts_limits()
   claim if racks.contents(slot) is some(pallet) { racks.layout.has_room_for(slot, pallet) }
 }
 
-// No bay carries more than the layout allows.
+// Rule 2: no bay carries more than the layout allows.
 pub proof fn no_bay_is_overloaded(racks: Racks, id: BayId) {
   require racks.has_layouts_limits()
   claim racks.bay_weight(id) <= racks.layout.bay_limit

@@ -227,7 +227,8 @@ fn Record.new_order(edit self, direction: Direction, number: MessageNumber) -> O
 
 // Gives a pallet to a pick.
 pub fn Record.reserve(edit self, label: Label, order: Order) {
-  // It's promised to no other order, and no pallet of its article from an older lot is free.
+  // Rule 10, Rule 11: it's promised to no other order, and no pallet of its article from an older
+  // lot is free.
   proved require @is_free(label) and @has_none_free_before(label)
   claim old @entry(label) is some(was) and @is_edit_of(old self, label, Entry { ..was, order })
 

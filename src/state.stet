@@ -22,6 +22,7 @@ pub const database = saved_state.Database<State>.new()
 
 pub State is saved_state.Stored {
   fn rules(before: State, after: State, edit tx: saved_state.Tx) {
+    // Rule 3: a number that has been used stays used.
     receipts_are_fixed = after.receipts.all_old_rows(before.receipts, _ => false)
     kept_receipts_are_fixed =
       tx.keeps_rule("a receipt is never changed or removed", receipts_are_fixed)
@@ -29,8 +30,14 @@ pub State is saved_state.Stored {
 
     if not tx.skips_proof {
       proved require if before.is_valid() { after.is_valid() }
+
+      // Rule 6: what the caller was told is never changed.
       proved require after.aisle.events.follows(before.aisle.events)
+
+      // Rule 5: no pallet leaves the record unless the caller is told.
       proved require if before.is_valid() { after.aisle.keeps_entries_of(before.aisle) }
+
+      // Rule 2: the limits are fixed by the first command.
       proved require if before.receipts.count_in(:all) > 0 {
         after.aisle.racks.layout == before.aisle.racks.layout
       }
@@ -47,7 +54,7 @@ spec fn State.is_valid(self) -> Bool {
     and every order: MessageNumber { @accounts_for(order) }
 }
 
-// An order that was accepted is open or has ended once, and never both. No other is either.
+// Rule 6: an order that was accepted is open or has ended once, and never both. No other is either.
 spec fn State.accounts_for(self, order: MessageNumber) -> Bool {
   if @accepted(order) is some(:pick(article, count)) {
     @aisle.has_sound_pick(order, article, count)
@@ -66,8 +73,8 @@ spec fn State.accepted(self, number: MessageNumber) -> Command? {
 
 pub proof fn new_state_is_valid() { claim State {}.is_valid() }
 
-// A customer never gets more than was asked, is never told a wrong count, and isn't left waiting by
-// an idle crane.
+// Rule 10, Rule 12: a customer never gets more than was asked, is never told a wrong count, and
+// isn't left waiting by an idle crane.
 pub proof fn pick_is_honored(
   state: State,
   order: MessageNumber,
@@ -103,13 +110,13 @@ pub fn State.set_layout(edit self, wanted: Layout) -> Bool {
 
 // A refusal gets a receipt too, or a late copy of a refused message could still cause a move.
 pub fn State.handle(edit self, number: MessageNumber, command: Command) -> Reply {
-  // A number that was used before changes nothing, and a true repeat gets the first reply.
+  // Rule 3: a number that was used before changes nothing, and a true repeat gets the first reply.
   claim if (old @receipts).row(number) is some(first) {
     identical(self, old self)
       and result == if first.command() == command { first.reply() } else { :refused(:reused) }
   }
 
-  // A new number is used up, and no other is.
+  // Rule 3: a new number is used up, and no other is.
   claim if (old @receipts).row(number) is none {
     @receipts.row(number) is some(receipt)
       and receipt.command() == command
@@ -136,7 +143,8 @@ pub fn State.handle(edit self, number: MessageNumber, command: Command) -> Reply
 }
 
 pub fn State.finish_move(edit self) {
-  // A customer who ordered an article is never handed a pallet of another, or one with no goods.
+  // Rule 10: a customer who ordered an article is never handed a pallet of another, or one with no
+  // goods.
   claim if old @is_valid() {
     every number: EventNumber {
       if number > old @aisle.events.last

@@ -18,7 +18,8 @@ pub spec fn Aisle.has_valid_contents(self) -> Bool {
   @racks.has_layouts_limits() and @record.is_valid(@racks.layout) and @has_no_doubles()
 }
 
-// No label is in two real slots, or in one and also on the conveyor, the forks or the stand.
+// Rule 5: no label is in two real slots, or in one and also on the conveyor, the forks or the
+// stand.
 pub spec fn Aisle.has_no_doubles(self) -> Bool {
   every slot: Slot {
     if @racks.contents(slot) is some(pallet) {
@@ -82,6 +83,13 @@ pub spec fn Aisle.has_checked_set_down(self, slot: Slot, before: Aisle) -> Bool 
     and (found?.weight else 0) > (expected?.weight else 0)
 }
 
+// Whether a crane that had stopped is still asking its question, unless the command answered that.
+pub spec fn Aisle.has_waited_for_answer(self, command: Command, before: Aisle) -> Bool {
+  if before.activity is :stopped(question) and @activity != before.activity {
+    command is :answer(asked, _) and asked == question.number
+  }
+}
+
 // ## Rule 5: no pallet is lost
 
 // Whether the pallet is really here: in the real racks, or on the conveyor, the forks or the stand.
@@ -124,6 +132,17 @@ pub spec fn Aisle.keeps_contents_of(self, before: Aisle) -> Bool {
   @keeps_pallets_of(before) and @keeps_entries_of(before) and @keeps_record_true(before)
 }
 
+// Whether the same pallets are really here, apart from one that this command brought or took.
+pub spec fn Aisle.holds_pallets_after(self, command: Command, before: Aisle) -> Bool {
+  every pallet: Pallet {
+    @holds(pallet) == match command {
+      :store(added, _) | :plant(_, added) => before.holds(pallet) or pallet == added
+      :steal(slot) => before.holds(pallet) and before.racks.contents(slot) != pallet
+      :fetch(_) | :pick(_, _) | :goods(_, _) | :answer(_, _) | :unlock(_) => before.holds(pallet)
+    }
+  }
+}
+
 // ## Rule 6: each order ends once
 
 // How often an order is accounted for, by being open or by an event that ended it.
@@ -163,6 +182,26 @@ pub spec fn Aisle.keeps_plain_orders_of(self, before: Aisle, added: MessageNumbe
 pub spec fn Aisle.adds_order_to(self, before: Aisle, added: MessageNumber) -> Bool {
   @events.follows(before.events) and every order: MessageNumber {
     @times_counted(order) == before.times_counted(order) + if order == added { 1 } else { 0 }
+  }
+}
+
+// Whether a `STORE` or `FETCH` has opened an order for the pallet that it named, and the others are
+// kept. Only a pick's orders may get other pallets, and only by the three commands that reserve.
+pub spec fn Aisle.has_orders_after(
+  self,
+  number: MessageNumber,
+  command: Command,
+  before: Aisle,
+) -> Bool {
+  match command {
+    :store(pallet, _) =>
+      @adds_order_to(before, number) and @has_order(number, :store, pallet.label, :inbound)
+    :fetch(label) => @adds_order_to(before, number)
+      and before.record.entry(label) is some(was)
+      and @has_order(number, :fetch, label, was.place)
+    :pick(_, _) => @keeps_plain_orders_of(before, number)
+    :answer(_, _) | :goods(_, _) => @keeps_plain_orders_of(before, none)
+    :unlock(_) | :plant(_, _) | :steal(_) => @keeps_orders_of(before)
   }
 }
 
@@ -267,12 +306,45 @@ pub spec fn Aisle.keeps_picks_of(self, before: Aisle) -> Bool {
   every number: MessageNumber { @keeps_pick_of(before, number) }
 }
 
+// Whether a new number has a sound pick if its command is a `PICK`, and otherwise none, and every
+// other number's pick is kept.
+pub spec fn Aisle.has_picks_after(
+  self,
+  number: MessageNumber,
+  command: Command,
+  before: Aisle,
+) -> Bool {
+  is_as_commanded = if before.has_no_pick(number) and before.times_counted(number) == 0 {
+    if command is :pick(article, count) {
+      @has_sound_pick(number, article, count)
+    } else {
+      @has_no_pick(number)
+    }
+  }
+
+  is_as_commanded
+    and every other: MessageNumber { other == number or @keeps_pick_of(before, other) }
+}
+
 // ## Rule 13: a pallet has the goods that it was last given
 
 // Whether each label in the record has the goods that it had, and one that's new to it has none.
 pub spec fn Aisle.keeps_goods_of(self, before: Aisle) -> Bool {
   every label: Label {
     if @record.entry(label) is some(entry) { entry.goods == before.record.entry(label)?.goods }
+  }
+}
+
+// The same, except that a pallet which this `STORE` or `GOODS` named has the goods that it gave.
+pub spec fn Aisle.has_goods_after(self, command: Command, before: Aisle) -> Bool {
+  every label: Label {
+    if @record.entry(label) is some(entry) {
+      entry.goods == match command {
+        :store(pallet, goods) if pallet.label == label => goods
+        :goods(named, goods) if named == label => goods
+        else => before.record.entry(label)?.goods
+      }
+    }
   }
 }
 
@@ -301,6 +373,10 @@ pub spec fn Aisle.is_too_late_for(self, label: Label, goods: Goods?) -> Bool {
   @would_spoil_pick(label, goods)
     and @record.entry(label)?.place == :forks
     and @activity == :moving(:deliver)
+}
+
+pub spec fn Aisle.has_to_refuse_goods(self, label: Label, goods: Goods?) -> Bool {
+  @record.entry(label) is none or @is_too_late_for(label, goods)
 }
 
 // Whether each pallet that had an order still has it, with its turn, unless these goods for the
@@ -368,4 +444,12 @@ pub spec fn Aisle.has_booked_soundly(self, before: Aisle) -> Bool {
         and @events.last == before.events.last + 3
         and @events.event(@events.last) == :resumed(question.number)
     }
+}
+
+// Whether every label is still in the record, unless this command is a `BOOK`.
+pub spec fn Aisle.has_labels_after(self, command: Command, before: Aisle) -> Bool {
+  if command is :answer(_, :book) { return @has_booked_soundly(before) }
+  every label: Label {
+    if before.record.entry(label) is not none { @record.entry(label) is not none }
+  }
 }

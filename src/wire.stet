@@ -23,7 +23,8 @@ pub type FrameNumber = Int where 0 <= it <= 9_999_999_999
 
 // Returns none if the bytes aren't a frame of ours, as when the caller has lost count of them.
 pub fn parse_number(frame: Frame) -> FrameNumber? {
-  // Only its shape makes a frame. What its number or its body says is a matter for the reply.
+  // Rule 17: only its shape makes a frame. What its number or its body says is a matter for the
+  // reply.
   claim (result is not none)
     == (frame[..10].all(byte => byte.is_digit()) and frame[10] == ' ' and frame[79] == '\n')
 
