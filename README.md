@@ -1,13 +1,57 @@
 # Deep Rack Stacker Crane
 
-A simulated warehouse crane for racks two pallets deep. Inventory software sends it fixed-length
-messages over TCP. It chooses slots, moves blockers aside, pairs inbound with outbound trips, picks
-goods by article with the oldest lot first, and stops to ask when a slot isn't as recorded. All of it
-is saved, and goes on after a crash.
+This server simulates a warehouse crane for racks two pallets deep, so that inventory software can be
+tried against an aisle that hasn't been built yet. The software sends it fixed-length messages over
+TCP. The crane chooses slots, moves blockers aside, pairs inbound with outbound trips, picks goods by
+article with the oldest lot first, and stops to ask when a slot isn't as recorded. All of that is
+saved, and goes on after a crash.
+
+## Try it
+Build the server, and start it on a new data folder.
 
     stet build
-    tmp/main --listen 127.0.0.1:7000 --speed 100
+    tmp/main --listen 127.0.0.1:7000 --data "$(mktemp -d)" --speed 100
 
+Then run this in bash, in another terminal. It asks to be told of events, stores two pallets of article
+41, and picks one. The crane delivers pallet 8, because its lot is the older.
+
+    exec 3<>/dev/tcp/127.0.0.1/7000
+    cat <&3 &
+    send() { printf '%-79s\n' "$1" >&3; sleep 1; }
+    send '0000000001 WATCH   0000000000'
+    send '0000000002 STORE   00000007 0800 1900 A 00000041 00000002'
+    send '0000000003 STORE   00000008 0800 1900 A 00000041 00000001'
+    send '0000000004 PICK    00000041 01'
+
+It prints the replies, which have their messages' numbers, and the events, which have their own:
+
+    0000000001 OK
+    0000000002 OK
+    0000000001 STORED  0000000002 00000007 L0101R
+    0000000003 OK
+    0000000002 STORED  0000000003 00000008 R0101R
+    0000000004 OK
+    0000000003 FETCHED 0000000004 00000008 SINGLE
+    0000000004 PICKED  0000000004 00000041 01 01
+
+To see the crane ask a question, go on by removing pallet 7 in secret and then asking for it.
+
+    send '0000000005 STEAL   L0101R'
+    send '0000000006 FETCH   00000007'
+    send '0000000007 ANSWER  0000000005 BOOK'
+    kill $!
+
+The crane stops at the empty slot, and the answer has it write the pallet off:
+
+    0000000005 OK
+    0000000006 OK
+    0000000005 STOPPED L0101R EMPTY 00000007 00000000
+    0000000007 OK
+    0000000006 LOST    00000007 L0101R
+    0000000007 FAILED  0000000006 00000007 LOST
+    0000000008 RESUMED 0000000005
+
+## Running it
 | Option | Default | |
 |-|-|-|
 | `--listen HOST:PORT` | | There's no sign-in, so anyone who can connect can give orders |
@@ -23,36 +67,18 @@ start from another directory, begins an empty aisle with only a warning in the l
 no pallets and no message numbers, so it would carry out a resent `STORE` again. Remove a folder that
 was made by such a mistake, since `DATA_THERE=1` would accept it too.
 
-Once an aisle has had a command, it only starts with the same layout.
+Once an aisle has had a command, even a refused one, it only starts with the same layout.
 
 A journal that was cut short can't be told from a crash, and is only logged. So a data folder that's
 been copied in part or cut short forgets the later commands, and they would run again if resent.
 
-## Try it
-In bash, with a new data folder. This stores a pallet, removes it in secret, and then asks for it.
-
-    exec 3<>/dev/tcp/127.0.0.1/7000
-    cat <&3 &
-    send() { printf '%-79s\n' "$1" >&3; sleep 1; }
-    send '0000000001 WATCH   0000000000'
-    send '0000000002 STORE   00000007 0800 1900 A'
-    send '0000000003 STEAL   L0101R'
-    send '0000000004 FETCH   00000007'
-    send '0000000005 ANSWER  0000000002 BOOK'
-    kill $!
-
-It prints:
-
-    0000000001 OK
-    0000000002 OK
-    0000000001 STORED  0000000002 00000007 L0101R
-    0000000003 OK
-    0000000004 OK
-    0000000002 STOPPED L0101R EMPTY 00000007 00000000
-    0000000005 OK
-    0000000003 LOST    00000007 L0101R
-    0000000004 FAILED  0000000004 00000007 LOST
-    0000000005 RESUMED 0000000002
+| Exit code | Meaning |
+|-|-|
+| 0 | The server was shut down by SIGTERM |
+| 2 | An option is bad, the saved aisle has another layout, or `DATA_THERE=1` found no saved aisle |
+| 3 | Another server is using the data folder |
+| 4 | The saved data is damaged |
+| 1 | Anything else failed, such as listening on the port |
 
 ## Messages
 Every message, in either direction, is 80 ASCII bytes: a number of 10 digits, a space, a type padded
@@ -131,7 +157,7 @@ A watcher that closes its sending side gets the events so far, and then the conn
 
 A stopped crane still accepts orders, and waits for one of these answers:
 - `LOOK`: The record is right, so look again. If the slot still differs, that's a new question.
-- `BOOK`: The slot is right. What's missing is written off, and what was found becomes stock.
+- `BOOK`: The slot is right. What's missing is written off, and what was found is recorded.
   This is refused as `CHANGED` if the slot has changed since the question, and `LOOK` gets a new one.
 - `LOCK`: Leave the record alone, and keep out of the bay until it's unlocked.
 
@@ -143,112 +169,74 @@ so, the crane asks when it next notices. That's only within a lane: **of two pal
 lanes, one is still written off.**
 
 ## What's proved, and what's tested
-Here the *racks* are what really stands in the slots, and the *record* is what the crane believes.
-A *receipt* is the saved copy of a command and its reply.
+The *racks* are what really stands in the slots, and the *record* is what the crane believes. The
+proofs are about what one command or move does to them. Most assume a consistent aisle, which is proved
+of a new one and of every change, but isn't checked of the data that's read at startup.
 
-The proofs are about what one command or move does to the aisle. They share these gaps:
-- Reading and sending messages, and saving to disk, are only tested. So is surviving a crash. The
-  storage library is trusted to do what it says.
-- Most assume that the aisle is in a consistent state. That's proved of a new aisle and of every
-  change to it, but isn't checked of the data that's read at startup.
-- An `OK` is proved to mean that a `STORE`, `FETCH` or `PICK` opened an order, and a `REFUSED` that
-  the aisle is unchanged. Beyond that, it's only tested that a new command is carried out as it was
-  sent, and that its reply tells the outcome. So it's not proved that a `GOODS` which got `OK` was
-  carried out.
+The numbers are those of the rules in NOTES.md, and a search of src/ for `Rule 5` finds that rule's
+claims. Each statement is proved unless it says otherwise. Random runs also test rules 1 to 15, with
+pallets planted, stolen and exchanged.
 
-Proved, in the order of the rules in NOTES.md:
-1. No move of the crane changes a rear slot while the front one is occupied, whatever the record
-   says.
-2. Every bay has the layout's limits. No pallet in the racks is too tall or too heavy for its level,
-   and no bay carries more than the limit. The layout doesn't change after the first command. That
-   it's the one given in the options is only tested.
-3. A command whose number has been used changes nothing, and an exact repeat gets the first reply.
-   Each command with a new number gets a receipt, and no receipt is changed or removed.
-4. A move to a slot ends in a stop exactly when that slot or the one in front of it isn't as
-   recorded, or the load would make the real bay too heavy. The racks and the record are then
-   untouched. The question and its event name a slot that really differs, with what was expected and
-   found there, and for an overload it's one in that bay that's heavier than recorded. The crane then
-   does nothing until an answer names its question. No move makes a slot differ that was as recorded.
-5. No label is in two real slots, or in one and also on the conveyor, the forks or the stand. The
-   record has each pallet in one place, and never two in one slot or on the forks. A pallet leaves
-   the record exactly when one event says that it's gone. It really enters the aisle only by `STORE`
-   or `PLANT`, and really leaves only by `STEAL`, or by a move whose event says so.
-6. A `STORE` or `FETCH` that was accepted is either open, or has exactly one event that ended it. No
-   order is open or reported that wasn't accepted. Events are never changed or removed, and their
-   numbers have no gaps. When a move ends an order, its event names that order and its pallet, and a
-   pallet that's `STORED` or `MOVED` is where the event says. The crane is never idle while an order
-   is open. That every order does end is only tested.
-7. Whenever the crane chooses a move at the station, with empty forks and a fetch waiting, and any
-   new pallet has a slot, it collects a pallet that has one, from the conveyor or the stand.
-8. It never chooses to collect or turn away a new pallet ahead of an older one that has a slot, or
-   ahead of any older one if no fetch is waiting.
-9. No pallet is turned away as `FULL` while a fetch is waiting. That the racks really had no room
-   for it is only tested.
-10. Each pallet that's `FETCHED` for a pick has its article in the record, and there are never more
-    of them than were asked for. A pick only reserves a pallet that's free. The record has room for
-    just one order on a pallet.
-11. When a pick reserves a pallet, at first or as a replacement, none of that article from an older
-    lot is free.
-12. A pick that was accepted is either open, with a pallet waiting, or has exactly one `PICKED`, and
-    no other number has one. That event gives the article and the count that were asked for, and the
-    number of the pick's `FETCHED` events. That a pick only falls short when no pallet is free is
-    only tested.
-13. When a `STORE` or `GOODS` is carried out, its pallet has the goods that it gave, or none. Nothing
-    else changes a pallet's goods. A pallet that `BOOK` adds to the record starts with none.
-14. `GOODS` changes no other pallet's goods, no pallet's place, weight, height or demand, and no move
-    that has begun. Each pallet keeps its order and its turn, unless `GOODS` takes it out of the
-    article that a pick reserved it for. The aisle refuses `GOODS` exactly when the label is unknown,
-    or it would do that to a pallet that the crane is already delivering. That it causes no event but
-    a pick's `PICKED` is only tested.
-15. Apart from the crane's moves, only `BOOK` takes a pallet out of the record. It takes out just the
-    one that's missing from the slot in question, and not even that if the other pallet of its lane
-    stands there. Those two then change places in the record, with just the three events above, and
-    every pallet keeps its goods, its order and its turn.
+1. No move changes a rear slot while the front one is occupied, whatever the record says.
+2. No pallet in the racks is too tall or too heavy for its level, no bay carries more than the limit,
+   and the layout doesn't change after the first command. The crane only goes for a slot that, by the
+   record, is empty, reachable and has room. *Only tested:* the layout is the one in the options, and
+   the best such slot is chosen.
+3. Each command with a new number is saved with its reply, for good. A used number changes nothing, and
+   an exact repeat gets the first reply. `REFUSED` means that the aisle is unchanged, and `OK` that a
+   `STORE`, `FETCH` or `PICK` opened an order. *Only tested:* which commands are accepted, the reasons
+   for refusals, and that any other `OK` was carried out as sent, even that of a `GOODS`.
+4. A move ends in a stop exactly when its slot or the one in front isn't as recorded, or the real bay
+   would be too heavy. Nothing is touched until an answer names the question, which tells truly of a
+   slot that differs, or for an overload, one in that bay that's heavier than recorded. No move makes a
+   slot differ. *Only tested:* what an answer does and reports beyond rule 15, and that the crane keeps
+   out of a locked bay.
+5. No label is really in two places, and the record has each pallet in one. A pallet leaves the record
+   exactly when one event says so. It really comes only by `STORE` or `PLANT`, and goes only by `STEAL`
+   or a move that reports it. *Only tested:* the record follows the other events.
+6. An accepted `STORE` or `FETCH` is open or has exactly one event that ended it, and no other is
+   either. A move's event names the right order, pallet and place. Events never change and have no
+   gaps, and the crane is never idle with an order open. *Only tested:* every order does end, trips are
+   paired, blockers are relocated and reported, and those on the stand go back first.
+7. At the station, with empty forks and a fetch waiting, the crane collects a pallet that has a slot if
+   any new one has. That takes a lane in the record with its front free and room to spare, which isn't
+   locked or the way to the oldest fetch. *Only tested:* a bay's weight counts no pallet twice there.
+8. It never chooses a new pallet ahead of an older one that has a slot, or of any older one if no fetch
+   is waiting. *Only tested:* orders get their turns as they arrive, and being passed causes no event.
+9. No pallet is turned away while a fetch is waiting. *Only tested:* there really was no room for it.
+10. A pick only reserves free pallets, and only delivers those that have its article in the record, and
+    never more than were asked for. The record has room for just one order on a pallet.
+11. A pick never reserves a pallet, even as a replacement, while one of an older lot is free. *Only
+    tested:* which pallet of a lot it takes, and that a replacement takes over the turn.
+12. An accepted pick has a pallet waiting or exactly one `PICKED`, with the true article and counts, and
+    no other number has one. *Only tested:* a pick only falls short if no pallet is free, its pallets
+    get their `FAILED`, and where `PICKED` comes among the events.
+13. A pallet has the goods of the last `STORE` or `GOODS` that was carried out for it, and one that
+    `BOOK` adds to the record has none.
+14. `GOODS` changes no other goods, no pallet's place, size or demand, and no move that has begun. It
+    only takes an order or a turn from a pallet that leaves its pick's article. It's refused exactly
+    when that pallet is being delivered, or the label is unknown. *Only tested:* it causes no event but
+    `PICKED`.
+15. Apart from the crane's moves, only `BOOK` takes a pallet out of the record, and only the one that's
+    missing from the slot in question. If the other pallet of its lane stands there, the two change
+    places instead, with just the three events above, and all goods, orders and turns are kept.
+16. *Only tested:* `DATA_THERE=1` never starts a new aisle. The storage library makes that check.
+17. Just the 80 bytes that begin with ten digits and a space, and end with a line feed, pass as a frame.
+    *Only tested:* each gets its reply on a connection that stays open, and the exception for HTTP.
 
-In 7 and 8, a pallet has a slot if the record has a lane with its front free and the height and
-weight to spare, that isn't in a locked bay or the way to the oldest fetch. Two things there are
-only tested: that a bay's weight counts no pallet twice, and that orders get their turns as they
-arrive.
+It's also proved that no move or command reaches a case that the code marks as `impossible`. An overflow
+of an event's number, a turn or a travel time would still panic, as would fields that don't fit in a
+frame, setting the layout of used racks, or a bug in the storage library. That library is trusted. On
+every change, it checks that no label is in two bays, that the record has no two pallets in one slot or
+on the forks, and that saved commands are kept.
 
-Also proved:
-- No move or command reaches a case that the aisle's code marks as `impossible`, where it would
-  panic. That doesn't cover panics in the storage library, or the overflows below.
-- The crane only takes a pallet to a slot that, by the record, is empty, reachable and has room for
-  it. That the best such slot is chosen is only tested.
-- Any 80 bytes that begin with ten digits and a space, and end with a line feed, pass the check for a
-  frame, and no others do. That each then gets a reply with its number, on a connection that stays
-  open, is only tested. That's rule 17, and NOTES.md has an exception for bytes that read as HTTP.
+All the rest is only tested: reading, spelling and sending messages, the replies to queries, `WATCH`,
+time limits and travel times. So is saving, which includes surviving crashes, power failures, a bad disk
+and racing callers, and starting on aisles that three earlier builds saved. The crane's tests really
+save each step, apart from those for `BUSY`.
 
-Checked as it runs:
-- On every change, the storage library checks that the record doesn't have two pallets in one slot or
-  on the forks, that no label is in two bays, and that receipts are kept.
-- An overflow of an event's number, an order's turn or a travel time would panic. So would fields
-  that don't fit in a frame, or setting the layout of racks that have been used.
-
-Only tested:
-- That every order does end, that the crane keeps out of a locked bay, and that the record follows
-  the events. Random runs of commands check these and rules 1 to 15, with pallets planted, stolen
-  and exchanged. They really save each step, as the crane's other tests do, apart from those for
-  `BUSY`.
-- Which pallet of a lot is reserved, that a replacement takes over the turn, that a pick's pallet
-  gets its `FAILED`, where `PICKED` comes among the events, and the counts in `STOCK`. The random
-  runs compare these with a slow model.
-- That receipts, orders, picks, goods and questions survive crashes, power failures, a bad disk and
-  racing callers.
-- That an aisle which was saved before there were goods, before `GOODS`, or before `BOOK` could swap
-  two pallets still starts, by test/upgrade.py.
-- Rule 16, that `DATA_THERE=1` never starts a new aisle, by test/data_there.py. The storage library
-  makes that check.
-- Which commands are accepted, and the reason that's given for a refusal.
-- That `WATCH` sends the saved events, even to a caller who has closed its sending side.
-- The replies to queries, a frame's time limit, travel times and the spelling of messages.
-- That pallets on the stand go back first, and that a pallet that's passed gets no event.
-- Relocation and that each one is reported, pairing, and what an answer does and reports, beyond
-  what 4 and 15 say.
-
-slow/largest.sh fills and empties the largest aisle, of 11,880 slots, at about 3 ms a move.
-test/passing.py times a paired trip there behind 9,800 pallets with no slot, which adds about 7 ms.
-slow/passing.sh goes on until they've all been turned away.
-slow/picks.sh fills that aisle with one lot. `STOCK` then takes under 0.1 ms, a `PICK` of 1 about
-5 ms, and a `PICK` of 99 or an answer that replaces 60 pallets about 10 ms. A `GOODS` that replaces a
-reserved pallet takes about as long as a `PICK` of 1, and any other far less.
+## Speed
+The scripts in slow/ time the largest aisle, of 11,880 slots. A move there takes about 3 ms, and 9,800
+pallets with no slot add about 7 ms to a paired trip. When one lot fills it, `STOCK` takes under 0.1 ms,
+a `PICK` of 1 about 5 ms, and a `PICK` of 99 or an answer that replaces 60 pallets about 10 ms. A
+`GOODS` that replaces a reserved pallet takes about as long as a `PICK` of 1, and any other far less.

@@ -32,8 +32,7 @@ fn Options.layout(self) -> Layout {
   }
 }
 
-// The exit code is 2 for a bad option, 3 if the data is in use, 4 if it's damaged, and 1 for any
-// other failure.
+// README.md lists the exit codes. Most of them come from the libraries.
 fn main() {
   system.private_file_modes()  // so that this machine's other users can't read what it saves
   options = cli.read<Options>("crane")
