@@ -122,8 +122,8 @@ fetch is waiting.
 
 A pallet is *free* if it has no open order and isn't in a locked bay. A pick reserves free pallets at
 once, oldest lot first, and NOTES.md says how ties are broken. Each becomes a fetch with the pick's
-number, and gets its own `FETCHED` or `FAILED`. One that fails is replaced, if another is free. A plain
-`FETCH` is never replaced.
+number, and gets its own `FETCHED` or `FAILED`. One that fails is replaced, if another is free.
+A plain `FETCH` is never replaced.
 
 `GOODS` is for any pallet in the record, at any time, and a `STORE` or `FETCH` of it keeps its turn.
 If a pick has reserved the pallet and the new goods aren't of its article, the pick lets it go with no
@@ -169,28 +169,30 @@ so, the crane asks when it next notices. That's only within a lane: **of two pal
 lanes, one is still written off.**
 
 ## What's proved, and what's tested
-The *racks* are what really stands in the slots, and the *record* is what the crane believes. The
-proofs are about what one command or move does to them. Most assume a consistent aisle, which is proved
-of a new one and of every change, but isn't checked of the data that's read at startup.
+The *racks* are what really stands in the slots, and the *record* is what the crane believes. A
+*receipt* is the saved copy of a command and its reply. The proofs are about what one command or move
+does to these. Most assume a valid aisle, which is proved of a new one and of every change, but isn't
+checked of the data that's read at startup.
 
 The numbers are those of the rules in NOTES.md, and a search of src/ for `Rule 5` finds that rule's
 claims. Each statement is proved unless it says otherwise. Random runs also test rules 1 to 15, with
-pallets planted, stolen and exchanged.
+pallets planted, stolen and exchanged, and compare picks, `STOCK` and `BOOK` with slow models.
 
 1. No move changes a rear slot while the front one is occupied, whatever the record says.
 2. No pallet in the racks is too tall or too heavy for its level, no bay carries more than the limit,
    and the layout doesn't change after the first command. The crane only goes for a slot that, by the
    record, is empty, reachable and has room. *Only tested:* the layout is the one in the options, and
    the best such slot is chosen.
-3. Each command with a new number is saved with its reply, for good. A used number changes nothing, and
-   an exact repeat gets the first reply. `REFUSED` means that the aisle is unchanged, and `OK` that a
-   `STORE`, `FETCH` or `PICK` opened an order. *Only tested:* which commands are accepted, the reasons
-   for refusals, and that any other `OK` was carried out as sent, even that of a `GOODS`.
-4. A move ends in a stop exactly when its slot or the one in front isn't as recorded, or the real bay
-   would be too heavy. Nothing is touched until an answer names the question, which tells truly of a
-   slot that differs, or for an overload, one in that bay that's heavier than recorded. No move makes a
-   slot differ. *Only tested:* what an answer does and reports beyond rule 15, and that the crane keeps
-   out of a locked bay.
+3. Each command with a new number gets a receipt, which is never changed or removed. A used number
+   changes nothing, and an exact repeat gets the first reply. `REFUSED` means that the aisle is
+   unchanged, and `OK` that a `STORE`, `FETCH` or `PICK` opened an order. *Only tested:* which commands
+   are accepted, the reasons for refusals, and all else that ties a reply to what was done. So it isn't
+   proved that a `GOODS` which got `OK` was carried out.
+4. A move to a slot ends in a stop exactly when that slot or the one in front isn't as recorded, or the
+   real bay would be too heavy. The crane then touches nothing until an answer names its question. That
+   tells truly of a slot that differs, and for an overload, of one in that bay that's heavier than
+   recorded. No move makes a slot differ. *Only tested:* what an answer does and reports beyond rule
+   15, and that the crane keeps out of a locked bay.
 5. No label is really in two places, and the record has each pallet in one. A pallet leaves the record
    exactly when one event says so. It really comes only by `STORE` or `PLANT`, and goes only by `STEAL`
    or a move that reports it. *Only tested:* the record follows the other events.
@@ -198,9 +200,10 @@ pallets planted, stolen and exchanged.
    either. A move's event names the right order, pallet and place. Events never change and have no
    gaps, and the crane is never idle with an order open. *Only tested:* every order does end, trips are
    paired, blockers are relocated and reported, and those on the stand go back first.
-7. At the station, with empty forks and a fetch waiting, the crane collects a pallet that has a slot if
-   any new one has. That takes a lane in the record with its front free and room to spare, which isn't
-   locked or the way to the oldest fetch. *Only tested:* a bay's weight counts no pallet twice there.
+7. When the crane chooses a move at the station, with empty forks and a fetch waiting, it collects a
+   pallet that has a slot if any new one has. Here and in rule 8, that means a lane in the record with
+   its front free and room to spare, which isn't locked or the way to the oldest fetch. *Only tested:*
+   a bay's weight counts no pallet twice there.
 8. It never chooses a new pallet ahead of an older one that has a slot, or of any older one if no fetch
    is waiting. *Only tested:* orders get their turns as they arrive, and being passed causes no event.
 9. No pallet is turned away while a fetch is waiting. *Only tested:* there really was no room for it.
@@ -213,10 +216,10 @@ pallets planted, stolen and exchanged.
     get their `FAILED`, and where `PICKED` comes among the events.
 13. A pallet has the goods of the last `STORE` or `GOODS` that was carried out for it, and one that
     `BOOK` adds to the record has none.
-14. `GOODS` changes no other goods, no pallet's place, size or demand, and no move that has begun. It
-    only takes an order or a turn from a pallet that leaves its pick's article. It's refused exactly
-    when that pallet is being delivered, or the label is unknown. *Only tested:* it causes no event but
-    `PICKED`.
+14. `GOODS` changes no other goods, no pallet's place, weight, height or demand, and no move that has
+    begun. It only takes an order or a turn from a pallet that leaves its pick's article. The aisle
+    refuses it exactly when that pallet is being delivered, or the label is unknown. *Only tested:* it
+    causes no event but `PICKED`.
 15. Apart from the crane's moves, only `BOOK` takes a pallet out of the record, and only the one that's
     missing from the slot in question. If the other pallet of its lane stands there, the two change
     places instead, with just the three events above, and all goods, orders and turns are kept.
@@ -228,7 +231,7 @@ It's also proved that no move or command reaches a case that the code marks as `
 of an event's number, a turn or a travel time would still panic, as would fields that don't fit in a
 frame, setting the layout of used racks, or a bug in the storage library. That library is trusted. On
 every change, it checks that no label is in two bays, that the record has no two pallets in one slot or
-on the forks, and that saved commands are kept.
+on the forks, and that receipts are kept.
 
 All the rest is only tested: reading, spelling and sending messages, the replies to queries, `WATCH`,
 time limits and travel times. So is saving, which includes surviving crashes, power failures, a bad disk
