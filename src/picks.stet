@@ -62,7 +62,7 @@ fn Aisle.reserve_for(edit self, orders: [Order]) {
   articles = orders.filter_map(order => @picks.get(order.number)?.article)
   var free = FreePallets(@record, Set.of(articles))
   for done, order in orders {
-    invariant free.are_true_of(@record)
+    invariant free.are_true_of(@record)      // So the record need not be read again.
     invariant @has_reserved_since(old self)  // Nothing moves, and only picks change.
     invariant if are_fetches(orders) { @has_filled(old self, orders[..done]) }
     invariant if are_fetches(orders) { @stays_consistent_since(old self) }
